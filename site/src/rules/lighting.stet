@@ -1,0 +1,45 @@
+// The light that reaches a cage, from the window and from the cage's own lamp.
+import ./hours { Minute, day_length, hour }
+
+pub const sunrise = 6 * hour
+pub const sunset = 18 * hour
+
+// The minutes of burning that all the lamps share each day.
+pub const daily_oil = 6 * hour
+
+pub type Light = dark | daylight | lamplight
+
+// The shade is up from one time until the other. If they're the same, it stays drawn all day.
+pub data Shade { up_at: Int, down_at: Int } where sunrise <= up_at <= down_at <= sunset
+
+pub const open_shade = Shade { up_at: sunrise, down_at: sunset }
+pub const drawn_shade = Shade { up_at: 12 * hour, down_at: 12 * hour }
+
+pub fn Shade.is_up(self, minute: Minute) -> Bool { @up_at <= minute < @down_at }
+
+pub fn Shade.minutes_up(self) -> Int { @down_at - @up_at }
+
+// A lamp hangs inside the shade, so it lights its own cage and no other.
+pub data Lamp { lit_at: Minute, burns_for: Int } where 0 <= burns_for <= daily_oil
+
+// A lamp that's lit late in the evening goes on burning past midnight.
+pub fn Lamp.is_burning(self, minute: Minute) -> Bool {
+  claim result == ((minute - @lit_at).floor_mod(day_length) < @burns_for)
+
+  out_at = @lit_at + @burns_for
+  @lit_at <= minute < out_at or minute + day_length < out_at
+}
+
+pub data Lighting { shade: Shade, lamp: Lamp }
+
+pub fn Lighting.light_at(self, minute: Minute) -> Light {
+  claim if @is_always_dark() { result == :dark }
+  claim if result == :daylight { sunrise <= minute < sunset }
+
+  if @lamp.is_burning(minute) { return :lamplight }
+  if @shade.is_up(minute) { :daylight } else { :dark }
+}
+
+pub fn Lighting.is_lit(self, minute: Minute) -> Bool { @light_at(minute) != :dark }
+
+pub fn Lighting.is_always_dark(self) -> Bool { @shade.minutes_up() == 0 and @lamp.burns_for == 0 }

@@ -1,0 +1,48 @@
+// A set of the minutes in one day, kept as the stretches that a chart draws.
+import ./hours { day_length }
+
+// It includes the minute `from`, and stops just before `to`.
+pub data Stretch { from: Int, to: Int } where 0 <= from < to <= day_length
+
+pub fn Stretch.length(self) -> Int { @to - @from }
+
+pub fn Stretch.has(self, minute: Int) -> Bool { @from <= minute < @to }
+
+pub type Track { pub readonly stretches: List<Stretch> }
+  // The stretches are in order, and there's a real gap between each one and the next.
+  claim every later in 0..@stretches.size {
+    every earlier in 0..later { @stretches[earlier].to < @stretches[later].from }
+  }
+
+pub fn Track.new() -> Track { Track { stretches: [] } }
+
+// The track of the minutes that pass a test.
+pub fn Track.of(is_marked: fn(Int) -> Bool) -> Track {
+  var track = Track()
+  for minute in 0..day_length {
+    if is_marked(minute) { track.mark(minute) }
+  }
+
+  track
+}
+
+pub fn Track.has(self, minute: Int) -> Bool { @stretches.any(stretch => stretch.has(minute)) }
+
+// The minute after the last one that's marked.
+pub fn Track.end(self) -> Int { @stretches.last()?.to else 0 }
+
+pub fn Track.total(self) -> Int { @stretches.sum(stretch => stretch.length()) }
+
+// Minutes have to be marked in order.
+pub fn Track.mark(edit self, minute: Int) {
+  require @end() <= minute < day_length
+  claim every other: Int { @has(other) == (other == minute or (old self).has(other)) }
+  claim @total() == old @total() + 1
+  claim @end() == minute + 1
+
+  if @stretches.last() is some(last) and last.to == minute {
+    @stretches[@stretches.size - 1] = Stretch { from: last.from, to: minute + 1 }
+  } else {
+    @stretches.push(Stretch { from: minute, to: minute + 1 })
+  }
+}
