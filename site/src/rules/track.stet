@@ -17,9 +17,16 @@ pub type Track { pub readonly stretches: List<Stretch> }
 pub fn Track.new() -> Track { Track { stretches: [] } }
 
 // The track of the minutes that pass a test.
-pub fn Track.of(is_marked: fn(Int) -> Bool) -> Track {
+pub fn Track.of(is_marked: pure fn(Int) -> Bool) -> Track {
+  claim every minute in 0..day_length { result.has(minute) == is_marked(minute) }
+
   var track = Track()
   for minute in 0..day_length {
+    invariant track.end() <= minute
+    invariant every other in 0..day_length {
+      track.has(other) == (other < minute and is_marked(other))
+    }
+
     if is_marked(minute) { track.mark(minute) }
   }
 

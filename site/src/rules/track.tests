@@ -1,6 +1,4 @@
-fn ends(track: Track) -> List<(Int, Int)> {
-  track.stretches.map(stretch => (stretch.from, stretch.to))
-}
+import ./samples { ends }
 
 test "neighboring minutes join up, and a gap of one minute stays open" {
   track = Track.of(minute => minute is 0 | 5..=7 | 9 | 1439)

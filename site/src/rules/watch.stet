@@ -1,0 +1,128 @@
+// The six cages as time passes, and the logbook of what they sang.
+import ./hours { Minute, day_length }
+import ./insect { Singer }
+import ./lighting { Lamp, Lighting, Shade, daily_oil }
+import ./logbook { Day, Entry, cage_count }
+
+pub const days_kept = 56
+
+pub type Place = Int where 0 <= it < cage_count
+
+pub data Cage { singer: Singer, lighting: Lighting }
+
+// A cage knows nothing of the others, so each of these depends only on its own clock and light.
+pub fn Cage.sings(self, minute: Minute) -> Bool { @singer.sings(@lighting.is_lit(minute)) }
+
+pub fn Cage.ticked(self, minute: Minute) -> Cage {
+  Cage { singer: @singer.ticked(@lighting.is_lit(minute)), lighting: @lighting }
+}
+
+pub fn oil_burned(cages: [Cage]) -> Int { cages.sum(cage => cage.lighting.lamp.burns_for) }
+
+// `minute` is the one that's about to pass.
+pub type Watch {
+  pub readonly cages: [Cage; cage_count],
+  pub readonly minute: Minute,
+  pub readonly today: Day,
+  pub readonly past: List<Day>,
+}
+  // Nothing is written down before it has happened.
+  claim every entry in @today.entries { entry.sung.end() <= @minute and entry.lit.end() <= @minute }
+  claim oil_burned(@cages) <= daily_oil
+
+pub fn Watch.new(cages: [Cage; cage_count]) -> Watch {
+  require oil_burned(cages) <= daily_oil
+
+  Watch { cages, minute: 0, today: Day(1), past: [] }
+}
+
+// The only function that writes in the logbook.
+pub fn Watch.pass_minute(edit self) {
+  spec now = old @minute
+  spec is_midnight = now == day_length - 1
+  claim @minute == (now + 1) % day_length
+  claim every place in 0..cage_count { @cages[place] == old @cages[place].ticked(now) }
+
+  // This minute is marked for just the cages that sang in it, and no other minute changes.
+  claim every place in 0..cage_count {
+    is_marked(
+      old @today.entries[place],
+      @page_last_written().entries[place],
+      old @cages[place],
+      now,
+    )
+  }
+
+  // At midnight a blank page is begun. Earlier pages never change, though the oldest are dropped.
+  claim if is_midnight { @today == Day(old @today.number + 1) } else { @past == old @past }
+  claim if is_midnight {
+    @past == latest(old @past, days_kept - 1) + [@page_last_written()]
+  }
+
+  for place in 0..cage_count {
+    note(edit @today.entries[place], @cages[place], @minute)
+    @cages[place] = @cages[place].ticked(@minute)
+  }
+
+  if @minute < day_length - 1 {
+    @minute += 1
+    return
+  }
+
+  if @past.size >= days_kept { @past.remove_range(0, @past.size - days_kept + 1) }
+  @past.push(@today)
+  @today = Day(@today.number + 1)
+  @minute = 0
+}
+
+spec fn Watch.page_last_written(self) -> Day {
+  if @minute == 0 { @past.last() else @today } else { @today }
+}
+
+fn note(edit entry: Entry, cage: Cage, now: Minute) {
+  require entry.sung.end() <= now and entry.lit.end() <= now
+  claim is_marked(old entry, entry, cage, now)
+  claim entry.sung.end() <= now + 1 and entry.lit.end() <= now + 1
+
+  if cage.sings(now) { entry.sung.mark(now) }
+  if cage.lighting.is_lit(now) { entry.lit.mark(now) }
+}
+
+spec fn is_marked(before: Entry, after: Entry, cage: Cage, now: Minute) -> Bool {
+  every minute in 0..day_length {
+    after.sung.has(minute)
+        == (if minute == now { cage.sings(now) } else { before.sung.has(minute) })
+      and after.lit.has(minute)
+        == (if minute == now { cage.lighting.is_lit(now) } else { before.lit.has(minute) })
+  }
+}
+
+pub fn latest(days: [Day], count: Size) -> [Day] { days[max(0, days.size - count)..] }
+
+pub fn Watch.oil_left(self) -> Int { daily_oil - oil_burned(@cages) }
+
+pub fn Watch.set_shade(edit self, place: Place, shade: Shade) {
+  claim @cages[place].lighting == Lighting { shade, lamp: old @cages[place].lighting.lamp }
+  claim @differs_only_in_lighting(old self, place)
+
+  @cages[place].lighting.shade = shade
+}
+
+// A lamp that asks for more oil than is left gets what there is.
+pub fn Watch.set_lamp(edit self, place: Place, lamp: Lamp) {
+  spec fuel = min(lamp.burns_for, old @cages[place].lighting.lamp.burns_for + old @oil_left())
+  claim @cages[place].lighting.lamp.lit_at == lamp.lit_at
+  claim @cages[place].lighting.lamp.burns_for == fuel
+  claim @cages[place].lighting.shade == old @cages[place].lighting.shade
+  claim @differs_only_in_lighting(old self, place)
+
+  most = @cages[place].lighting.lamp.burns_for + @oil_left()
+  @cages[place].lighting.lamp = Lamp { lit_at: lamp.lit_at, burns_for: min(lamp.burns_for, most) }
+}
+
+// The keeper can't touch a clock, or the logbook, except by way of the light.
+spec fn Watch.differs_only_in_lighting(self, before: Watch, place: Place) -> Bool {
+  identical(self, Watch { ..before, cages: @cages })
+    and @cages[place].singer == before.cages[place].singer
+    and every other in 0..cage_count { other == place or @cages[other] == before.cages[other] }
+}
