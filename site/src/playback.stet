@@ -1,0 +1,41 @@
+// Makes time pass, at the pace that the keeper has chosen.
+import ./keeper
+import ./rules/hours { day_length }
+
+pub table Pace | days_a_minute: Int {
+  listen       | 1
+  brisk        | 6
+  rush         | 30
+}
+
+const ms_per_minute = 60_000
+
+// After the computer has slept, the watch goes on from where it was.
+const longest_gap = 2s
+
+pub var is_playing = false
+pub var pace = Pace.listen
+
+pub fn toggle() { @is_playing = not @is_playing }
+
+pub fn set_pace(chosen: Pace) { @pace = chosen }
+
+pub fn skip_to_midnight() { keeper.pass_minutes(day_length - keeper.watch.minute) }
+
+// This uses a timer and not frames, so that the song goes on while its tab is in the background.
+task keep_time {
+  run while @is_playing
+
+  var last = Clock.monotonic()
+
+  // Each millisecond earns a small part of a minute on the watch, and what's left over is carried.
+  var earned = 0
+  loop {
+    await sleep(40ms)
+    now = Clock.monotonic()
+    earned += min(now - last, longest_gap).ms() * @pace.days_a_minute * day_length
+    last = now
+    keeper.pass_minutes(earned / ms_per_minute)
+    earned %= ms_per_minute
+  }
+}

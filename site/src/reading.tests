@@ -1,0 +1,26 @@
+// Reads figures and drawings back from the page.
+import test_tabs { BrowserTab, css }
+
+pub fn time_shown(tab: BrowserTab) -> Text { tab.texts(css(".time"))[0] }
+
+// Where each bar inside an element starts and ends, in minutes.
+pub fn bars(tab: BrowserTab, within: Str) -> List<(Int, Int)> {
+  List.filled_by(tab.count(css("{within} rect")), index => {
+    bar = css("{within} rect:nth-of-type({index + 1})")
+    from = number(tab, bar, "x")
+    (from, from + number(tab, bar, "width"))
+  })
+}
+
+// What the chart says that a cage sang on one day.
+pub fn sung(tab: BrowserTab, day: Int, place: Int) -> List<(Int, Int)> {
+  bars(tab, ".log [data-day='{day}'] .sung.cage-{place}")
+}
+
+fn number(tab: BrowserTab, target: Str, attribute: Str) -> Int {
+  tab.attribute(target, attribute)?.to_int() else panic("{target} has no number for {attribute}")
+}
+
+pub fn skip_days(tab: BrowserTab, days: Int) {
+  for _ in 0..days { tab.click("Skip to midnight") }
+}
