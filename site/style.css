@@ -10,7 +10,7 @@
   --hush: #080c15;
   --gold: #f3d595;
   --lamp: #ffd27a;
-  --lit: #f7e7bd38;
+  --lit: #ffc85a30;
   background: var(--night);
 }
 

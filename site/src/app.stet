@@ -1,3 +1,4 @@
+import ./views/cages { Cages }
 import ./views/chart { Chart }
 import ./views/transport { Transport }
 
@@ -5,6 +6,7 @@ view Page() {
   <div class="page dark">
     <Transport/>
     <main>
+      <Cages/>
       <div class="desk">
         <div class="panel charts"><Chart/></div>
       </div>

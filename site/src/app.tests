@@ -6,13 +6,13 @@ with test_tabs
 test "a day takes a minute, and time stands still during a pause" {
   tab = open_tab("/")
   wait(5s)
-  expect time_shown(tab) == "Day 14 00:00"
+  expect time_shown(tab) == "Day 12 21:00"
   tab.click("Listen")
   wait(30s)
   tab.click("Pause")
-  expect time_shown(tab) == "Day 14 12:00"
+  expect time_shown(tab) == "Day 13 09:00"
   wait(5s)
-  expect time_shown(tab) == "Day 14 12:00"
+  expect time_shown(tab) == "Day 13 09:00"
 }
 
 test "the pace can be changed while time is passing" {
@@ -20,17 +20,17 @@ test "the pace can be changed while time is passing" {
   tab.click("Listen")
   tab.click("6 days a minute")
   wait(5s)
-  expect time_shown(tab) == "Day 14 12:00"
+  expect time_shown(tab) == "Day 13 09:00"
   tab.click("30 days a minute")
   wait(3s)
-  expect time_shown(tab) == "Day 16 00:00"
+  expect time_shown(tab) == "Day 14 21:00"
 }
 
 // Ember's first dusk was 540 minutes before day 1. Its song starts 1003¾ minutes after each dusk,
 // which is at minute 464 on day 1, and 35 minutes later on each day after that.
 test "the chart shows a singer in the dark starting 35 minutes later each day" {
   tab = open_tab("/")
-  for day in 1..=13 {
+  for day in 1..=12 {
     start = 464 + 35 * (day - 1)
     expect sung(tab, day, 0) == [(start, start + 205)]
   }
@@ -39,17 +39,17 @@ test "the chart shows a singer in the dark starting 35 minutes later each day" {
 test "today's row is marked only as far as the present minute" {
   tab = open_tab("/")
   tab.click("Listen")
-  wait(40s)
-  expect time_shown(tab) == "Day 14 16:00"
-  expect sung(tab, 14, 0) == [(919, 960)]
+  wait(45s)
+  expect time_shown(tab) == "Day 13 15:00"
+  expect sung(tab, 13, 0) == [(884, 900)]
   tab.click("Skip to midnight")
-  expect sung(tab, 14, 0) == [(919, 1124)]
-  expect bars(tab, ".log [data-day='15']") == []
+  expect sung(tab, 13, 0) == [(884, 1089)]
+  expect bars(tab, ".log [data-day='14']") == []
 }
 
 test "a day's total counts each minute of song once, and the rest is marked as silence" {
   tab = open_tab("/")
-  for day in [1, 7, 13] {
+  for day in [1, 7, 11] {
     songs = [0, 1, 2, 3, 4, 5].flat_map(place => sung(tab, day, place))
     silences = bars(tab, ".log [data-day='{day}'] .silence")
     var total = 0
@@ -67,7 +67,28 @@ test "a day's total counts each minute of song once, and the rest is marked as s
 test "earlier days can be brought back" {
   tab = open_tab("/")
   skip_days(tab, 3)
-  expect tab.count(css(".log [data-day]")) == 14 and sung(tab, 1, 0) == []
+  expect tab.count(css(".log [data-day]")) == 12 and sung(tab, 1, 0) == []
   tab.click("Earlier days")
-  expect tab.count(css(".log [data-day]")) == 17 and sung(tab, 1, 0) == [(464, 669)]
+  expect tab.count(css(".log [data-day]")) == 15 and sung(tab, 1, 0) == [(464, 669)]
+}
+
+test "the cages show who is singing, whose shade is drawn and whose lamp is lit" {
+  tab = open_tab("/")
+  expect tab.texts(css(".cage:has(.doing.singing) .name")) == ["Vesper"]
+  expect tab.texts(css(".cage:has(.shaded) .name")) == ["Ember", "Pip", "Juniper"]
+  expect tab.texts(css(".cage:has(.lamplit) .name")) == ["Juniper"]
+  tab.click("Listen")
+  wait(30s)
+  expect tab.texts(css(".cage:has(.doing.singing) .name")) == ["Sorrel"]
+  expect tab.count(css(".lamplit")) == 0
+}
+
+test "the chart shows the light of the chosen cage" {
+  tab = open_tab("/")
+  light = ".log [data-day='5'] .lit"
+  expect bars(tab, light) == []
+  tab.click("Cage 2, Vesper")
+  expect bars(tab, light) == [(360, 1080)]
+  tab.click("Cage 6, Juniper")
+  expect bars(tab, light) == [(1200, 1290)]
 }

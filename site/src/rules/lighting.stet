@@ -17,6 +17,8 @@ pub const drawn_shade = Shade { up_at: 12 * hour, down_at: 12 * hour }
 
 pub fn Shade.is_up(self, minute: Minute) -> Bool { @up_at <= minute < @down_at }
 
+pub fn Shade.is_open(self) -> Bool { self == open_shade }
+
 pub fn Shade.minutes_up(self) -> Int { @down_at - @up_at }
 
 // A lamp hangs inside the shade, so it lights its own cage and no other.

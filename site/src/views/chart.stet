@@ -5,7 +5,7 @@ import ../rules/logbook { Day, cage_count }
 import ../rules/track { Track }
 import ../rules/watch { days_kept, latest }
 
-const recent_days = 13
+const recent_days = 11
 
 pub view Chart() {
   var shows_all = false
