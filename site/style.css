@@ -9,6 +9,8 @@
   --panel: #151d2e;
   --hush: #080c15;
   --gold: #f3d595;
+  --delay: #a8566b;
+  --advance: #2f8a8f;
   --lamp: #ffd27a;
   --lit: #ffc85a30;
   background: var(--night);
@@ -29,6 +31,12 @@ h2 { margin: 0; font-size: 1.15rem; font-weight: 400; color: var(--gold) }
 .page { max-width: 90rem; margin: 0 auto; background: var(--night) }
 main { display: grid; gap: 0.9rem; max-width: none; padding: 0 var(--gutter) 3rem }
 .panel { min-width: 0; padding: 0.8rem 1rem 1rem; border-radius: 12px; background: var(--panel) }
+
+.desk { display: grid; grid-template-columns: minmax(0, 1fr) 21.5rem; gap: 0.9rem }
+
+@media (max-width: 60rem) {
+  .desk { grid-template-columns: minmax(0, 1fr) }
+}
 
 /* The chart's rows share these columns, so that a time of day lines up all the way down. */
 .chart-row {

@@ -1,3 +1,4 @@
+import ./views/cage_panel { CagePanel }
 import ./views/cages { Cages }
 import ./views/chart { Chart }
 import ./views/transport { Transport }
@@ -9,6 +10,7 @@ view Page() {
       <Cages/>
       <div class="desk">
         <div class="panel charts"><Chart/></div>
+        <CagePanel/>
       </div>
     </main>
   </div>

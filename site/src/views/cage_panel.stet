@@ -1,0 +1,140 @@
+// The chosen cage: who lives in it, and the controls for its shade and its lamp.
+import widgets/range_slider { Range, Slider }
+import ../keeper
+import ../rules/hours { day_length, length_text, time_text }
+import ../rules/insect { Singer }
+import ../rules/lighting { Lamp, Shade, daily_oil, drawn_shade, open_shade, sunrise, sunset }
+import ./dial { Dial }
+import ./words
+
+pub view CagePanel() {
+  <section class="panel cage-panel cage-{keeper.chosen}" aria-label="The chosen cage">
+    <Portrait singer={keeper.cage.singer}/>
+    <ShadeControls shade={keeper.cage.lighting.shade}/>
+    <LampControls lamp={keeper.cage.lighting.lamp}/>
+  </section>
+}
+
+view Portrait(singer: Singer) {
+  live genes = singer.insect.genes
+
+  <div class="portrait">
+    <header>
+      <div>
+        <h2>{singer.insect.name}</h2>
+        <p>"{words.descent(singer.insect)}, in cage {keeper.chosen + 1}"</p>
+        <p class="effect">{words.effect_of_light(singer.clock.part())}</p>
+      </div>
+      <Dial singer={singer}/>
+    </header>
+    <dl>
+      <dt>"Inner day"</dt>
+      <dd>"{length_text(@genes.period)} " <small>{words.against_our_day(@genes.period)}</small></dd>
+      <dt>"Song"</dt>
+      <dd>"{length_text(@genes.song)} " <small>{words.habit(singer.insect.kind)}</small></dd>
+    </dl>
+  </div>
+}
+
+view ShadeControls(shade: Shade) {
+  var daylight = Range { low: shade.up_at, high: shade.down_at }
+
+  // The slider edits a var of its own, which has to follow any other change to the shade.
+  task follow_shade {
+    restart on shade
+
+    @daylight = Range { low: shade.up_at, high: shade.down_at }
+  }
+
+  <div class="controls" role="group" aria-label="Shade">
+    <header>
+      <h3>"Shade"</h3>
+      <span class="setting">{shade_text(shade)}</span>
+    </header>
+    <Slider
+      aria-label="Daylight"
+      low_label="Shade goes up at"
+      high_label="Shade comes down at"
+      min={sunrise}
+      max={sunset}
+      step={keeper.notch}
+      value={edit @daylight}
+      on.input={keeper.set_shade(Shade { up_at: @daylight.low, down_at: @daylight.high })}
+    />
+    <div class="presets">
+      <button class="small" aria-pressed={shade.is_open()} on.click={keeper.set_shade(open_shade)}>
+        "Leave open"
+      </button>
+      <button
+        class="small"
+        aria-pressed={shade.minutes_up() == 0}
+        on.click={keeper.set_shade(drawn_shade)}
+      >
+        "Keep drawn"
+      </button>
+    </div>
+  </div>
+}
+
+fn shade_text(shade: Shade) -> Text {
+  if shade.minutes_up() == 0 { return "No daylight" }
+  "Daylight {time_text(shade.up_at)}–{time_text(shade.down_at)}"
+}
+
+view LampControls(lamp: Lamp) {
+  <div class="controls" role="group" aria-label="Lamp">
+    <header>
+      <h3>"Lamp"</h3>
+      <span class="setting">{lamp_text(lamp)}</span>
+    </header>
+    <label>
+      "Lit at"
+      <input
+        type="range"
+        min="0"
+        max={day_length - keeper.notch}
+        step={keeper.notch}
+        aria-valuetext={time_text(lamp.lit_at)}
+        value={lamp.lit_at}
+        on.input={keeper.set_lamp(Lamp { ..lamp, lit_at: value })}
+      />
+    </label>
+    <label>
+      "Burns for"
+      <input
+        type="range"
+        min="0"
+        max={daily_oil}
+        step={keeper.notch}
+        aria-valuetext={length_text(lamp.burns_for)}
+        value={lamp.burns_for}
+        on.input={keeper.set_lamp(Lamp { ..lamp, burns_for: value })}
+      />
+    </label>
+    <Oil/>
+  </div>
+}
+
+fn lamp_text(lamp: Lamp) -> Text {
+  if lamp.burns_for == 0 { return "Unlit" }
+  out_at = (lamp.lit_at + lamp.burns_for) % day_length
+  "{time_text(lamp.lit_at)}–{time_text(out_at)}, {length_text(lamp.burns_for)}"
+}
+
+view Oil() {
+  live left = keeper.watch.oil_left()
+
+  <div class="oil" aria-hidden="true">
+    for place, cage in keeper.watch.cages key place {
+      share = F64(cage.lighting.lamp.burns_for) / F64(daily_oil)
+      <span class="cage-{place}" style.width="{share * 100.0}%"></span>
+    }
+  </div>
+  <p class="oil-left">
+    if @left == 0 {
+      "No oil is left. Turn another lamp down to free some."
+    } else {
+      "The lamps share {length_text(daily_oil)} of oil a day, and {length_text(@left)} is left."
+    }
+  </p>
+}

@@ -1,0 +1,60 @@
+import test_tabs { BrowserTab, css, open_tab }
+import ../reading { bars, skip_days, sung }
+
+with test_tabs
+
+fn settings(tab: BrowserTab) -> List<Text> { tab.texts(css(".setting")) }
+
+test "the panel describes the chosen singer and its light" {
+  tab = open_tab("/")
+  expect tab.texts(css(".portrait dd"))
+    == ["24 h 35 35 min longer than ours", "3 h 25 around its noon"]
+  expect settings(tab) == ["No daylight", "Unlit"]
+  expect tab.is_visible("Its daytime: light now doesn't move it.")
+
+  tab.click("Cage 6, Juniper")
+  expect tab.is_visible("Wild katydid, in cage 6")
+  expect tab.texts(css(".portrait dd"))[0] == "23 h 39 21 min shorter than ours"
+  expect settings(tab) == ["No daylight", "20:00–21:30, 1 h 30"]
+  expect tab.is_visible("Early in its night: light now delays it.")
+}
+
+// Left alone, Ember would sing from 919 on day 14. Its night runs from about 22:00 to 10:15.
+test "a lamp early in a singer's night delays it, late advances it, and by day does neither" {
+  (lit_at, start) = each((0, 949), (420, 889), (720, 919))
+  tab = open_tab("/")
+  tab.type("Lit at", "{lit_at}")
+  tab.type("Burns for", "60")
+  skip_days(tab, 2)
+  tab.type("Burns for", "0")
+  skip_days(tab, 1)
+  expect sung(tab, 14, 0) == [(start, start + 205)]
+}
+
+test "the shade lets daylight in between its two thumbs, for the chosen cage alone" {
+  tab = open_tab("/")
+  tab.click("Cage 2, Vesper")
+  tab.type("Shade goes up at", "480")
+  tab.type("Shade comes down at", "630")
+  expect settings(tab)[0] == "Daylight 08:00–10:30"
+  skip_days(tab, 2)
+  expect bars(tab, ".log [data-day='13'] .lit") == [(480, 630)]
+
+  tab.click("Cage 3, Sorrel")
+  expect bars(tab, ".log [data-day='13'] .lit") == [(360, 1080)]
+  expect tab.value("Shade goes up at") == "360"
+  tab.click("Keep drawn")
+  expect settings(tab)[0] == "No daylight" and tab.value("Shade goes up at") == "720"
+  tab.click("Leave open")
+  expect settings(tab)[0] == "Daylight 06:00–18:00"
+}
+
+test "a lamp can't be turned up past the oil that's left" {
+  tab = open_tab("/")
+  expect tab.is_visible("The lamps share 6 h of oil a day, and 4 h 30 is left.")
+  tab.type("Burns for", "360")
+  expect settings(tab)[1] == "21:00–01:30, 4 h 30" and tab.value("Burns for") == "270"
+  tab.type("Burns for", "350")
+  expect tab.value("Burns for") == "270"
+  expect tab.is_visible("No oil is left. Turn another lamp down to free some.")
+}

@@ -1,0 +1,25 @@
+// How the page puts an insect into words.
+import ../rules/clock { Part, Period }
+import ../rules/hours { day_length, length_text }
+import ../rules/insect { Insect, Kind }
+
+pub fn descent(insect: Insect) -> Text {
+  if insect.generation == 0 { return "Wild {insect.kind.name}" }
+  "{insect.kind.title}, generation {insect.generation}"
+}
+
+pub fn against_our_day(period: Period) -> Text {
+  direction = if period > day_length { "longer" } else { "shorter" }
+  "{length_text((period - day_length).abs())} {direction} than ours"
+}
+
+pub table effect_of_light(part: Part) -> Str {
+  :early_night => "Early in its night: light now delays it."
+  :late_night  => "Late in its night: light now advances it."
+  :day         => "Its daytime: light now doesn't move it."
+}
+
+pub table habit(kind: Kind) -> Str {
+  :cicada  => "around its noon"
+  :katydid => "around its midnight, if it's dark"
+}
