@@ -32,6 +32,7 @@ h2 { margin: 0; font-size: 1.15rem; font-weight: 400; color: var(--gold) }
 main { display: grid; gap: 0.9rem; max-width: none; padding: 0 var(--gutter) 3rem }
 .panel { min-width: 0; padding: 0.8rem 1rem 1rem; border-radius: 12px; background: var(--panel) }
 
+.charts { display: grid; align-content: start; gap: 0.7rem }
 .desk { display: grid; grid-template-columns: minmax(0, 1fr) 21.5rem; gap: 0.9rem }
 
 @media (max-width: 60rem) {

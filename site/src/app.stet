@@ -1,6 +1,6 @@
 import ./views/cage_panel { CagePanel }
 import ./views/cages { Cages }
-import ./views/chart { Chart }
+import ./views/chart { Chart, ForecastChart }
 import ./views/transport { Transport }
 
 view Page() {
@@ -9,7 +9,10 @@ view Page() {
     <main>
       <Cages/>
       <div class="desk">
-        <div class="panel charts"><Chart/></div>
+        <div class="panel charts">
+          <Chart/>
+          <ForecastChart/>
+        </div>
         <CagePanel/>
       </div>
     </main>

@@ -32,6 +32,8 @@ view Portrait(singer: Singer) {
       <dd>"{length_text(@genes.period)} " <small>{words.against_our_day(@genes.period)}</small></dd>
       <dt>"Song"</dt>
       <dd>"{length_text(@genes.song)} " <small>{words.habit(singer.insect.kind)}</small></dd>
+      <dt>"Drift"</dt>
+      <dd>{words.drift(keeper.forecast.drifts[keeper.chosen])}</dd>
     </dl>
   </div>
 }

@@ -8,7 +8,7 @@ fn settings(tab: BrowserTab) -> List<Text> { tab.texts(css(".setting")) }
 test "the panel describes the chosen singer and its light" {
   tab = open_tab("/")
   expect tab.texts(css(".portrait dd"))
-    == ["24 h 35 35 min longer than ours", "3 h 25 around its noon"]
+    == ["24 h 35 35 min longer than ours", "3 h 25 around its noon", "35 min later a day"]
   expect settings(tab) == ["No daylight", "Unlit"]
   expect tab.is_visible("Its daytime: light now doesn't move it.")
 
@@ -57,4 +57,21 @@ test "a lamp can't be turned up past the oil that's left" {
   tab.type("Burns for", "350")
   expect tab.value("Burns for") == "270"
   expect tab.is_visible("No oil is left. Turn another lamp down to free some.")
+}
+
+test "the forecast follows a change at once, and then comes true" {
+  tab = open_tab("/")
+  expect bars(tab, ".forecast [data-day='14'] .cage-0") == [(919, 1124)]
+  tab.type("Lit at", "420")
+  tab.type("Burns for", "60")
+  expect bars(tab, ".forecast [data-day='13'] .cage-0") == [(854, 1059)]
+  expect tab.is_visible("5 min later a day")
+
+  tab.type("Burns for", "120")
+  foretold = bars(tab, ".forecast [data-day='21'] .cage-0")
+  total = tab.texts(css(".forecast [data-day='21'] .total"))
+  skip_days(tab, 10)
+  expect sung(tab, 21, 0) == foretold and tab.texts(css(".log [data-day='21'] .total")) == total
+  expect tab.is_visible("Settled into its shift")
+  expect tab.attribute(css(".forecast .chart-row:first-of-type"), "data-day") == "23"
 }

@@ -22,6 +22,11 @@ svg { display: block; width: 100%; height: var(--row-height, 15px); overflow: vi
 .sung { fill: var(--cage); fill-opacity: 0.42; stroke: var(--cage); stroke-opacity: 0.7; transform: translateY(0.14px) scaleY(0.72) }
 .sung.chosen { fill-opacity: 0.95; stroke: none }
 rect { vector-effect: non-scaling-stroke }
+.forecast { --row-height: 12px }
+.forecast .sung { fill-opacity: 0.1; stroke-opacity: 0.55 }
+.forecast .sung.chosen { fill-opacity: 0.3; stroke: var(--cage); stroke-opacity: 1 }
+.forecast small { color: var(--muted-foreground) }
+
 .now { stroke: white; stroke-width: 2; vector-effect: non-scaling-stroke }
 
 @media (max-width: 40rem) {

@@ -31,6 +31,17 @@ pub view Chart() {
   </section>
 }
 
+// The days to come are kept apart from the chart and drawn hollow, since they haven't been sung.
+pub view ForecastChart() {
+  <section class="forecast" aria-label="Forecast">
+    <header>
+      <h2>"Forecast"</h2>
+      <small>"if you change nothing"</small>
+    </header>
+    for day in keeper.forecast.days key day.number { <DayRow day={day} until={day_length}/> }
+  </section>
+}
+
 view Hours() {
   <div class="chart-row hours" aria-hidden="true">
     <span>"Day"</span>
@@ -42,7 +53,7 @@ view Hours() {
 }
 
 // Only the minutes before `until` have happened.
-pub view DayRow(day: Day, until: Int) {
+view DayRow(day: Day, until: Int) {
   live silence = day.silence(until: until)
   live song = until - @silence.total()
   live is_today = until < day_length
@@ -60,7 +71,7 @@ pub view DayRow(day: Day, until: Int) {
 }
 
 // The chosen cage is drawn last, so that nothing hides it.
-pub view Songs(day: Day) {
+view Songs(day: Day) {
   for step in 1..=cage_count {
     place = (keeper.chosen + step) % cage_count
     <g class="sung cage-{place}" class.chosen={place == keeper.chosen}>
@@ -69,7 +80,7 @@ pub view Songs(day: Day) {
   }
 }
 
-pub view Bars(track: Track) {
+view Bars(track: Track) {
   for stretch in track.stretches key stretch.from {
     <rect x={stretch.from} width={stretch.length()} height="1"/>
   }

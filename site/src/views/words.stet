@@ -23,3 +23,8 @@ pub table habit(kind: Kind) -> Str {
   :cicada  => "around its noon"
   :katydid => "around its midnight, if it's dark"
 }
+
+pub fn drift(minutes: Int) -> Text {
+  if minutes == 0 { return "Settled into its shift" }
+  "{length_text(minutes.abs())} {if minutes > 0 { "later" } else { "earlier" }} a day"
+}

@@ -1,0 +1,18 @@
+import ./lighting { Lamp, Shade }
+import ./opening { opening_watch }
+import ./samples { dark_cage, insect, pass_days }
+
+test "in the dark, a clock drifts by what its period differs from our day" {
+  period = each(1350, 1439, 1441, 1530)
+  cage = dark_cage(insect(:cicada, period), each(0, 10, 700, 1345))
+  expect Forecast(Watch([cage; cage_count])).drifts[0] == period - 1440
+}
+
+test "a forecast comes true if nothing is changed" {
+  var watch = opening_watch()
+  watch.set_lamp(0, Lamp { lit_at: 1400, burns_for: 200 })
+  watch.set_shade(1, Shade { up_at: 400, down_at: 500 })
+  forecast = Forecast(watch)
+  pass_days(edit watch, 10)
+  expect forecast.days == watch.past[12..21]
+}
