@@ -1,6 +1,9 @@
+import widgets/toasts
+import ./keeper
 import ./views/cage_panel { CagePanel }
 import ./views/cages { Cages }
 import ./views/chart { Chart, ForecastChart }
+import ./views/lamp_rail { LampRail }
 import ./views/transport { Transport }
 
 view Page() {
@@ -11,10 +14,12 @@ view Page() {
       <div class="desk">
         <div class="panel charts">
           <Chart/>
+          <LampRail key={keeper.chosen}/>
           <ForecastChart/>
         </div>
         <CagePanel/>
       </div>
     </main>
+    <toasts.ToastList/>
   </div>
 }

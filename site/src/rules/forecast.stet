@@ -1,7 +1,8 @@
 // What the coming days would hold if the keeper changed nothing. It runs a copy of the real watch.
-import ./clock { Clock }
-import ./hours { day_length }
+import ./clock { Clock, Part }
+import ./hours { Minute, day_length }
 import ./logbook { Day, cage_count }
+import ./track { Track }
 import ./watch { Watch, latest }
 
 pub const days_ahead = 9
@@ -32,4 +33,12 @@ fn minutes_lost(before: Clock, after: Clock) -> Int {
   half = before.cycle() / 2
   seconds = (before.phase - after.phase + half).floor_mod(before.cycle()) - half
   (seconds + 30).floor_div(60)
+}
+
+// The times in the next 24 hours that a clock would spend in one part of its day, in the dark.
+pub fn coming_hours(clock: Clock, now: Minute, part: Part) -> Track {
+  Track.of(minute => {
+    wait = (minute - now).floor_mod(day_length)
+    Clock { ..clock, phase: (clock.phase + wait * 60) % clock.cycle() }.part() == part
+  })
 }

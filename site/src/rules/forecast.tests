@@ -1,6 +1,6 @@
 import ./lighting { Lamp, Shade }
 import ./opening { opening_watch }
-import ./samples { dark_cage, insect, pass_days }
+import ./samples { dark_cage, ends, insect, pass_days }
 
 test "in the dark, a clock drifts by what its period differs from our day" {
   period = each(1350, 1439, 1441, 1530)
@@ -15,4 +15,10 @@ test "a forecast comes true if nothing is changed" {
   forecast = Forecast(watch)
   pass_days(edit watch, 10)
   expect forecast.days == watch.past[12..21]
+}
+
+test "a night that begins this evening runs on into the morning" {
+  an_hour_before_dusk = Clock { period: 1480, phase: 1420 * 60 }
+  expect ends(coming_hours(an_hour_before_dusk, 1200, :early_night)) == [(0, 190), (1260, 1440)]
+  expect ends(coming_hours(an_hour_before_dusk, 1200, :late_night)) == [(190, 560)]
 }

@@ -1,5 +1,6 @@
 // The light that reaches a cage, from the window and from the cage's own lamp.
 import ./hours { Minute, day_length, hour }
+import ./track { Track }
 
 pub const sunrise = 6 * hour
 pub const sunset = 18 * hour
@@ -17,6 +18,8 @@ pub const drawn_shade = Shade { up_at: 12 * hour, down_at: 12 * hour }
 
 pub fn Shade.is_up(self, minute: Minute) -> Bool { @up_at <= minute < @down_at }
 
+pub fn Shade.hours_up(self) -> Track { Track.of(minute => @is_up(minute)) }
+
 pub fn Shade.is_open(self) -> Bool { self == open_shade }
 
 pub fn Shade.minutes_up(self) -> Int { @down_at - @up_at }
@@ -31,6 +34,8 @@ pub fn Lamp.is_burning(self, minute: Minute) -> Bool {
   out_at = @lit_at + @burns_for
   @lit_at <= minute < out_at or minute + day_length < out_at
 }
+
+pub fn Lamp.hours_burning(self) -> Track { Track.of(minute => @is_burning(minute)) }
 
 pub data Lighting { shade: Shade, lamp: Lamp }
 

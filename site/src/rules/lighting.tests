@@ -11,10 +11,5 @@ test "daylight gets in only while the shade is up, and a lamp burns on past midn
 }
 
 test "a lamp burns for as long as it's set to" (lamp: Lamp) {
-  var burned = 0
-  for minute in 0..day_length {
-    if lamp.is_burning(minute) { burned += 1 }
-  }
-
-  expect burned == lamp.burns_for
+  expect lamp.hours_burning().total() == lamp.burns_for
 }

@@ -15,7 +15,9 @@ dd { margin: 0 }
 .presets { display: grid; grid-template-columns: 1fr 1fr; gap: 0.5rem }
 .presets [aria-pressed="true"] { border-color: var(--gold); color: var(--gold) }
 
-label { grid-template-columns: 4.4rem 1fr; align-items: center; gap: 0.5rem; font-size: inherit; font-weight: 400; color: var(--muted-foreground) }
+label { display: flex; white-space: nowrap; align-items: center; gap: 0.5rem; font-size: inherit; font-weight: 400; color: var(--muted-foreground) }
+
+label input { width: calc(100% - 4.9rem); margin-left: auto }
 
 .oil { display: flex; height: 6px; margin-top: 0.2rem; overflow: hidden; border-radius: 3px; background: var(--hush) }
 .oil span { background: var(--cage) }

@@ -1,0 +1,97 @@
+// A rail under the chart, which shows the chosen singer's night and lets a lamp be dragged into it.
+import widgets/toasts
+import ../keeper
+import ../rules/clock { Part }
+import ../rules/forecast { coming_hours }
+import ../rules/hours { day_length, hour }
+import ../rules/lighting { Lamp }
+import ../rules/track { Track }
+
+// `offset` is how many minutes into its burning the lamp was taken hold of.
+data Grip { pointer: Int, offset: Int, before: Lamp }
+
+pub view LampRail() {
+  var grip: Grip? = none
+  live lighting = keeper.cage.lighting
+  live name = keeper.cage.singer.insect.name
+
+  fn grab(event: PointerEvent) {
+    if event.button != 0 or @grip is not none { return }
+    before = @lighting.lamp
+    if before.burns_for == 0 { keeper.set_lamp(Lamp { ..before, burns_for: hour }) }
+
+    lamp = @lighting.lamp
+    if lamp.burns_for == 0 {
+      toasts.show("No oil is left for this lamp. Turn another one down first.")
+      return
+    }
+
+    into_burning = (minute_under(event) - lamp.lit_at).floor_mod(day_length)
+    is_on_lamp = into_burning < before.burns_for
+    offset = if is_on_lamp { into_burning } else { lamp.burns_for / 2 }
+    @grip = Grip { pointer: event.id, offset, before }
+    drag(event)
+  }
+
+  fn drag(event: PointerEvent) {
+    held = @grip else return
+    if held.pointer != event.id { return }
+    lit_at = nearest_notch(minute_under(event) - held.offset).floor_mod(day_length)
+    if lit_at != @lighting.lamp.lit_at { keeper.set_lamp(Lamp { ..@lighting.lamp, lit_at }) }
+  }
+
+  // The browser cancels a touch that turns out to be a scroll, which shouldn't move the lamp.
+  fn let_go(event: PointerEvent, is_canceled: Bool) {
+    held = @grip else return
+    if held.pointer != event.id { return }
+    if is_canceled { keeper.set_lamp(held.before) }
+    @grip = none
+  }
+
+  <section class="lamp-rail cage-{keeper.chosen}" aria-label="{@name}'s night">
+    <header>
+      <h2>"{@name}'s night"</h2>
+      <small>"Press or drag to hang the lamp where light delays or advances its clock."</small>
+    </header>
+    <div class="chart-row">
+      <span></span>
+      <div
+        class="rail"
+        class.held={@grip is not none}
+        on.pointerdown={grab(event)}
+        on.pointermove={drag(event)}
+        on.pointerup={let_go(event, false)}
+        on.pointercancel={let_go(event, true)}
+      >
+        <Spans class="early" track={hours_of(:early_night)} label="delays →"/>
+        <Spans class="late" track={hours_of(:late_night)} label="← advances"/>
+        <Spans class="daylight" track={@lighting.shade.hours_up()}/>
+        <Spans class="lamp" track={@lighting.lamp.hours_burning()}/>
+      </div>
+    </div>
+  </section>
+}
+
+view Spans(track: Track, label: Str = "", ...div) {
+  <div ...>
+    for index, stretch in track.stretches key index {
+      <span style.left="{percent(stretch.from)}%" style.width="{percent(stretch.length())}%">
+        if stretch.length() >= 3 * hour { {label} }
+      </span>
+    }
+  </div>
+}
+
+fn hours_of(part: Part) -> Track {
+  coming_hours(keeper.cage.singer.clock, keeper.watch.minute, part)
+}
+
+fn percent(minutes: Int) -> F64 { F64(minutes) * 100.0 / F64(day_length) }
+
+fn minute_under(event: PointerEvent) -> Int {
+  (event.x / event.width * F64(day_length)).round().to_int_clamped(0, day_length)
+}
+
+fn nearest_notch(minute: Int) -> Int {
+  (minute + keeper.notch / 2).floor_div(keeper.notch) * keeper.notch
+}

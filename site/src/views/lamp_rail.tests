@@ -1,0 +1,78 @@
+import test_tabs { BrowserTab, css, open_blank_tab, open_tab }
+
+with test_tabs
+
+const rail = ".rail"
+
+fn x_of(tab: BrowserTab, hours: F64) -> F64 { tab.bounding_box(css(rail)).width * hours / 24.0 }
+
+fn lamp(tab: BrowserTab) -> Text { tab.texts(css(".setting"))[1] }
+
+fn press_at(tab: BrowserTab, hours: F64) {
+  tab.point_at(css(rail), x_of(tab, hours), 15.0)
+  tab.pointer_down()
+}
+
+// Where something on the rail starts and ends, to the nearest ten minutes.
+fn spans(tab: BrowserTab, class: Str) -> List<(Int, Int)> {
+  whole = tab.bounding_box(css(rail))
+  target = css("{rail} .{class} span")
+  if tab.count(target) == 0 { return [] }
+  tab.bounding_boxes(target).map(
+    box => (
+      ((box.x - whole.x) / whole.width * 144.0).round().to_int_clamped(0, 144) * 10,
+      ((box.x + box.width - whole.x) / whole.width * 144.0).round().to_int_clamped(0, 144) * 10,
+    )
+  )
+}
+
+// Ember's thirteenth dusk is 12 × 1475 − 540 minutes after day 1 began, at 22:00 on day 12.
+test "the rail shows the two halves of the chosen singer's night, and its light" {
+  tab = open_tab("/")
+  expect spans(tab, "early") == [(0, 250), (1320, 1440)]
+  expect spans(tab, "late") == [(250, 620)]
+  tab.click("Cage 6, Juniper")
+  expect spans(tab, "lamp") == [(1200, 1290)] and spans(tab, "daylight") == []
+  tab.click("Cage 2, Vesper")
+  expect spans(tab, "lamp") == [] and spans(tab, "daylight") == [(360, 1080)]
+}
+
+test "a press lights the lamp for an hour, and it follows the pointer until it's let go" {
+  tab = open_tab("/")
+  press_at(tab, 7.0)
+  expect lamp(tab) == "06:30–07:30, 1 h"
+  tab.point_at(css(rail), x_of(tab, 0.2), 15.0)
+  tab.pointer_up()
+  tab.point_at(css(rail), x_of(tab, 12.0), 15.0)
+  expect lamp(tab) == "23:40–00:40, 1 h"
+  expect spans(tab, "lamp") == [(0, 40), (1420, 1440)]
+}
+
+test "a lamp that's taken by one end doesn't jump" {
+  tab = open_tab("/")
+  tab.click("Cage 6, Juniper")
+  press_at(tab, 20.1)
+  expect lamp(tab) == "20:00–21:30, 1 h 30"
+  tab.point_at(css(rail), x_of(tab, 18.1), 15.0)
+  expect lamp(tab) == "18:00–19:30, 1 h 30"
+}
+
+test "a touch that's canceled puts the lamp back" {
+  tab = open_blank_tab()
+  tab.add_touch_screen()
+  tab.visit("/")
+  tab.finger_down(css(rail), x_of(tab, 7.0), 15.0)
+  expect lamp(tab) == "06:30–07:30, 1 h"
+  tab.cancel_touch()
+  expect lamp(tab) == "Unlit"
+}
+
+test "a press with no oil left says so" {
+  tab = open_tab("/")
+  tab.type("Burns for", "360")
+  tab.click("Cage 2, Vesper")
+  press_at(tab, 7.0)
+  tab.pointer_up()
+  expect lamp(tab) == "Unlit"
+  expect tab.is_visible("No oil is left for this lamp. Turn another one down first.")
+}
