@@ -1,10 +1,13 @@
 import widgets/toasts
 import ./keeper
+import ./sound/speaker { Speaker, WebSpeaker }
 import ./views/cage_panel { CagePanel }
 import ./views/cages { Cages }
 import ./views/chart { Chart, ForecastChart }
 import ./views/lamp_rail { LampRail }
 import ./views/transport { Transport }
+
+with Speaker = WebSpeaker {}
 
 view Page() {
   <div class="page dark">

@@ -1,7 +1,8 @@
 import test_tabs { css, open_tab, wait }
 import ./reading { bars, skip_days, sung, time_shown }
+import ./sound/quiet { QuietSpeaker }
 
-with test_tabs
+with test_tabs, Speaker = QuietSpeaker {}
 
 test "a day takes a minute, and time stands still during a pause" {
   tab = open_tab("/")

@@ -1,6 +1,8 @@
-// Makes time pass, at the pace that the keeper has chosen.
+// Makes time pass at the pace that the keeper has chosen, and plays whoever is singing.
 import ./keeper
 import ./rules/hours { day_length }
+import ./rules/watch { Watch }
+import ./sound/speaker { Speaker, Voice }
 
 pub table Pace | days_a_minute: Int {
   listen       | 1
@@ -15,8 +17,16 @@ const longest_gap = 2s
 
 pub var is_playing = false
 pub var pace = Pace.listen
+pub var is_muted = false
 
-pub fn toggle() { @is_playing = not @is_playing }
+live heard = if @is_playing and not @is_muted { voices(keeper.watch) } else { [] }
+
+pub fn toggle() {
+  Speaker.wake()
+  @is_playing = not @is_playing
+}
+
+pub fn toggle_mute() { @is_muted = not @is_muted }
 
 pub fn set_pace(chosen: Pace) { @pace = chosen }
 
@@ -38,4 +48,22 @@ task keep_time {
     keeper.pass_minutes(earned / ms_per_minute)
     earned %= ms_per_minute
   }
+}
+
+task sound_the_singers {
+  restart on @heard
+
+  Speaker.play(@heard)
+}
+
+fn voices(watch: Watch) -> List<Voice> {
+  var singing = List<Voice>()
+  for place, cage in watch.cages {
+    insect = cage.singer.insect
+    if cage.sings(watch.minute) {
+      singing.push(Voice { place, kind: insect.kind, note: insect.genes.note })
+    }
+  }
+
+  singing
 }

@@ -38,5 +38,13 @@ pub view Transport() {
       <Icon name={icons.skip_forward}/>
       <span class="wide-only">"Skip to midnight"</span>
     </button>
+    <button
+      class="ghost icon"
+      aria-label="Mute"
+      aria-pressed={playback.is_muted}
+      on.click={playback.toggle_mute()}
+    >
+      <Icon name={if playback.is_muted { icons.volume_x } else { icons.volume_2 }}/>
+    </button>
   </header>
 }

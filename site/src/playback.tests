@@ -1,0 +1,41 @@
+import test_tabs { open_tab, wait }
+import ./reading { sung }
+import ./sound/quiet { QuietSpeaker }
+
+with test_tabs, Speaker = QuietSpeaker {}
+
+fn voices_now() -> List<Voice> { Speaker.play.calls.last()?.args.voices else [] }
+
+test "nothing is heard before Listen, during a pause, or while muted" {
+  vesper = Voice { place: 1, kind: :katydid, note: 5 }
+  tab = open_tab("/")
+  expect voices_now() == []
+  tab.click("Listen")
+  expect voices_now() == [vesper] and Speaker.wake.calls.size == 1
+  tab.click("Mute")
+  expect voices_now() == []
+  tab.click("Mute")
+  expect voices_now() == [vesper]
+  tab.click("Pause")
+  expect voices_now() == []
+}
+
+test "through a whole day, the cages that are heard are the ones that the chart marks" {
+  tab = open_tab("/")
+  tab.click("Skip to midnight")
+  tab.click("Listen")
+  var recording = List<List<Int>>()
+  for _ in 0..60 {
+    recording.push(voices_now().map(voice => Int(voice.place)))
+    wait(1s)
+  }
+
+  marked = List.filled_by(6, place => sung(tab, 13, place))
+  for second, places in recording {
+    expect places == [0, 1, 2, 3, 4, 5].filter(place => {
+      marked[place].any(((from, to)) => from <= second * 24 < to)
+    })
+  }
+
+  expect recording.any(places => places.size == 2) and recording.any(places => places.is_empty())
+}
