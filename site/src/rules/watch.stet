@@ -1,7 +1,7 @@
 // The six cages as time passes, and the logbook of what they sang.
 import ./hours { Minute, day_length }
-import ./insect { Singer }
-import ./lighting { Lamp, Lighting, Shade, daily_oil }
+import ./insect { Insect, Singer }
+import ./lighting { Lamp, Lighting, Shade, daily_oil, sunset }
 import ./logbook { Day, Entry, cage_count }
 
 pub const days_kept = 56
@@ -103,7 +103,8 @@ pub fn Watch.oil_left(self) -> Int { daily_oil - oil_burned(@cages) }
 
 pub fn Watch.set_shade(edit self, place: Place, shade: Shade) {
   claim @cages[place].lighting == Lighting { shade, lamp: old @cages[place].lighting.lamp }
-  claim @differs_only_in_lighting(old self, place)
+  claim @cages[place].singer == old @cages[place].singer
+  claim @differs_only_in_cage(old self, place)
 
   @cages[place].lighting.shade = shade
 }
@@ -114,15 +115,24 @@ pub fn Watch.set_lamp(edit self, place: Place, lamp: Lamp) {
   claim @cages[place].lighting.lamp.lit_at == lamp.lit_at
   claim @cages[place].lighting.lamp.burns_for == fuel
   claim @cages[place].lighting.shade == old @cages[place].lighting.shade
-  claim @differs_only_in_lighting(old self, place)
+  claim @cages[place].singer == old @cages[place].singer
+  claim @differs_only_in_cage(old self, place)
 
   most = @cages[place].lighting.lamp.burns_for + @oil_left()
   @cages[place].lighting.lamp = Lamp { lit_at: lamp.lit_at, burns_for: min(lamp.burns_for, most) }
 }
 
-// The keeper can't touch a clock, or the logbook, except by way of the light.
-spec fn Watch.differs_only_in_lighting(self, before: Watch, place: Place) -> Bool {
+// The cage's last singer goes free. The newcomer grew up by the window, so its dusk is at sunset.
+pub fn Watch.move_in(edit self, place: Place, insect: Insect) {
+  claim @cages[place].singer.insect == insect
+  claim @cages[place].lighting == old @cages[place].lighting
+  claim @differs_only_in_cage(old self, place)
+
+  @cages[place].singer = Singer(insect, @minute - sunset)
+}
+
+// Nothing that the keeper does to one cage touches another, or the logbook.
+spec fn Watch.differs_only_in_cage(self, before: Watch, place: Place) -> Bool {
   identical(self, Watch { ..before, cages: @cages })
-    and @cages[place].singer == before.cages[place].singer
     and every other in 0..cage_count { other == place or @cages[other] == before.cages[other] }
 }

@@ -64,3 +64,13 @@ test "the logbook keeps the last eight weeks" {
   pass_days(edit watch, 58)
   expect watch.past.size == 56 and watch.past[0].number == 3 and watch.today.number == 59
 }
+
+test "a newcomer's clock starts out on the garden's time" {
+  var watch = six_of(dark_cage(insect(:cicada, 1400)))
+  for _ in 0..600 { watch.pass_minute() }
+  watch.move_in(2, insect(:katydid, 1480))
+  pass_days(edit watch, 2)
+
+  // Its dusk is at 18:00, and it sings 270 minutes after that.
+  expect ends(watch.past[0].entries[2].sung) == [(1350, 1440)]
+}

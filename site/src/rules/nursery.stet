@@ -1,0 +1,66 @@
+// A tray for each kind, where a clutch of eggs hatches and its nymphs wait for a cage.
+import random
+import ./heredity { Luck, inherit, prospects, wild_genes }
+import ./insect { Insect, Kind }
+import ./names { name_number }
+
+pub const clutch_size = 4
+
+// Eggs hatch at the second midnight after they're laid.
+pub const days_to_hatch = 2
+
+// Eggs from the garden have no known parents. A tray with no young in it is empty.
+pub data Clutch { parents: List<Text> = [], young: List<Insect> = [], hatches_on: Int = 0 }
+
+pub fn Clutch.has_hatched(self, today: Int) -> Bool { today >= @hatches_on }
+
+pub data Nursery { cicadas: Clutch = Clutch {}, katydids: Clutch = Clutch {}, named: Size = 0 }
+
+pub fn Nursery.tray(self, kind: Kind) -> edit Clutch {
+  if kind == :cicada { @cicadas } else { @katydids }
+}
+
+// The new clutch takes the place of whatever was in its tray.
+pub fn Nursery.pair(edit self, one: Insect, other: Insect, today: Int, seed: Int) {
+  require one.kind == other.kind
+  claim @tray(one.kind).young.size == clutch_size
+  claim every child in @tray(one.kind).young { is_child_of(child, one, other) }
+
+  generation = max(one.generation, other.generation) + 1
+  var rng = random.new(seed), young = List<Insect>()
+  for _ in 0..clutch_size {
+    invariant every child in young { is_child_of(child, one, other) }
+
+    genes = inherit(one.genes, other.genes, Luck.draw(edit rng))
+    young.push(Insect { name: @next_name(), kind: one.kind, genes, generation })
+  }
+
+  edit tray = @tray(one.kind)
+  tray = Clutch { parents: [one.name, other.name], young, hatches_on: today + days_to_hatch }
+}
+
+spec fn is_child_of(child: Insect, one: Insect, other: Insect) -> Bool {
+  child.kind == one.kind and prospects(one.genes, other.genes).allow(child.genes)
+}
+
+pub fn Nursery.gather(edit self, kind: Kind, today: Int, seed: Int) {
+  var rng = random.new(seed), young = List<Insect>()
+  for _ in 0..clutch_size {
+    young.push(Insect { name: @next_name(), kind, genes: wild_genes(edit rng) })
+  }
+
+  edit tray = @tray(kind)
+  tray = Clutch { young, hatches_on: today + days_to_hatch }
+}
+
+fn Nursery.next_name(edit self) -> Text {
+  @named += 1
+  name_number(@named - 1)
+}
+
+// Returns none if there's no such nymph, or it's still an egg.
+pub fn Nursery.take_out(edit self, kind: Kind, name: Str, today: Int) -> Insect? {
+  edit tray = @tray(kind)
+  if not tray.has_hatched(today) { return none }
+  tray.young.remove(try tray.young.find_where(nymph => nymph.name == name))
+}

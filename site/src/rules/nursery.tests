@@ -1,0 +1,26 @@
+import ./samples { insect }
+
+test "a nymph can be taken out once, and not before it has hatched" {
+  var nursery = Nursery {}
+  nursery.pair(Insect { ..insect(:katydid, 1400), generation: 2 }, insect(:katydid, 1470), 10, 1)
+  expect nursery.take_out(:katydid, "Wick", 11) is none
+  expect nursery.take_out(:cicada, "Wick", 12) is none
+  expect nursery.take_out(:katydid, "Wick", 12)?.generation == 3
+  expect nursery.take_out(:katydid, "Wick", 12) is none
+  expect nursery.katydids.young.map(nymph => nymph.name) == ["Bramble", "Fennel", "Clover"]
+}
+
+test "a new clutch replaces only the one of its own kind" {
+  var nursery = Nursery {}
+  nursery.gather(:cicada, 1, 1)
+  nursery.gather(:katydid, 1, 2)
+  nursery.gather(:cicada, 5, 3)
+  expect nursery.cicadas.young[0].name == "Thistle" and nursery.cicadas.hatches_on == 7
+  expect nursery.katydids.young[0].name == "Dusk" and nursery.katydids.hatches_on == 3
+}
+
+test "six wild songs are too short to fill a day" (seed: Int) {
+  var nursery = Nursery {}
+  nursery.gather(:cicada, 1, seed)
+  expect nursery.cicadas.young.all(nymph => 6 * nymph.genes.song < 1440 and nymph.generation == 0)
+}
