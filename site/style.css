@@ -16,6 +16,15 @@
   background: var(--night);
 }
 
+.page {
+  --popover: #1d273d;
+  --card: #1d273d;
+  --secondary: #26324c;
+  --muted: #1d273d;
+  --accent: #2c3a58;
+  --muted-foreground: #a3aec2;
+}
+
 body { background: var(--night) }
 
 /* Each cage has one color, wherever it appears. */

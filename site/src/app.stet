@@ -5,6 +5,7 @@ import ./views/cage_panel { CagePanel }
 import ./views/cages { Cages }
 import ./views/chart { Chart, ForecastChart }
 import ./views/lamp_rail { LampRail }
+import ./views/nursery { Trays }
 import ./views/transport { Transport }
 
 with Speaker = WebSpeaker {}
@@ -22,6 +23,7 @@ view Page() {
         </div>
         <CagePanel/>
       </div>
+      <Trays/>
     </main>
     <toasts.ToastList/>
   </div>

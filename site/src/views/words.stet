@@ -2,6 +2,7 @@
 import ../rules/clock { Part, Period }
 import ../rules/hours { day_length, length_text }
 import ../rules/insect { Insect, Kind }
+import ../rules/nursery { Clutch }
 
 pub fn descent(insect: Insect) -> Text {
   if insect.generation == 0 { return "Wild {insect.kind.name}" }
@@ -27,4 +28,8 @@ pub table habit(kind: Kind) -> Str {
 pub fn drift(minutes: Int) -> Text {
   if minutes == 0 { return "Settled into its shift" }
   "{length_text(minutes.abs())} {if minutes > 0 { "later" } else { "earlier" }} a day"
+}
+
+pub fn origin(clutch: Clutch) -> Text {
+  if clutch.parents.is_empty() { "from the garden" } else { "of {clutch.parents.join(" and ")}" }
 }

@@ -1,0 +1,30 @@
+.trays { display: grid; grid-template-columns: repeat(auto-fit, minmax(min(100%, 26rem), 1fr)); gap: 0.9rem; scroll-margin-top: 7rem }
+.tray { display: flex; flex-direction: column; gap: 0.6rem; font-size: 0.85rem }
+.cicada-tray { --cage: #d8b27a }
+.katydid-tray { --cage: #a5cf86 }
+p { margin: 0; color: var(--muted-foreground) }
+b { font: 1rem var(--font-heading); color: var(--cage) }
+
+.mates { display: grid; grid-template-columns: repeat(auto-fill, minmax(9.5rem, 1fr)); gap: 0.5rem }
+.mate { display: flex; align-items: center; gap: 0.6rem; padding: 0.4rem 0.6rem; border: 1px solid #ffffff1f; border-radius: 8px; cursor: pointer }
+.mate:has(:checked) { border-color: var(--cage); background: color-mix(in srgb, var(--cage) 12%, transparent) }
+
+.traits { display: grid; font-size: 0.75rem; font-weight: 400; line-height: 1.35; color: var(--muted-foreground); white-space: nowrap }
+.traits span span { color: var(--foreground) }
+.swap { display: grid; padding: 0.25rem 0.2rem }
+.swap .traits { display: flex; gap: 0.8rem }
+
+.clutch { display: grid; flex: 1; align-content: center; gap: 0.5rem; min-height: 6rem; padding: 0.7rem; border-radius: 8px; outline: none; background: var(--hush); text-align: center }
+.news { font-size: 0.78rem }
+
+.eggs { display: flex; justify-content: center; gap: 0.6rem }
+.eggs span { width: 1.1rem; height: 2rem; border-radius: 55% 55% 48% 48% / 62% 62% 40% 40%; background: radial-gradient(circle at 35% 30%, #fffbea, var(--cage)); rotate: -12deg }
+.eggs span:nth-child(even) { rotate: 9deg }
+
+.nymphs { display: grid; grid-template-columns: repeat(4, 1fr); gap: 0.8rem 0.5rem; margin: 0; padding: 0; list-style: none }
+.nymphs li { display: grid; justify-items: center; gap: 0.2rem; margin: 0 }
+.nymphs svg { width: 3.8rem }
+
+@media (max-width: 30rem) {
+  .nymphs { grid-template-columns: repeat(2, 1fr) }
+}

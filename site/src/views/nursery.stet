@@ -1,0 +1,133 @@
+// The nursery, where the keeper chooses mates and gives their young a cage.
+import widgets/menus { Menu, MenuItem }
+import ../keeper
+import ../rules/heredity { prospects }
+import ../rules/hours { length_text }
+import ../rules/insect { Genes, Insect, Kind }
+import ../rules/nursery { Clutch }
+import ./insects { InsectFigure }
+import ./words
+
+pub view Trays() {
+  <div class="trays" id="nursery">
+    for kind in Kind.all { <Tray kind={kind}/> }
+  </div>
+}
+
+view Tray(kind: Kind) {
+  // Mates are remembered by name, so one that's set free doesn't pass its tick to a newcomer.
+  var ticked = List<Text>()
+  live adults = keeper.insects.filter(insect => insect.kind == kind)
+  live mates = @adults.filter(insect => @ticked.has(insect.name))
+  live clutch = keeper.nursery.tray(kind)
+  live has_eggs = not @clutch.has_hatched(keeper.today)
+
+  fn toggle(name: Str) {
+    @ticked.retain(other => @mates.any(mate => mate.name == other))
+    if @ticked.find(name) is some(index) {
+      _ = @ticked.remove(index)
+      return
+    }
+
+    if @ticked.size == 2 { _ = @ticked.remove(0) }
+    @ticked.push(name)
+  }
+
+  <section class="panel tray {kind.name}-tray" aria-label="{kind.title} nursery">
+    <h2>"{kind.title} nursery"</h2>
+    <div class="mates" role="group" aria-label="Mates">
+      for place, insect in keeper.insects key place {
+        if insect.kind != kind { continue }
+        <label class="mate cage-{place}">
+          <input
+            type="checkbox"
+            aria-label="Mate {insect.name}"
+            checked={@ticked.has(insect.name)}
+            on.change={toggle(insect.name)}
+          />
+          <span><b>{insect.name}</b><Traits genes={insect.genes}/></span>
+        </label>
+      }
+    </div>
+    <p class="prospects" role="status">{prospects_text(@mates, @adults.size, kind)}</p>
+    <div class="row">
+      <button
+        class="small"
+        class.primary={@mates.size == 2}
+        disabled={@has_eggs or @mates.size < 2}
+        on.click={if @mates is [one, other] { keeper.pair(one, other) }}
+      >
+        "Pair the {kind.name}s"
+      </button>
+      <button class="small ghost" disabled={@has_eggs} on.click={keeper.gather(kind)}>
+        "Gather wild {kind.name} eggs"
+      </button>
+    </div>
+    <div class="clutch" tabindex="-1">
+      if @clutch.young.is_empty() {
+        <p class="vacant">"The tray is empty."</p>
+      } else if @has_eggs {
+        <Eggs clutch={@clutch}/>
+      } else {
+        <Nymphs clutch={@clutch}/>
+      }
+    </div>
+  </section>
+}
+
+fn prospects_text(mates: [Insect], adult_count: Int, kind: Kind) -> Text {
+  if adult_count < 2 {
+    return "A pair needs two caged {kind.name}s. Gather wild eggs for more."
+  }
+
+  [one, other] = mates else return "Choose two mates. Their young take after both, give or take."
+  range = prospects(one.genes, other.genes)
+  "Their young will have inner days of {length_text(range.least.period)} to "
+    + "{length_text(range.most.period)}, and songs of {length_text(range.least.song)} to "
+    + "{length_text(range.most.song)}."
+}
+
+view Traits(genes: Genes) {
+  <span class="traits">
+    <span>"day " <span>{length_text(genes.period)}</span></span>
+    " "
+    <span>"song " <span>{length_text(genes.song)}</span></span>
+  </span>
+}
+
+view Eggs(clutch: Clutch) {
+  live when = if clutch.hatches_on == keeper.today + 1 { "tonight" } else { "tomorrow night" }
+
+  <div class="eggs" aria-hidden="true">
+    for egg in clutch.young key egg.name { <span></span> }
+  </div>
+  <p class="news">"Eggs {words.origin(clutch)}, which hatch at midnight {@when}."</p>
+}
+
+view Nymphs(clutch: Clutch) {
+  <ul class="nymphs">
+    for nymph in clutch.young key nymph.name {
+      <li>
+        <svg viewBox="-48 -54 96 88" aria-hidden="true"><InsectFigure kind={nymph.kind}/></svg>
+        <b>{nymph.name}</b>
+        <Traits genes={nymph.genes}/>
+        <CageMenu nymph={nymph}/>
+      </li>
+    }
+  </ul>
+  <p class="news">"Nymphs {words.origin(clutch)}. A new clutch sets any that are left free."</p>
+}
+
+view CageMenu(nymph: Insect) {
+  <Menu class="small" aria-label="Move {nymph.name} in">
+    view label() { "Move in…" }
+    for place, insect in keeper.insects key place {
+      <MenuItem aria-label="Replace {insect.name}" on.click={keeper.move_in(nymph, place)}>
+        <span class="swap cage-{place}">
+          <span>"Replace " <b>{insect.name}</b> " the {insect.kind.name}"</span>
+          <Traits genes={insect.genes}/>
+        </span>
+      </MenuItem>
+    }
+  </Menu>
+}
