@@ -30,3 +30,15 @@ pub fn Day.silence(self, until: Int = day_length) -> Track {
 
   Track.of(minute => minute < until and not @has_song(minute))
 }
+
+pub fn Day.is_unbroken(self) -> Bool {
+  claim result == every minute in 0..day_length { @has_song(minute) }
+
+  for minute in 0..day_length {
+    if not @has_song(minute) { return false }
+  }
+
+  true
+}
+
+pub fn Day.is_unlit(self) -> Bool { @entries.all(entry => entry.lit.total() == 0) }

@@ -24,3 +24,12 @@ pub fn pass_days(edit watch: Watch, days: Int) {
 pub fn ends(track: Track) -> List<(Int, Int)> {
   track.stretches.map(stretch => (stretch.from, stretch.to))
 }
+
+// Six katydids in the dark, four hours apart, whose clocks all lose one minute a day.
+pub fn relay(song: SongLength = 260) -> Watch {
+  singer = insect(:katydid, 1441, song: song)
+  Watch([
+    dark_cage(singer, 0), dark_cage(singer, 240), dark_cage(singer, 480),
+    dark_cage(singer, 720), dark_cage(singer, 960), dark_cage(singer, 1200),
+  ])
+}

@@ -1,0 +1,55 @@
+// What the keeper is working toward. Each aim is judged at midnight, from the logbook.
+import ./hours { hour }
+import ./logbook { Day, cage_count }
+import ./track { Track }
+import ./watch { Watch }
+
+pub type Aim = steady | eighteen_hours | home_bred | twenty_two_hours | whole_day | week | dark_week
+
+pub const week_length = 7
+
+// A song counts as steady if it moves no more than this many minutes from one day to the next.
+const steady_within = 3
+
+pub data Reached { aim: Aim, day: Int }
+
+// `run` counts the unbroken days up to yesterday, and `dark_run` those that had no light either.
+pub data Notebook { reached: List<Reached> = [], best: Int = 0, run: Int = 0, dark_run: Int = 0 }
+
+pub fn Notebook.day_of(self, aim: Aim) -> Int? {
+  @reached.first_where(reached => reached.aim == aim)?.day
+}
+
+pub fn Notebook.next_aim(self) -> Aim? { Aim.all.first_where(aim => @day_of(aim) is none) }
+
+// Takes note of the day that has just ended.
+pub fn Notebook.review(edit self, watch: Watch) {
+  [.., before, day] = watch.past else return
+  @best = max(@best, day.chorus().total())
+  @run = if day.is_unbroken() { @run + 1 } else { 0 }
+  @dark_run = if @run > 0 and day.is_unlit() { @dark_run + 1 } else { 0 }
+  for aim in Aim.all {
+    is_met = match aim {
+      :steady => is_steady(before, day)
+      :eighteen_hours => @best >= 18 * hour
+      :home_bred => watch.cages.any(cage => cage.singer.insect.generation > 0)
+      :twenty_two_hours => @best >= 22 * hour
+      :whole_day => @run >= 1
+      :week => @run >= week_length
+      :dark_week => @dark_run >= week_length
+    }
+
+    if is_met and @day_of(aim) is none { @reached.push(Reached { aim, day: day.number }) }
+  }
+}
+
+// A song that moves by one minute differs in two, one at each end.
+fn is_steady(before: Day, after: Day) -> Bool {
+  for place in 0..cage_count {
+    (earlier, later) = (before.entries[place].sung, after.entries[place].sung)
+    changed = Track.of(minute => earlier.has(minute) != later.has(minute))
+    if later.total() == 0 or changed.total() > 2 * steady_within { return false }
+  }
+
+  true
+}
