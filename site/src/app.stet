@@ -4,7 +4,9 @@ import ./sound/speaker { Speaker, WebSpeaker }
 import ./views/cage_panel { CagePanel }
 import ./views/cages { Cages }
 import ./views/chart { Chart, ForecastChart }
+import ./views/guide { Guide }
 import ./views/lamp_rail { LampRail }
+import ./views/notebook { Aims, NextAim }
 import ./views/nursery { Trays }
 import ./views/transport { Transport }
 
@@ -15,6 +17,7 @@ view Page() {
     <Transport/>
     <main>
       <Cages/>
+      <NextAim/>
       <div class="desk">
         <div class="panel charts">
           <Chart/>
@@ -24,6 +27,10 @@ view Page() {
         <CagePanel/>
       </div>
       <Trays/>
+      <div class="desk">
+        <Guide/>
+        <Aims/>
+      </div>
     </main>
     <toasts.ToastList/>
   </div>

@@ -4,7 +4,15 @@ import ./logbook { Day, cage_count }
 import ./track { Track }
 import ./watch { Watch }
 
-pub type Aim = steady | eighteen_hours | home_bred | twenty_two_hours | whole_day | week | dark_week
+pub table Aim      | title: Str {
+  steady           | "Settle the drifters"
+  eighteen_hours   | "Fill eighteen hours with song"
+  home_bred        | "Raise a singer of your own"
+  twenty_two_hours | "Fill twenty-two hours"
+  whole_day        | "Cover a whole day"
+  week             | "Keep the watch for a week"
+  dark_week        | "Keep it for a week in the dark"
+}
 
 pub const week_length = 7
 

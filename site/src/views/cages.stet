@@ -10,7 +10,7 @@ const outline = "M 18 152 V 78 C 18 42 50 26 80 26 C 110 26 142 42 142 78 V 152 
 
 pub view Cages() {
   <section class="veranda" aria-label="Cages">
-    <Sky minute={keeper.watch.minute}/>
+    <Sky minute={keeper.watch.minute} unbroken_days={keeper.notebook.run}/>
     for place, cage in keeper.watch.cages key place {
       <CageButton place={place} cage={cage} minute={keeper.watch.minute}/>
     }

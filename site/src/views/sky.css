@@ -20,7 +20,16 @@ svg { bottom: -2px; width: 100%; height: 7.6rem; overflow: visible }
 .far { fill: #10232f99 }
 .near { fill: #0e1b26 }
 
+.firefly { width: 4px; height: 4px; border-radius: 50%; background: #f6ffb0; box-shadow: 0 0 9px 4px #d6f55a99; animation: wander 6s ease-in-out infinite }
+
+@keyframes wander {
+  0%, 100% { translate: -12px 8px; opacity: 0 }
+  30%, 60% { opacity: 1 }
+  90% { translate: 14px -12px; opacity: 0 }
+}
+
 /* At thirty days a minute the sky would flash. */
 @media (prefers-reduced-motion: reduce) {
   .daytime, .twilight, .sun, .moon { display: none }
+  .firefly { animation: none }
 }

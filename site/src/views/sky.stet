@@ -3,7 +3,10 @@ import math { pi }
 import ../rules/hours { Minute, day_length, hour }
 import ../rules/lighting { sunrise, sunset }
 
-pub view Sky(minute: Minute) {
+const most_fireflies = 40
+
+// Fireflies gather for as long as the song is unbroken.
+pub view Sky(minute: Minute, unbroken_days: Int) {
   live is_day = sunrise <= minute < sunset
 
   // The sun and the moon each cross the sky in half a day.
@@ -25,5 +28,16 @@ pub view Sky(minute: Minute) {
       <path class="far" d="M 0 30 Q 90 -6 200 22 T 420 20 T 660 16 T 900 14 T 1200 24 V 100 H 0 Z"/>
       <path class="near" d="M 0 44 Q 160 30 320 46 T 700 44 T 1200 40 V 100 H 0 Z"/>
     </svg>
+    for number in 0..min(12 * unbroken_days, most_fireflies) { <Firefly number={number}/> }
   </div>
+}
+
+// Multiplying by primes scatters them, and each one stays where it was as more arrive.
+view Firefly(number: Int) {
+  <i
+    class="firefly"
+    style.left="{(7 + number * 37) % 100}%"
+    style.top="{15 + number * 53 % 71}%"
+    style.animation-delay="{-(number * 730 % 6000)}ms"
+  ></i>
 }

@@ -1,0 +1,3 @@
+div { display: grid; grid-template-columns: repeat(auto-fit, minmax(min(100%, 20rem), 1fr)); gap: 0.8rem 2rem; margin-top: 0.6rem }
+h3 { margin: 0 0 0.15rem; font-size: 0.9rem; font-weight: 600 }
+p { margin: 0; font-size: 0.85rem; line-height: 1.5; color: var(--muted-foreground) }

@@ -1,0 +1,40 @@
+// How the insects behave, for a keeper who is new.
+
+pub view Guide() {
+  <section class="panel guide" aria-label="The keeper's guide">
+    <h2>"The keeper's guide"</h2>
+    <div>
+      <article>
+        <h3>"Clocks"</h3>
+        <p>
+          "Each insect inherits an inner day a little longer or shorter than ours, and sings once "
+          "in it. In the dark it keeps that time to the minute, so its song slants across the chart."
+        </p>
+      </article>
+      <article>
+        <h3>"Light"</h3>
+        <p>
+          "Light early in an insect's night delays its clock, and light late in its night advances "
+          "it, by up to half an hour for each hour. Daylight does the same as a lamp, and costs no "
+          "oil. A katydid won't sing while it's lit."
+        </p>
+      </article>
+      <article>
+        <h3>"Holding a shift"</h3>
+        <p>
+          "A long clock slips later until its lamp falls at the end of its night, and a short one "
+          "creeps earlier until its lamp falls at the start. With enough oil it stays there. Move "
+          "the lamp an hour or two at a time, and the song follows."
+        </p>
+      </article>
+      <article>
+        <h3>"Breeding"</h3>
+        <p>
+          "The young are near the average of their parents, so pair a long clock with a short one, "
+          "and keep the longest songs. A nymph grows up by the window, and moves in with its dusk "
+          "at 18:00."
+        </p>
+      </article>
+    </div>
+  </section>
+}
