@@ -1,3 +1,4 @@
+import widgets/dialog
 import widgets/toasts
 import ./keeper
 import ./sound/speaker { Speaker, WebSpeaker }
@@ -33,5 +34,6 @@ view Page() {
       </div>
     </main>
     <toasts.ToastList/>
+    <dialog.ConfirmDialog/>
   </div>
 }

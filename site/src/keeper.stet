@@ -1,5 +1,7 @@
 // The game's state, and everything that the keeper can do to it.
+import storage
 import widgets/toasts
+import ./playback
 import ./rules/forecast { Forecast }
 import ./rules/game { Game }
 import ./rules/insect { Insect, Kind }
@@ -10,7 +12,9 @@ import ./rules/watch { Place }
 // Shades and lamps are set to a multiple of this many minutes.
 pub const notch = 10
 
-var game = Game { watch: opening_watch() }
+live saved = storage.slot<Game?>("night-watch", none, on.outside_change: follow_other_tab())
+
+var game = @saved.value else new_game()
 
 // This isn't a live value, which would be worked out again for every minute that passes. It only
 // changes at midnight, and when the keeper does something.
@@ -25,6 +29,24 @@ pub live notebook = @game.notebook
 pub live today = @game.today()
 pub live cage = @watch.cages[@chosen]
 pub live insects = @watch.cages.map(each_cage => each_cage.singer.insect)
+
+fn new_game() -> Game { Game { watch: opening_watch() } }
+
+pub fn save() { @saved.set(@game) }
+
+// If two tabs both let time pass, each would keep undoing the other, so this one stops.
+fn follow_other_tab() {
+  playback.stop()
+  @game = @saved.value else return
+  @forecast = Forecast(@watch)
+}
+
+pub fn start_over() {
+  playback.stop()
+  @game = new_game()
+  @chosen = 0
+  after_change()
+}
 
 pub fn choose(place: Place) { @chosen = place }
 
@@ -60,9 +82,15 @@ pub fn set_lamp(lamp: Lamp) {
   after_change()
 }
 
-pub fn pair(one: Insect, other: Insect) { @game.nursery.pair(one, other, @today, new_seed()) }
+pub fn pair(one: Insect, other: Insect) {
+  @game.nursery.pair(one, other, @today, new_seed())
+  save()
+}
 
-pub fn gather(kind: Kind) { @game.nursery.gather(kind, @today, new_seed()) }
+pub fn gather(kind: Kind) {
+  @game.nursery.gather(kind, @today, new_seed())
+  save()
+}
 
 fn new_seed() -> Int { Random.below(1_000_000_000) }
 
@@ -74,4 +102,7 @@ pub fn move_in(nymph: Insect, place: Place) {
   after_change()
 }
 
-fn after_change() { @forecast = Forecast(@watch) }
+fn after_change() {
+  @forecast = Forecast(@watch)
+  save()
+}

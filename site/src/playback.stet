@@ -24,7 +24,10 @@ live heard = if @is_playing and not @is_muted { voices(keeper.watch) } else { []
 pub fn toggle() {
   Speaker.wake()
   @is_playing = not @is_playing
+  keeper.save()
 }
+
+pub fn stop() { @is_playing = false }
 
 pub fn toggle_mute() { @is_muted = not @is_muted }
 
@@ -47,6 +50,15 @@ task keep_time {
     last = now
     keeper.pass_minutes(earned / ms_per_minute)
     earned %= ms_per_minute
+  }
+}
+
+task save_now_and_then {
+  run while @is_playing
+
+  loop {
+    await sleep(5s)
+    keeper.save()
   }
 }
 

@@ -1,10 +1,12 @@
 // Everything that a keeper has.
+import json { Json }
 import ./aims { Notebook }
 import ./insect { Insect }
 import ./nursery { Nursery }
 import ./watch { Place, Watch }
 
 pub data Game { watch: Watch, nursery: Nursery = Nursery {}, notebook: Notebook = Notebook {} }
+pub Game is Json
 
 pub fn Game.today(self) -> Int { @watch.today.number }
 

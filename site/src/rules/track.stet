@@ -1,4 +1,5 @@
 // A set of the minutes in one day, kept as the stretches that a chart draws.
+import json { Json }
 import ./hours { day_length }
 
 // It includes the minute `from`, and stops just before `to`.
@@ -13,6 +14,8 @@ pub type Track { pub readonly stretches: List<Stretch> }
   claim every later in 0..@stretches.size {
     every earlier in 0..later { @stretches[earlier].to < @stretches[later].from }
   }
+
+pub Track is Json
 
 pub fn Track.new() -> Track { Track { stretches: [] } }
 

@@ -1,4 +1,5 @@
 // The six cages as time passes, and the logbook of what they sang.
+import json { Json }
 import ./hours { Minute, day_length }
 import ./insect { Insect, Singer }
 import ./lighting { Lamp, Lighting, Shade, daily_oil, sunset }
@@ -29,6 +30,8 @@ pub type Watch {
   // Nothing is written down before it has happened.
   claim every entry in @today.entries { entry.sung.end() <= @minute and entry.lit.end() <= @minute }
   claim oil_burned(@cages) <= daily_oil
+
+pub Watch is Json
 
 pub fn Watch.new(cages: [Cage; cage_count]) -> Watch {
   require oil_burned(cages) <= daily_oil

@@ -8,3 +8,4 @@ ol { display: grid; gap: 0.55rem; margin: 0.7rem 0 0; padding: 0; list-style: no
 li { display: flex; align-items: center; gap: 0.6rem; margin: 0; color: var(--muted-foreground) }
 li small { margin-left: auto; white-space: nowrap }
 .reached { color: var(--gold) }
+.aims button { margin-top: 0.8rem }

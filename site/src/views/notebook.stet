@@ -1,5 +1,6 @@
 // The keeper's aims: the next one above the chart, and all of them in the notebook.
 import icons { Icon }
+import widgets/dialog
 import ../keeper
 import ../rules/aims { Aim, Notebook }
 import ../rules/hours { length_text }
@@ -49,5 +50,20 @@ pub view Aims() {
         </li>
       }
     </ol>
+    <button class="small ghost" on.click={start_over()}>"Start over…"</button>
   </section>
+}
+
+action start_over() {
+  skip if running
+
+  detail = "Your singers, your chart and your aims will be gone for good."
+  if await dialog.confirm(
+    "Start over?",
+    detail: detail,
+    accept: "Start over",
+    is_destructive: true,
+  ) {
+    keeper.start_over()
+  }
 }

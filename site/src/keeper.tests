@@ -1,0 +1,68 @@
+import test_tabs { css, open_tab, wait }
+import ./reading { skip_days, sung, time_shown }
+import ./sound/quiet { QuietSpeaker }
+import ./sound/speaker { Speaker }
+
+with test_tabs, Speaker = QuietSpeaker {}
+
+test "a reload keeps the time, the chart, the lamps and the eggs" {
+  tab = open_tab("/")
+  tab.type("Burns for", "50")
+  tab.click("Listen")
+  wait(47s)
+  tab.click("Pause")
+  tab.click("Gather wild katydid eggs")
+  before = tab.screen()
+  tab.reload()
+  expect tab.screen() == before and time_shown(tab) == "Day 13 15:48"
+}
+
+test "a reload while listening loses only the last few seconds" {
+  tab = open_tab("/")
+  tab.click("Listen")
+  wait(17s)
+  tab.reload()
+  expect "Day 13 02:58" <= time_shown(tab) <= "Day 13 03:00"
+}
+
+test "a second tab takes over, and the first stops and follows it" {
+  first = open_tab("/")
+  first.click("Listen")
+  wait(6s)
+  second = open_tab("/")
+  second.type("Burns for", "50")
+  second.click("Listen")
+  wait(10s)
+  second.click("Pause")
+  wait(10s)
+  expect first.is_visible("Listen") and time_shown(first) == time_shown(second)
+  expect first.value("Burns for") == "50" and second.value("Burns for") == "50"
+}
+
+test "a saved game that breaks a rule is left aside" {
+  (good, bad) = each((`"burns_for":0`, `"burns_for":300`), (`"period":1475`, `"period":1440`))
+  tab = open_tab("/")
+  skip_days(tab, 1)
+  text = tab.stored(:local, "night-watch") else ""
+  expect text.contains(good)
+  tab.store(:local, "night-watch", text.replace(good, bad), is_heard: false)
+  tab.reload()
+  expect time_shown(tab) == "Day 12 21:00"
+}
+
+test "starting over asks first, and then lasts" {
+  tab = open_tab("/")
+  skip_days(tab, 2)
+  tab.click("Start over…")
+  tab.click("Cancel")
+  expect time_shown(tab) == "Day 14 00:00"
+  tab.click("Start over…")
+  tab.click("Start over")
+  tab.reload()
+  expect time_shown(tab) == "Day 12 21:00"
+}
+
+test "the page survives whatever is pressed" {
+  set_time_limit(120s)
+  open_tab("/").run_random_steps(80)
+}
