@@ -93,3 +93,14 @@ test "the chart shows the light of the chosen cage" {
   tab.click("Cage 6, Juniper")
   expect bars(tab, light) == [(1200, 1290)]
 }
+
+test "tomorrow's silences are spelled out, and are the ones that the chart then shows" {
+  tab = open_tab("/")
+  said = tab.texts(css(".gaps"))
+  skip_days(tab, 2)
+  gaps = bars(tab, ".log [data-day='13'] .silence").map(((from, to)) => {
+    "{(from / 60).zero_pad(2)}:{(from % 60).zero_pad(2)}–{(to / 60).zero_pad(2)}:{(to % 60).zero_pad(2)}"
+  })
+
+  expect gaps.size == 3 and said == ["Silent tomorrow: {gaps.join(", ")}"]
+}

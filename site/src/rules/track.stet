@@ -11,6 +11,7 @@ pub fn Stretch.has(self, minute: Int) -> Bool { @from <= minute < @to }
 
 pub type Track { pub readonly stretches: List<Stretch> }
   // The stretches are in order, and there's a real gap between each one and the next.
+  // allow(slow-guard): a day has room for only 720 stretches, and a track seldom has over three.
   claim every later in 0..@stretches.size {
     every earlier in 0..later { @stretches[earlier].to < @stretches[later].from }
   }

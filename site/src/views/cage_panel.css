@@ -6,7 +6,7 @@ p { margin: 0; color: var(--muted-foreground) }
 small { font-size: 0.78rem; color: var(--muted-foreground) }
 .effect { margin-top: 0.3rem; font-size: 0.75rem }
 
-dl { display: grid; grid-template-columns: 4.4rem 1fr; gap: 0.2rem 0.5rem; margin: 0.5rem 0 0 }
+dl { display: grid; grid-template-columns: 4.8rem 1fr; gap: 0.2rem 0.5rem; margin: 0.5rem 0 0 }
 dt { color: var(--muted-foreground) }
 dd { margin: 0 }
 
@@ -17,7 +17,7 @@ dd { margin: 0 }
 
 label { display: flex; white-space: nowrap; align-items: center; gap: 0.5rem; font-size: inherit; font-weight: 400; color: var(--muted-foreground) }
 
-label input { width: calc(100% - 4.9rem); margin-left: auto }
+label input { width: calc(100% - 5.3rem); margin-left: auto }
 
 .oil { display: flex; height: 6px; margin-top: 0.2rem; overflow: hidden; border-radius: 3px; background: var(--hush) }
 .oil span { background: var(--cage) }

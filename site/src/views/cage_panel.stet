@@ -17,6 +17,7 @@ pub view CagePanel() {
 
 view Portrait(singer: Singer) {
   live genes = singer.insect.genes
+  live sung = keeper.watch.today.entries[keeper.chosen].sung
 
   <div class="portrait">
     <header>
@@ -34,6 +35,10 @@ view Portrait(singer: Singer) {
       <dd>"{length_text(@genes.song)} " <small>{words.habit(singer.insect.kind)}</small></dd>
       <dt>"Drift"</dt>
       <dd>{words.drift(keeper.forecast.drifts[keeper.chosen])}</dd>
+      <dt>"Sung today"</dt>
+      <dd>
+        if @sung.total() == 0 { "Nothing yet" } else { {words.times(@sung)} }
+      </dd>
     </dl>
   </div>
 }

@@ -7,8 +7,12 @@ fn settings(tab: BrowserTab) -> List<Text> { tab.texts(css(".setting")) }
 
 test "the panel describes the chosen singer and its light" {
   tab = open_tab("/")
-  expect tab.texts(css(".portrait dd"))
-    == ["24 h 35 35 min longer than ours", "3 h 25 around its noon", "35 min later a day"]
+  expect tab.texts(css(".portrait dd")) == [
+    "24 h 35 35 min longer than ours",
+    "3 h 25 around its noon",
+    "35 min later a day",
+    "14:09–17:34",
+  ]
   expect settings(tab) == ["No daylight", "Unlit"]
   expect tab.is_visible("Its daytime: light now doesn't move it.")
 

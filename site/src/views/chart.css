@@ -16,6 +16,7 @@ svg { display: block; width: 100%; height: var(--row-height, 15px); overflow: vi
 .whole { color: var(--gold); font-weight: 600 }
 
 .silence { fill: var(--hush) }
+.silence.slight { stroke: #ff5d5d; stroke-width: 2 }
 .lit { fill: var(--lit) }
 
 /* A bar is see-through and has an edge, so its ends show even where singers overlap. */
@@ -26,6 +27,8 @@ rect { vector-effect: non-scaling-stroke }
 .forecast .sung { fill-opacity: 0.1; stroke-opacity: 0.55 }
 .forecast .sung.chosen { fill-opacity: 0.3; stroke: var(--cage); stroke-opacity: 1 }
 .forecast small { color: var(--muted-foreground) }
+
+.gaps { max-width: none; margin: 0.5rem 0 0 2.7rem; font-size: 0.75rem; color: var(--muted-foreground) }
 
 .now { stroke: white; stroke-width: 2; vector-effect: non-scaling-stroke }
 

@@ -4,8 +4,12 @@ import ../rules/hours { day_length, hour, length_text, time_text }
 import ../rules/logbook { Day, cage_count }
 import ../rules/track { Track }
 import ../rules/watch { days_kept, latest }
+import ./words
 
 const recent_days = 11
+
+// On a day with less silence than this, the gaps are outlined, since one may be too thin to see.
+const little_silence = hour
 
 pub view Chart() {
   var shows_all = false
@@ -33,12 +37,21 @@ pub view Chart() {
 
 // The days to come are kept apart from the chart and drawn hollow, since they haven't been sung.
 pub view ForecastChart() {
+  live gaps = keeper.forecast.days[0].silence()
+
   <section class="forecast" aria-label="Forecast">
     <header>
       <h2>"Forecast"</h2>
       <small>"if you change nothing"</small>
     </header>
     for day in keeper.forecast.days key day.number { <DayRow day={day} until={day_length}/> }
+    <p class="gaps">
+      if @gaps.total() == 0 {
+        "No silence tomorrow."
+      } else {
+        "Silent tomorrow: {words.times(@gaps)}"
+      }
+    </p>
   </section>
 }
 
@@ -61,7 +74,9 @@ view DayRow(day: Day, until: Int) {
   <div class="chart-row" class.today={@is_today} data-day={day.number}>
     <span>"{day.number}"</span>
     <svg viewBox="0 0 {day_length} 1" preserveAspectRatio="none" aria-hidden="true">
-      <g class="silence"><Bars track={@silence}/></g>
+      <g class="silence" class.slight={not @is_today and @silence.total() < little_silence}>
+        <Bars track={@silence}/>
+      </g>
       <g class="lit"><Bars track={day.entries[keeper.chosen].lit}/></g>
       <Songs day={day}/>
       if @is_today { <path class="now" d="M {until} -0.2 V 1.2"/> }

@@ -1,8 +1,9 @@
 // How the page puts an insect into words.
 import ../rules/clock { Part, Period }
-import ../rules/hours { day_length, length_text }
+import ../rules/hours { day_length, length_text, time_text }
 import ../rules/insect { Insect, Kind }
 import ../rules/nursery { Clutch }
+import ../rules/track { Track }
 
 pub fn descent(insect: Insect) -> Text {
   if insect.generation == 0 { return "Wild {insect.kind.name}" }
@@ -32,4 +33,8 @@ pub fn drift(minutes: Int) -> Text {
 
 pub fn origin(clutch: Clutch) -> Text {
   if clutch.parents.is_empty() { "from the garden" } else { "of {clutch.parents.join(" and ")}" }
+}
+
+pub fn times(track: Track) -> Text {
+  track.stretches.map(stretch => "{time_text(stretch.from)}–{time_text(stretch.to)}").join(", ")
 }
