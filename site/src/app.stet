@@ -1,6 +1,7 @@
 import widgets/dialog
 import widgets/toasts
 import ./keeper
+import ./keys
 import ./sound/speaker { Speaker, WebSpeaker }
 import ./views/cage_panel { CagePanel }
 import ./views/cages { Cages }
@@ -14,7 +15,7 @@ import ./views/transport { Transport }
 with Speaker = WebSpeaker {}
 
 view Page() {
-  <div class="page dark">
+  <div class="page dark" on.keydown={keys.press(event)}>
     <Transport/>
     <main>
       <Cages/>

@@ -1,4 +1,6 @@
 // How the insects behave, for a keeper who is new.
+import widgets/shortcuts
+import ../keys
 
 pub view Guide() {
   <section class="panel guide" aria-label="The keeper's guide">
@@ -36,5 +38,6 @@ pub view Guide() {
         </p>
       </article>
     </div>
+    <shortcuts.Sheet class="keys wide-only" commands={keys.commands}/>
   </section>
 }

@@ -1,0 +1,28 @@
+// The keyboard's shortcuts.
+import widgets/shortcuts { Command, Listener }
+import ./keeper
+import ./playback
+import ./rules/logbook { cage_count }
+
+pub type Shortcut = listen | skip | mute | next_cage | previous_cage
+
+pub live commands = [
+  Command { id: Shortcut.listen, label: "Listen or pause", keys: "l" },
+  Command { id: Shortcut.skip, label: "Skip to midnight", keys: "s" },
+  Command { id: Shortcut.mute, label: "Mute", keys: "m" },
+  Command { id: Shortcut.previous_cage, label: "Previous cage", keys: "j" },
+  Command { id: Shortcut.next_cage, label: "Next cage", keys: "k" },
+]
+
+var listener = Listener()
+
+pub fn press(event: KeyEvent) {
+  shortcut = @listener.press(event, @commands) else return
+  match shortcut {
+    :listen => playback.toggle()
+    :skip => playback.skip_to_midnight()
+    :mute => playback.toggle_mute()
+    :next_cage => keeper.choose((keeper.chosen + 1) % cage_count)
+    :previous_cage => keeper.choose((keeper.chosen + cage_count - 1) % cage_count)
+  }
+}
