@@ -11,9 +11,9 @@
   --gold: #f3d595;
   --delay: #a8566b;
   --advance: #2f8a8f;
-  --lamp: #ffd27a;
   --lit: #ffc85a30;
   background: var(--night);
+  scroll-padding-top: 6rem;
 }
 
 .page {
@@ -35,7 +35,7 @@ body { background: var(--night) }
 .cage-4 { --cage: #d9df5e }
 .cage-5 { --cage: #bb95ff }
 
-h2 { margin: 0; font-size: 1.15rem; font-weight: 400; color: var(--gold) }
+h2 { margin: 0; font: 1.2rem/1.3 var(--font-heading); color: var(--gold) }
 
 .page { max-width: 90rem; margin: 0 auto; background: var(--night) }
 main { display: grid; gap: 0.9rem; max-width: none; padding: 0 var(--gutter) 3rem }
@@ -61,3 +61,8 @@ main { display: grid; gap: 0.9rem; max-width: none; padding: 0 var(--gutter) 3re
 }
 
 .chart-row > span { text-align: right; white-space: nowrap }
+
+@media (max-width: 40rem) {
+  .panel { padding-inline: 0.7rem }
+  .chart-row { grid-template-columns: 1.3rem minmax(0, 1fr) 2.4rem; gap: 0.3rem }
+}

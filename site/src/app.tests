@@ -104,3 +104,17 @@ test "tomorrow's silences are spelled out, and are the ones that the chart then 
 
   expect gaps.size == 3 and said == ["Silent tomorrow: {gaps.join(", ")}"]
 }
+
+test "pressing a bar chooses its cage" {
+  tab = open_tab("/")
+  tab.click(css(".log [data-day='10'] .cage-2 rect"))
+  expect tab.texts(css(".portrait h2")) == ["Sorrel"]
+}
+
+test "the page fits a phone and a tablet" {
+  tab = open_tab("/")
+  tab.resize(each(340, 390, 820), 800)
+  expect not tab.overflows_horizontally(css("html"))
+  expect not tab.overflows_horizontally("Listen")
+  expect not tab.bounding_box(css(".time")).overlaps(tab.bounding_box("Listen"))
+}

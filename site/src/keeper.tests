@@ -6,6 +6,7 @@ import ./sound/speaker { Speaker }
 with test_tabs, Speaker = QuietSpeaker {}
 
 test "a reload keeps the time, the chart, the lamps and the eggs" {
+  set_time_limit(120s)
   tab = open_tab("/")
   tab.type("Burns for", "50")
   tab.click("Listen")

@@ -1,12 +1,12 @@
 .cage-panel { display: grid; align-content: start; gap: 0.7rem; font-size: 0.85rem }
 header { display: flex; justify-content: space-between; align-items: center; gap: 0.5rem }
 h2 { font-size: 1.5rem; color: var(--cage) }
-h3 { margin: 0; font-size: 1rem; font-weight: 400; color: var(--gold) }
+h3 { margin: 0; font: 1.1rem var(--font-heading); color: var(--gold) }
 p { margin: 0; color: var(--muted-foreground) }
 small { font-size: 0.78rem; color: var(--muted-foreground) }
 .effect { margin-top: 0.3rem; font-size: 0.75rem }
 
-dl { display: grid; grid-template-columns: 4.8rem 1fr; gap: 0.2rem 0.5rem; margin: 0.5rem 0 0 }
+dl { display: grid; grid-template-columns: 5.1rem 1fr; gap: 0.2rem 0.5rem; margin: 0.5rem 0 0 }
 dt { color: var(--muted-foreground) }
 dd { margin: 0 }
 
@@ -17,7 +17,7 @@ dd { margin: 0 }
 
 label { display: flex; white-space: nowrap; align-items: center; gap: 0.5rem; font-size: inherit; font-weight: 400; color: var(--muted-foreground) }
 
-label input { width: calc(100% - 5.3rem); margin-left: auto }
+label input { width: calc(100% - 5.6rem); margin-left: auto }
 
 .oil { display: flex; height: 6px; margin-top: 0.2rem; overflow: hidden; border-radius: 3px; background: var(--hush) }
 .oil span { background: var(--cage) }

@@ -30,12 +30,14 @@ view Portrait(singer: Singer) {
     </header>
     <dl>
       <dt>"Inner day"</dt>
-      <dd>"{length_text(@genes.period)} " <small>{words.against_our_day(@genes.period)}</small></dd>
+      <dd>
+        "{length_text(@genes.period)} " <small>"({words.against_our_day(@genes.period)})"</small>
+      </dd>
       <dt>"Song"</dt>
       <dd>"{length_text(@genes.song)} " <small>{words.habit(singer.insect.kind)}</small></dd>
       <dt>"Drift"</dt>
       <dd>{words.drift(keeper.forecast.drifts[keeper.chosen])}</dd>
-      <dt>"Sung today"</dt>
+      <dt>"Heard today"</dt>
       <dd>
         if @sung.total() == 0 { "Nothing yet" } else { {words.times(@sung)} }
       </dd>

@@ -1,14 +1,16 @@
-import test_tabs { BrowserTab, css, open_tab }
+import test_tabs { BrowserTab, css, open_tab, wait }
 import ../reading { bars, skip_days, sung }
+import ../sound/quiet { QuietSpeaker }
+import ../sound/speaker { Speaker }
 
-with test_tabs
+with test_tabs, Speaker = QuietSpeaker {}
 
 fn settings(tab: BrowserTab) -> List<Text> { tab.texts(css(".setting")) }
 
 test "the panel describes the chosen singer and its light" {
   tab = open_tab("/")
   expect tab.texts(css(".portrait dd")) == [
-    "24 h 35 35 min longer than ours",
+    "24 h 35 (35 min longer than ours)",
     "3 h 25 around its noon",
     "35 min later a day",
     "14:09–17:34",
@@ -18,7 +20,7 @@ test "the panel describes the chosen singer and its light" {
 
   tab.click("Cage 6, Juniper")
   expect tab.is_visible("Wild katydid, in cage 6")
-  expect tab.texts(css(".portrait dd"))[0] == "23 h 39 21 min shorter than ours"
+  expect tab.texts(css(".portrait dd"))[0] == "23 h 39 (21 min shorter than ours)"
   expect settings(tab) == ["No daylight", "20:00–21:30, 1 h 30"]
   expect tab.is_visible("Early in its night: light now delays it.")
 }
@@ -78,4 +80,15 @@ test "the forecast follows a change at once, and then comes true" {
   expect sung(tab, 21, 0) == foretold and tab.texts(css(".log [data-day='21'] .total")) == total
   expect tab.is_visible("Settled into its shift")
   expect tab.attribute(css(".forecast .chart-row:first-of-type"), "data-day") == "23"
+}
+
+// At 09:00 on day 13, Ember is 660 minutes into a day of 1475, so the hand has gone 161° round.
+test "the dial's hand shows the singer's own time, and the gauge shows each lamp's oil" {
+  tab = open_tab("/")
+  tab.click("Listen")
+  wait(30s)
+  expect tab.attribute(css(".dial .hand"), "d") == "M 0 0 L 36.9 -12.6"
+  tab.type("Burns for", "180")
+  expect tab.attribute(css(".oil .cage-0"), "style")?.contains("50%") == true
+  expect tab.attribute(css(".oil .cage-5"), "style")?.contains("25%") == true
 }

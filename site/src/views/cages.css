@@ -70,4 +70,9 @@ svg { width: min(92%, 9.2rem); height: auto; overflow: visible; fill: none; stro
   .veranda { grid-template-columns: repeat(3, minmax(0, 1fr)) }
   svg { width: min(80%, 6rem) }
   .name { font-size: 0.95rem }
+
+  /* The upper row's words are against the sky, which is pale by day. */
+  .name, .doing { width: 6.6rem; background: #0e1b26c4 }
+  .name { border-radius: 6px 6px 0 0 }
+  .doing { padding-bottom: 2px; border-radius: 0 0 6px 6px; font-size: 0.66rem }
 }

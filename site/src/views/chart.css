@@ -20,11 +20,11 @@ svg { display: block; width: 100%; height: var(--row-height, 15px); overflow: vi
 .lit { fill: var(--lit) }
 
 /* A bar is see-through and has an edge, so its ends show even where singers overlap. */
-.sung { fill: var(--cage); fill-opacity: 0.42; stroke: var(--cage); stroke-opacity: 0.7; transform: translateY(0.14px) scaleY(0.72) }
+.sung { cursor: pointer; fill: var(--cage); fill-opacity: 0.42; stroke: var(--cage); stroke-opacity: 0.7; transform: translateY(0.14px) scaleY(0.72) }
 .sung.chosen { fill-opacity: 0.95; stroke: none }
 rect { vector-effect: non-scaling-stroke }
 .forecast { --row-height: 12px }
-.forecast .sung { fill-opacity: 0.1; stroke-opacity: 0.55 }
+.forecast .sung { cursor: pointer; fill-opacity: 0.1; stroke-opacity: 0.55 }
 .forecast .sung.chosen { fill-opacity: 0.3; stroke: var(--cage); stroke-opacity: 1 }
 .forecast small { color: var(--muted-foreground) }
 

@@ -89,7 +89,11 @@ view DayRow(day: Day, until: Int) {
 view Songs(day: Day) {
   for step in 1..=cage_count {
     place = (keeper.chosen + step) % cage_count
-    <g class="sung cage-{place}" class.chosen={place == keeper.chosen}>
+    <g
+      class="sung cage-{place}"
+      class.chosen={place == keeper.chosen}
+      on.click={keeper.choose(place)}
+    >
       <Bars track={day.entries[place].sung}/>
     </g>
   }

@@ -5,6 +5,6 @@ p { margin: 0; font-size: 0.85rem; line-height: 1.5; color: var(--muted-foregrou
 .keys { margin: 1rem 0 0; font-size: 0.78rem; color: var(--muted-foreground) }
 
 @media (min-width: 48rem) {
-  .keys, .keys :global(div) { display: flex; flex-wrap: wrap; align-items: center; gap: 0.5rem }
+  .keys, .keys :global(div) { display: flex; flex-wrap: wrap; align-items: center; gap: 0.5rem; border: none }
   .keys :global(dd) { margin: 0 1rem 0 0 }
 }

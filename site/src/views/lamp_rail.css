@@ -20,6 +20,9 @@ small { color: var(--muted-foreground) }
   cursor: grab;
 }
 
+b { font-weight: 400 }
+
 @media (max-width: 40rem) {
-  .rail span { font-size: 0.6rem }
+  b { font-size: 0.6rem }
+  .cramped { font-size: 0.5rem; white-space: normal; text-align: center }
 }

@@ -76,7 +76,9 @@ view Spans(track: Track, label: Str = "", ...div) {
   <div ...>
     for index, stretch in track.stretches key index {
       <span style.left="{percent(stretch.from)}%" style.width="{percent(stretch.length())}%">
-        if stretch.length() >= 3 * hour { {label} }
+        if stretch.length() >= 3 * hour {
+          <b class.cramped={stretch.length() < 5 * hour}>{label}</b>
+        }
       </span>
     }
   </div>

@@ -6,7 +6,7 @@ import ../rules/aims { Aim, Notebook }
 import ../rules/hours { length_text }
 
 table advice(aim: Aim) -> Str {
-  :steady           => "Choose a cage whose song drifts. Hang its lamp where light pulls the other way, until all six keep to a shift."
+  :steady           => "Press Listen. A song that slants across the chart is drifting: choose its cage, and hang the lamp where light pulls the other way."
   :eighteen_hours   => "Songs that overlap are wasted. Draw a shade, and lead that singer into a silence with its lamp."
   :home_bred        => "Wild songs are too short to fill a day. Pair two singers in the nursery below, and cage the best of their young."
   :twenty_two_hours => "Keep breeding for long songs. A clock that's close to 24 hours needs less oil to hold."
@@ -34,7 +34,7 @@ fn record_text(notebook: Notebook) -> Text {
   run = "Unbroken for {notebook.run.with_noun("day", "days")}"
   if notebook.dark_run > 0 { return "{run}, {notebook.dark_run} in the dark" }
   if notebook.run > 0 { return run }
-  if notebook.best > 0 { "Best day: {length_text(notebook.best)}" } else { "" }
+  if notebook.best > 0 { "Your best day: {length_text(notebook.best)}" } else { "" }
 }
 
 pub view Aims() {

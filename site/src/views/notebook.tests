@@ -1,5 +1,8 @@
-import test_tabs { css, open_tab }
+import json
+import test_tabs { BrowserTab, css, open_tab }
 import ../reading { skip_days }
+import ../rules/game { Game }
+import ../rules/samples { relay }
 
 with test_tabs
 
@@ -27,5 +30,32 @@ test "the best day is the keeper's highest total" {
   totals = tab.texts(css(".log .chart-row:not(.today) .total"))[2..]
   best = totals.max() else ""
   expect totals.last() != best
-  expect tab.texts(css(".record")) == ["Best day: {best}"]
+  expect tab.texts(css(".record")) == ["Your best day: {best}"]
+}
+
+fn open_relay(song: Int) -> BrowserTab {
+  tab = open_tab("/")
+  tab.store(:local, "night-watch", json.encode(Game { watch: relay(song: song) }))
+  skip_days(tab, 2)
+  tab
+}
+
+test "an unbroken day is celebrated, and a silence ends the run but takes no aim away" {
+  tab = open_relay(260)
+  expect tab.texts(css(".log .whole")) == ["24 h", "24 h"]
+    and tab.is_visible("No silence tomorrow.")
+  expect tab.texts(css(".record")) == ["Unbroken for 1 day, 1 in the dark"]
+  expect tab.count(css(".firefly")) == 12
+
+  tab.click("Leave open")
+  skip_days(tab, 1)
+  expect tab.texts(css(".record")) == ["Your best day: 24 h"] and tab.count(css(".firefly")) == 0
+  expect tab.texts(css(".aims .reached span")).has("Cover a whole day")
+}
+
+test "a gap of a minute or two is outlined, and keeps the day from counting" {
+  tab = open_relay(239)
+  expect tab.count(css(".log [data-day='2'] .silence.slight rect")) == 6
+  expect tab.count(css(".whole")) == 0
+  expect not tab.texts(css(".aims .reached span")).has("Cover a whole day")
 }

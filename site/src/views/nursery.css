@@ -1,4 +1,4 @@
-.trays { display: grid; grid-template-columns: repeat(auto-fit, minmax(min(100%, 26rem), 1fr)); gap: 0.9rem; scroll-margin-top: 7rem }
+.trays { display: grid; grid-template-columns: repeat(auto-fit, minmax(min(100%, 26rem), 1fr)); gap: 0.9rem }
 .tray { display: flex; flex-direction: column; gap: 0.6rem; font-size: 0.85rem }
 .cicada-tray { --cage: #d8b27a }
 .katydid-tray { --cage: #a5cf86 }

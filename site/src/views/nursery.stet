@@ -9,7 +9,7 @@ import ./insects { InsectFigure }
 import ./words
 
 pub view Trays() {
-  <div class="trays" id="nursery">
+  <div class="trays">
     for kind in Kind.all { <Tray kind={kind}/> }
   </div>
 }

@@ -32,12 +32,12 @@ pub view Sky(minute: Minute, unbroken_days: Int) {
   </div>
 }
 
-// Multiplying by primes scatters them, and each one stays where it was as more arrive.
+// Arithmetic with primes scatters them, and each one stays where it was as more arrive.
 view Firefly(number: Int) {
   <i
     class="firefly"
     style.left="{(7 + number * 37) % 100}%"
-    style.top="{15 + number * 53 % 71}%"
+    style.top="{10 + number * number * 17 % 59}%"
     style.animation-delay="{-(number * 730 % 6000)}ms"
   ></i>
 }

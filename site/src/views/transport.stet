@@ -6,7 +6,10 @@ import ../rules/hours { time_text }
 
 pub view Transport() {
   <header class="transport">
-    <h1>"The Cricket Night Watch"</h1>
+    <hgroup>
+      <h1>"The Cricket Night Watch"</h1>
+      <p>"Breed singing insects, and nudge their clocks until song covers the whole day."</p>
+    </hgroup>
     <p class="time" role="timer">
       <span>"Day {keeper.watch.today.number} "</span>
       <b>{time_text(keeper.watch.minute)}</b>
@@ -36,7 +39,7 @@ pub view Transport() {
     </div>
     <button class="ghost" aria-label="Skip to midnight" on.click={playback.skip_to_midnight()}>
       <Icon name={icons.skip_forward}/>
-      <span class="wide-only">"Skip to midnight"</span>
+      <span>"Skip to midnight"</span>
     </button>
     <button
       class="ghost icon"
