@@ -45,8 +45,17 @@ pub fn Singer.sings(self, is_lit: Bool) -> Bool {
   claim if result { (@clock.part() == :day) == (@insect.kind == :cicada) }
   claim if is_lit and @insect.kind == :katydid { not result }
 
+  // Otherwise it sings for half of its song on each side of its noon or its midnight.
+  claim if not is_lit or @insect.kind == :cicada {
+    result == (-@insect.genes.song * 30 <= @seconds_past_middle() < @insect.genes.song * 30)
+  }
+
   if is_lit and @insect.kind == :katydid { return false }
   0 <= @clock.phase - @insect.song_start() < @insect.genes.song * 60
+}
+
+spec fn Singer.seconds_past_middle(self) -> Int {
+  @clock.phase - @clock.cycle() * (if @insect.kind == :cicada { 3 } else { 1 }) / 4
 }
 
 // The singer as it will be one minute from now.

@@ -42,6 +42,8 @@ pub data Lighting { shade: Shade, lamp: Lamp }
 pub fn Lighting.light_at(self, minute: Minute) -> Light {
   claim if @is_always_dark() { result == :dark }
   claim if result == :daylight { sunrise <= minute < sunset }
+  claim (result == :dark)
+    == not (@lamp.is_burning(minute) or @shade.up_at <= minute < @shade.down_at)
 
   if @lamp.is_burning(minute) { return :lamplight }
   if @shade.is_up(minute) { :daylight } else { :dark }

@@ -8,7 +8,11 @@ pub data Entry { sung: Track = Track(), lit: Track = Track() }
 
 pub data Day { number: Int, entries: [Entry; cage_count] }
 
-pub fn Day.new(number: Int) -> Day { Day { number, entries: [Entry {}; cage_count] } }
+pub fn Day.new(number: Int) -> Day {
+  claim every entry in result.entries { entry.sung.end() == 0 and entry.lit.end() == 0 }
+
+  Day { number, entries: [Entry {}; cage_count] }
+}
 
 pub fn Day.has_song(self, minute: Int) -> Bool { @entries.any(entry => entry.sung.has(minute)) }
 

@@ -15,6 +15,12 @@ pub data Cage { singer: Singer, lighting: Lighting }
 pub fn Cage.sings(self, minute: Minute) -> Bool { @singer.sings(@lighting.is_lit(minute)) }
 
 pub fn Cage.ticked(self, minute: Minute) -> Cage {
+  claim result.lighting == @lighting and result.singer.insect == @singer.insect
+  claim result.singer.clock == @singer.clock.ticked(@lighting.light_at(minute) != :dark)
+
+  // This is the step that darkness.stet repeats.
+  claim if @lighting.is_always_dark() { result.singer == @singer.ticked(false) }
+
   Cage { singer: @singer.ticked(@lighting.is_lit(minute)), lighting: @lighting }
 }
 
@@ -100,7 +106,11 @@ spec fn is_marked(before: Entry, after: Entry, cage: Cage, now: Minute) -> Bool 
   }
 }
 
-pub fn latest(days: [Day], count: Size) -> [Day] { days[max(0, days.size - count)..] }
+pub fn latest(days: [Day], count: Size) -> [Day] {
+  claim result.size == min(count, days.size) and result == days[days.size - result.size..]
+
+  days[max(0, days.size - count)..]
+}
 
 pub fn Watch.oil_left(self) -> Int { daily_oil - oil_burned(@cages) }
 

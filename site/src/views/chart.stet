@@ -85,13 +85,15 @@ view DayRow(day: Day, until: Int) {
   </div>
 }
 
-// The chosen cage is drawn last, so that nothing hides it.
+// The chosen cage is drawn last, so that nothing hides it. Pressing a bar is only a shortcut for
+// the cage's own button.
 view Songs(day: Day) {
   for step in 1..=cage_count {
     place = (keeper.chosen + step) % cage_count
     <g
       class="sung cage-{place}"
       class.chosen={place == keeper.chosen}
+      role="presentation"
       on.click={keeper.choose(place)}
     >
       <Bars track={day.entries[place].sung}/>
