@@ -43,6 +43,9 @@ test "today's row is marked only as far as the present minute" {
   wait(45s)
   expect time_shown(tab) == "Day 13 15:00"
   expect sung(tab, 13, 0) == [(884, 900)]
+
+  // Fifteen hours have passed, with silences of 272 and 83 minutes.
+  expect tab.texts(css(".today .total")) == ["9 h 05"]
   tab.click("Skip to midnight")
   expect sung(tab, 13, 0) == [(884, 1089)]
   expect bars(tab, ".log [data-day='14']") == []

@@ -38,6 +38,7 @@ test "a second tab takes over, and the first stops and follows it" {
   wait(10s)
   expect first.is_visible("Listen") and time_shown(first) == time_shown(second)
   expect first.value("Burns for") == "50" and second.value("Burns for") == "50"
+  expect first.texts(css(".forecast .total")) == second.texts(css(".forecast .total"))
 }
 
 test "a saved game that breaks a rule is left aside" {

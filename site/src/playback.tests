@@ -1,4 +1,4 @@
-import test_tabs { open_tab, wait }
+import test_tabs { css, open_tab, wait }
 import ./reading { sung }
 import ./sound/quiet { QuietSpeaker }
 
@@ -38,4 +38,15 @@ test "through a whole day, the cages that are heard are the ones that the chart 
   }
 
   expect recording.any(places => places.size == 2) and recording.any(places => places.is_empty())
+}
+
+test "a katydid falls silent as soon as its lamp is lit, and its cage says why" {
+  tab = open_tab("/")
+  tab.click("Listen")
+  tab.click("Cage 2, Vesper")
+  tab.type("Burns for", "30")
+  expect voices_now() == [] and tab.texts(css(".cage-1 .doing")) == ["hushed by the light"]
+  wait(2s)
+  expect voices_now().map(voice => voice.place) == [1]
+  expect sung(tab, 12, 1)[1..] == [(1252, 1260), (1290, 1308)]
 }

@@ -88,6 +88,7 @@ test "the dial's hand shows the singer's own time, and the gauge shows each lamp
   tab.click("Listen")
   wait(30s)
   expect tab.attribute(css(".dial .hand"), "d") == "M 0 0 L 36.9 -12.6"
+  expect tab.attribute(css(".dial .song"), "d")?.starts_with("M 12.3 26.3 ") == true
   tab.type("Burns for", "180")
   expect tab.attribute(css(".oil .cage-0"), "style")?.contains("50%") == true
   expect tab.attribute(css(".oil .cage-5"), "style")?.contains("25%") == true

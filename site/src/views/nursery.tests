@@ -1,5 +1,5 @@
 import test_tabs { BrowserTab, css, open_tab }
-import ../reading { skip_days, sung }
+import ../reading { bars, skip_days, sung }
 
 with test_tabs
 
@@ -47,11 +47,13 @@ test "a nymph that moves into a dark cage sings the day and the song that its ca
   tab.click("Replace Pip")
   expect tab.is_visible("Cicada, generation 1, in cage 4")
   expect tab.texts(css(".nymphs b")) == ["Bramble", "Wick", "Clover"]
+  foretold = bars(tab, ".forecast [data-day='15'] .cage-3")
 
   skip_days(tab, 2)
   (start, end) = sung(tab, 14, 3)[0]
   expect end - start == song
   expect sung(tab, 15, 3) == [(start + period - 1440, end + period - 1440)]
+  expect sung(tab, 15, 3) == foretold
 }
 
 test "a third mate takes the place of the first, and one that's set free is no longer ticked" {
