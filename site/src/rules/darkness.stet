@@ -14,6 +14,7 @@ pub proof fn repeats_its_period(singer: Singer, sooner: Int) {
   claim in_the_dark(singer, singer.insect.genes.period) == singer
   claim in_the_dark(singer, sooner) != singer
 
+  // Both follow from knowing where the clock stands after any number of minutes.
   keeps_time(singer, singer.insect.genes.period)
   keeps_time(singer, sooner)
 }

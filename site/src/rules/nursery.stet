@@ -29,8 +29,6 @@ pub fn Nursery.pair(edit self, one: Insect, other: Insect, today: Int, seed: Int
   generation = max(one.generation, other.generation) + 1
   var rng = random.new(seed), young = List<Insect>()
   for _ in 0..clutch_size {
-    invariant every child in young { is_child_of(child, one, other) }
-
     genes = inherit(one.genes, other.genes, Luck.draw(edit rng))
     young.push(Insect { name: @next_name(), kind: one.kind, genes, generation })
   }

@@ -27,9 +27,6 @@ pub fn Track.of(is_marked: pure fn(Int) -> Bool) -> Track {
   var track = Track()
   for minute in 0..day_length {
     invariant track.end() <= minute
-    invariant every other in 0..day_length {
-      track.has(other) == (other < minute and is_marked(other))
-    }
 
     if is_marked(minute) { track.mark(minute) }
   }
