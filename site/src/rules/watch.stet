@@ -4,6 +4,7 @@ import ./hours { Minute, day_length }
 import ./insect { Insect, Singer }
 import ./lighting { Lamp, Lighting, Shade, daily_oil, sunset }
 import ./logbook { Day, Entry, cage_count }
+import ./track { Track }
 
 pub const days_kept = 56
 
@@ -41,8 +42,23 @@ pub Watch is Json
 
 pub fn Watch.new(cages: [Cage; cage_count]) -> Watch {
   require oil_burned(cages) <= daily_oil
+  claim every place in 0..cage_count { result.credits_nothing(place) }
 
   Watch { cages, minute: 0, today: Day(1), past: [] }
+}
+
+// The minutes since midnight that were sung by the singer who's in a cage now. Each function that
+// makes or changes a Watch claims what becomes of them.
+pub fn Watch.heard_today(self, place: Place) -> Track { @today.entries[place].sung }
+
+spec fn Watch.credits_nothing(self, place: Place) -> Bool {
+  every minute in 0..day_length { not @heard_today(place).has(minute) }
+}
+
+spec fn Watch.credits_the_same(self, before: Watch, place: Place) -> Bool {
+  every minute in 0..day_length {
+    @heard_today(place).has(minute) == before.heard_today(place).has(minute)
+  }
 }
 
 // The only function that writes in the logbook.
@@ -66,6 +82,20 @@ pub fn Watch.pass_minute(edit self) {
   claim if is_midnight { @today == Day(old @today.number + 1) } else { @past == old @past }
   claim if is_midnight {
     @past == latest(old @past, days_kept - 1) + [@page_last_written()]
+  }
+
+  // A singer is credited with this minute just if it sang, and keeps the others until midnight.
+  claim every place in 0..cage_count {
+    every minute in 0..day_length {
+      @heard_today(place).has(minute)
+        == (if is_midnight {
+          false
+        } else if minute == now {
+          old @cages[place].sings(now)
+        } else {
+          (old self).heard_today(place).has(minute)
+        })
+    }
   }
 
   for place in 0..cage_count {
@@ -118,6 +148,7 @@ pub fn Watch.set_shade(edit self, place: Place, shade: Shade) {
   claim @cages[place].lighting == Lighting { shade, lamp: old @cages[place].lighting.lamp }
   claim @cages[place].singer == old @cages[place].singer
   claim @differs_only_in_cage(old self, place)
+  claim every any_place in 0..cage_count { @credits_the_same(old self, any_place) }
 
   @cages[place].lighting.shade = shade
 }
@@ -130,6 +161,7 @@ pub fn Watch.set_lamp(edit self, place: Place, lamp: Lamp) {
   claim @cages[place].lighting.shade == old @cages[place].lighting.shade
   claim @cages[place].singer == old @cages[place].singer
   claim @differs_only_in_cage(old self, place)
+  claim every any_place in 0..cage_count { @credits_the_same(old self, any_place) }
 
   most = @cages[place].lighting.lamp.burns_for + @oil_left()
   @cages[place].lighting.lamp = Lamp { lit_at: lamp.lit_at, burns_for: min(lamp.burns_for, most) }
@@ -140,6 +172,10 @@ pub fn Watch.move_in(edit self, place: Place, insect: Insect) {
   claim @cages[place].singer.insect == insect
   claim @cages[place].lighting == old @cages[place].lighting
   claim @differs_only_in_cage(old self, place)
+
+  // The newcomer has sung nothing, and nobody else gains or loses a minute.
+  claim @credits_nothing(place)
+  claim every other in 0..cage_count { other == place or @credits_the_same(old self, other) }
 
   @cages[place].singer = Singer(insect, @minute - sunset)
 }

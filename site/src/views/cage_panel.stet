@@ -17,7 +17,7 @@ pub view CagePanel() {
 
 view Portrait(singer: Singer) {
   live genes = singer.insect.genes
-  live sung = keeper.watch.today.entries[keeper.chosen].sung
+  live sung = keeper.watch.heard_today(keeper.chosen)
 
   <div class="portrait">
     <header>
