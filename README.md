@@ -37,6 +37,9 @@ These are proved, for every insect and every setting:
 - **The logbook marks exactly the minutes that were sung,** and those that were lit. Nothing is
   marked ahead of time, and a past day never changes. A day's silences are just the minutes in which
   nobody sang. Drawing the chart from the logbook is only tested.
+- **A singer is credited with just the minutes that it has sung since midnight,** however often its
+  cage changes singers. A newcomer starts with none, and the logbook keeps what the last one sang.
+  Showing them as "Heard today", and keeping them through a reload, are only tested.
 - The lamps together are never set to burn more than six hours a day.
 - A pair's young are within the range that's worked out for that pair, near their parents' average.
   Showing that range is only tested.
@@ -63,6 +66,9 @@ These are only tested:
   so at the faster paces a gap of a few minutes can pass unheard.
 - Time passes only while you listen, which goes on in a background tab. The game is saved in the
   browser. If two tabs are open, the one that was used last takes over, and the other pauses.
+- If a saved game doesn't say when a singer moved in, as one from an earlier version doesn't, that
+  singer is taken to have been there since midnight. So for the rest of that day, its "Heard today"
+  may include the song of the one that it replaced.
 
 ## The code
 

@@ -10,7 +10,9 @@ pub const days_kept = 56
 
 pub type Place = Int where 0 <= it < cage_count
 
-pub data Cage { singer: Singer, lighting: Lighting }
+// `here_since` is the minute at which the singer moved in, or 0 if it was here at midnight. A game
+// that was saved without it gets 0 too.
+pub data Cage { singer: Singer, lighting: Lighting, here_since: Minute = 0 }
 
 // A cage knows nothing of the others, so each of these depends only on its own clock and light.
 pub fn Cage.sings(self, minute: Minute) -> Bool { @singer.sings(@lighting.is_lit(minute)) }
@@ -22,7 +24,8 @@ pub fn Cage.ticked(self, minute: Minute) -> Cage {
   // This is the step that darkness.stet repeats.
   claim if @lighting.is_always_dark() { result.singer == @singer.ticked(false) }
 
-  Cage { singer: @singer.ticked(@lighting.is_lit(minute)), lighting: @lighting }
+  here_since = if minute == day_length - 1 { 0 } else { @here_since }
+  Cage { singer: @singer.ticked(@lighting.is_lit(minute)), lighting: @lighting, here_since }
 }
 
 pub fn oil_burned(cages: [Cage]) -> Int { cages.sum(cage => cage.lighting.lamp.burns_for) }
@@ -36,12 +39,14 @@ pub type Watch {
 }
   // Nothing is written down before it has happened.
   claim every entry in @today.entries { entry.sung.end() <= @minute and entry.lit.end() <= @minute }
+  claim every cage in @cages { cage.here_since <= @minute }
   claim oil_burned(@cages) <= daily_oil
 
 pub Watch is Json
 
 pub fn Watch.new(cages: [Cage; cage_count]) -> Watch {
   require oil_burned(cages) <= daily_oil
+  require cages.all(cage => cage.here_since == 0)
   claim every place in 0..cage_count { result.credits_nothing(place) }
 
   Watch { cages, minute: 0, today: Day(1), past: [] }
@@ -49,7 +54,9 @@ pub fn Watch.new(cages: [Cage; cage_count]) -> Watch {
 
 // The minutes since midnight that were sung by the singer who's in a cage now. Each function that
 // makes or changes a Watch claims what becomes of them.
-pub fn Watch.heard_today(self, place: Place) -> Track { @today.entries[place].sung }
+pub fn Watch.heard_today(self, place: Place) -> Track {
+  Track.of(minute => minute >= @cages[place].here_since and @today.entries[place].sung.has(minute))
+}
 
 spec fn Watch.credits_nothing(self, place: Place) -> Bool {
   every minute in 0..day_length { not @heard_today(place).has(minute) }
@@ -178,6 +185,7 @@ pub fn Watch.move_in(edit self, place: Place, insect: Insect) {
   claim every other in 0..cage_count { other == place or @credits_the_same(old self, other) }
 
   @cages[place].singer = Singer(insect, @minute - sunset)
+  @cages[place].here_since = @minute
 }
 
 // Nothing that the keeper does to one cage touches another, or the logbook.

@@ -102,3 +102,24 @@ test "two tabs credit the same minutes, whichever of them makes a move" {
   listen(first, 2)
   expect heard(first) == "Clover: 12:00–13:30" and heard(second) == heard(first)
 }
+
+// The page saved this on day 14 at 20:00, just after Wick had replaced Ember, when it didn't yet
+// keep the time of a move.
+const earlier_save: Str = embed "earlier_save.json"
+
+test "a game that was saved without times of moving in opens whole, and counts from midnight" {
+  tab = open_tab("/")
+  tab.store(:local, "night-watch", earlier_save, is_heard: false)
+  tab.reload()
+  expect time_shown(tab) == "Day 14 20:00" and heard(tab) == "Wick: 15:19–18:44"
+
+  // A game is only written when it changes, so make a change and take it back.
+  tab.click("Leave open")
+  tab.click("Keep drawn")
+  saved_again = tab.stored(:local, "night-watch") else ""
+  expect saved_again.contains("here_since")
+  expect saved_again.replace(`,"here_since":0`, "") == earlier_save.trim()
+
+  move_in(tab, "Fennel", "Wick")
+  expect heard(tab) == "Fennel: Nothing yet" and sung(tab, 14, 0) == [(919, 1124)]
+}
