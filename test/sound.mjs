@@ -103,13 +103,14 @@ test('singers join and leave a chorus without disturbing the rest, and it never 
   assert.ok(sound.peak(0, 16) < 1)
 })
 
-test('of two singers with the same voice, one goes on when the other stops', async () => {
+test('of two singers with the same voice, both are heard, and either can stop alone', async () => {
   const twin = { kind: 'cicada', note: 2 }
   const later = { ...twin, from: 30, to: 35 }
   const singers = [{ ...twin, from: 1, to: 6 }, later, later, later, later,
     { ...twin, from: 4, to: 10 }]
   const sound = await record(savedGame(singers), 12, tab => tab.click('Listen'))
   assert.ok(sound.side(1, 4) < -0.5 && sound.side(6.5, 10) > 0.5)
+  assert.ok(Math.abs(sound.side(4, 6)) < 0.2)
   assert.ok(sound.level(6.5, 10) > 0.025)
   assertSilent(sound, 10 + echoSeconds, 12)
 })
