@@ -7,7 +7,7 @@ import ./rules/game { Game }
 import ./rules/insect { Insect, Kind }
 import ./rules/lighting { Lamp, Shade }
 import ./rules/opening { opening_watch }
-import ./rules/watch { Place }
+import ./rules/watch { Place, Watch }
 
 // Shades and lamps are set to a multiple of this many minutes.
 pub const notch = 10
@@ -51,6 +51,14 @@ pub fn start_over() {
 pub fn choose(place: Place) { @chosen = place }
 
 pub fn pass_minutes(count: Int) {
+  // The page lets just that many minutes pass, and neither moves a singer in nor sets a light.
+  claim Game.pass_minutes.calls.size == 1
+  claim before Game.pass_minutes(_, minutes) { minutes == count }
+  claim never uses Watch.pass_minute except [Game.pass_minutes, Forecast.new, opening_watch]
+  claim never uses Watch.move_in
+  claim never uses Watch.set_shade
+  claim never uses Watch.set_lamp
+
   first_day = @today
   @game.pass_minutes(count)
   if @today == first_day { return }

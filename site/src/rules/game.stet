@@ -3,6 +3,7 @@ import json { Json }
 import ./aims { Notebook }
 import ./insect { Insect }
 import ./nursery { Nursery }
+import ./passing { is_later, no_time_passes, one_more_minute }
 import ./watch { Place, Watch }
 
 pub data Game { watch: Watch, nursery: Nursery = Nursery {}, notebook: Notebook = Notebook {} }
@@ -11,8 +12,16 @@ pub Game is Json
 pub fn Game.today(self) -> Int { @watch.today.number }
 
 pub fn Game.pass_minutes(edit self, count: Int) {
-  for _ in 0..count {
+  claim is_later(@watch, old @watch, max(count, 0))
+  claim identical(@nursery, old @nursery)
+
+  proof no_time_passes(@watch)
+  for passed in 0..count {
+    invariant is_later(@watch, old @watch, passed)
+
+    spec before = @watch
     @watch.pass_minute()
+    proof one_more_minute(old @watch, passed, before, @watch)
     if @watch.minute == 0 { @notebook.review(@watch) }
   }
 }

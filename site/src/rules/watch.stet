@@ -4,6 +4,7 @@ import ./hours { Minute, day_length }
 import ./insect { Insect, Singer }
 import ./lighting { Lamp, Lighting, Shade, daily_oil, sunset }
 import ./logbook { Day, Entry, cage_count }
+import ./passing { is_later }
 import ./track { Track }
 
 pub const days_kept = 56
@@ -15,7 +16,11 @@ pub type Place = Int where 0 <= it < cage_count
 pub data Cage { singer: Singer, lighting: Lighting, here_since: Minute = 0 }
 
 // A cage knows nothing of the others, so each of these depends only on its own clock and light.
-pub fn Cage.sings(self, minute: Minute) -> Bool { @singer.sings(@lighting.is_lit(minute)) }
+pub fn Cage.sings(self, minute: Minute) -> Bool {
+  claim result == @singer.sings(@lighting.light_at(minute) != :dark)
+
+  @singer.sings(@lighting.is_lit(minute))
+}
 
 pub fn Cage.ticked(self, minute: Minute) -> Cage {
   claim result.lighting == @lighting and result.singer.insect == @singer.insect
@@ -73,6 +78,7 @@ pub fn Watch.pass_minute(edit self) {
   spec now = old @minute
   spec is_midnight = now == day_length - 1
   claim @minute == (now + 1) % day_length
+  claim is_later(self, old self, 1)
   claim every place in 0..cage_count { @cages[place] == old @cages[place].ticked(now) }
 
   // This minute is marked for just the cages that sang in it, and no other minute changes.
