@@ -19,6 +19,14 @@ pub proof fn repeats_its_period(singer: Singer, sooner: Int) {
   keeps_time(singer, sooner)
 }
 
+// That goes on for as long as the darkness does.
+pub proof fn repeats_forever(singer: Singer, minutes: Int) {
+  require minutes >= 0
+  claim in_the_dark(singer, minutes + singer.insect.genes.period) == in_the_dark(singer, minutes)
+
+  if minutes > 0 { repeats_forever(singer, minutes - 1) } else { repeats_its_period(singer, 1) }
+}
+
 proof fn keeps_time(singer: Singer, minutes: Int) {
   require 0 <= minutes <= singer.insect.genes.period
 
