@@ -1,5 +1,6 @@
 // What the keeper is working toward. Each aim is judged at midnight, from the logbook.
 import ./hours { hour }
+import ./judging { has_settled, is_earned, is_reviewed }
 import ./logbook { Day, cage_count }
 import ./track { Track }
 import ./watch { Watch }
@@ -25,6 +26,9 @@ pub data Reached { aim: Aim, day: Int }
 pub data Notebook { reached: List<Reached> = [], best: Int = 0, run: Int = 0, dark_run: Int = 0 }
 
 pub fn Notebook.day_of(self, aim: Aim) -> Int? {
+  claim (result is none) == every reached in @reached { reached.aim != aim }
+  claim if result is some(day) { @reached.has(Reached { aim, day }) }
+
   @reached.first_where(reached => reached.aim == aim)?.day
 }
 
@@ -32,11 +36,24 @@ pub fn Notebook.next_aim(self) -> Aim? { Aim.all.first_where(aim => @day_of(aim)
 
 // Takes note of the day that has just ended.
 pub fn Notebook.review(edit self, watch: Watch) {
+  claim is_reviewed(self, old self, watch)
+
   [.., before, day] = watch.past else return
   @best = max(@best, day.chorus().total())
   @run = if day.is_unbroken() { @run + 1 } else { 0 }
   @dark_run = if @run > 0 and day.is_unlit() { @dark_run + 1 } else { 0 }
-  for aim in Aim.all {
+  for judged, aim in Aim.all {
+    invariant every each_aim: Aim {
+      @day_of(each_aim)
+        == if Int(each_aim) < judged
+            and (old self).day_of(each_aim) is none
+            and is_earned(each_aim, self, before, day, watch) {
+              some(day.number)
+            } else {
+              (old self).day_of(each_aim)
+            }
+    }
+
     is_met = match aim {
       :steady => is_steady(before, day)
       :eighteen_hours => @best >= 18 * hour
@@ -51,12 +68,18 @@ pub fn Notebook.review(edit self, watch: Watch) {
   }
 }
 
-// A song that moves by one minute differs in two, one at each end.
+// A song that moves differs for that many minutes at each of its ends. Each end is judged by
+// itself, since midnight can hide one of them, or show it twice.
 fn is_steady(before: Day, after: Day) -> Bool {
+  claim result == every place in 0..cage_count {
+    has_settled(before.entries[place].sung, after.entries[place].sung)
+  }
+
   for place in 0..cage_count {
     (earlier, later) = (before.entries[place].sung, after.entries[place].sung)
     changed = Track.of(minute => earlier.has(minute) != later.has(minute))
-    if later.total() == 0 or changed.total() > 2 * steady_within { return false }
+    if later.total() == 0 { return false }
+    if changed.has_run_of(steady_within + 1) { return false }
   }
 
   true

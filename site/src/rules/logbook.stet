@@ -45,4 +45,10 @@ pub fn Day.is_unbroken(self) -> Bool {
   true
 }
 
-pub fn Day.is_unlit(self) -> Bool { @entries.all(entry => entry.lit.total() == 0) }
+pub fn Day.is_unlit(self) -> Bool {
+  claim result == every entry in @entries {
+    every minute in 0..day_length { not entry.lit.has(minute) }
+  }
+
+  @entries.all(entry => entry.lit.total() == 0)
+}

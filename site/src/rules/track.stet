@@ -23,6 +23,7 @@ pub fn Track.new() -> Track { Track { stretches: [] } }
 // The track of the minutes that pass a test.
 pub fn Track.of(is_marked: pure fn(Int) -> Bool) -> Track {
   claim every minute in 0..day_length { result.has(minute) == is_marked(minute) }
+  claim result.total() == range_list(0, day_length).count(is_marked)
 
   var track = Track()
   for minute in 0..day_length {
@@ -39,7 +40,38 @@ pub fn Track.has(self, minute: Int) -> Bool { @stretches.any(stretch => stretch.
 // The minute after the last one that's marked.
 pub fn Track.end(self) -> Int { @stretches.last()?.to else 0 }
 
-pub fn Track.total(self) -> Int { @stretches.sum(stretch => stretch.length()) }
+pub fn Track.total(self) -> Int {
+  claim (result == 0) == every minute in 0..day_length { not @has(minute) }
+
+  prove if @stretches.size > 0 { @has(@stretches[0].from) }
+  @stretches.sum(stretch => stretch.length())
+}
+
+// Whether it has this many minutes running.
+pub fn Track.has_run_of(self, length: Int) -> Bool {
+  require length > 0
+  claim result == any from in 0..=day_length - length { @has_all(from, from + length) }
+
+  prove every stretch in @stretches {
+    if stretch.length() >= length { @has_all(stretch.from, stretch.from + length) }
+  }
+
+  prove every from in 0..=day_length - length {
+    if @has_all(from, from + length) {
+      any stretch in @stretches { stretch.length() >= length }
+    }
+  } by {
+    if @stretches.first_where(stretch => stretch.has(from)) is some(stretch) {
+      prove not @has(stretch.to)
+    }
+  }
+
+  @stretches.any(stretch => stretch.length() >= length)
+}
+
+pub spec fn Track.has_all(self, from: Int, to: Int) -> Bool {
+  every minute in from..to { @has(minute) }
+}
 
 // Minutes have to be marked in order.
 pub fn Track.mark(edit self, minute: Int) {
