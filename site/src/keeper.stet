@@ -4,6 +4,7 @@ import widgets/toasts
 import ./playback
 import ./rules/forecast { Forecast }
 import ./rules/game { Game }
+import ./rules/hours { day_length }
 import ./rules/insect { Insect, Kind }
 import ./rules/lighting { Lamp, Shade }
 import ./rules/opening { opening_watch }
@@ -51,6 +52,8 @@ pub fn start_over() {
 pub fn choose(place: Place) { @chosen = place }
 
 pub fn pass_minutes(count: Int) {
+  proved require count <= day_length
+
   // The page lets just that many minutes pass, and neither moves a singer in nor sets a light.
   claim Game.pass_minutes.calls.size == 1
   claim before Game.pass_minutes(_, minutes) { minutes == count }

@@ -2,8 +2,9 @@
 import json { Json }
 import ./aims { Notebook }
 import ./insect { Insect }
+import ./judging { is_judged }
 import ./nursery { Nursery }
-import ./passing { is_later, no_time_passes, one_more_minute }
+import ./passing { is_later, midnights_in, no_time_passes, one_more_minute }
 import ./watch { Place, Watch }
 
 pub data Game { watch: Watch, nursery: Nursery = Nursery {}, notebook: Notebook = Notebook {} }
@@ -15,9 +16,13 @@ pub fn Game.pass_minutes(edit self, count: Int) {
   claim is_later(@watch, old @watch, max(count, 0))
   claim identical(@nursery, old @nursery)
 
+  // Each midnight's day is judged once. The page never passes two midnights in one call.
+  claim is_judged(@notebook, old @notebook, @watch, midnights_in(old @watch, max(count, 0)))
+
   proof no_time_passes(@watch)
   for passed in 0..count {
     invariant is_later(@watch, old @watch, passed)
+    invariant is_judged(@notebook, old @notebook, @watch, midnights_in(old @watch, passed))
 
     spec before = @watch
     @watch.pass_minute()

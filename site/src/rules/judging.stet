@@ -1,8 +1,10 @@
 // The aims as README.md words them. This says only which minutes the logbook marks, and has its own
 // numbers, so that a slip in aims.stet can't change both.
 import ./aims { Aim, Notebook }
+import ./game { Game }
 import ./hours { day_length }
 import ./logbook { Day, cage_count }
+import ./passing { is_later, midnights_in, page }
 import ./track { Track }
 import ./watch { Watch }
 
@@ -61,4 +63,48 @@ pub spec fn is_reviewed(after: Notebook, notebook: Notebook, watch: Watch) -> Bo
           notebook.day_of(aim)
         }
     }
+}
+
+// What some midnights do to a notebook. However many there are, nothing that was won is lost.
+pub spec fn is_judged(after: Notebook, notebook: Notebook, watch: Watch, midnights: Int) -> Bool {
+  if midnights == 0 { return after == notebook }
+  after.best >= notebook.best
+    and every aim: Aim {
+      notebook.day_of(aim) is none or after.day_of(aim) == notebook.day_of(aim)
+    }
+    and (midnights > 1 or is_reviewed(after, notebook, watch))
+}
+
+// Whether the logbook bears out the notebook's runs, as far back as a week. A new game's are 0.
+spec fn are_runs_real(game: Game) -> Bool {
+  (run, dark_run) = (min(7, game.notebook.run), min(7, game.notebook.dark_run))
+  0 <= dark_run <= run <= game.watch.past.size
+    and every days_ago in 1..=run { is_whole(page(game.watch, days_ago)) }
+    and every days_ago in 1..=dark_run { is_dark(page(game.watch, days_ago)) }
+}
+
+// The runs are only counters, so this is about the harm: nobody is told that they kept the watch
+// for a week unless the chart shows seven whole days, and seven dark ones for the last aim.
+pub proof fn a_week_is_seven_whole_days(before: Game, after: Game, minutes: Int) {
+  require are_runs_real(before) and before.watch.past.size >= 1
+  require is_later(after.watch, before.watch, minutes) and minutes <= day_length
+  require is_judged(
+    after.notebook,
+    before.notebook,
+    after.watch,
+    midnights_in(before.watch, minutes),
+  )
+  claim are_runs_real(after)
+  claim every aim in [Aim.week, Aim.dark_week] {
+    if after.notebook.day_of(aim) != before.notebook.day_of(aim) {
+      after.watch.past.size >= 7 and every day in after.watch.past[after.watch.past.size - 7..] {
+        is_whole(day) and (aim == :week or is_dark(day))
+      }
+    }
+  }
+
+  spec midnights = midnights_in(before.watch, minutes)
+  prove every days_ago in midnights + 1..=min(7, after.watch.past.size) {
+    page(after.watch, days_ago) == page(before.watch, days_ago - midnights)
+  }
 }
