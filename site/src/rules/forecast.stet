@@ -2,6 +2,7 @@
 import ./clock { Clock, Part }
 import ./hours { Minute, day_length }
 import ./logbook { Day, cage_count }
+import ./passing { is_later, is_page_of, no_time_passes, time_adds_up }
 import ./track { Track }
 import ./watch { Watch, latest }
 
@@ -12,20 +13,48 @@ pub const days_ahead = 9
 pub data Forecast { days: List<Day>, drifts: List<Int> }
 
 pub fn Forecast.new(watch: Watch) -> Forecast {
+  // These are the pages that Game.pass_minutes is proved to write.
+  claim result.days.size == days_ahead
+  claim every index, day in result.days {
+    is_page_of(day, index + 1, watch, until_end_of(watch, days_ahead))
+  }
+
   var future = watch
   finish_day(edit future)
+  spec tonight = future
   before = future.cages
   finish_day(edit future)
+  proof time_adds_up(watch, until_end_of(watch, 0), tonight, day_length, future)
   drifts = List.filled_by(cage_count, place => {
     minutes_lost(before[place].singer.clock, future.cages[place].singer.clock)
   })
 
-  for _ in 1..days_ahead { finish_day(edit future) }
+  for days_on in 1..days_ahead {
+    invariant is_later(future, watch, until_end_of(watch, days_on))
+
+    spec last_night = future
+    finish_day(edit future)
+    proof time_adds_up(watch, until_end_of(watch, days_on), last_night, day_length, future)
+  }
+
   Forecast { days: latest(future.past, days_ahead), drifts }
 }
 
+spec fn until_end_of(watch: Watch, days_on: Int) -> Int {
+  (days_on + 1) * day_length - watch.minute
+}
+
 fn finish_day(edit watch: Watch) {
-  for _ in watch.minute..day_length { watch.pass_minute() }
+  claim is_later(watch, old watch, until_end_of(old watch, 0))
+
+  proof no_time_passes(watch)
+  for minute in watch.minute..day_length {
+    invariant is_later(watch, old watch, minute - old watch.minute)
+
+    spec before = watch
+    watch.pass_minute()
+    proof time_adds_up(old watch, minute - old watch.minute, before, 1, watch)
+  }
 }
 
 // Goes the shorter way round the dial, and rounds to the nearest minute.

@@ -4,7 +4,7 @@ import ./aims { Notebook }
 import ./insect { Insect }
 import ./judging { is_judged }
 import ./nursery { Nursery }
-import ./passing { is_later, midnights_in, no_time_passes, one_more_minute }
+import ./passing { is_later, midnights_in, no_time_passes, time_adds_up }
 import ./watch { Place, Watch }
 
 pub data Game { watch: Watch, nursery: Nursery = Nursery {}, notebook: Notebook = Notebook {} }
@@ -26,7 +26,7 @@ pub fn Game.pass_minutes(edit self, count: Int) {
 
     spec before = @watch
     @watch.pass_minute()
-    proof one_more_minute(old @watch, passed, before, @watch)
+    proof time_adds_up(old @watch, passed, before, 1, @watch)
     if @watch.minute == 0 { @notebook.review(@watch) }
   }
 }

@@ -61,7 +61,25 @@ pub spec fn is_page_of(day: Day, days_on: Int, start: Watch, minutes: Int) -> Bo
 
 pub proof fn no_time_passes(start: Watch) { claim is_later(start, start, 0) }
 
-pub proof fn one_more_minute(start: Watch, minutes: Int, before: Watch, after: Watch) {
-  require is_later(before, start, minutes) and is_later(after, before, 1)
-  claim is_later(after, start, minutes + 1)
+// It makes no difference how the time is cut up.
+pub proof fn time_adds_up(start: Watch, first: Int, between: Watch, then: Int, later: Watch) {
+  require is_later(between, start, first) and is_later(later, between, then)
+  claim is_later(later, start, first + then)
+
+  prove every place in 0..cage_count {
+    every passed in 0..=then {
+      left_alone(between.cages[place], between.minute, passed)
+        == left_alone(start.cages[place], start.minute, first + passed)
+    }
+  } by {
+    goes_on_alone(start.cages[place], start.minute, first, passed)
+  }
+}
+
+proof fn goes_on_alone(cage: Cage, from: Minute, first: Int, then: Int) {
+  require first >= 0 and then >= 0
+  claim left_alone(left_alone(cage, from, first), (from + first) % day_length, then)
+    == left_alone(cage, from, first + then)
+
+  if then > 0 { goes_on_alone(cage, from, first, then - 1) }
 }
