@@ -69,6 +69,16 @@ task sound_the_singers {
 }
 
 fn voices(watch: Watch) -> List<Voice> {
+  // These are the cages that the logbook is about to mark, each in its own singer's voice.
+  claim every place, cage in watch.cages {
+    result.any(voice => voice.place == place) == cage.sings(watch.minute)
+  }
+
+  claim every voice in result {
+    voice.kind == watch.cages[voice.place].singer.insect.kind
+      and voice.note == watch.cages[voice.place].singer.insect.genes.note
+  }
+
   var singing = List<Voice>()
   for place, cage in watch.cages {
     insect = cage.singer.insect

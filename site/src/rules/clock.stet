@@ -7,6 +7,9 @@ pub const longest_period = day_length + 90
 // The length of an inner day in minutes, which is always a little longer or shorter than ours.
 pub type Period = Int where shortest_period <= it <= longest_period and it != day_length
 
+// The README's numbers are written out here, so that a change to a constant can't pass unnoticed.
+pub proof fn is_near_our_day(period: Period) { claim 1 <= (period - 24 * 60).abs() <= 90 }
+
 // A minute of light moves a clock by at most this many seconds.
 const strongest_nudge = 30
 

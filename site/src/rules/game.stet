@@ -33,6 +33,20 @@ pub fn Game.pass_minutes(edit self, count: Int) {
 
 // Returns false if the nymph isn't waiting in the nursery.
 pub fn Game.move_in(edit self, nymph: Insect, place: Place) -> Bool {
+  spec tray = old @nursery.tray(nymph.kind)
+  claim result
+    == (old @today() >= tray.hatches_on and any young in tray.young { young.name == nymph.name })
+  claim if not result { self == old self }
+
+  // The singer has just what it inherited as an egg, and can't be in the tray and a cage at once.
+  claim if result {
+    moved = @watch.cages[place].singer.insect
+    moved.name == nymph.name
+      and is_permutation(tray.young, @nursery.tray(nymph.kind).young + [moved])
+  }
+
+  claim @watch.differs_only_in_cage(old @watch, place) and @notebook == old @notebook
+
   newcomer = @nursery.take_out(nymph.kind, nymph.name, @today()) else return false
   @watch.move_in(place, newcomer)
   true

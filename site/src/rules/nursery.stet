@@ -25,6 +25,7 @@ pub fn Nursery.pair(edit self, one: Insect, other: Insect, today: Int, seed: Int
   require one.kind == other.kind
   claim @tray(one.kind).young.size == clutch_size
   claim every child in @tray(one.kind).young { is_child_of(child, one, other) }
+  claim @has_new_clutch(old self, one.kind, today)
 
   generation = max(one.generation, other.generation) + 1
   var rng = random.new(seed), young = List<Insect>()
@@ -38,10 +39,23 @@ pub fn Nursery.pair(edit self, one: Insect, other: Insect, today: Int, seed: Int
 }
 
 spec fn is_child_of(child: Insect, one: Insect, other: Insect) -> Bool {
-  child.kind == one.kind and prospects(one.genes, other.genes).allow(child.genes)
+  child.kind == one.kind
+    and child.generation == max(one.generation, other.generation) + 1
+    and prospects(one.genes, other.genes).allow(child.genes)
+}
+
+// Four eggs of that kind hatch at the second midnight, and the other tray is as it was.
+spec fn Nursery.has_new_clutch(self, before: Nursery, kind: Kind, today: Int) -> Bool {
+  @tray(kind).young.size == 4
+    and @tray(kind).hatches_on == today + 2
+    and every egg in @tray(kind).young { egg.kind == kind }
+    and every other: Kind { other == kind or @tray(other) == before.tray(other) }
 }
 
 pub fn Nursery.gather(edit self, kind: Kind, today: Int, seed: Int) {
+  claim @has_new_clutch(old self, kind, today)
+  claim every egg in @tray(kind).young { egg.generation == 0 }
+
   var rng = random.new(seed), young = List<Insect>()
   for _ in 0..clutch_size {
     young.push(Insect { name: @next_name(), kind, genes: wild_genes(edit rng) })
@@ -58,6 +72,18 @@ fn Nursery.next_name(edit self) -> Text {
 
 // Returns none if there's no such nymph, or it's still an egg.
 pub fn Nursery.take_out(edit self, kind: Kind, name: Str, today: Int) -> Insect? {
+  spec waiting = old @tray(kind).young
+  claim (result is not none)
+    == (today >= old @tray(kind).hatches_on and any nymph in waiting { nymph.name == name })
+  claim if result is none { self == old self }
+
+  // The nymph leaves the tray, and nobody else does.
+  claim if result is some(nymph) {
+    nymph.name == name and is_permutation(waiting, @tray(kind).young + [nymph])
+  }
+
+  claim every other: Kind { other == kind or @tray(other) == (old self).tray(other) }
+
   edit tray = @tray(kind)
   if not tray.has_hatched(today) { return none }
   tray.young.remove(try tray.young.find_where(nymph => nymph.name == name))

@@ -35,7 +35,12 @@ pub fn Track.of(is_marked: pure fn(Int) -> Bool) -> Track {
   track
 }
 
-pub fn Track.has(self, minute: Int) -> Bool { @stretches.any(stretch => stretch.has(minute)) }
+pub fn Track.has(self, minute: Int) -> Bool {
+  // The logbook's claims ask this, and the chart draws each stretch by its start and its length.
+  claim result == any stretch in @stretches { 0 <= minute - stretch.from < stretch.length() }
+
+  @stretches.any(stretch => stretch.has(minute))
+}
 
 // The minute after the last one that's marked.
 pub fn Track.end(self) -> Int { @stretches.last()?.to else 0 }

@@ -49,6 +49,11 @@ pub type Watch {
 
 pub Watch is Json
 
+// The claim above shares its sum and its limit with the code, so this has neither.
+pub proof fn burns_six_hours_at_most(watch: Watch) {
+  claim watch.cages.sum(cage => cage.lighting.lamp.burns_for) <= 6 * 60
+}
+
 pub fn Watch.new(cages: [Cage; cage_count]) -> Watch {
   require oil_burned(cages) <= daily_oil
   require cages.all(cage => cage.here_since == 0)
@@ -183,6 +188,7 @@ pub fn Watch.set_lamp(edit self, place: Place, lamp: Lamp) {
 // The cage's last singer goes free. The newcomer grew up by the window, so its dusk is at sunset.
 pub fn Watch.move_in(edit self, place: Place, insect: Insect) {
   claim @cages[place].singer.insect == insect
+  claim @cages[place].singer.clock.phase == (@minute - 18 * 60).floor_mod(insect.genes.period) * 60
   claim @cages[place].lighting == old @cages[place].lighting
   claim @differs_only_in_cage(old self, place)
 
@@ -195,7 +201,7 @@ pub fn Watch.move_in(edit self, place: Place, insect: Insect) {
 }
 
 // Nothing that the keeper does to one cage touches another, or the logbook.
-spec fn Watch.differs_only_in_cage(self, before: Watch, place: Place) -> Bool {
+pub spec fn Watch.differs_only_in_cage(self, before: Watch, place: Place) -> Bool {
   identical(self, Watch { ..before, cages: @cages })
     and every other in 0..cage_count { other == place or @cages[other] == before.cages[other] }
 }
