@@ -1,7 +1,7 @@
 // The proofs stop at Game.pass_minutes, so these follow the page itself through a game that's old.
 import json
-import test_tabs { BrowserTab, open_blank_tab, wait }
-import ./reading { skip_days, sung }
+import test_tabs { wait }
+import ./reading { open_game, skip_days, sung }
 import ./rules/game { Game }
 import ./rules/opening { opening_watch }
 import ./rules/watch { Watch }
@@ -14,13 +14,6 @@ with test_tabs, Speaker = QuietSpeaker {}
 fn opening_on(day: Int) -> Watch {
   text = json.encode(opening_watch()).replace(`"number":12,`, "\"number\":{day},")
   json.decode_saved<Watch>(text)
-}
-
-fn open_game(game: Game) -> BrowserTab {
-  tab = open_blank_tab()
-  tab.store(:local, "night-watch", json.encode(game))
-  tab.visit("/")
-  tab
 }
 
 test "listening and skipping do to a game just what Game.pass_minutes does" {

@@ -1,5 +1,14 @@
 // Reads figures and drawings back from the page.
-import test_tabs { BrowserTab, css }
+import json
+import test_tabs { BrowserTab, css, open_blank_tab }
+import ./rules/game { Game }
+
+pub fn open_game(game: Game) -> BrowserTab {
+  tab = open_blank_tab()
+  tab.store(:local, "night-watch", json.encode(game))
+  tab.visit("/")
+  tab
+}
 
 pub fn time_shown(tab: BrowserTab) -> Text { tab.texts(css(".time"))[0] }
 
