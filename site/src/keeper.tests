@@ -18,6 +18,19 @@ test "a reload keeps the time, the chart, the lamps and the eggs" {
   expect tab.screen() == before and time_shown(tab) == "Day 13 15:48"
 }
 
+test "a change is saved at once, even while time stands still" {
+  press = each("Pair the cicadas", "Gather wild katydid eggs", "Leave open", "Skip to midnight")
+  tab = open_tab("/")
+  tab.click("Mate Ember")
+  tab.click("Mate Sorrel")
+  shown = css(".time, .setting, .news")
+  untouched = tab.texts(shown)
+  tab.click(press)
+  changed = tab.texts(shown)
+  tab.reload()
+  expect tab.texts(shown) == changed and changed != untouched
+}
+
 test "a reload while listening loses only the last few seconds" {
   tab = open_tab("/")
   tab.click("Listen")
@@ -61,6 +74,15 @@ test "starting over asks first, and then lasts" {
   tab.click("Start over…")
   tab.click("Start over")
   tab.reload()
+  expect time_shown(tab) == "Day 12 21:00"
+}
+
+test "starting over stops the time" {
+  tab = open_tab("/")
+  tab.click("Listen")
+  tab.click("Start over…")
+  tab.click("Start over")
+  wait(5s)
   expect time_shown(tab) == "Day 12 21:00"
 }
 

@@ -1,5 +1,5 @@
 import test_tabs { css, open_tab, wait }
-import ./reading { sung }
+import ./reading { sung, time_shown }
 import ./sound/quiet { QuietSpeaker }
 
 with test_tabs, Speaker = QuietSpeaker {}
@@ -49,4 +49,35 @@ test "a katydid falls silent as soon as its lamp is lit, and its cage says why" 
   wait(2s)
   expect voices_now().map(voice => voice.place) == [1]
   expect sung(tab, 12, 1)[1..] == [(1252, 1260), (1290, 1308)]
+}
+
+// On day 13 Tansy sings from 12:45 to 16:00, and Ember from 14:44 to 18:09.
+test "the singers are played at the faster paces too" {
+  (button, until_afternoon) = each(("6 days a minute", 6400ms), ("30 days a minute", 1280ms))
+  tab = open_tab("/")
+  tab.click("Skip to midnight")
+  tab.click(button)
+  tab.click("Listen")
+  wait(until_afternoon)
+  expect time_shown(tab) == "Day 13 15:21"
+  expect voices_now().map(voice => voice.place) == [0, 4]
+}
+
+test "song that's muted is still sung and charted" {
+  tab = open_tab("/")
+  tab.click("Mute")
+  tab.click("Listen")
+  wait(60s)
+  expect time_shown(tab) == "Day 13 21:00" and sung(tab, 13, 0) == [(884, 1089)]
+  expect Speaker.play.calls.all(call => call.args.voices.is_empty())
+}
+
+test "time and song go on in a background tab" {
+  tab = open_tab("/")
+  tab.click("Listen")
+  tab.hide()
+  wait(45s)
+  expect voices_now().map(voice => voice.place) == [0, 4]
+  tab.show()
+  expect time_shown(tab) == "Day 13 15:00"
 }

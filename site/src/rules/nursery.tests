@@ -24,3 +24,28 @@ test "six wild songs are too short to fill a day" (seed: Int) {
   nursery.gather(:cicada, 1, seed)
   expect nursery.cicadas.young.all(nymph => 6 * nymph.genes.song < 1440 and nymph.generation == 0)
 }
+
+// A keeper can only improve on a pair if its young reach the ends of their range.
+test "over many clutches, a pair's young have every inner day and song in their range" {
+  var nursery = Nursery {}, periods = Set<Int>(), songs = Set<Int>()
+  for seed in 0..500 {
+    nursery.pair(insect(:cicada, 1470, song: 190), insect(:cicada, 1490, song: 210), 1, seed)
+    for egg in nursery.cicadas.young {
+      periods.add(egg.genes.period)
+      songs.add(egg.genes.song)
+    }
+  }
+
+  expect periods.size == 25 and periods.has(1468) and periods.has(1492)
+  expect songs.size == 81 and songs.has(160) and songs.has(240)
+}
+
+test "the garden has long clocks and short ones, about as often" {
+  var nursery = Nursery {}, long = 0
+  for seed in 0..100 {
+    nursery.gather(:katydid, 1, seed)
+    long += nursery.katydids.young.count(egg => egg.genes.period > 1440)
+  }
+
+  expect 160 < long < 240
+}

@@ -28,3 +28,10 @@ test "a phrase is sung on its note, and not on the ones beside it" {
   expect power_at(samples, hertz) > 3.0 * power_at(samples, hertz * 1.122)
   expect power_at(samples, hertz) > 3.0 * power_at(samples, hertz / 1.189)
 }
+
+test "the notes are D, E, F sharp, A and B, and a katydid's are an octave up" {
+  for note, hertz in [587.3, 659.3, 740.0, 880.0, 987.8, 1174.7, 1318.5, 1480.0] {
+    expect (pitch(:cicada, note) - hertz).abs() < 0.1
+    expect (pitch(:katydid, note) - 2.0 * hertz).abs() < 0.2
+  }
+}

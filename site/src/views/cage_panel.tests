@@ -82,6 +82,16 @@ test "the forecast follows a change at once, and then comes true" {
   expect tab.attribute(css(".forecast .chart-row:first-of-type"), "data-day") == "23"
 }
 
+test "the forecast follows a shade too, and a short clock in the dark is said to come earlier" {
+  tab = open_tab("/")
+  tab.click("Cage 3, Sorrel")
+  expect bars(tab, ".forecast [data-day='14'] .cage-2") == [(497, 682)]
+  tab.click("Keep drawn")
+  (start, end) = bars(tab, ".forecast [data-day='13'] .cage-2")[0]
+  expect bars(tab, ".forecast [data-day='14'] .cage-2") == [(start - 44, end - 44)]
+  expect tab.is_visible("44 min earlier a day")
+}
+
 // At 09:00 on day 13, Ember is 660 minutes into a day of 1475, so the hand has gone 161° round.
 test "the dial's hand shows the singer's own time, and the gauge shows each lamp's oil" {
   tab = open_tab("/")
@@ -89,6 +99,7 @@ test "the dial's hand shows the singer's own time, and the gauge shows each lamp
   wait(30s)
   expect tab.attribute(css(".dial .hand"), "d") == "M 0 0 L 36.9 -12.6"
   expect tab.attribute(css(".dial .song"), "d")?.starts_with("M 12.3 26.3 ") == true
+  expect tab.attribute(css(".dial .song"), "d")?.ends_with(" -12.3 26.3") == true
   tab.type("Burns for", "180")
   expect tab.attribute(css(".oil .cage-0"), "style")?.contains("50%") == true
   expect tab.attribute(css(".oil .cage-5"), "style")?.contains("25%") == true

@@ -46,6 +46,12 @@ test "an unbroken day is celebrated, and a silence ends the run but takes no aim
     and tab.is_visible("No silence tomorrow.")
   expect tab.texts(css(".record")) == ["Unbroken for 1 day, 1 in the dark"]
   expect tab.count(css(".firefly")) == 12
+  expect tab.texts(css(".aims .reached")) == [
+    "Settle the drifters day 2",
+    "Fill eighteen hours with song day 2",
+    "Fill twenty-two hours day 2",
+    "Cover a whole day day 2",
+  ]
 
   tab.click("Leave open")
   skip_days(tab, 1)

@@ -87,3 +87,25 @@ test "a kind that's down to one singer can be brought back from the garden" {
   expect tab.is_visible("Wild katydid, in cage 1")
   expect tab.texts(css(".katydid-tray .mate b")) == ["Dusk", "Juniper"]
 }
+
+test "a nymph moves into the cage that was chosen for it, and no other" {
+  place = each(0..6)
+  var names: List<Text> = ["Ember", "Vesper", "Sorrel", "Pip", "Tansy", "Juniper"]
+  tab = open_tab("/")
+  tab.click("Gather wild cicada eggs")
+  skip_days(tab, 2)
+  tab.click("Move Wick in")
+  tab.click("Replace {names[place]}")
+  names[place] = "Wick"
+  expect tab.texts(css(".cage .name")) == names
+}
+
+test "the same pair has different young the next time" {
+  tab = open_tab("/")
+  pair_ember_and_sorrel(tab)
+  skip_days(tab, 2)
+  first_songs = nymph_traits(tab, 2)
+  tab.click("Pair the cicadas")
+  skip_days(tab, 2)
+  expect nymph_traits(tab, 2).size == 4 and nymph_traits(tab, 2) != first_songs
+}
