@@ -4,7 +4,7 @@ import ./game { Game }
 import ./hours { Minute, day_length }
 import ./insect { Insect, Singer }
 import ./lighting { Lamp, Shade }
-import ./passing { is_later, left_alone, page }
+import ./passing { is_later, is_page_of, left_alone, page }
 import ./watch { Cage, Place, Watch }
 
 // All that the page can do to the cages of a game.
@@ -104,6 +104,18 @@ proof fn stays_on_dark_time(
       == in_the_dark(singer, now(before) - since + passed)
   } by {
     goes_on_in_the_dark(before.cages[place], before.minute, passed, singer, now(before) - since)
+  }
+
+  // A minute was marked either before these minutes began, or by the cage as it then was.
+  prove now(after) == now(before) + minutes
+  prove every minute in 0..day_length { not before.cages[place].lighting.is_lit(minute) }
+  prove every days_ago in 0..=after.past.size {
+    is_page_of(
+      page(after, days_ago),
+      after.today.number - before.today.number - days_ago,
+      before,
+      minutes,
+    )
   }
 }
 

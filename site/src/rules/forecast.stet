@@ -2,7 +2,7 @@
 import ./clock { Clock, Part }
 import ./hours { Minute, day_length }
 import ./logbook { Day, cage_count }
-import ./passing { is_later, is_page_of, no_time_passes, time_adds_up }
+import ./passing { is_later, is_page_of, time_adds_up }
 import ./track { Track }
 import ./watch { Watch, latest }
 
@@ -32,9 +32,7 @@ pub fn Forecast.new(watch: Watch) -> Forecast {
   for days_on in 1..days_ahead {
     invariant is_later(future, watch, until_end_of(watch, days_on))
 
-    spec last_night = future
     finish_day(edit future)
-    proof time_adds_up(watch, until_end_of(watch, days_on), last_night, day_length, future)
   }
 
   Forecast { days: latest(future.past, days_ahead), drifts }
@@ -47,10 +45,7 @@ spec fn until_end_of(watch: Watch, days_on: Int) -> Int {
 fn finish_day(edit watch: Watch) {
   claim is_later(watch, old watch, until_end_of(old watch, 0))
 
-  proof no_time_passes(watch)
   for minute in watch.minute..day_length {
-    invariant is_later(watch, old watch, minute - old watch.minute)
-
     spec before = watch
     watch.pass_minute()
     proof time_adds_up(old watch, minute - old watch.minute, before, 1, watch)

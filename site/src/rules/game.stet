@@ -4,7 +4,7 @@ import ./aims { Notebook }
 import ./insect { Insect }
 import ./judging { is_judged }
 import ./nursery { Nursery }
-import ./passing { is_later, midnights_in, no_time_passes, time_adds_up }
+import ./passing { is_later, midnights_in, time_adds_up }
 import ./watch { Place, Watch }
 
 pub data Game { watch: Watch, nursery: Nursery = Nursery {}, notebook: Notebook = Notebook {} }
@@ -19,8 +19,8 @@ pub fn Game.pass_minutes(edit self, count: Int) {
   // Each midnight's day is judged once. The page never passes two midnights in one call.
   claim is_judged(@notebook, old @notebook, @watch, midnights_in(old @watch, max(count, 0)))
 
-  proof no_time_passes(@watch)
   for passed in 0..count {
+    // Both claims hold of the minutes so far, and time_adds_up adds the next one.
     invariant is_later(@watch, old @watch, passed)
     invariant is_judged(@notebook, old @notebook, @watch, midnights_in(old @watch, passed))
 

@@ -102,9 +102,4 @@ pub proof fn a_week_is_seven_whole_days(before: Game, after: Game, minutes: Int)
       }
     }
   }
-
-  spec midnights = midnights_in(before.watch, minutes)
-  prove every days_ago in midnights + 1..=min(7, after.watch.past.size) {
-    page(after.watch, days_ago) == page(before.watch, days_ago - midnights)
-  }
 }

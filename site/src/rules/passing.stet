@@ -59,8 +59,6 @@ pub spec fn is_page_of(day: Day, days_on: Int, start: Watch, minutes: Int) -> Bo
   }
 }
 
-pub proof fn no_time_passes(start: Watch) { claim is_later(start, start, 0) }
-
 // It makes no difference how the time is cut up.
 pub proof fn time_adds_up(start: Watch, first: Int, between: Watch, then: Int, later: Watch) {
   require is_later(between, start, first) and is_later(later, between, then)
@@ -71,15 +69,5 @@ pub proof fn time_adds_up(start: Watch, first: Int, between: Watch, then: Int, l
       left_alone(between.cages[place], between.minute, passed)
         == left_alone(start.cages[place], start.minute, first + passed)
     }
-  } by {
-    goes_on_alone(start.cages[place], start.minute, first, passed)
   }
-}
-
-proof fn goes_on_alone(cage: Cage, from: Minute, first: Int, then: Int) {
-  require first >= 0 and then >= 0
-  claim left_alone(left_alone(cage, from, first), (from + first) % day_length, then)
-    == left_alone(cage, from, first + then)
-
-  if then > 0 { goes_on_alone(cage, from, first, then - 1) }
 }
