@@ -6,10 +6,11 @@ with song. The page synthesizes every sound that it makes.
 
 It's written in Stet, whose pages are experimental. It has been tried only in Chromium.
 
-    stet run --watch    # serves it at http://127.0.0.1:8080
-    stet test           # runs the tests, some of them in Chromium
-    stet prove          # proves the claims
-    stet release        # writes the site to site/dist
+    stet run --watch       # serves it at http://127.0.0.1:8080
+    stet test              # runs the tests, some of them in Chromium
+    stet test --scripts    # also records the built page's sound in Chromium, and checks it
+    stet prove             # proves the claims
+    stet release           # writes the site to site/dist
 
 ## How to play
 
@@ -33,25 +34,52 @@ These are proved, for every insect and every setting:
   lamp burns or its shade is up. A cicada sings its inherited length of song around its own noon,
   and a katydid around its own midnight, except while it's lit. Setting a shade or a lamp touches
   no clock and no other cage.
-- **In constant darkness, an insect repeats its inherited period to the minute,** and no sooner.
-- **The logbook marks exactly the minutes that were sung,** and those that were lit. Nothing is
-  marked ahead of time, and a past day never changes. A day's silences are just the minutes in which
-  nobody sang. Drawing the chart from the logbook is only tested.
+- **Time never resets a clock.** After any number of minutes, on any day, each cage is just as its
+  own clock and light would leave it, and the nursery is untouched.
+- **In constant darkness, an insect repeats its inherited period to the minute,** and no sooner. In
+  a game, a dark cage's logbook marks each minute just as it did one period earlier, for as long as
+  it's left dark, however the time is cut up and whatever is done to the other cages.
+- **The logbook marks exactly the minutes that were sung,** and those that were lit, on the page for
+  the day that they happened. Nothing is marked ahead of time, and a past day never changes. A day's
+  silences are just the minutes in which nobody sang.
 - **A singer is credited with just the minutes that it has sung since midnight,** however often its
   cage changes singers. A newcomer starts with none, and the logbook keeps what the last one sang.
-  Showing them as "Heard today", and keeping them through a reload, are only tested.
+- **An aim is awarded at the first midnight that earns it,** by the rules below, and is never taken
+  back. A week is only awarded when the logbook's last seven days were all unbroken, and for the
+  last aim, unlit too.
+- **The forecast's nine days are what the logbook will hold** if nothing is changed.
+- The voices that are chosen for a minute are those of just the cages that sing in it.
 - The lamps together are never set to burn more than six hours a day.
 - A pair's young are within the range that's worked out for that pair, near their parents' average.
-  Showing that range is only tested.
+  A nymph can move in just when it has hatched, and then leaves the tray, with the genes it had.
+
+Where the proofs stop:
+
+- They're about the values in rules/. Of the page itself, it's proved that each step of time calls
+  `Game.pass_minutes` once, for at most a day, and neither moves a singer in nor sets a light. That
+  the page replaces its game only on loading, starting over or following another tab is only tested.
+- The dark cage's proof goes through a list of the keeper's moves, in dark_cage.stet. A new kind of
+  move has to be added there by hand.
+- The week's proof supposes that the counts of unbroken days were true to begin with, as a new
+  game's are. A saved game that was edited by hand can say otherwise.
+
+These are checked as the page runs. A saved game is left aside if it breaks a limit on a clock, a
+song or the oil, or if today's page is marked ahead of time. Two mates have to be of one kind.
 
 These are only tested:
 
-- The chart, its totals, the rail, the dial and the panels show the right things. Page tests read
-  them back.
-- The cages that are played are the ones that the chart marks. Each phrase stays below clipping,
-  and one of each kind is checked for its pitch. No test can say that it sounds good.
-- The forecast comes true if nothing is changed.
-- Eggs hatch on time, aims are awarded when they should be, and a simple keeper can reach all seven.
+- **The chart draws the logbook.** Each bar of eight busy weeks is read back, and one is measured
+  against the hours above it. The totals, "Heard today", the rail, the dial, the panels, the aims
+  and a pair's range are read back too.
+- **What's heard is what's marked.** test/sound.mjs records the built page through Chromium's own
+  audio nodes, on a simulated clock. Each cage has to be heard on its note and from its side for the
+  whole of its song, and then fall silent, alone and in a chorus. It also tries Mute, Pause, Skip, a
+  newcomer and a suspended speaker. No test uses a real loudspeaker, or can say that it sounds good.
+- A day takes a minute, and time goes on while muted or in a background tab.
+- How far light moves a clock, each singer's drift, and when the forecast is worked out again.
+- A singer that drifts three minutes a day has settled, and one that drifts four hasn't, even with
+  its song at midnight. A simple keeper can reach all seven aims.
+- A pair's young reach both ends of their range.
 - Saving, a second tab, interrupted gestures and narrow screens.
 
 ## What was decided where the brief is silent
@@ -61,6 +89,10 @@ These are only tested:
 - Any two caged singers of one kind can be mates. Four eggs hatch at the second midnight.
 - A nymph doesn't sing until it has a cage, where it starts with its dusk at 18:00. The singer that
   it replaces goes free for good. Nothing ages or dies.
+- Each midnight judges the day that has ended, from the second day on. The drifters are settled when
+  every cage has sung, and none differs from the day before for more than three minutes running.
+  Eighteen and twenty-two hours count the minutes in which anyone sang. A singer of your own is a
+  pair's young that's in a cage at midnight. A week is seven unbroken days in a row.
 - The chart opens with the last keeper's twelve days, which are really run. It keeps eight weeks.
 - Skipped and muted time is still sung and charted. The sound follows the cages 25 times a second,
   so at the faster paces a gap of a few minutes can pass unheard.
@@ -75,6 +107,7 @@ These are only tested:
 | In site/src | |
 |-|-|
 | rules/ | The rules and their claims, with no vars or views. Start at clock.stet and watch.stet. |
+| rules/passing.stet, darkness.stet, dark_cage.stet, judging.stet | What's proved of time, darkness and the aims. The page runs none of it. |
 | sound/ | song.stet works out the samples, and speaker.stet plays them. |
 | views/ | What's drawn, with a style sheet beside each view. |
 | keeper.stet, playback.stet, keys.stet | The state, the passing of time and the shortcuts. |
