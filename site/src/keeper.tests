@@ -54,6 +54,29 @@ test "a second tab takes over, and the first stops and follows it" {
   expect first.texts(css(".forecast .total")) == second.texts(css(".forecast .total"))
 }
 
+test "pressing Listen in a second tab is enough to take over" {
+  first = open_tab("/")
+  first.click("Listen")
+  wait(6s)
+  second = open_tab("/")
+  second.click("Listen")
+  wait(1s)
+  expect first.is_visible("Listen") and second.is_visible("Pause")
+  wait(10s)
+  expect first.is_visible("Listen") and second.is_visible("Pause")
+}
+
+test "starting over in a second tab isn't undone by the first, which has only just begun" {
+  first = open_tab("/")
+  first.click("Listen")
+  wait(3s)
+  second = open_tab("/")
+  second.click("Start over…")
+  second.click("Start over")
+  wait(10s)
+  expect time_shown(first) == "Day 12 21:00" and time_shown(second) == "Day 12 21:00"
+}
+
 test "a saved game that breaks a rule is left aside" {
   (good, bad) = each((`"burns_for":0`, `"burns_for":300`), (`"period":1475`, `"period":1440`))
   tab = open_tab("/")
