@@ -15,6 +15,9 @@ pub const notch = 10
 
 live saved = storage.slot<Game?>("night-watch", none, on.outside_change: follow_other_tab())
 
+// Saving a game that hasn't changed tells the other tabs nothing, so each save is counted too.
+live saves = storage.slot<u32>("night-watch-saves", 0, on.outside_change: follow_other_tab())
+
 var game = @saved.value else new_game()
 
 // This isn't a live value, which would be worked out again for every minute that passes. It only
@@ -33,7 +36,10 @@ pub live insects = @watch.cages.map(each_cage => each_cage.singer.insect)
 
 fn new_game() -> Game { Game { watch: opening_watch() } }
 
-pub fn save() { @saved.set(@game) }
+pub fn save() {
+  @saved.set(@game)
+  @saves.change(count => count = count +% 1)
+}
 
 // If two tabs both let time pass, each would keep undoing the other, so this one stops.
 fn follow_other_tab() {

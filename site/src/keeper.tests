@@ -77,6 +77,18 @@ test "starting over in a second tab isn't undone by the first, which has only ju
   expect time_shown(first) == "Day 12 21:00" and time_shown(second) == "Day 12 21:00"
 }
 
+test "a game that couldn't be saved isn't lost when a second tab is used" {
+  first = open_tab("/")
+  skip_days(first, 1)
+  first.set_storage_full(true)
+  skip_days(first, 3)
+  expect first.has_text(css("body"), "couldn't be saved")
+
+  // There's room for the other tab's count of saves, though not for a longer game.
+  first.store(:local, "night-watch-saves", "9")
+  expect time_shown(first) == "Day 16 00:00"
+}
+
 test "a saved game that breaks a rule is left aside" {
   (good, bad) = each((`"burns_for":0`, `"burns_for":300`), (`"period":1475`, `"period":1440`))
   tab = open_tab("/")

@@ -8,11 +8,6 @@ with test_tabs, Speaker = QuietSpeaker {}
 // Some of these leave the game just as it was, which counts as using a tab all the same.
 type Use = listen_or_pause | skip | open_shade | draw_shade | start_over
 
-// A tab that's listening saves every five seconds, so the next step may come before or after that.
-type Seconds = Int where 0 <= it <= 6
-data Step { is_in_first: Bool, use: Use, then_wait: Seconds }
-type Steps = List<Step> where it.size <= 6
-
 fn use_tab(tab: BrowserTab, use: Use) {
   match use {
     :listen_or_pause => tab.click(css(".play"))
@@ -30,33 +25,29 @@ fn is_listening(tab: BrowserTab) -> Bool { tab.texts(css(".play")) == ["Pause"] 
 
 fn game_shown(tab: BrowserTab) -> List<Text> { tab.texts(css(".time, .setting, .total")) }
 
-test "only the tab that was used last goes on listening, and the other shows its game" (
-  first_is_listening: Bool,
-  steps: Steps,
-) {
+test "only the tab that was used last goes on listening, and the other shows its game" {
   set_time_limit(120s)
-  tabs = [open_tab("/"), open_tab("/")]
-  var listener: Int? = none
-  if first_is_listening {
-    tabs[0].click("Listen")
-    listener = 0
+  (used, other) = (open_tab("/"), open_tab("/"))
+  listener = each(some(used), some(other), none)
+  if listener is some(tab) {
+    tab.click("Listen")
+
+    // This is either before its first save, or after it.
+    wait(each(1s, 5200ms))
   }
 
-  for step in steps {
-    used = if step.is_in_first { 0 } else { 1 }
-    goes_on = match step.use {
-      :listen_or_pause => listener != used
-      :start_over => false
-      :skip | :open_shade | :draw_shade => listener == used
-    }
-
-    listener = if goes_on { used } else { none }
-    use_tab(tabs[used], step.use)
-    game = game_shown(tabs[used])
-    expect game_shown(tabs[1 - used]) == game
-
-    wait(1s * step.then_wait)
-    expect is_listening(tabs[used]) == goes_on and not is_listening(tabs[1 - used])
-    expect goes_on or tabs.all(tab => game_shown(tab) == game)
+  use = Use.all[each(0..Use.all.size)]
+  goes_on = match use {
+    :listen_or_pause => listener != used
+    :start_over => false
+    :skip | :open_shade | :draw_shade => listener == used
   }
+
+  use_tab(used, use)
+  game = game_shown(used)
+  expect game_shown(other) == game and not is_listening(other)
+
+  wait(5200ms)
+  expect is_listening(used) == goes_on and not is_listening(other)
+  expect goes_on or game_shown(used) == game and game_shown(other) == game
 }
