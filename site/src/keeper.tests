@@ -31,12 +31,13 @@ test "a change is saved at once, even while time stands still" {
   expect tab.texts(shown) == changed and changed != untouched
 }
 
-test "a reload while listening loses only the last few seconds" {
+test "a reload while listening loses nothing that was sung" {
   tab = open_tab("/")
   tab.click("Listen")
-  wait(17s)
+  wait(19s)
+  expect time_shown(tab) == "Day 13 04:36" and sung(tab, 13, 5) == [(45, 225)]
   tab.reload()
-  expect "Day 13 02:58" <= time_shown(tab) <= "Day 13 03:00"
+  expect time_shown(tab) == "Day 13 04:36" and sung(tab, 13, 5) == [(45, 225)]
 }
 
 test "a second tab takes over, and the first stops and follows it" {
