@@ -40,6 +40,19 @@ test "a reload while listening loses nothing that was sung" {
   expect time_shown(tab) == "Day 13 04:36" and sung(tab, 13, 5) == [(45, 225)]
 }
 
+test "however the page is left, and at any pace, it opens again as it was" {
+  set_time_limit(120s)
+  tab = open_tab("/")
+  tab.click(each("1 day a minute", "6 days a minute", "30 days a minute"))
+  tab.click("Listen")
+  wait(each(200ms, 1500ms))
+  if each(false, true) { tab.hide() }
+  shown = css(".time, .total, .portrait dd")
+  left = tab.texts(shown)
+  tab.close()
+  expect open_tab("/").texts(shown) == left
+}
+
 test "a second tab takes over, and the first stops and follows it" {
   first = open_tab("/")
   first.click("Listen")
