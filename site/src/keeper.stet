@@ -16,7 +16,8 @@ pub const notch = 10
 live saved = storage.slot<Game?>("night-watch", none, on.outside_change: follow_other_tab())
 
 // Saving a game that hasn't changed tells the other tabs nothing, so each save is counted too.
-live saves = storage.slot<u32>("night-watch-saves", 0, on.outside_change: follow_other_tab())
+const saves_key = "night-watch-saves"
+live saves = storage.slot<u32>(saves_key, 0, on.outside_change: follow_other_tab())
 
 var game = @saved.value else new_game()
 
@@ -39,6 +40,11 @@ fn new_game() -> Game { Game { watch: opening_watch() } }
 pub fn save() {
   @saved.set(@game)
   @saves.change(count => count = count +% 1)
+}
+
+// A tab that was frozen may be closed before it has heard that another took over.
+pub fn save_unless_overtaken() {
+  if Storage.get(:local, saves_key) == "{@saves.value}" { save() }
 }
 
 // If two tabs both let time pass, each would keep undoing the other, so this one stops.

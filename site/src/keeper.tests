@@ -1,3 +1,4 @@
+import json
 import test_tabs { css, open_tab, wait }
 import ./reading { skip_days, sung, time_shown }
 import ./sound/quiet { QuietSpeaker }
@@ -51,6 +52,26 @@ test "however the page is left, and at any pace, it opens again as it was" {
   left = tab.texts(shown)
   tab.close()
   expect open_tab("/").texts(shown) == left
+}
+
+// A tab that crashes has no chance to save.
+test "while listening, what's saved is never more than a few seconds old" {
+  tab = open_tab("/")
+  tab.click("Listen")
+  wait(17s)
+  expect "Day 13 02:58" <= time_shown(open_tab("/")) <= "Day 13 03:00"
+}
+
+test "closing a tab that never heard of another's game doesn't save over it" {
+  frozen = open_tab("/")
+  frozen.click("Listen")
+  wait(1s)
+  var later = Game { watch: opening_watch() }
+  later.pass_minutes(3 * 1440)
+  frozen.store(:local, "night-watch", json.encode(later), is_heard: false)
+  frozen.store(:local, "night-watch-saves", "9", is_heard: false)
+  frozen.close()
+  expect time_shown(open_tab("/")) == "Day 15 21:00"
 }
 
 test "a second tab takes over, and the first stops and follows it" {

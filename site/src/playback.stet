@@ -62,6 +62,15 @@ task save_now_and_then {
   }
 }
 
+task save_on_leaving {
+  run while @is_playing
+
+  loop {
+    await Window.wait_for(["pagehide"])
+    keeper.save_unless_overtaken()
+  }
+}
+
 task sound_the_singers {
   restart on @heard
 
