@@ -1,4 +1,7 @@
 import test_tabs { BrowserTab, css, open_blank_tab, open_tab }
+import ../reading { bars, open_game }
+import ../rules/game { Game }
+import ../rules/opening { opening_watch }
 
 with test_tabs
 
@@ -35,6 +38,24 @@ test "the rail shows the two halves of the chosen singer's night, and its light"
   expect spans(tab, "lamp") == [(1200, 1290)] and spans(tab, "daylight") == []
   tab.click("Cage 2, Vesper")
   expect spans(tab, "lamp") == [] and spans(tab, "daylight") == [(360, 1080)]
+}
+
+// By day 36, Ember's dusk has drifted to 11:25. In the dark its midnight would come at 17:34, but
+// with the shade open, the daylight holds its clock back for about three hours.
+test "a lamp that delays a singer isn't drawn where the rail says that light advances it" {
+  var game = Game { watch: opening_watch() }
+  game.pass_minutes(180 + 23 * 1440)
+  tab = open_game(game)
+  tab.click("Leave open")
+  tomorrow = ".forecast [data-day='37'] .cage-0"
+  (without_lamp, _) = bars(tab, tomorrow)[0]
+  tab.type("Lit at", "1080")
+  tab.type("Burns for", "60")
+  (with_lamp, _) = bars(tab, tomorrow)[0]
+  expect with_lamp > without_lamp
+
+  expect spans(tab, "early").any(((from, to)) => from <= 1080 and 1140 <= to)
+  expect spans(tab, "late").all(((from, to)) => to <= 1080 or 1140 <= from)
 }
 
 test "a press lights the lamp for an hour, and it follows the pointer until it's let go" {
