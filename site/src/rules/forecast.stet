@@ -2,9 +2,9 @@
 import ./clock { Clock, Part }
 import ./hours { Minute, day_length }
 import ./logbook { Day, cage_count }
-import ./passing { is_later, is_page_of, time_adds_up }
+import ./passing { is_later, is_page_of, left_alone, time_adds_up }
 import ./track { Track }
-import ./watch { Watch, latest }
+import ./watch { Cage, Watch, latest }
 
 pub const days_ahead = 9
 
@@ -59,8 +59,15 @@ fn minutes_lost(before: Clock, after: Clock) -> Int {
   (seconds + 30).floor_div(60)
 }
 
-// The times in the next 24 hours that a clock would spend in one part of its day, in the dark.
-pub fn coming_hours(clock: Clock, now: Minute, part: Part) -> Track {
+// The times in the next 24 hours that a cage's singer will spend in one part of its day.
+pub fn coming_hours(cage: Cage, now: Minute, part: Part) -> Track {
+  // This is the cage that Game.pass_minutes is proved to leave, with all that its light has done.
+  claim every minute in 0..day_length {
+    wait = (minute - now).floor_mod(day_length)
+    result.has(minute) == (left_alone(cage, now, wait).singer.clock.part() == part)
+  }
+
+  clock = cage.singer.clock
   Track.of(minute => {
     wait = (minute - now).floor_mod(day_length)
     Clock { ..clock, phase: (clock.phase + wait * 60) % clock.cycle() }.part() == part

@@ -18,7 +18,7 @@ test "a forecast comes true if nothing is changed" {
 }
 
 test "a night that begins this evening runs on into the morning" {
-  an_hour_before_dusk = Clock { period: 1480, phase: 1420 * 60 }
+  an_hour_before_dusk = dark_cage(insect(:cicada, 1480), 1420)
   expect ends(coming_hours(an_hour_before_dusk, 1200, :early_night)) == [(0, 190), (1260, 1440)]
   expect ends(coming_hours(an_hour_before_dusk, 1200, :late_night)) == [(190, 560)]
 }

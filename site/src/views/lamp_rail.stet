@@ -84,9 +84,7 @@ view Spans(track: Track, label: Str = "", ...div) {
   </div>
 }
 
-fn hours_of(part: Part) -> Track {
-  coming_hours(keeper.cage.singer.clock, keeper.watch.minute, part)
-}
+fn hours_of(part: Part) -> Track { coming_hours(keeper.cage, keeper.watch.minute, part) }
 
 fn percent(minutes: Int) -> F64 { F64(minutes) * 100.0 / F64(day_length) }
 
