@@ -67,9 +67,14 @@ pub fn coming_hours(cage: Cage, now: Minute, part: Part) -> Track {
     result.has(minute) == (left_alone(cage, now, wait).singer.clock.part() == part)
   }
 
-  clock = cage.singer.clock
-  Track.of(minute => {
-    wait = (minute - now).floor_mod(day_length)
-    Clock { ..clock, phase: (clock.phase + wait * 60) % clock.cycle() }.part() == part
-  })
+  var later = copy cage, parts = List<Part>()
+  for passed in 0..day_length {
+    invariant later == left_alone(cage, now, passed) and parts.size == passed
+    invariant every wait, seen in parts { seen == left_alone(cage, now, wait).singer.clock.part() }
+
+    parts.push(later.singer.clock.part())
+    later = later.ticked((now + passed) % day_length)
+  }
+
+  Track.of(minute => parts[(minute - now).floor_mod(day_length)] == part)
 }

@@ -22,3 +22,11 @@ test "a night that begins this evening runs on into the morning" {
   expect ends(coming_hours(an_hour_before_dusk, 1200, :early_night)) == [(0, 190), (1260, 1440)]
   expect ends(coming_hours(an_hour_before_dusk, 1200, :late_night)) == [(190, 560)]
 }
+
+// In the dark, this singer's early night would end at 03:10, and its late night at 09:20.
+test "an hour of lamplight in the early night puts off the rest of it by half an hour" {
+  var cage = dark_cage(insect(:cicada, 1480), 1420)
+  cage.lighting.lamp = Lamp { lit_at: 1380, burns_for: 60 }
+  expect ends(coming_hours(cage, 1200, :early_night)) == [(0, 220), (1260, 1440)]
+  expect ends(coming_hours(cage, 1200, :late_night)) == [(220, 590)]
+}
