@@ -39,7 +39,7 @@ fn new_game() -> Game { Game { watch: opening_watch() } }
 
 pub fn save() {
   @saved.set(@game)
-  @saves.change(count => count = count +% 1)
+  @saves.set(@saves.value +% 1)
 }
 
 // A tab that was frozen may be closed before it has heard that another took over.
