@@ -37,8 +37,8 @@ export async function record(game, seconds, steps) {
     }
 
     const call = name => (...args) => evaluate(`recorder.${name}(...${JSON.stringify(args)})`)
-    const tab = Object.fromEntries(
-      ['click', 'interrupt', 'waitUntil', 'marked'].map(name => [name, call(name)]))
+    const names = ['click', 'interrupt', 'waitUntil', 'wakeTimers', 'timeShown', 'marked']
+    const tab = Object.fromEntries(names.map(name => [name, call(name)]))
     await steps(tab)
     await tab.waitUntil(seconds)
     const ears = (await call('finish')()).map(text => Uint8Array.from(Buffer.from(text, 'base64')))

@@ -44,6 +44,12 @@ function installRecorder({ rate, seconds, game }) {
   // Lets the page finish whatever it has queued.
   const settle = () => scheduler.postTask(() => {})
 
+  async function advance(ms) {
+    now += ms
+    for (const [id, { run, at }] of [...timers]) if (at <= now && timers.delete(id)) run()
+    await settle()
+  }
+
   window.recorder = {
     async click(label) {
       const names = button => [button.ariaLabel, button.textContent.trim()]
@@ -59,11 +65,16 @@ function installRecorder({ rate, seconds, game }) {
       if (!context) throw new Error('the page has made no AudioContext')
       while (now < time * 1000) {
         await context.renderUntil((now + stepMs) / 1000)
-        now += stepMs
-        for (const [id, { run, at }] of [...timers]) if (at <= now && timers.delete(id)) run()
-        await settle()
+        await advance(stepMs)
       }
     },
+
+    // Wakes the page's timers `count` times, `gapMs` apart. The recording doesn't keep up with it.
+    async wakeTimers(count, gapMs) {
+      for (let woken = 0; woken < count; woken++) await advance(gapMs)
+    },
+
+    timeShown: () => document.querySelector('.time').textContent,
 
     // The stretches that the chart marks for a cage on one day, in minutes.
     marked: (day, place) =>
