@@ -24,3 +24,14 @@ async function timeAfter(pace, count, gapMs) {
 test('a day takes a minute, though each timer is half a millisecond late', async () => {
   assert.equal(await timeAfter('1 day a minute', 800, 40.5), 'Day 13 12:57')
 })
+
+// A hidden tab's timers may be a second apart. A gap of over two is taken for the computer's sleep.
+for (const [label, daysAMinute] of [['1 day', 1], ['6 days', 6], ['30 days', 30]]) {
+  test(`at ${label} a minute, the watch keeps to real time, however that's cut up`, async () => {
+    for (const gapMs of [40.875, 1000.75, 60_000]) {
+      const minutes = Math.floor(13 * Math.min(gapMs, 2000) * daysAMinute * 1440 / 60_000)
+      const [, day, hour, minute] = (await timeAfter(`${label} a minute`, 13, gapMs)).split(/\D+/)
+      assert.equal((day - 13) * 1440 + hour * 60 + Number(minute), minutes, `gaps of ${gapMs} ms`)
+    }
+  })
+}
