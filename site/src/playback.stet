@@ -10,8 +10,6 @@ pub table Pace | days_a_minute: Int {
   rush         | 30
 }
 
-const ms_per_minute = 60_000
-
 // After the computer has slept, the watch goes on from where it was.
 const longest_gap = 2s
 
@@ -41,15 +39,15 @@ task keep_time {
 
   var last = Clock.monotonic()
 
-  // Each millisecond earns a small part of a minute on the watch, and what's left over is carried.
-  var earned = 0
+  // Real time earns time on the watch, and what's left over from whole minutes is carried.
+  var earned = 0s
   loop {
     await sleep(40ms)
     now = Clock.monotonic()
-    earned += min(now - last, longest_gap).ms() * @pace.days_a_minute * day_length
+    earned += min(now - last, longest_gap) * @pace.days_a_minute * day_length
     last = now
-    keeper.pass_minutes(earned / ms_per_minute)
-    earned %= ms_per_minute
+    keeper.pass_minutes(earned / 1m)
+    earned -= earned.round_down(1m)
   }
 }
 
