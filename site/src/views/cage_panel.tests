@@ -92,6 +92,17 @@ test "the forecast follows a shade too, and a short clock in the dark is said to
   expect tab.is_visible("44 min earlier a day")
 }
 
+// A lamp across Juniper's own midnight delays it and advances it equally, until the balance tips.
+test "a singer that's about to slip away isn't said to have settled" {
+  tab = open_tab("/")
+  tab.click("Cage 6, Juniper")
+  tab.type("Lit at", "50")
+  tab.type("Burns for", "120")
+  expect bars(tab, ".forecast [data-day='20'] .cage-5") == [(170, 300)]
+  expect bars(tab, ".forecast [data-day='21'] .cage-5") == [(170, 338)]
+  expect tab.texts(css(".portrait dd"))[2] == "None tomorrow, but it won't hold"
+}
+
 // At 09:00 on day 13, Ember is 660 minutes into a day of 1475, so the hand has gone 161° round.
 test "the dial's hand shows the singer's own time, and the gauge shows each lamp's oil" {
   tab = open_tab("/")
