@@ -1,15 +1,16 @@
 // What the coming days would hold if the keeper changed nothing. It runs a copy of the real watch.
 import ./clock { Clock, Part }
 import ./hours { Minute, day_length }
+import ./judging { has_settled }
 import ./logbook { Day, cage_count }
 import ./passing { is_later, is_page_of, left_alone, time_adds_up }
 import ./track { Track }
-import ./watch { Cage, Watch, latest }
+import ./watch { Cage, Place, Watch, latest }
 
 pub const days_ahead = 9
 
 // `days` begins with tomorrow. `drifts` has how many minutes later each cage's clock will end
-// tomorrow than it began it, which is 0 for one that has settled.
+// tomorrow than it began it.
 pub data Forecast { days: List<Day>, drifts: List<Int> }
 
 pub fn Forecast.new(watch: Watch) -> Forecast {
@@ -36,6 +37,16 @@ pub fn Forecast.new(watch: Watch) -> Forecast {
   }
 
   Forecast { days: latest(future.past, days_ahead), drifts }
+}
+
+// Whether a cage's singer has no drift, and will keep to its shift for as far as the forecast goes.
+pub fn Forecast.is_settled(self, place: Place) -> Bool {
+  claim result
+    == (@drifts[place] == 0 and every index in 1..@days.size {
+      has_settled(@days[index - 1].entries[place].sung, @days[index].entries[place].sung)
+    })
+
+  @drifts[place] == 0
 }
 
 spec fn until_end_of(watch: Watch, days_on: Int) -> Int {

@@ -36,7 +36,7 @@ view Portrait(singer: Singer) {
       <dt>"Song"</dt>
       <dd>"{length_text(@genes.song)} " <small>{words.habit(singer.insect.kind)}</small></dd>
       <dt>"Drift"</dt>
-      <dd>{words.drift(keeper.forecast.drifts[keeper.chosen])}</dd>
+      <dd>{words.drift(keeper.forecast, keeper.chosen)}</dd>
       <dt>"Heard today"</dt>
       <dd>
         if @sung.total() == 0 { "Nothing yet" } else { {words.times(@sung)} }

@@ -1,9 +1,11 @@
 // How the page puts an insect into words.
 import ../rules/clock { Part, Period }
+import ../rules/forecast { Forecast }
 import ../rules/hours { day_length, length_text, time_text }
 import ../rules/insect { Insect, Kind }
 import ../rules/nursery { Clutch }
 import ../rules/track { Track }
+import ../rules/watch { Place }
 
 pub fn descent(insect: Insect) -> Text {
   if insect.generation == 0 { return "Wild {insect.kind.name}" }
@@ -26,8 +28,9 @@ pub table habit(kind: Kind) -> Str {
   :katydid => "around its midnight, if it's dark"
 }
 
-pub fn drift(minutes: Int) -> Text {
-  if minutes == 0 { return "Settled into its shift" }
+pub fn drift(forecast: Forecast, place: Place) -> Text {
+  if forecast.is_settled(place) { return "Settled into its shift" }
+  minutes = forecast.drifts[place]
   "{length_text(minutes.abs())} {if minutes > 0 { "later" } else { "earlier" }} a day"
 }
 
