@@ -68,19 +68,23 @@ pub fn Notebook.review(edit self, watch: Watch) {
   }
 }
 
-// A song that moves differs for that many minutes at each of its ends. Each end is judged by
-// itself, since midnight can hide one of them, or show it twice.
 fn is_steady(before: Day, after: Day) -> Bool {
   claim result == every place in 0..cage_count {
     has_settled(before.entries[place].sung, after.entries[place].sung)
   }
 
   for place in 0..cage_count {
-    (earlier, later) = (before.entries[place].sung, after.entries[place].sung)
-    changed = Track.of(minute => earlier.has(minute) != later.has(minute))
-    if later.total() == 0 { return false }
-    if changed.has_run_of(steady_within + 1) { return false }
+    if not keeps_its_shift(before.entries[place].sung, after.entries[place].sung) { return false }
   }
 
   true
+}
+
+// A song that moves differs for that many minutes at each of its ends. Each end is judged by
+// itself, since midnight can hide one of them, or show it twice.
+pub fn keeps_its_shift(earlier: Track, later: Track) -> Bool {
+  claim result == has_settled(earlier, later)
+
+  changed = Track.of(minute => earlier.has(minute) != later.has(minute))
+  later.total() > 0 and not changed.has_run_of(steady_within + 1)
 }

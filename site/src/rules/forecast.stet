@@ -1,4 +1,5 @@
 // What the coming days would hold if the keeper changed nothing. It runs a copy of the real watch.
+import ./aims { keeps_its_shift }
 import ./clock { Clock, Part }
 import ./hours { Minute, day_length }
 import ./judging { has_settled }
@@ -46,7 +47,13 @@ pub fn Forecast.is_settled(self, place: Place) -> Bool {
       has_settled(@days[index - 1].entries[place].sung, @days[index].entries[place].sung)
     })
 
-  @drifts[place] == 0
+  if @drifts[place] != 0 { return false }
+  for index in 1..@days.size {
+    (earlier, later) = (@days[index - 1].entries[place], @days[index].entries[place])
+    if not keeps_its_shift(earlier.sung, later.sung) { return false }
+  }
+
+  true
 }
 
 spec fn until_end_of(watch: Watch, days_on: Int) -> Int {

@@ -31,6 +31,7 @@ pub table habit(kind: Kind) -> Str {
 pub fn drift(forecast: Forecast, place: Place) -> Text {
   if forecast.is_settled(place) { return "Settled into its shift" }
   minutes = forecast.drifts[place]
+  if minutes == 0 { return "None tomorrow, but it won't hold" }
   "{length_text(minutes.abs())} {if minutes > 0 { "later" } else { "earlier" }} a day"
 }
 
