@@ -135,6 +135,21 @@ test "a saved game that breaks a rule is left aside" {
   expect time_shown(tab) == "Day 12 21:00"
 }
 
+const unreadable_notice = "Your saved game couldn't be read, so this is a new one."
+
+test "a keeper whose game can't be read is told so, and no other keeper is" {
+  tab = open_tab("/")
+  expect not tab.is_visible(unreadable_notice)
+  skip_days(tab, 3)
+  tab.reload()
+  expect not tab.is_visible(unreadable_notice)
+  text = tab.stored(:local, "night-watch") else ""
+  tab.store(:local, "night-watch", text.first_bytes(1000), is_heard: false)
+  tab.reload()
+  wait(1m)
+  expect time_shown(tab) == "Day 12 21:00" and tab.is_visible(unreadable_notice)
+}
+
 test "starting over asks first, and then lasts" {
   tab = open_tab("/")
   skip_days(tab, 2)
