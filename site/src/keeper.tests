@@ -124,18 +124,28 @@ test "a game that couldn't be saved isn't lost when a second tab is used" {
   expect time_shown(first) == "Day 16 00:00"
 }
 
-test "a saved game that breaks a rule is left aside" {
-  (good, bad) = each((`"burns_for":0`, `"burns_for":300`), (`"period":1475`, `"period":1440`))
+const unreadable_notice = "Your saved game couldn't be read, so this is a new one."
+
+test "a saved game that breaks a rule is left aside with a notice, and its text is kept" {
+  set_time_limit(120s)
+  (good, bad) = each(
+    (`"burns_for":0`, `"burns_for":300`),
+    (`"period":1475`, `"period":1440`),
+    (`"song":205`, `"song":301`),
+    (`"kind":"cicada"`, `"kind":"cricket"`),
+    (`"stretches":[]`, `"stretches":[{"from":5,"to":9}]`),
+  )
+
   tab = open_tab("/")
   skip_days(tab, 1)
   text = tab.stored(:local, "night-watch") else ""
   expect text.contains(good)
   tab.store(:local, "night-watch", text.replace(good, bad), is_heard: false)
   tab.reload()
-  expect time_shown(tab) == "Day 12 21:00"
+  expect time_shown(tab) == "Day 12 21:00" and tab.is_visible(unreadable_notice)
+  skip_days(tab, 2)
+  expect tab.stored(:local, "night-watch.unread") == text.replace(good, bad)
 }
-
-const unreadable_notice = "Your saved game couldn't be read, so this is a new one."
 
 test "a keeper whose game can't be read is told so, and no other keeper is" {
   tab = open_tab("/")
