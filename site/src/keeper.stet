@@ -37,6 +37,14 @@ pub live insects = @watch.cages.map(each_cage => each_cage.singer.insect)
 
 fn new_game() -> Game { Game { watch: opening_watch() } }
 
+// At the next save, the slot copies what it couldn't read to "night-watch.unread".
+task tell_of_unreadable_game {
+  if @saved.is_unreadable {
+    notice = "Your saved game couldn't be read, so this is a new one."
+    toasts.show(notice, kind: :warning, duration: 0s)
+  }
+}
+
 pub fn save() {
   @saved.set(@game)
   @saves.set(@saves.value +% 1)
