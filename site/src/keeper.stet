@@ -74,10 +74,12 @@ pub fn choose(place: Place) { @chosen = place }
 pub fn pass_minutes(count: Int) {
   proved require count <= day_length
 
-  // The page lets just that many minutes pass, and neither moves a singer in nor sets a light.
+  // The page lets just that many minutes pass. It doesn't begin a new watch, move a singer in or
+  // set a light.
   claim Game.pass_minutes.calls.size == 1
   claim before Game.pass_minutes(_, minutes) { minutes == count }
   claim never uses Watch.pass_minute except [Game.pass_minutes, Forecast.new, opening_watch]
+  claim Watch.new never called
   claim never uses Watch.move_in
   claim never uses Watch.set_shade
   claim never uses Watch.set_lamp

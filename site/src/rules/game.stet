@@ -1,7 +1,7 @@
 // Everything that a keeper has.
 import json { Json }
 import ./aims { Notebook }
-import ./insect { Insect }
+import ./insect { Insect, Kind }
 import ./judging { is_judged }
 import ./nursery { Nursery }
 import ./passing { is_later, midnights_in, time_adds_up }
@@ -46,6 +46,10 @@ pub fn Game.move_in(edit self, nymph: Insect, place: Place) -> Bool {
   }
 
   claim @watch.differs_only_in_cage(old @watch, place) and @notebook == old @notebook
+  claim @watch.cages[place].lighting == old @watch.cages[place].lighting
+  claim every other: Kind {
+    other == nymph.kind or @nursery.tray(other) == (old @nursery).tray(other)
+  }
 
   newcomer = @nursery.take_out(nymph.kind, nymph.name, @today()) else return false
   @watch.move_in(place, newcomer)

@@ -47,6 +47,12 @@ pub type Watch {
   claim every cage in @cages { cage.here_since <= @minute }
   claim oil_burned(@cages) <= daily_oil
 
+  // No other move, even one that's added later, touches a singer, the time or the logbook.
+  claim every method except [pass_minute, move_in] {
+    identical(self, Watch { ..old self, cages: @cages })
+      and every place in 0..cage_count { @cages[place].singer == old @cages[place].singer }
+  }
+
 pub Watch is Json
 
 // The claim above shares its sum and its limit with the code, so this has neither.
