@@ -8,9 +8,27 @@ It's written in Stet, whose pages are experimental. It has been tried only in Ch
 
     stet run --watch       # serves it at http://127.0.0.1:8080
     stet test              # runs the tests, some of them in Chromium
-    stet test --scripts    # also records the built page's sound in Chromium, and checks it
+    stet test --scripts    # also checks the built page's sound and pace in Chromium
     stet prove             # proves the claims
     stet release           # writes the site to site/dist
+
+## Open questions for the owner
+
+The brief is silent on each of these, so the page does what's said first.
+
+- **Should oil be used up as it burns?** The six hours only limit how the lamps are set at one
+  moment. A keeper who rehangs a lamp every six hours can light a cage all day. Counting what has
+  burned since midnight would stop that, but a lamp could then go out earlier than it's set to.
+- **Should a new clutch ask before it sets nymphs free?** One press of Pair or Gather loses any that
+  are still in the tray, for good. The tray says so, but there's no question and no undo.
+- **Should a muted background tab catch up?** A gap of over two seconds is taken for the computer's
+  sleep, and counts as two. Chromium comes to wake a silent, hidden tab only once a minute, so its
+  time nearly stops. Catching up would also let days pass unheard after a real sleep.
+- **Should a held key repeat?** Holding S skips a day for each repeat, and holding L or M flickers.
+  Each could act once for a press.
+- **Should a save that was edited by hand be trusted?** One that claims six unbroken days wins the
+  week after one more. The count could be checked against the logbook, but the aims themselves can
+  be edited just as easily.
 
 ## How to play
 
@@ -33,7 +51,8 @@ These are proved, for every insect and every setting:
 - **Each insect goes by its own clock and the light in its own cage.** A cage is lit just when its
   lamp burns or its shade is up. A cicada sings its inherited length of song around its own noon,
   and a katydid around its own midnight, except while it's lit. Setting a shade or a lamp touches
-  no clock and no other cage.
+  no clock and no other cage. Only time and moving in can change a singer, and only time can change
+  the logbook.
 - **Time never resets a clock.** After any number of minutes, on any day, each cage is just as its
   own clock and light would leave it, and the nursery is untouched.
 - **In constant darkness, an insect repeats its inherited period to the minute,** and no sooner. In
@@ -47,19 +66,25 @@ These are proved, for every insect and every setting:
 - **An aim is awarded at the first midnight that earns it,** by the rules below, and is never taken
   back. A week is only awarded when the logbook's last seven days were all unbroken, and for the
   last aim, unlit too.
-- **The forecast's nine days are what the logbook will hold** if nothing is changed.
+- **The forecast's nine days are what the logbook will hold** if nothing is changed. A singer counts
+  as settled only if its song keeps to its shift through all nine.
+- **The rail's night is the one that the singer will have** in the next 24 hours, with all that its
+  cage's light will do to its clock.
 - The voices that are chosen for a minute are those of just the cages that sing in it.
 - The lamps together are never set to burn more than six hours a day.
 - A pair's young are within the range that's worked out for that pair, near their parents' average.
   A nymph can move in just when it has hatched, and then leaves the tray, with the genes it had.
+  The cage's light and the other tray stay as they were.
 
 Where the proofs stop:
 
 - They're about the values in rules/. Of the page itself, it's proved that each step of time calls
-  `Game.pass_minutes` once, for at most a day, and neither moves a singer in nor sets a light. That
-  the page replaces its game only on loading, starting over or following another tab is only tested.
+  `Game.pass_minutes` once, for at most a day, and doesn't begin a new watch, move a singer in or
+  set a light. That the page goes back to a saved game only on loading or following another tab is
+  only tested.
 - The dark cage's proof goes through a list of the keeper's moves, in dark_cage.stet. A new kind of
-  move has to be added there by hand.
+  move has to be added there by hand, though the prover refuses a new method of `Watch` that
+  touches a singer or the logbook.
 - The week's proof supposes that the counts of unbroken days were true to begin with, as a new
   game's are. A saved game that was edited by hand can say otherwise.
 
@@ -75,11 +100,11 @@ These are only tested:
   audio nodes, on a simulated clock. Each cage has to be heard on its note and from its side for the
   whole of its song, and then fall silent, alone and in a chorus. It also tries Mute, Pause, Skip, a
   newcomer and a suspended speaker. No test uses a real loudspeaker, or can say that it sounds good.
-- A day takes a minute, and time goes on while muted or in a background tab.
+- A day takes a minute, even when timers are late. Time goes on while muted or in a background tab.
 - How far light moves a clock, each singer's drift, and when the forecast is worked out again.
 - A singer that drifts three minutes a day has settled, and one that drifts four hasn't, even with
   its song at midnight. A simple keeper can reach all seven aims.
-- A pair's young reach both ends of their range.
+- A pair's young reach both ends of their range, and no two share a name.
 - Saving, a second tab, interrupted gestures and narrow screens.
 
 ## What was decided where the brief is silent
@@ -95,9 +120,15 @@ These are only tested:
   pair's young that's in a cage at midnight. A week is seven unbroken days in a row.
 - The chart opens with the last keeper's twelve days, which are really run. It keeps eight weeks.
 - Skipped and muted time is still sung and charted. The sound follows the cages 25 times a second,
-  so at the faster paces a gap of a few minutes can pass unheard.
+  so a gap or a scrap of song can pass unheard if it's under 6 minutes long at six days a minute, or
+  under half an hour at thirty.
 - Time passes only while you listen, which goes on in a background tab. The game is saved in the
-  browser. If two tabs are open, the one that was used last takes over, and the other pauses.
+  browser at each change, at midnight, on leaving, and every five seconds of listening. A browser
+  that's killed may lose its last minute of saves.
+- If two tabs are open, the last one to listen, pause or make a move takes over from the latest
+  save, and the other pauses.
+- If a saved game can't be read, the page says so and opens a new one. The old text stays in the
+  browser's storage, under "night-watch.unread".
 - If a saved game doesn't say when a singer moved in, as one from an earlier version doesn't, that
   singer is taken to have been there since midnight. So for the rest of that day, its "Heard today"
   may include the song of the one that it replaced.
