@@ -66,8 +66,8 @@ These are proved, for every insect and every setting:
 - **An aim is awarded at the first midnight that earns it,** by the rules below, and is never taken
   back. A week is only awarded when the logbook's last seven days were all unbroken, and for the
   last aim, unlit too.
-- **The forecast's nine days are what the logbook will hold** if nothing is changed. A singer counts
-  as settled only if its song keeps to its shift through all nine.
+- **The forecast's nine days are what the logbook will hold** if nothing is changed. It counts a
+  singer as settled only if its song keeps to its shift through all nine.
 - **The rail's night is the one that the singer will have** in the next 24 hours, with all that its
   cage's light will do to its clock.
 - The voices that are chosen for a minute are those of just the cages that sing in it.
