@@ -33,3 +33,11 @@ fn number(tab: BrowserTab, target: Str, attribute: Str) -> Int {
 pub fn skip_days(tab: BrowserTab, days: Int) {
   for _ in 0..days { tab.click("Skip to midnight") }
 }
+
+// Takes a new game to the start of day 14, with four nymphs in each tray and their parents ticked.
+pub fn hatch_both(tab: BrowserTab) {
+  for name in ["Ember", "Sorrel", "Vesper", "Pip"] { tab.click("Mate {name}") }
+  tab.click("Pair the cicadas")
+  tab.click("Pair the katydids")
+  skip_days(tab, 2)
+}
