@@ -2,6 +2,7 @@ import widgets/dialog
 import widgets/toasts
 import ./keeper
 import ./keys
+import ./rules/nursery as nursery_rules { Nursery }
 import ./sound/speaker { Speaker, WebSpeaker }
 import ./views/cage_panel { CagePanel }
 import ./views/cages { Cages }
@@ -11,8 +12,21 @@ import ./views/lamp_rail { LampRail }
 import ./views/notebook { Aims, NextAim }
 import ./views/nursery { Trays }
 import ./views/transport { Transport }
+import ./views/words
 
 with Speaker = WebSpeaker {}
+
+// Whatever lays a clutch, the nymphs in its tray are the very ones that the keeper has just been
+// asked about, and the answer was yes.
+claim before Nursery.pair(nursery, one, _, _, _) {
+  freed = nursery.tray(one.kind).young
+  freed.is_empty() or dialog.confirm(title: words.ask_to_free(freed)) returned true
+}
+
+claim before Nursery.gather(nursery, kind, _, _) {
+  freed = nursery.tray(kind).young
+  freed.is_empty() or dialog.confirm(title: words.ask_to_free(freed)) returned true
+}
 
 view Page() {
   <div class="page dark" on.keydown={keys.press(event)}>

@@ -39,6 +39,12 @@ pub fn origin(clutch: Clutch) -> Text {
   if clutch.parents.is_empty() { "from the garden" } else { "of {clutch.parents.join(" and ")}" }
 }
 
+pub fn ask_to_free(nymphs: [Insect]) -> Text {
+  names = nymphs.map(nymph => nymph.name)
+  if names.size < 2 { return "Set {names.join("")} free?" }
+  "Set {names[..names.size - 1].join(", ")} and {names[names.size - 1]} free?"
+}
+
 pub fn times(track: Track) -> Text {
   track.stretches.map(stretch => "{time_text(stretch.from)}–{time_text(stretch.to)}").join(", ")
 }
