@@ -19,8 +19,6 @@ The brief is silent on each of these, so the page does what's said first.
 - **Should oil be used up as it burns?** The six hours only limit how the lamps are set at one
   moment. A keeper who rehangs a lamp every six hours can light a cage all day. Counting what has
   burned since midnight would stop that, but a lamp could then go out earlier than it's set to.
-- **Should a new clutch ask before it sets nymphs free?** One press of Pair or Gather loses any that
-  are still in the tray, for good. The tray says so, but there's no question and no undo.
 - **Should a muted background tab catch up?** A gap of over two seconds is taken for the computer's
   sleep, and counts as two. Chromium comes to wake a silent, hidden tab only once a minute, so its
   time nearly stops. Catching up would also let days pass unheard after a real sleep.
@@ -75,6 +73,10 @@ These are proved, for every insect and every setting:
 - A pair's young are within the range that's worked out for that pair, near their parents' average.
   A nymph can move in just when it has hatched, and then leaves the tray, with the genes it had.
   The cage's light and the other tray stay as they were.
+- **A new clutch sets nymphs free only after a yes to a question about those very nymphs.** It's
+  laid just when its tray still holds them and no others, and any mates are still in their cages.
+  Its four eggs then hatch at the second midnight, and the rest of the game is untouched. Otherwise
+  nothing changes.
 
 Where the proofs stop:
 
@@ -85,6 +87,8 @@ Where the proofs stop:
 - The dark cage's proof goes through a list of the keeper's moves, in dark_cage.stet. A new kind of
   move has to be added there by hand, though the prover refuses a new method of `Watch` that
   touches a singer or the logbook.
+- The question's proof covers every call of `Nursery.pair` and `Nursery.gather` on the page, but not
+  code that would write to a tray by itself. That its words name each nymph is only tested.
 - The week's proof supposes that the counts of unbroken days were true to begin with, as a new
   game's are. A saved game that was edited by hand can say otherwise.
 
@@ -104,6 +108,7 @@ These are only tested:
 - How far light moves a clock, each singer's drift, and when the forecast is worked out again.
 - A singer that drifts three minutes a day has settled, and one that drifts four hasn't, even with
   its song at midnight. A simple keeper can reach all seven aims.
+- An empty tray asks nothing, and time goes on behind a question.
 - A pair's young reach both ends of their range, and no two share a name.
 - Saving, a second tab, interrupted gestures and narrow screens.
 
@@ -112,6 +117,10 @@ These are only tested:
 - Daylight, from 06:00 to 18:00, moves a clock just as a lamp does, and uses no oil. An hour of
   either moves it by up to half an hour.
 - Any two caged singers of one kind can be mates. Four eggs hatch at the second midnight.
+- If nymphs are waiting in a tray, its Pair and Gather ask first, and name them. Declining, Escape
+  or a reload changes nothing. Time goes on behind the question, and the two midnights count from
+  the answer. If that tray or the pair's mates have changed by then, as they can from another tab,
+  a notice says that nothing was laid. Wild eggs have no mates, so ticks don't matter to Gather.
 - A nymph doesn't sing until it has a cage, where it starts with its dusk at 18:00. The singer that
   it replaces goes free for good. Nothing ages or dies.
 - Each midnight judges the day that has ended, from the second day on. The drifters are settled when

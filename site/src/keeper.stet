@@ -7,6 +7,7 @@ import ./rules/game { Game }
 import ./rules/hours { day_length }
 import ./rules/insect { Insect, Kind }
 import ./rules/lighting { Lamp, Shade }
+import ./rules/nursery { Source }
 import ./rules/opening { opening_watch }
 import ./rules/watch { Place, Watch }
 
@@ -115,13 +116,16 @@ pub fn set_lamp(lamp: Lamp) {
   after_change()
 }
 
-pub fn pair(one: Insect, other: Insect) {
-  @game.nursery.pair(one, other, @today, new_seed())
-  save()
-}
+// Time and other tabs go on while the question is open, so the game may not be as it was.
+pub fn lay_clutch(source: Source, freed: [Insect]) {
+  // A tab that was frozen may not have heard of nymphs that hatched in another.
+  @saved.read_again()
+  if not @game.lay_clutch(source, freed, new_seed()) {
+    notice = "The tray or the mates have changed, so no eggs were laid and nobody went free."
+    toasts.show(notice, kind: :warning)
+    return
+  }
 
-pub fn gather(kind: Kind) {
-  @game.nursery.gather(kind, @today, new_seed())
   save()
 }
 

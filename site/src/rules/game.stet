@@ -3,7 +3,7 @@ import json { Json }
 import ./aims { Notebook }
 import ./insect { Insect, Kind }
 import ./judging { is_judged }
-import ./nursery { Nursery }
+import ./nursery { Nursery, Source }
 import ./passing { is_later, midnights_in, time_adds_up }
 import ./watch { Place, Watch }
 
@@ -29,6 +29,46 @@ pub fn Game.pass_minutes(edit self, count: Int) {
     proof time_adds_up(old @watch, passed, before, 1, @watch)
     if @watch.minute == 0 { @notebook.review(@watch) }
   }
+}
+
+// `freed` are the nymphs that the keeper has agreed to lose. Returns false if they're no longer
+// just what the tray holds, or if a mate has left its cage.
+pub fn Game.lay_clutch(edit self, source: Source, freed: [Insect], seed: Int) -> Bool {
+  spec has_mates = if source is :mates(one, other) {
+    every mate in [one, other] {
+      any cage in old @watch.cages { cage.singer.insect == mate }
+    }
+  }
+
+  claim result == (old @nursery.tray(source.kind()).young == freed and has_mates)
+  claim if result {
+    @nursery.has_new_clutch(old @nursery, source.kind(), @today())
+  }
+
+  claim if not result { identical(self, old self) }
+  claim identical(self, Game { ..old self, nursery: @nursery })
+
+  // Nobody else is lost, from either tray.
+  claim every kind: Kind {
+    every nymph in (old @nursery).tray(kind).young {
+      freed.has(nymph) or @nursery.tray(kind).young.has(nymph)
+    }
+  }
+
+  if @nursery.tray(source.kind()).young != freed { return false }
+  match source {
+    :mates(one, other) => {
+      if not (@is_caged(one) and @is_caged(other)) { return false }
+      @nursery.pair(one, other, @today(), seed)
+    }
+    :garden(kind) => @nursery.gather(kind, @today(), seed)
+  }
+
+  true
+}
+
+fn Game.is_caged(self, insect: Insect) -> Bool {
+  @watch.cages.any(cage => cage.singer.insect == insect)
 }
 
 // Returns false if the nymph isn't waiting in the nursery.

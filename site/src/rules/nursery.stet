@@ -14,6 +14,16 @@ pub data Clutch { parents: List<Text> = [], young: List<Insect> = [], hatches_on
 
 pub fn Clutch.has_hatched(self, today: Int) -> Bool { today >= @hatches_on }
 
+// Where a new clutch comes from.
+pub type Source = mates(Insect, Insect) | garden(Kind)
+
+pub fn Source.kind(self) -> Kind {
+  match self {
+    :mates(one, _) => one.kind
+    :garden(kind) => kind
+  }
+}
+
 pub data Nursery { cicadas: Clutch = Clutch {}, katydids: Clutch = Clutch {}, named: Size = 0 }
 
 pub fn Nursery.tray(self, kind: Kind) -> edit Clutch {
@@ -45,7 +55,7 @@ spec fn is_child_of(child: Insect, one: Insect, other: Insect) -> Bool {
 }
 
 // Four eggs of that kind hatch at the second midnight, and the other tray is as it was.
-spec fn Nursery.has_new_clutch(self, before: Nursery, kind: Kind, today: Int) -> Bool {
+pub spec fn Nursery.has_new_clutch(self, before: Nursery, kind: Kind, today: Int) -> Bool {
   @tray(kind).young.size == 4
     and @tray(kind).hatches_on == today + 2
     and every egg in @tray(kind).young { egg.kind == kind }

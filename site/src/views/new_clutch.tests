@@ -1,11 +1,27 @@
 // A new clutch takes the place of the nymphs in its tray, so the keeper is asked first.
-import test_tabs { BrowserTab, css, open_tab }
-import ../reading { hatch_both }
+import test_tabs { BrowserTab, css, open_tab, wait }
+import ../reading { hatch_both, skip_days, time_shown }
+import ../sound/quiet { QuietSpeaker }
+import ../sound/speaker { Speaker }
 
-with test_tabs
+with test_tabs, Speaker = QuietSpeaker {}
+
+const too_late = "The tray or the mates have changed, so no eggs were laid and nobody went free."
 
 // Each nymph's name and traits, and whatever is said of eggs.
 fn trays(tab: BrowserTab) -> List<Text> { tab.texts(css(".clutch")) }
+
+fn news(tab: BrowserTab, kind: Str) -> Text { tab.texts(css(".{kind}-tray .news"))[0] }
+
+fn asks(tab: BrowserTab, question: Str) -> Bool {
+  detail = "The new clutch needs the tray, and a nymph that goes free is gone for good."
+  tab.texts(css("dialog > h2, dialog > p")) == [question, detail]
+}
+
+fn move_in(tab: BrowserTab, nymph: Str, replacing: Str) {
+  tab.click("Move {nymph} in")
+  tab.click("Replace {replacing}")
+}
 
 test "one press of Pair or Gather loses no nymphs" {
   tab = open_tab("/")
@@ -13,4 +29,155 @@ test "one press of Pair or Gather loses no nymphs" {
   hatched = trays(tab)
   tab.click(each("Gather wild cicada eggs", "Pair the cicadas"))
   expect trays(tab) == hatched
+}
+
+test "declining, Escape and a reload each leave both trays as they were" {
+  set_time_limit(120s)
+  tab = open_tab("/")
+  hatch_both(tab)
+  hatched = trays(tab)
+  tab.click("Gather wild cicada eggs")
+  expect asks(tab, "Set Bramble, Fennel, Wick and Clover free?") and tab.is_focused("Cancel")
+  tab.click("Cancel")
+  expect trays(tab) == hatched
+
+  tab.click("Pair the cicadas")
+  tab.press("escape")
+  expect trays(tab) == hatched and tab.count(css("dialog")) == 0
+
+  tab.click("Pair the cicadas")
+  expect asks(tab, "Set Bramble, Fennel, Wick and Clover free?")
+  tab.reload()
+  expect trays(tab) == hatched and tab.count(css("dialog")) == 0
+}
+
+test "the question names the nymphs that are left, and a yes changes only their tray" {
+  set_time_limit(120s)
+  tab = open_tab("/")
+  hatch_both(tab)
+  move_in(tab, "Wick", "Tansy")
+  others = css(".katydid-tray .clutch, .cage, .forecast .total")
+  before = tab.texts(others)
+  tab.click("Pair the cicadas")
+  expect asks(tab, "Set Bramble, Fennel and Clover free?")
+  tab.click("Set free")
+  expect trays(tab)[0] == "Eggs of Ember and Sorrel, which hatch at midnight tomorrow night."
+  expect tab.count(css(".eggs span")) == 4 and tab.texts(others) == before
+
+  skip_days(tab, 1)
+  expect tab.count(css(".eggs span")) == 4
+  skip_days(tab, 1)
+  expect time_shown(tab) == "Day 16 00:00"
+  expect tab.texts(css(".cicada-tray .nymphs b")) == ["Thistle", "Cinder", "Willow", "Burr"]
+}
+
+test "even one nymph is asked about, but an empty tray isn't, whatever the other holds" {
+  set_time_limit(120s)
+  tab = open_tab("/")
+  hatch_both(tab)
+  move_in(tab, "Bramble", "Ember")
+  for (leaving, nymph, question) in [
+    ("Sorrel", "Fennel", "Set Wick and Clover free?"),
+    ("Tansy", "Wick", "Set Clover free?"),
+  ] {
+    move_in(tab, nymph, leaving)
+    tab.click("Gather wild cicada eggs")
+    expect asks(tab, question)
+    tab.click("Cancel")
+  }
+
+  move_in(tab, "Clover", "Juniper")
+  tab.click("Gather wild cicada eggs")
+  expect tab.count(css("dialog")) == 0 and tab.count(css(".cicada-tray .eggs span")) == 4
+  expect tab.count(css(".katydid-tray .nymphs li")) == 4
+}
+
+test "time goes on behind the question, and the eggs hatch at the second midnight after the yes" {
+  set_time_limit(120s)
+  tab = open_tab("/")
+  hatch_both(tab)
+  tab.click("Listen")
+  tab.click("Gather wild katydid eggs")
+  wait(90s)
+  expect time_shown(tab) == "Day 15 12:00" and asks(tab, "Set Dusk, Hazel, Sedge and Minnow free?")
+  tab.click("Set free")
+  skip_days(tab, 1)
+  expect news(tab, "katydid") == "Eggs from the garden, which hatch at midnight tonight."
+  skip_days(tab, 1)
+  expect time_shown(tab) == "Day 17 00:00"
+  expect tab.texts(css(".katydid-tray .nymphs b")) == ["Thistle", "Cinder", "Willow", "Burr"]
+}
+
+type Meddling = lay_eggs | hatch_others | take_a_nymph | free_a_mate | hatch_namesakes
+
+fn meddle(tab: BrowserTab, meddling: Meddling) {
+  match meddling {
+    :lay_eggs | :hatch_others => {
+      tab.click("Gather wild cicada eggs")
+      tab.click("Set free")
+      if meddling == :hatch_others { skip_days(tab, 2) }
+    }
+    :take_a_nymph => move_in(tab, "Wick", "Tansy")
+    :free_a_mate => move_in(tab, "Dusk", "Sorrel")
+
+    // A new game hands out the same names again.
+    :hatch_namesakes => {
+      tab.click("Start over…")
+      tab.click("Start over")
+      hatch_both(tab)
+    }
+  }
+}
+
+test "a yes does nothing once another tab has changed the tray or the mates" {
+  set_time_limit(120s)
+  first = open_tab("/")
+  hatch_both(first)
+  first.click("Pair the cicadas")
+  second = open_tab("/")
+  meddle(second, Meddling.all[each(0..Meddling.all.size)])
+  left = trays(second)
+  first.click("Set free")
+  expect trays(first) == left and trays(second) == left and first.is_visible(too_late)
+}
+
+test "a yes still counts if another tab has changed only the rest of the game" {
+  set_time_limit(120s)
+  first = open_tab("/")
+  hatch_both(first)
+  first.click("Pair the cicadas")
+  second = open_tab("/")
+  move_in(second, "Dusk", "Tansy")
+  skip_days(second, 1)
+  first.click("Set free")
+  expect trays(second)[0] == "Eggs of Ember and Sorrel, which hatch at midnight tomorrow night."
+  expect second.texts(css(".nymphs b")) == ["Hazel", "Sedge", "Minnow"]
+  expect trays(first) == trays(second) and not first.is_visible(too_late)
+}
+
+test "a tab that slept through another's clutch doesn't lay over it" {
+  set_time_limit(120s)
+  is_asking = each(false, true)
+  elsewhere = open_tab("/", browser: "elsewhere")
+  elsewhere.click("Gather wild cicada eggs")
+  skip_days(elsewhere, 2)
+
+  frozen = open_tab("/")
+  if is_asking {
+    hatch_both(frozen)
+    frozen.click("Gather wild cicada eggs")
+  }
+
+  frozen.store(:local, "night-watch", elsewhere.stored(:local, "night-watch"), is_heard: false)
+  frozen.click(if is_asking { "Set free" } else { "Gather wild cicada eggs" })
+  expect trays(frozen) == trays(elsewhere) and frozen.is_visible(too_late)
+}
+
+test "a game that couldn't be saved isn't lost to a new clutch" {
+  tab = open_tab("/")
+  skip_days(tab, 1)
+  tab.set_storage_full(true)
+  skip_days(tab, 2)
+  tab.click("Gather wild cicada eggs")
+  expect time_shown(tab) == "Day 15 00:00" and tab.count(css(".eggs span")) == 4
 }

@@ -1,10 +1,11 @@
 // The nursery, where the keeper chooses mates and gives their young a cage.
+import widgets/dialog
 import widgets/menus { Menu, MenuItem }
 import ../keeper
 import ../rules/heredity { prospects }
 import ../rules/hours { length_text }
 import ../rules/insect { Genes, Insect, Kind }
-import ../rules/nursery { Clutch }
+import ../rules/nursery { Clutch, Source }
 import ./insects { InsectFigure }
 import ./words
 
@@ -55,11 +56,11 @@ view Tray(kind: Kind) {
         class="small"
         class.primary={@mates.size == 2}
         disabled={@has_eggs or @mates.size < 2}
-        on.click={if @mates is [one, other] { keeper.pair(one, other) }}
+        on.click={if @mates is [one, other] { ask_and_lay(:mates(one, other)) }}
       >
         "Pair the {kind.name}s"
       </button>
-      <button class="small ghost" disabled={@has_eggs} on.click={keeper.gather(kind)}>
+      <button class="small ghost" disabled={@has_eggs} on.click={ask_and_lay(:garden(kind))}>
         "Gather wild {kind.name} eggs"
       </button>
     </div>
@@ -73,6 +74,24 @@ view Tray(kind: Kind) {
       }
     </div>
   </section>
+}
+
+action ask_and_lay(source: Source) {
+  skip if running
+
+  freed = copy keeper.nursery.tray(source.kind()).young
+  if not freed.is_empty() {
+    is_agreed = await dialog.confirm(
+      words.ask_to_free(freed),
+      detail: "The new clutch needs the tray, and a nymph that goes free is gone for good.",
+      accept: "Set free",
+      is_destructive: true,
+    )
+
+    if not is_agreed { return }
+  }
+
+  keeper.lay_clutch(source, freed)
 }
 
 fn prospects_text(mates: [Insect], adult_count: Int, kind: Kind) -> Text {

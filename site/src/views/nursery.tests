@@ -106,6 +106,7 @@ test "the same pair has different young the next time" {
   skip_days(tab, 2)
   first_songs = nymph_traits(tab, 2)
   tab.click("Pair the cicadas")
+  tab.click("Set free")
   skip_days(tab, 2)
   expect nymph_traits(tab, 2).size == 4 and nymph_traits(tab, 2) != first_songs
 }
