@@ -29,6 +29,7 @@ pub var forecast = Forecast(@game.watch)
 // The cage whose controls are showing.
 pub var chosen: Place = 0
 
+pub live game_id = @game.id
 pub live watch = @game.watch
 pub live nursery = @game.nursery
 pub live notebook = @game.notebook
@@ -36,7 +37,7 @@ pub live today = @game.today()
 pub live cage = @watch.cages[@chosen]
 pub live insects = @watch.cages.map(each_cage => each_cage.singer.insect)
 
-fn new_game() -> Game { Game { watch: opening_watch() } }
+fn new_game() -> Game { Game { watch: opening_watch(), id: new_seed() } }
 
 // At the next save, the slot copies what it couldn't read to "night-watch.unread".
 task tell_of_unreadable_game {

@@ -11,7 +11,7 @@ import ./words
 
 pub view Trays() {
   <div class="trays">
-    for kind in Kind.all { <Tray kind={kind}/> }
+    for kind in Kind.all { <Tray kind={kind} key={keeper.game_id}/> }
   </div>
 }
 
