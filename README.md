@@ -121,6 +121,8 @@ These are only tested:
   or a reload changes nothing. Time goes on behind the question, and the two midnights count from
   the answer. If that tray or the pair's mates have changed by then, as they can from another tab,
   a notice says that nothing was laid. Wild eggs have no mates, so ticks don't matter to Gather.
+- Mates are ticked in each tab separately. Once a game has been saved, its ticks last through a
+  reload. A new game has none, whichever tab began it.
 - A nymph doesn't sing until it has a cage, where it starts with its dusk at 18:00. The singer that
   it replaces goes free for good. Nothing ages or dies.
 - Each midnight judges the day that has ended, from the second day on. The drifters are settled when

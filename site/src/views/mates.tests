@@ -1,6 +1,6 @@
 // How long a tick beside a mate lasts.
 import test_tabs { BrowserTab, css, open_tab }
-import ../reading { skip_days }
+import ../reading { hatch_both, skip_days }
 
 with test_tabs
 
@@ -15,6 +15,21 @@ fn has_no_pair(tab: BrowserTab) -> Bool {
 fn start_over(tab: BrowserTab) {
   tab.click("Start over…")
   tab.click("Start over")
+}
+
+test "the mates stay ticked when the question about nymphs is declined, escaped or reloaded" {
+  set_time_limit(120s)
+  tab = open_tab("/")
+  hatch_both(tab)
+  tab.click("Pair the cicadas")
+  tab.click("Cancel")
+  expect ticked(tab) == mates
+  tab.click("Pair the cicadas")
+  tab.press("escape")
+  expect ticked(tab) == mates
+  tab.click("Pair the cicadas")
+  tab.reload()
+  expect ticked(tab) == mates and tab.is_enabled("Pair the cicadas")
 }
 
 test "starting over unticks every mate, unless it's declined" {

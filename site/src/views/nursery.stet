@@ -1,4 +1,6 @@
 // The nursery, where the keeper chooses mates and gives their young a cage.
+import json { Json }
+import storage
 import widgets/dialog
 import widgets/menus { Menu, MenuItem }
 import ../keeper
@@ -15,23 +17,29 @@ pub view Trays() {
   </div>
 }
 
+// Mates are remembered by name, so one that's set free doesn't pass its tick to a newcomer.
+data Ticks { names: List<Text> = [] }
+Ticks is Json
+
 view Tray(kind: Kind) {
-  // Mates are remembered by name, so one that's set free doesn't pass its tick to a newcomer.
-  var ticked = List<Text>()
+  // Ticks belong to one game in one tab, so making one isn't a move that would stop another tab.
+  live ticks =
+    storage.slot("night-watch-mates/{keeper.game_id}/{kind.name}", Ticks {}, area: :session)
   live adults = keeper.insects.filter(insect => insect.kind == kind)
-  live mates = @adults.filter(insect => @ticked.has(insect.name))
+  live mates = @adults.filter(insect => @ticks.value.names.has(insect.name))
   live clutch = keeper.nursery.tray(kind)
   live has_eggs = not @clutch.has_hatched(keeper.today)
 
   fn toggle(name: Str) {
-    @ticked.retain(other => @mates.any(mate => mate.name == other))
-    if @ticked.find(name) is some(index) {
-      _ = @ticked.remove(index)
-      return
+    var names = @ticks.value.names.filter(other => @mates.any(mate => mate.name == other))
+    if names.find(name) is some(index) {
+      _ = names.remove(index)
+    } else {
+      if names.size == 2 { _ = names.remove(0) }
+      names.push(name)
     }
 
-    if @ticked.size == 2 { _ = @ticked.remove(0) }
-    @ticked.push(name)
+    @ticks.set(Ticks { names })
   }
 
   <section class="panel tray {kind.name}-tray" aria-label="{kind.title} nursery">
@@ -43,7 +51,7 @@ view Tray(kind: Kind) {
           <input
             type="checkbox"
             aria-label="Mate {insect.name}"
-            checked={@ticked.has(insect.name)}
+            checked={@ticks.value.names.has(insect.name)}
             on.change={toggle(insect.name)}
           />
           <span><b>{insect.name}</b><Traits genes={insect.genes}/></span>
