@@ -17,6 +17,15 @@ pub live commands = [
 var listener = Listener()
 
 pub fn press(event: KeyEvent) {
+  // A key that's being held lets no time pass, saves no move, and doesn't switch the time or the
+  // sound on or off.
+  claim if event.repeat {
+    keeper.pass_minutes never called
+      and keeper.save never called
+      and playback.toggle never called
+      and playback.toggle_mute never called
+  }
+
   shortcut = @listener.press(event, @commands) else return
   match shortcut {
     :listen => playback.toggle()

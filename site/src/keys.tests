@@ -40,3 +40,30 @@ test "a held S skips one day, a held L plays and a held M mutes" {
   hold(tab, "m", 3)
   expect tab.attribute("Mute", "aria-pressed") == "true"
 }
+
+// This reads the keys from the page's own guide, so it also tries any that are added.
+test "holding any shortcut but J or K does just what one press does" {
+  set_time_limit(120s)
+  (held, pressed) = (open_tab("/"), open_tab("/", browser: "another"))
+  letters = held.texts(css(".keys kbd kbd")).map(cap => cap.lower_ascii())
+  expect letters.has("s")
+  for letter in letters.filter(other => other != "j" and other != "k") {
+    for repeats in [1, 2] {
+      hold(held, letter, repeats)
+      pressed.press(letter)
+      expect held.screen() == pressed.screen()
+      expect held.attribute("Mute", "aria-pressed") == pressed.attribute("Mute", "aria-pressed")
+    }
+  }
+}
+
+test "J, K and a slider's arrows go on repeating" {
+  tab = open_tab("/")
+  hold(tab, "k", 3)
+  expect tab.texts(css(".portrait h2")) == ["Tansy"]
+  hold(tab, "j", 2)
+  expect tab.texts(css(".portrait h2")) == ["Vesper"]
+  tab.focus("Burns for")
+  hold(tab, "right", 2)
+  expect tab.value("Burns for") == "30"
+}
