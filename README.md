@@ -22,8 +22,6 @@ The brief is silent on each of these, so the page does what's said first.
 - **Should a muted background tab catch up?** A gap of over two seconds is taken for the computer's
   sleep, and counts as two. Chromium comes to wake a silent, hidden tab only once a minute, so its
   time nearly stops. Catching up would also let days pass unheard after a real sleep.
-- **Should a held key repeat?** Holding S skips a day for each repeat, and holding L or M flickers.
-  Each could act once for a press.
 - **Should a save that was edited by hand be trusted?** One that claims six unbroken days wins the
   week after one more. The count could be checked against the logbook, but the aims themselves can
   be edited just as easily.
@@ -77,6 +75,7 @@ These are proved, for every insect and every setting:
   laid just when its tray still holds them and no others, and any mates are still in their cages.
   Its four eggs then hatch at the second midnight, and the rest of the game is untouched. Otherwise
   nothing changes.
+- **A repeat of a held key never skips time, starts or stops it, or switches the sound.**
 
 Where the proofs stop:
 
@@ -108,6 +107,7 @@ These are only tested:
 - How far light moves a clock, each singer's drift, and when the forecast is worked out again.
 - A singer that drifts three minutes a day has settled, and one that drifts four hasn't, even with
   its song at midnight. A simple keeper can reach all seven aims.
+- The first press of a key acts, and J, K and a slider's arrows repeat.
 - An empty tray asks nothing, and time goes on behind a question.
 - A pair's young reach both ends of their range, and no two share a name.
 - Saving, a second tab, interrupted gestures and narrow screens.
@@ -133,6 +133,7 @@ These are only tested:
 - Skipped and muted time is still sung and charted. The sound follows the cages 25 times a second,
   so a gap or a scrap of song can pass unheard if it's under 6 minutes long at six days a minute, or
   under half an hour at thirty.
+- S, L and M act once for a press, however long it's held. J, K and a slider's arrows repeat.
 - Time passes only while you listen, which goes on in a background tab. The game is saved in the
   browser at each change, at midnight, on leaving, and every five seconds of listening. A browser
   that's killed may lose its last minute of saves.

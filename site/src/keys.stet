@@ -27,6 +27,7 @@ pub fn press(event: KeyEvent) {
   }
 
   shortcut = @listener.press(event, @commands) else return
+  if event.repeat and shortcut is not (:next_cage | :previous_cage) { return }
   match shortcut {
     :listen => playback.toggle()
     :skip => playback.skip_to_midnight()
