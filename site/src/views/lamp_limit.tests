@@ -1,0 +1,32 @@
+// The six hours limit how the lamps are set at one moment, and burning uses nothing up.
+import test_tabs { BrowserTab, css, open_tab, wait }
+import ../reading { bars, skip_days, time_shown }
+import ../sound/quiet { QuietSpeaker }
+import ../sound/speaker { Speaker }
+
+with test_tabs, Speaker = QuietSpeaker {}
+
+fn limit_text(tab: BrowserTab) -> Text { tab.texts(css(".oil-left"))[0] }
+
+test "a lamp that's rehung burns again the same day, and the page promises no daily ration" {
+  set_time_limit(120s)
+  tab = open_tab("/")
+  expect limit_text(tab) == "Between them the lamps can be set to burn for 6 h, and 4 h 30 is left."
+  tab.click("Cage 6, Juniper")
+  tab.type("Burns for", "0")
+  tab.click("Cage 1, Ember")
+  tab.type("Lit at", "0")
+  tab.type("Burns for", "360")
+  skip_days(tab, 1)
+  tab.click("Listen")
+  wait(16280ms)
+  tab.click("Pause")
+  expect time_shown(tab) == "Day 13 06:30"
+  tab.type("Lit at", "720")
+  skip_days(tab, 1)
+  expect bars(tab, ".log [data-day='13'] .lit") == [(0, 360), (720, 1080)]
+
+  tab.click("Cage 6, Juniper")
+  tab.type("Burns for", "10")
+  expect tab.value("Burns for") == "0"
+}
