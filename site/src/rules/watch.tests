@@ -74,3 +74,25 @@ test "a newcomer's clock starts out on the garden's time" {
   // Its dusk is at 18:00, and it sings 270 minutes after that.
   expect ends(watch.past[0].entries[2].sung) == [(1350, 1440)]
 }
+
+data Rehanging { place: Place, lamp: Lamp, then_wait: Minute }
+
+test "however often lamps are rehung, each burns as it's set, and burning uses nothing up" (
+  moves: [Rehanging; 5],
+) {
+  var watch = six_of(dark_cage(insect(:cicada, 1400))), lengths = [0; cage_count]
+  for move in moves {
+    lengths[move.place] = 0
+    lengths[move.place] = min(move.lamp.burns_for, 360 - lengths.sum())
+    watch.set_lamp(move.place, move.lamp)
+    for _ in 0..move.then_wait {
+      minute = watch.minute
+      watch.pass_minute()
+      page = if watch.minute == 0 { watch.past[watch.past.size - 1] } else { watch.today }
+      expect page.entries[move.place].lit.has(minute)
+        == ((minute - move.lamp.lit_at).floor_mod(1440) < lengths[move.place])
+    }
+
+    expect watch.oil_left() == 360 - lengths.sum()
+  }
+}

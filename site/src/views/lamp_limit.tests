@@ -30,3 +30,18 @@ test "a lamp that's rehung burns again the same day, and the page promises no da
   tab.type("Burns for", "10")
   expect tab.value("Burns for") == "0"
 }
+
+test "nothing on the page speaks of oil, whatever the lamps are set to" {
+  set_time_limit(120s)
+  tab = open_tab("/")
+  for minutes in ["0", "60", "360"] {
+    tab.type("Burns for", minutes)
+    expect not tab.screen().lower_ascii().contains("oil")
+    expect not limit_text(tab).contains("day")
+  }
+
+  // This brings up the notice that the lamp can't be lit.
+  tab.click("Cage 2, Vesper")
+  tab.click(css(".rail"))
+  expect tab.count(css(".toast")) == 1 and not tab.screen().lower_ascii().contains("oil")
+}

@@ -65,3 +65,6 @@ test "a gap of a minute or two is outlined, and keeps the day from counting" {
   expect tab.count(css(".whole")) == 0
   expect not tab.texts(css(".aims .reached span")).has("Cover a whole day")
 }
+
+// Burning uses nothing up, so no advice should send the keeper off to save oil.
+expect Aim.all.all(aim => not advice(aim).contains("oil"))
