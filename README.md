@@ -16,9 +16,6 @@ It's written in Stet, whose pages are experimental. It has been tried only in Ch
 
 The brief is silent on each of these, so the page does what's said first.
 
-- **Should oil be used up as it burns?** The six hours only limit how the lamps are set at one
-  moment. A keeper who rehangs a lamp every six hours can light a cage all day. Counting what has
-  burned since midnight would stop that, but a lamp could then go out earlier than it's set to.
 - **Should a muted background tab catch up?** A gap of over two seconds is taken for the computer's
   sleep, and counts as two. Chromium comes to wake a silent, hidden tab only once a minute, so its
   time nearly stops. Catching up would also let days pass unheard after a real sleep.
@@ -67,7 +64,7 @@ These are proved, for every insect and every setting:
 - **The rail's night is the one that the singer will have** in the next 24 hours, with all that its
   cage's light will do to its clock.
 - The voices that are chosen for a minute are those of just the cages that sing in it.
-- The lamps together are never set to burn more than six hours a day.
+- **The lamps together are never set to more than six hours,** and each burns just as it's set.
 - A pair's young are within the range that's worked out for that pair, near their parents' average.
   A nymph can move in just when it has hatched, and then leaves the tray, with the genes it had.
   The cage's light and the other tray stay as they were.
@@ -92,7 +89,7 @@ Where the proofs stop:
   game's are. A saved game that was edited by hand can say otherwise.
 
 These are checked as the page runs. A saved game is left aside if it breaks a limit on a clock, a
-song or the oil, or if today's page is marked ahead of time. Two mates have to be of one kind.
+song or the lamps, or if today's page is marked ahead of time. Two mates have to be of one kind.
 
 These are only tested:
 
@@ -114,8 +111,10 @@ These are only tested:
 
 ## What was decided where the brief is silent
 
-- Daylight, from 06:00 to 18:00, moves a clock just as a lamp does, and uses no oil. An hour of
-  either moves it by up to half an hour.
+- Oil is not used up. The six hours limit only how the lamps are set at one moment, so a keeper is
+  free to try a lamp anywhere, and one that's rehung burns again on the same day.
+- Daylight, from 06:00 to 18:00, moves a clock just as a lamp does, and doesn't count toward the six
+  hours. An hour of either moves it by up to half an hour.
 - Any two caged singers of one kind can be mates. Four eggs hatch at the second midnight.
 - If nymphs are waiting in a tray, its Pair and Gather ask first, and name them. Declining, Escape
   or a reload changes nothing. Time goes on behind the question, and the two midnights count from

@@ -5,7 +5,8 @@ import ./track { Track }
 pub const sunrise = 6 * hour
 pub const sunset = 18 * hour
 
-// The minutes of burning that all the lamps share each day.
+// The most minutes that the lamps can be set to burn between them. Burning doesn't use any up, so
+// a lamp that's rehung may burn again on the same day.
 pub const daily_oil = 6 * hour
 
 pub type Light = dark | daylight | lamplight

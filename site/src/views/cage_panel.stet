@@ -139,11 +139,15 @@ view Oil() {
       <span class="cage-{place}" style.width="{share * 100.0}%"></span>
     }
   </div>
+
+  limit = length_text(daily_oil)
+
   <p class="oil-left">
     if @left == 0 {
-      "No oil is left. Turn another lamp down to free some."
+      "Between them the lamps are set to burn for the whole {limit}. "
+      "Turn one down to turn another up."
     } else {
-      "The lamps share {length_text(daily_oil)} of oil a day, and {length_text(@left)} is left."
+      "Between them the lamps can be set to burn for {limit}, and {length_text(@left)} is left."
     }
   </p>
 }

@@ -55,14 +55,16 @@ test "the shade lets daylight in between its two thumbs, for the chosen cage alo
   expect settings(tab)[0] == "Daylight 06:00–18:00"
 }
 
-test "a lamp can't be turned up past the oil that's left" {
+test "a lamp can't be turned up past the hours that are left" {
   tab = open_tab("/")
-  expect tab.is_visible("The lamps share 6 h of oil a day, and 4 h 30 is left.")
+  expect tab.is_visible("Between them the lamps can be set to burn for 6 h, and 4 h 30 is left.")
   tab.type("Burns for", "360")
   expect settings(tab)[1] == "21:00–01:30, 4 h 30" and tab.value("Burns for") == "270"
   tab.type("Burns for", "350")
   expect tab.value("Burns for") == "270"
-  expect tab.is_visible("No oil is left. Turn another lamp down to free some.")
+  expect tab.is_visible(
+    "Between them the lamps are set to burn for the whole 6 h. Turn one down to turn another up."
+  )
 }
 
 test "the forecast follows a change at once, and then comes true" {

@@ -17,16 +17,16 @@ pub view Guide() {
         <h3>"Light"</h3>
         <p>
           "Light early in an insect's night delays its clock, and light late in its night advances "
-          "it, by up to half an hour for each hour. Daylight does the same as a lamp, and costs no "
-          "oil. A katydid won't sing while it's lit."
+          "it, by up to half an hour for each hour. Daylight does the same as a lamp, and doesn't "
+          "count toward the lamps' six hours. A katydid won't sing while it's lit."
         </p>
       </article>
       <article>
         <h3>"Holding a shift"</h3>
         <p>
           "A long clock slips later until its lamp falls at the end of its night, and a short one "
-          "creeps earlier until its lamp falls at the start. With enough oil it stays there. Move "
-          "the lamp an hour or two at a time, and the song follows."
+          "creeps earlier until its lamp falls at the start. With enough light it stays there. "
+          "Move the lamp an hour or two at a time, and the song follows."
         </p>
       </article>
       <article>

@@ -22,7 +22,7 @@ pub view LampRail() {
 
     lamp = @lighting.lamp
     if lamp.burns_for == 0 {
-      toasts.show("No oil is left for this lamp. Turn another one down first.")
+      toasts.show("The other lamps are set to burn for all the hours allowed. Turn one down first.")
       return
     }
 

@@ -88,12 +88,14 @@ test "a touch that's canceled puts the lamp back" {
   expect lamp(tab) == "Unlit"
 }
 
-test "a press with no oil left says so" {
+test "a press with no hours left says so" {
   tab = open_tab("/")
   tab.type("Burns for", "360")
   tab.click("Cage 2, Vesper")
   press_at(tab, 7.0)
   tab.pointer_up()
   expect lamp(tab) == "Unlit"
-  expect tab.is_visible("No oil is left for this lamp. Turn another one down first.")
+  expect tab.is_visible(
+    "The other lamps are set to burn for all the hours allowed. Turn one down first."
+  )
 }

@@ -9,7 +9,7 @@ table advice(aim: Aim) -> Str {
   :steady           => "Press Listen. A song that slants across the chart is drifting: choose its cage, and hang the lamp where light pulls the other way."
   :eighteen_hours   => "Songs that overlap are wasted. Draw a shade, and lead that singer into a silence with its lamp."
   :home_bred        => "Wild songs are too short to fill a day. Pair two singers in the nursery below, and cage the best of their young."
-  :twenty_two_hours => "Keep breeding for long songs. A clock that's close to 24 hours needs less oil to hold."
+  :twenty_two_hours => "Keep breeding for long songs. A clock that's close to 24 hours can be held with less lamplight."
   :whole_day        => "Six songs of over four hours can meet end to end. Close the last gaps, from midnight to midnight."
   :week             => "Every minute of a day was sung. Now keep it so for seven days running."
   :dark_week        => "Draw every shade and put out every lamp. Only well-bred clocks can keep the watch by themselves."
