@@ -50,6 +50,11 @@ pub fn Lighting.light_at(self, minute: Minute) -> Light {
   if @shade.is_up(minute) { :daylight } else { :dark }
 }
 
-pub fn Lighting.is_lit(self, minute: Minute) -> Bool { @light_at(minute) != :dark }
+pub fn Lighting.is_lit(self, minute: Minute) -> Bool {
+  // The logbook's claims call this, so it has to say for itself that a lamp burns as it's set.
+  claim result == (@lamp.is_burning(minute) or @shade.up_at <= minute < @shade.down_at)
+
+  @light_at(minute) != :dark
+}
 
 pub fn Lighting.is_always_dark(self) -> Bool { @shade.minutes_up() == 0 and @lamp.burns_for == 0 }
