@@ -36,6 +36,7 @@ body { background: var(--night) }
 .cage-5 { --cage: #bb95ff }
 
 h2 { margin: 0; font: 1.2rem/1.3 var(--font-heading); color: var(--gold) }
+dialog h2 { margin-bottom: 1rem }
 
 .page { max-width: 90rem; margin: 0 auto; background: var(--night) }
 main { display: grid; gap: 0.9rem; max-width: none; padding: 0 var(--gutter) 3rem }

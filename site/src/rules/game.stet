@@ -8,7 +8,13 @@ import ./passing { is_later, midnights_in, time_adds_up }
 import ./watch { Place, Watch }
 
 // Every game opens with the same singers, so `id` tells one from the next.
-pub data Game { watch: Watch, nursery: Nursery = Nursery {}, notebook: Notebook = Notebook {}, id: Int = 0 }
+pub data Game {
+  watch: Watch,
+  nursery: Nursery = Nursery {},
+  notebook: Notebook = Notebook {},
+  id: Int = 0,
+}
+
 pub Game is Json
 
 pub fn Game.today(self) -> Int { @watch.today.number }

@@ -132,6 +132,7 @@ fn lamp_text(lamp: Lamp) -> Text {
 
 view Oil() {
   live left = keeper.watch.oil_left()
+  live limit = length_text(daily_oil)
 
   <div class="oil" aria-hidden="true">
     for place, cage in keeper.watch.cages key place {
@@ -139,15 +140,12 @@ view Oil() {
       <span class="cage-{place}" style.width="{share * 100.0}%"></span>
     }
   </div>
-
-  limit = length_text(daily_oil)
-
   <p class="oil-left">
     if @left == 0 {
-      "Between them the lamps are set to burn for the whole {limit}. "
+      "Between them the lamps are set to burn for the whole {@limit}. "
       "Turn one down to turn another up."
     } else {
-      "Between them the lamps can be set to burn for {limit}, and {length_text(@left)} is left."
+      "Between them the lamps can be set to burn for {@limit}, and {length_text(@left)} is left."
     }
   </p>
 }
