@@ -12,17 +12,6 @@ It's written in Stet, whose pages are experimental. It has been tried only in Ch
     stet prove             # proves the claims
     stet release           # writes the site to site/dist
 
-## Open questions for the owner
-
-The brief is silent on each of these, so the page does what's said first.
-
-- **Should a muted background tab catch up?** A gap of over two seconds is taken for the computer's
-  sleep, and counts as two. Chromium comes to wake a silent, hidden tab only once a minute, so its
-  time nearly stops. Catching up would also let days pass unheard after a real sleep.
-- **Should a save that was edited by hand be trusted?** One that claims six unbroken days wins the
-  week after one more. The count could be checked against the logbook, but the aims themselves can
-  be edited just as easily.
-
 ## How to play
 
 - Press **Listen**. A day takes a minute, or you can hurry it, or skip to midnight.
@@ -72,14 +61,14 @@ These are proved, for every insect and every setting:
   laid just when its tray still holds them and no others, and any mates are still in their cages.
   Its four eggs then hatch at the second midnight, and the rest of the game is untouched. Otherwise
   nothing changes.
-- **A repeat of a held key never skips time, starts or stops it, or switches the sound.**
+- **A repeat of a held shortcut never skips time, starts or stops it, or switches the sound.**
 
 Where the proofs stop:
 
-- They're about the values in rules/. Of the page itself, it's proved that each step of time calls
-  `Game.pass_minutes` once, for at most a day, and doesn't begin a new watch, move a singer in or
-  set a light. That the page goes back to a saved game only on loading or following another tab is
-  only tested.
+- Apart from the question and the held keys, they're about the values in rules/. Of the page itself,
+  it's also proved that each step of time calls `Game.pass_minutes` once, for at most a day, and
+  doesn't begin a new watch, move a singer in or set a light. That the page goes back to a saved
+  game only on loading or following another tab is only tested.
 - The dark cage's proof goes through a list of the keeper's moves, in dark_cage.stet. A new kind of
   move has to be added there by hand, though the prover refuses a new method of `Watch` that
   touches a singer or the logbook.
@@ -100,14 +89,15 @@ These are only tested:
   audio nodes, on a simulated clock. Each cage has to be heard on its note and from its side for the
   whole of its song, and then fall silent, alone and in a chorus. It also tries Mute, Pause, Skip, a
   newcomer and a suspended speaker. No test uses a real loudspeaker, or can say that it sounds good.
-- A day takes a minute, even when timers are late. Time goes on while muted or in a background tab.
+- A day takes a minute, even when timers are late. Time goes on while muted or in a background tab,
+  and a longer gap than two seconds counts as two.
 - How far light moves a clock, each singer's drift, and when the forecast is worked out again.
 - A singer that drifts three minutes a day has settled, and one that drifts four hasn't, even with
   its song at midnight. A simple keeper can reach all seven aims.
 - The first press of a key acts, and J, K and a slider's arrows repeat.
 - An empty tray asks nothing, and time goes on behind a question.
 - A pair's young reach both ends of their range, and no two share a name.
-- Saving, a second tab, interrupted gestures and narrow screens.
+- How long mates stay ticked, saving, a second tab, interrupted gestures and narrow screens.
 
 ## What was decided where the brief is silent
 
@@ -136,8 +126,13 @@ These are only tested:
 - Time passes only while you listen, which goes on in a background tab. The game is saved in the
   browser at each change, at midnight, on leaving, and every five seconds of listening. A browser
   that's killed may lose its last minute of saves.
+- A muted, hidden tab doesn't catch up, since days shouldn't pass unheard after the computer has
+  slept. A gap of over two seconds counts as two. Chromium comes to wake a silent, hidden tab only
+  once a minute, so such a tab gets two seconds of listening a minute, and its time nearly stops.
 - If two tabs are open, the last one to listen, pause or make a move takes over from the latest
   save, and the other pauses.
+- A save that was edited by hand is trusted, so long as it passes the checks above. One that claims
+  six unbroken days wins the week after one more.
 - If a saved game can't be read, the page says so and opens a new one. The old text stays in the
   browser's storage, under "night-watch.unread".
 - If a saved game doesn't say when a singer moved in, as one from an earlier version doesn't, that
