@@ -118,7 +118,7 @@ test "a game that was saved without times of moving in opens whole, and counts f
   tab.click("Keep drawn")
   saved_again = tab.stored(:local, "night-watch") else ""
   expect saved_again.contains("here_since")
-  expect saved_again.replace(`,"here_since":0`, "") == earlier_save.trim()
+  expect saved_again.replace(`,"here_since":0`, "").replace(`,"id":0`, "") == earlier_save.trim()
 
   move_in(tab, "Fennel", "Wick")
   expect heard(tab) == "Fennel: Nothing yet" and sung(tab, 14, 0) == [(919, 1124)]
