@@ -20,8 +20,24 @@ It's written in Stet, whose pages are experimental. It has been tried only in Ch
 - Choose a cage, and drag its lamp along the rail under the chart, or use the sliders. The forecast
   shows at once what the next nine days would bring.
 - Wild songs are too short to fill a day. Pair two singers of a kind in the nursery, and move the
-  best of their young into a cage.
+  best of their young into a cage. Each cage says how much of tomorrow would then be sung.
+- Keep breeders and understudies on the shelf, and swap them with caged singers when you need them.
 - Seven aims lead from settling the drifters to a week of unbroken song with no light at all.
+
+## The shelf
+
+- It has six jars, each for one insect of either kind. It's saved with the game, and is empty in a
+  new game or an older save.
+- Jars are dark, and clocks run on in them. A shelved insect adds nothing to the sound, the chart,
+  the forecast or any aim. Its jar says when its song would next begin in a dark cage.
+- Moves take no time and change no running clock. A cage is never empty, and keeps its shade and
+  lamp. A hatched nymph can go to the first empty jar, and so does a singer that a nymph replaces.
+  A shelved insect can swap with any caged singer, and swapping back leaves the game as it was.
+- Every insect is in exactly one place. Short of starting over, one goes free only after a yes to a
+  question that names it. The page asks before it empties a jar, and before a nymph replaces a
+  singer while the shelf is full. If another tab has since moved an insect concerned, or changed
+  who is on the shelf, a yes does nothing and a notice says so.
+- "Heard today" follows the insect, through any cages and jars. The chart stays by cage.
 
 ## The rules that it keeps
 
@@ -105,15 +121,18 @@ These are only tested:
   free to try a lamp anywhere, and one that's rehung burns again on the same day.
 - Daylight, from 06:00 to 18:00, moves a clock just as a lamp does, and doesn't count toward the six
   hours. An hour of either moves it by up to half an hour.
-- Any two caged singers of one kind can be mates. Four eggs hatch at the second midnight.
+- Any two of one kind can be mates, whether caged or shelved. Four eggs hatch at the second
+  midnight. A mate that moves between a cage and a jar stays ticked, and a question about its pair
+  stays good.
 - If nymphs are waiting in a tray, its Pair and Gather ask first, and name them. Declining, Escape
   or a reload changes nothing. Time goes on behind the question, and the two midnights count from
   the answer. If that tray or the pair's mates have changed by then, as they can from another tab,
   a notice says that nothing was laid. Wild eggs have no mates, so ticks don't matter to Gather.
 - Mates are ticked in each tab separately. Once a game has been saved, its ticks last through a
   reload. A new game has none, whichever tab began it.
-- A nymph doesn't sing until it has a cage, where it starts with its dusk at 18:00. The singer that
-  it replaces goes free for good. Nothing ages or dies.
+- A nymph's clock starts when it gets a cage or a jar, with its dusk at 18:00. Nothing ages or dies.
+- News of hatching and of moves shows for ten seconds in the top bar, in place of the title, where
+  it hides no insect or button. Later news takes the place of earlier.
 - Each midnight judges the day that has ended, from the second day on. The drifters are settled when
   every cage has sung, and none differs from the day before for more than three minutes running.
   Eighteen and twenty-two hours count the minutes in which anyone sang. A singer of your own is a
