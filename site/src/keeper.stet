@@ -29,6 +29,9 @@ pub var forecast = Forecast(@game.watch)
 // The cage whose controls are showing.
 pub var chosen: Place = 0
 
+// What has just happened, or nothing. A toast would cover the nursery, so this goes in the top bar.
+pub var news = ""
+
 pub live game_id = @game.id
 pub live watch = @game.watch
 pub live nursery = @game.nursery
@@ -68,6 +71,7 @@ pub fn start_over() {
   playback.stop()
   @game = new_game()
   @chosen = 0
+  @news = ""
   after_change()
 }
 
@@ -94,10 +98,9 @@ pub fn pass_minutes(count: Int) {
 }
 
 fn announce_since(day: Int) {
-  for kind in Kind.all {
-    if day < @nursery.tray(kind).hatches_on <= @today {
-      toasts.show("The {kind.name} eggs have hatched in the nursery.")
-    }
+  hatched = Kind.all.filter(kind => day < @nursery.tray(kind).hatches_on <= @today)
+  if not hatched.is_empty() {
+    tell("The {hatched.map(kind => kind.name).join(" and ")} eggs have hatched in the nursery.")
   }
 
   for reached in @notebook.reached {
@@ -105,6 +108,14 @@ fn announce_since(day: Int) {
       toasts.show("Aim reached: {reached.aim.title}", kind: :success)
     }
   }
+}
+
+action tell(text: Text) {
+  restart if running
+
+  @news = text
+  await sleep(10s)
+  @news = ""
 }
 
 pub fn set_shade(shade: Shade) {

@@ -11,9 +11,15 @@
   backdrop-filter: blur(8px);
 }
 
-hgroup { display: block; margin: 0 auto 0 0 }
+.masthead { position: relative; flex: 1 1 auto }
+hgroup { display: block; margin: 0 }
 hgroup p { margin: 0; font-size: 0.78rem; color: var(--muted-foreground) }
 h1 { margin: 0; line-height: 1.15; font-size: 1.45rem; font-weight: 400; font-style: italic; color: var(--gold) }
+
+/* News lies over the title, so the bar keeps its height and nothing below it moves. */
+.bulletin { position: absolute; inset: 0; display: flex; align-items: center; max-width: none; margin: 0; font-size: 0.95rem; line-height: 1.15; color: var(--gold); pointer-events: none }
+.has-news hgroup { opacity: 0 }
+.has-news .bulletin { padding-left: 0.6rem; border-left: 3px solid var(--gold); border-radius: 3px; background: #f3d5951f }
 
 .time { margin: 0; color: var(--muted-foreground); font-variant-numeric: tabular-nums }
 .time b { font-size: 1.3rem; font-weight: 500; color: var(--foreground) }
@@ -22,11 +28,13 @@ h1 { margin: 0; line-height: 1.15; font-size: 1.45rem; font-weight: 400; font-st
 
 @media (max-width: 72rem) {
   hgroup p, .ghost span { display: none }
+  .bulletin { inset-block: -0.2rem; font-size: 0.78rem }
 }
 
 @media (max-width: 50rem) {
   .transport { display: grid; grid-template-columns: 1fr auto auto auto; gap: 0.3rem 0.4rem }
-  hgroup { grid-area: 1 / 1 / 2 / -1 }
+  .masthead { grid-area: 1 / 1 / 2 / -1 }
+  .bulletin { right: 6.6rem; font-size: 0.72rem }
   h1 { font-size: 1.15rem }
   .time { grid-area: 1 / 2 / 2 / -1; justify-self: end; font-size: 0.8rem }
   .time b { font-size: 1.05rem }

@@ -6,10 +6,13 @@ import ../rules/hours { time_text }
 
 pub view Transport() {
   <header class="transport">
-    <hgroup>
-      <h1>"The Cricket Night Watch"</h1>
-      <p>"Breed singing insects, and nudge their clocks until song covers the whole day."</p>
-    </hgroup>
+    <div class="masthead" class.has-news={not keeper.news.is_empty()}>
+      <hgroup>
+        <h1>"The Cricket Night Watch"</h1>
+        <p>"Breed singing insects, and nudge their clocks until song covers the whole day."</p>
+      </hgroup>
+      <p class="bulletin" role="status">{keeper.news}</p>
+    </div>
     <p class="time" role="timer">
       <span>"Day {keeper.watch.today.number} "</span>
       <b>{time_text(keeper.watch.minute)}</b>
