@@ -13,7 +13,7 @@ with test_tabs, Speaker = QuietSpeaker {}
 // The opening, as if its evening were that of a later day.
 fn opening_on(day: Int) -> Watch {
   text = json.encode(opening_watch()).replace(`"number":12,`, "\"number\":{day},")
-  json.decode_saved<Watch>(text)
+  json.decode<Watch>(text)
 }
 
 test "listening and skipping do to a game just what Game.pass_minutes does" {

@@ -49,7 +49,7 @@ test "each singer is credited with just what it sang, and each cage with all tha
 ) {
   var watch = relay(), hearings = List<Hearing>()
   for place in 0..6 {
-    watch.move_in(place, named("First in {place}", Kind.all[place % 2]))
+    watch.move_in(place, watch.grown(named("First in {place}", Kind.all[place % 2])))
   }
 
   for number, step in steps {
@@ -60,16 +60,16 @@ test "each singer is credited with just what it sang, and each cage with all tha
         wait = (minute - watch.minute).floor_mod(day_length)
         listen(edit watch, edit hearings, wait)
       }
-      :move_in(place, kind) => watch.move_in(place, named("Nymph {number}", kind))
+      :move_in(place, kind) => watch.move_in(place, watch.grown(named("Nymph {number}", kind)))
       :shade(place, shade) => watch.set_shade(place, shade)
       :lamp(place, lamp) => watch.set_lamp(place, lamp)
-      :reload => watch = json.decode_saved<Watch>(json.encode(watch))
+      :reload => watch = json.decode<Watch>(json.encode(watch))
     }
 
     for place, cage in watch.cages {
       by_singer = hearings.filter(hearing => hearing.name == cage.singer.insect.name)
       in_cage = hearings.filter(hearing => hearing.place == place)
-      expect minutes_of(watch.heard_today(place)) == by_singer.map(hearing => Int(hearing.minute))
+      expect minutes_of(watch.heard[place]) == by_singer.map(hearing => Int(hearing.minute))
       expect minutes_of(watch.today.entries[place].sung)
         == in_cage.map(hearing => Int(hearing.minute))
     }

@@ -15,7 +15,7 @@ pub data Game {
   id: Int = 0,
 }
 
-pub Game is Json
+pub Game is Json { is_saved = true }
 
 pub fn Game.today(self) -> Int { @watch.today.number }
 
@@ -99,6 +99,6 @@ pub fn Game.move_in(edit self, nymph: Insect, place: Place) -> Bool {
   }
 
   newcomer = @nursery.take_out(nymph.kind, nymph.name, @today()) else return false
-  @watch.move_in(place, newcomer)
+  @watch.move_in(place, @watch.grown(newcomer))
   true
 }

@@ -6,14 +6,16 @@ import ./lighting { Lamp, Lighting, Shade, daily_oil, sunset }
 import ./logbook { Day, Entry, cage_count }
 import ./passing { is_later }
 import ./track { Track }
+import ./watch_v1 { WatchV1 }
 
 pub const days_kept = 56
 
 pub type Place = Int where 0 <= it < cage_count
 
-// `here_since` is the minute at which the singer moved in, or 0 if it was here at midnight. A game
-// that was saved without it gets 0 too.
-pub data Cage { singer: Singer, lighting: Lighting, here_since: Minute = 0 }
+pub data Cage { singer: Singer, lighting: Lighting }
+
+// All that goes with a singer when it moves: its clock, and the minutes it has sung since midnight.
+pub data Adult { singer: Singer, heard: Track }
 
 // A cage knows nothing of the others, so each of these depends only on its own clock and light.
 pub fn Cage.sings(self, minute: Minute) -> Bool {
@@ -29,31 +31,45 @@ pub fn Cage.ticked(self, minute: Minute) -> Cage {
   // This is the step that darkness.stet repeats.
   claim if @lighting.is_always_dark() { result.singer == @singer.ticked(false) }
 
-  here_since = if minute == day_length - 1 { 0 } else { @here_since }
-  Cage { singer: @singer.ticked(@lighting.is_lit(minute)), lighting: @lighting, here_since }
+  Cage { singer: @singer.ticked(@lighting.is_lit(minute)), lighting: @lighting }
 }
 
 pub fn oil_burned(cages: [Cage]) -> Int { cages.sum(cage => cage.lighting.lamp.burns_for) }
 
-// `minute` is the one that's about to pass.
+// `minute` is the one that's about to pass. `heard` has the minutes since midnight that were sung,
+// in whichever cages, by the singer who's now in each.
 pub type Watch {
   pub readonly cages: [Cage; cage_count],
+  pub readonly heard: [Track; cage_count],
   pub readonly minute: Minute,
   pub readonly today: Day,
   pub readonly past: List<Day>,
 }
   // Nothing is written down before it has happened.
   claim every entry in @today.entries { entry.sung.end() <= @minute and entry.lit.end() <= @minute }
-  claim every cage in @cages { cage.here_since <= @minute }
+  claim every track in @heard { track.end() <= @minute }
   claim oil_burned(@cages) <= daily_oil
 
-  // No other move, even one that's added later, touches a singer, the time or the logbook.
+  // No other move, even one that's added later, touches a singer, its credit, the time or the
+  // logbook.
   claim every method except [pass_minute, move_in] {
     identical(self, Watch { ..old self, cages: @cages })
       and every place in 0..cage_count { @cages[place].singer == old @cages[place].singer }
   }
 
-pub Watch is Json
+pub Watch is Json {
+  version = 2
+
+  fn upgrade(take old: WatchV1) -> Watch {
+    Watch {
+      cages: old.plain_cages(),
+      heard: old.heard(),
+      minute: old.minute,
+      today: old.today,
+      past: old.past,
+    }
+  }
+}
 
 // The claim above shares its sum and its limit with the code, so this has neither.
 pub proof fn burns_six_hours_at_most(watch: Watch) {
@@ -62,26 +78,9 @@ pub proof fn burns_six_hours_at_most(watch: Watch) {
 
 pub fn Watch.new(cages: [Cage; cage_count]) -> Watch {
   require oil_burned(cages) <= daily_oil
-  require cages.all(cage => cage.here_since == 0)
-  claim every place in 0..cage_count { result.credits_nothing(place) }
+  claim every track in result.heard { track.stretches.is_empty() }
 
-  Watch { cages, minute: 0, today: Day(1), past: [] }
-}
-
-// The minutes since midnight that were sung by the singer who's in a cage now. Each function that
-// makes or changes a Watch claims what becomes of them.
-pub fn Watch.heard_today(self, place: Place) -> Track {
-  Track.of(minute => minute >= @cages[place].here_since and @today.entries[place].sung.has(minute))
-}
-
-spec fn Watch.credits_nothing(self, place: Place) -> Bool {
-  every minute in 0..day_length { not @heard_today(place).has(minute) }
-}
-
-spec fn Watch.credits_the_same(self, before: Watch, place: Place) -> Bool {
-  every minute in 0..day_length {
-    @heard_today(place).has(minute) == before.heard_today(place).has(minute)
-  }
+  Watch { cages, heard: [Track(); cage_count], minute: 0, today: Day(1), past: [] }
 }
 
 // The only function that writes in the logbook.
@@ -111,19 +110,19 @@ pub fn Watch.pass_minute(edit self) {
   // A singer is credited with this minute just if it sang, and keeps the others until midnight.
   claim every place in 0..cage_count {
     every minute in 0..day_length {
-      @heard_today(place).has(minute)
+      @heard[place].has(minute)
         == (if is_midnight {
           false
         } else if minute == now {
           old @cages[place].sings(now)
         } else {
-          (old self).heard_today(place).has(minute)
+          (old self).heard[place].has(minute)
         })
     }
   }
 
   for place in 0..cage_count {
-    note(edit @today.entries[place], @cages[place], @minute)
+    note(edit @today.entries[place], edit @heard[place], @cages[place], @minute)
     @cages[place] = @cages[place].ticked(@minute)
   }
 
@@ -135,6 +134,7 @@ pub fn Watch.pass_minute(edit self) {
   if @past.size >= days_kept { @past.remove_range(0, @past.size - days_kept + 1) }
   @past.push(@today)
   @today = Day(@today.number + 1)
+  @heard = [Track(); cage_count]
   @minute = 0
 }
 
@@ -142,12 +142,20 @@ spec fn Watch.page_last_written(self) -> Day {
   if @minute == 0 { @past.last() else @today } else { @today }
 }
 
-fn note(edit entry: Entry, cage: Cage, now: Minute) {
-  require entry.sung.end() <= now and entry.lit.end() <= now
+fn note(edit entry: Entry, edit heard: Track, cage: Cage, now: Minute) {
+  require entry.sung.end() <= now and entry.lit.end() <= now and heard.end() <= now
   claim is_marked(old entry, entry, cage, now)
-  claim entry.sung.end() <= now + 1 and entry.lit.end() <= now + 1
+  claim every minute in 0..day_length {
+    heard.has(minute) == (if minute == now { cage.sings(now) } else { (old heard).has(minute) })
+  }
 
-  if cage.sings(now) { entry.sung.mark(now) }
+  claim entry.sung.end() <= now + 1 and entry.lit.end() <= now + 1 and heard.end() <= now + 1
+
+  if cage.sings(now) {
+    entry.sung.mark(now)
+    heard.mark(now)
+  }
+
   if cage.lighting.is_lit(now) { entry.lit.mark(now) }
 }
 
@@ -172,7 +180,7 @@ pub fn Watch.set_shade(edit self, place: Place, shade: Shade) {
   claim @cages[place].lighting == Lighting { shade, lamp: old @cages[place].lighting.lamp }
   claim @cages[place].singer == old @cages[place].singer
   claim @differs_only_in_cage(old self, place)
-  claim every any_place in 0..cage_count { @credits_the_same(old self, any_place) }
+  claim @heard == old @heard
 
   @cages[place].lighting.shade = shade
 }
@@ -185,29 +193,43 @@ pub fn Watch.set_lamp(edit self, place: Place, lamp: Lamp) {
   claim @cages[place].lighting.shade == old @cages[place].lighting.shade
   claim @cages[place].singer == old @cages[place].singer
   claim @differs_only_in_cage(old self, place)
-  claim every any_place in 0..cage_count { @credits_the_same(old self, any_place) }
+  claim @heard == old @heard
 
   most = @cages[place].lighting.lamp.burns_for + @oil_left()
   @cages[place].lighting.lamp = Lamp { lit_at: lamp.lit_at, burns_for: min(lamp.burns_for, most) }
 }
 
-// The cage's last singer goes free. The newcomer grew up by the window, so its dusk is at sunset.
-pub fn Watch.move_in(edit self, place: Place, insect: Insect) {
-  claim @cages[place].singer.insect == insect
-  claim @cages[place].singer.clock.phase == (@minute - 18 * 60).floor_mod(insect.genes.period) * 60
+// What a nymph becomes if it leaves its tray now. It grew up by the window, so its dusk is at
+// sunset.
+pub fn Watch.grown(self, nymph: Insect) -> Adult {
+  claim result.singer.insect == nymph and result.heard.stretches.is_empty()
+  claim result.singer.clock.phase == (@minute - 18 * 60).floor_mod(nymph.genes.period) * 60
+
+  Adult { singer: Singer(nymph, @minute - sunset), heard: Track() }
+}
+
+pub fn Watch.adult(self, place: Place) -> Adult {
+  claim result.singer == @cages[place].singer and result.heard == @heard[place]
+
+  Adult { singer: @cages[place].singer, heard: @heard[place] }
+}
+
+// The cage's last singer is gone, unless the caller has kept it.
+pub fn Watch.move_in(edit self, place: Place, adult: Adult) {
+  require adult.heard.end() <= @minute
+  claim @adult(place) == adult
   claim @cages[place].lighting == old @cages[place].lighting
   claim @differs_only_in_cage(old self, place)
 
-  // The newcomer has sung nothing, and nobody else gains or loses a minute.
-  claim @credits_nothing(place)
-  claim every other in 0..cage_count { other == place or @credits_the_same(old self, other) }
-
-  @cages[place].singer = Singer(insect, @minute - sunset)
-  @cages[place].here_since = @minute
+  @cages[place].singer = adult.singer
+  @heard[place] = adult.heard
 }
 
-// Nothing that the keeper does to one cage touches another, or the logbook.
+// Nothing that the keeper does to one cage touches another, its singer's credit, or the logbook.
 pub spec fn Watch.differs_only_in_cage(self, before: Watch, place: Place) -> Bool {
-  identical(self, Watch { ..before, cages: @cages })
-    and every other in 0..cage_count { other == place or @cages[other] == before.cages[other] }
+  identical(self, Watch { ..before, cages: @cages, heard: @heard })
+    and every other in 0..cage_count {
+      other == place
+        or @cages[other] == before.cages[other] and @heard[other] == before.heard[other]
+    }
 }

@@ -68,7 +68,7 @@ test "the logbook keeps the last eight weeks" {
 test "a newcomer's clock starts out on the garden's time" {
   var watch = six_of(dark_cage(insect(:cicada, 1400)))
   for _ in 0..600 { watch.pass_minute() }
-  watch.move_in(2, insect(:katydid, 1480))
+  watch.move_in(2, watch.grown(insect(:katydid, 1480)))
   pass_days(edit watch, 2)
 
   // Its dusk is at 18:00, and it sings 270 minutes after that.

@@ -17,7 +17,7 @@ pub view CagePanel() {
 
 view Portrait(singer: Singer) {
   live genes = singer.insect.genes
-  live sung = keeper.watch.heard_today(keeper.chosen)
+  live sung = keeper.watch.heard[keeper.chosen]
 
   <div class="portrait">
     <header>

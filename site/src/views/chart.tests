@@ -17,7 +17,10 @@ fn restless_game() -> Game {
     game.pass_minutes(rng.between(1, 40))
     place = rng.below(6)
     match rng.below(20) {
-      0 => game.watch.move_in(place, samples.insect(Kind.all[rng.below(2)], 1400, song: 300))
+      0 => {
+        nymph = samples.insect(Kind.all[rng.below(2)], 1400, song: 300)
+        game.watch.move_in(place, game.watch.grown(nymph))
+      }
       1 => game.watch.set_shade(place, Shade { up_at: 360 + rng.below(720), down_at: 1080 })
       else =>
         game.watch.set_lamp(place, Lamp { lit_at: game.watch.minute, burns_for: rng.below(9) })

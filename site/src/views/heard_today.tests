@@ -117,9 +117,46 @@ test "a game that was saved without times of moving in opens whole, and counts f
   tab.click("Leave open")
   tab.click("Keep drawn")
   saved_again = tab.stored(:local, "night-watch") else ""
-  expect saved_again.contains("here_since")
-  expect saved_again.replace(`,"here_since":0`, "").replace(`,"id":0`, "") == earlier_save.trim()
+  today = json.decode<Game>(saved_again).watch.today
+  credits = `,"heard":` + json.encode(today.entries.map(entry => entry.sung))
+  additions = [`"stet_version":2,`, credits, `,"id":0`]
+  var without_additions = saved_again
+  for addition in additions {
+    expect saved_again.contains(addition)
+    without_additions = without_additions.replace(addition, "")
+  }
+
+  expect without_additions == earlier_save.trim()
 
   move_in(tab, "Fennel", "Wick")
   expect heard(tab) == "Fennel: Nothing yet" and sung(tab, 14, 0) == [(919, 1124)]
+}
+
+// The page saved this before it had a shelf, on day 14 at 12:00. Bramble had replaced Sorrel at
+// 09:00. The answers below are what that page showed.
+const midday_save: Str = embed "midday_save.json"
+
+test "a game that was saved before there was a shelf opens as it was, and stays so once saved" {
+  set_time_limit(120s)
+  tab = open_tab("/")
+  tab.store(:local, "night-watch", midday_save, is_heard: false)
+  tab.reload()
+  if each(false, true) {
+    tab.click("Leave open")
+    tab.click("Keep drawn")
+    tab.reload()
+  }
+
+  expect time_shown(tab) == "Day 14 12:00" and sung(tab, 14, 2) == [(497, 540), (605, 720)]
+  expect tab.texts(css(".nymphs b")).join(" ") == "Fennel Wick Clover Dusk Hazel Sedge Minnow"
+  expect tab.texts(css(".log .total"))[9..] == ["14 h 51", "15 h 22", "6 h 22"]
+  expect tab.texts(css(".forecast .total"))[..2] == ["16 h 10", "16 h 21"]
+  expect tab.is_visible("Your best day: 15 h 22") and tab.count(css(".aims .reached")) == 0
+  for place, credit in [
+    "Ember: Nothing yet", "Vesper: 00:00–00:02", "Bramble: 10:05–12:00",
+    "Pip: 00:00–02:30", "Tansy: Nothing yet", "Juniper: 00:44–03:44",
+  ] {
+    tab.click(css("button.cage-{place}"))
+    expect heard(tab) == credit
+  }
 }
