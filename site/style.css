@@ -35,6 +35,10 @@ body { background: var(--night) }
 .cage-4 { --cage: #d9df5e }
 .cage-5 { --cage: #bb95ff }
 
+/* An insect with no cage has the color of its kind. */
+.cicada-tray, .cicada-jar { --cage: #d8b27a }
+.katydid-tray, .katydid-jar { --cage: #a5cf86 }
+
 h2 { margin: 0; font: 1.2rem/1.3 var(--font-heading); color: var(--gold) }
 dialog h2 { margin-bottom: 1rem }
 

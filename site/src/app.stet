@@ -11,6 +11,7 @@ import ./views/guide { Guide }
 import ./views/lamp_rail { LampRail }
 import ./views/notebook { Aims, NextAim }
 import ./views/nursery { Trays }
+import ./views/shelf { Jars }
 import ./views/transport { Transport }
 import ./views/words
 
@@ -33,6 +34,7 @@ view Page() {
     <Transport/>
     <main>
       <Cages/>
+      <Jars/>
       <NextAim/>
       <div class="desk">
         <div class="panel charts">

@@ -34,6 +34,7 @@ pub var news = ""
 
 pub live game_id = @game.id
 pub live watch = @game.watch
+pub live shelf = @game.shelf
 pub live nursery = @game.nursery
 pub live notebook = @game.notebook
 pub live today = @game.today()
@@ -149,6 +150,25 @@ pub fn move_in(nymph: Insect, place: Place) {
   toasts.show("{nymph.name} moves into cage {place + 1}, and {leaving} goes free.")
   @chosen = place
   after_change()
+}
+
+pub fn shelve(nymph: Insect) {
+  jar = @shelf.first_empty() else return
+  if not (is_up_to_date() and @game.shelve(nymph)) { return refuse_move() }
+  tell("{nymph.name} goes to jar {jar + 1}.")
+  save()
+}
+
+// A tab that was frozen may not have heard of another's moves, and mustn't save over them.
+fn is_up_to_date() -> Bool {
+  seen = copy @game
+  @saved.read_again()
+  @game == seen
+}
+
+fn refuse_move() {
+  notice = "Another tab has changed the game, so nobody was moved and nobody went free."
+  toasts.show(notice, kind: :warning)
 }
 
 fn after_change() {

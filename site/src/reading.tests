@@ -1,6 +1,6 @@
 // Reads figures and drawings back from the page.
 import json
-import test_tabs { BrowserTab, css, open_blank_tab }
+import test_tabs { BrowserTab, css, open_blank_tab, wait }
 import ./rules/game { Game }
 
 pub fn open_game(game: Game) -> BrowserTab {
@@ -40,4 +40,26 @@ pub fn hatch_both(tab: BrowserTab) {
   tab.click("Pair the cicadas")
   tab.click("Pair the katydids")
   skip_days(tab, 2)
+}
+
+pub fn listen(tab: BrowserTab, hours: Int) {
+  tab.click("Listen")
+
+  // An hour takes 2.5 s, and the watch is only moved on every 40 ms.
+  wait(40ms * (hours * 2500).ceil_div(40))
+  tab.click("Pause")
+}
+
+pub fn move_in(tab: BrowserTab, nymph: Str, replacing: Str) {
+  tab.click("Move {nymph} in")
+  tab.click("Replace {replacing}")
+}
+
+pub fn shelve(tab: BrowserTab, nymphs: [Str]) {
+  for nymph in nymphs { tab.click("Shelve {nymph}") }
+}
+
+// Who is in each jar, with a dash for an empty one.
+pub fn jars(tab: BrowserTab) -> Text {
+  tab.texts(css(".jar b, .jar .unused p")).join(" ").replace("Empty jar", "-")
 }

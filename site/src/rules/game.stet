@@ -1,10 +1,12 @@
 // Everything that a keeper has.
 import json { Json }
 import ./aims { Notebook }
+import ./hours { day_length }
 import ./insect { Insect, Kind }
 import ./judging { is_judged }
 import ./nursery { Nursery, Source }
 import ./passing { is_later, midnights_in, time_adds_up }
+import ./shelf { Shelf }
 import ./watch { Place, Watch }
 
 // Every game opens with the same singers, so `id` tells one from the next.
@@ -13,7 +15,8 @@ pub data Game {
   nursery: Nursery = Nursery {},
   notebook: Notebook = Notebook {},
   id: Int = 0,
-}
+  shelf: Shelf = Shelf {},
+} where shelf.is_unheard_from(watch.minute)
 
 pub Game is Json { is_saved = true }
 
@@ -21,17 +24,20 @@ pub fn Game.today(self) -> Int { @watch.today.number }
 
 pub fn Game.pass_minutes(edit self, count: Int) {
   claim is_later(@watch, old @watch, max(count, 0))
+  claim @shelf.is_later(old @shelf, max(count, 0), midnights_in(old @watch, max(count, 0)))
   claim identical(@nursery, old @nursery)
 
   // Each midnight's day is judged once. The page never passes two midnights in one call.
   claim is_judged(@notebook, old @notebook, @watch, midnights_in(old @watch, max(count, 0)))
 
   for passed in 0..count {
-    // Both claims hold of the minutes so far, and time_adds_up adds the next one.
+    // The claims hold of the minutes so far, and time_adds_up adds the next one.
     invariant is_later(@watch, old @watch, passed)
+    invariant @shelf.is_later(old @shelf, passed, midnights_in(old @watch, passed))
     invariant is_judged(@notebook, old @notebook, @watch, midnights_in(old @watch, passed))
 
     spec before = @watch
+    @shelf.pass_minute(@watch.minute == day_length - 1)
     @watch.pass_minute()
     proof time_adds_up(old @watch, passed, before, 1, @watch)
     if @watch.minute == 0 { @notebook.review(@watch) }
@@ -100,5 +106,13 @@ pub fn Game.move_in(edit self, nymph: Insect, place: Place) -> Bool {
 
   newcomer = @nursery.take_out(nymph.kind, nymph.name, @today()) else return false
   @watch.move_in(place, @watch.grown(newcomer))
+  true
+}
+
+// Returns false if the nymph isn't waiting in the nursery, or the shelf is full.
+pub fn Game.shelve(edit self, nymph: Insect) -> Bool {
+  jar = @shelf.first_empty() else return false
+  newcomer = @nursery.take_out(nymph.kind, nymph.name, @today()) else return false
+  @shelf.jars[jar] = @watch.grown(newcomer)
   true
 }

@@ -62,3 +62,8 @@ spec fn Singer.seconds_past_middle(self) -> Int {
 pub fn Singer.ticked(self, is_lit: Bool) -> Singer {
   Singer { insect: @insect, clock: @clock.ticked(is_lit) }
 }
+
+// The minutes until its song would next begin in the dark, which are 0 if it begins in this one.
+pub fn Singer.minutes_until_song(self) -> Int {
+  (@insect.song_start() - @clock.phase).ceil_div(60).floor_mod(@clock.period)
+}

@@ -32,3 +32,21 @@ test "in the dark, each inner day has the inherited length of song" (insect: Ins
   expect first_day.size == insect.genes.song
   expect sung == first_day + first_day.map(minute => minute + period)
 }
+
+test "a song next begins at the first minute that's sung after one that isn't" (
+  kind: Kind,
+  genes: Genes,
+  seconds: u32,
+) {
+  clock = Clock { period: genes.period, phase: Int(seconds) % (genes.period * 60) }
+  var singer = Singer { insect: Insect { name: "Pip", kind, genes }, clock }
+
+  // Each wait has to be one less than the last, until the very minute that the song begins.
+  for _ in 0..genes.period {
+    next = singer.ticked(false)
+    begins = next.sings(false) and not singer.sings(false)
+    expect (next.minutes_until_song() == 0) == begins
+    expect next.minutes_until_song() == (singer.minutes_until_song() - 1).floor_mod(genes.period)
+    singer = next
+  }
+}

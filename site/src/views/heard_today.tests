@@ -1,7 +1,7 @@
 // What the cage's panel says that its singer has sung today, when a cage changes singers.
 import json
-import test_tabs { BrowserTab, css, open_tab, wait }
-import ../reading { skip_days, sung, time_shown }
+import test_tabs { BrowserTab, css, open_tab }
+import ../reading { jars, listen, move_in, skip_days, sung, time_shown }
 import ../rules/game { Game }
 import ../rules/hours { hour }
 import ../rules/insect { Insect, Kind }
@@ -16,19 +16,6 @@ with test_tabs, Speaker = QuietSpeaker {}
 // The name at the top of the panel, and what it's credited with.
 fn heard(tab: BrowserTab) -> Text {
   "{tab.texts(css(".portrait h2"))[0]}: {tab.texts(css(".portrait dd"))[3]}"
-}
-
-fn listen(tab: BrowserTab, hours: Int) {
-  tab.click("Listen")
-
-  // An hour takes 2.5 s, and the watch is only moved on every 40 ms.
-  wait(40ms * (hours * 2500).ceil_div(40))
-  tab.click("Pause")
-}
-
-fn move_in(tab: BrowserTab, nymph: Str, replacing: Str) {
-  tab.click("Move {nymph} in")
-  tab.click("Replace {replacing}")
 }
 
 // A new game that has been left alone until day 14, with Wick and Clover waiting in the nursery.
@@ -119,7 +106,8 @@ test "a game that was saved without times of moving in opens whole, and counts f
   saved_again = tab.stored(:local, "night-watch") else ""
   today = json.decode<Game>(saved_again).watch.today
   credits = `,"heard":` + json.encode(today.entries.map(entry => entry.sung))
-  additions = [`"stet_version":2,`, credits, `,"id":0`]
+  empty_shelf = `,"shelf":{"jars":[null,null,null,null,null,null]}`
+  additions = [`"stet_version":2,`, credits, `,"id":0`, empty_shelf]
   var without_additions = saved_again
   for addition in additions {
     expect saved_again.contains(addition)
@@ -148,6 +136,7 @@ test "a game that was saved before there was a shelf opens as it was, and stays 
   }
 
   expect time_shown(tab) == "Day 14 12:00" and sung(tab, 14, 2) == [(497, 540), (605, 720)]
+  expect jars(tab) == "- - - - - -"
   expect tab.texts(css(".nymphs b")).join(" ") == "Fennel Wick Clover Dusk Hazel Sedge Minnow"
   expect tab.texts(css(".log .total"))[9..] == ["14 h 51", "15 h 22", "6 h 22"]
   expect tab.texts(css(".forecast .total"))[..2] == ["16 h 10", "16 h 21"]

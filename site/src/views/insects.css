@@ -1,3 +1,6 @@
+.traits { display: grid; font-size: 0.75rem; font-weight: 400; line-height: 1.35; color: var(--muted-foreground); white-space: nowrap }
+.traits span span { color: var(--foreground) }
+
 .insect {
   --deep: color-mix(in srgb, var(--cage) 62%, #1b1408);
   --pale: color-mix(in srgb, var(--cage) 55%, white);

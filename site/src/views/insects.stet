@@ -1,6 +1,16 @@
-// Drawings of the two kinds, centered on the origin. They take their color from `--cage`.
-import ../rules/insect { Kind }
+// How an insect is shown, wherever it's kept.
+import ../rules/hours { length_text }
+import ../rules/insect { Genes, Kind }
 
+pub view Traits(genes: Genes) {
+  <span class="traits">
+    <span>"day " <span>{length_text(genes.period)}</span></span>
+    " "
+    <span>"song " <span>{length_text(genes.song)}</span></span>
+  </span>
+}
+
+// A drawing that's centered on the origin, and takes its color from `--cage`.
 pub view InsectFigure(kind: Kind, is_singing: Bool = false) {
   <g class="insect" class.singing={is_singing}>
     match kind {

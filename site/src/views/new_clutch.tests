@@ -1,6 +1,6 @@
 // A new clutch takes the place of the nymphs in its tray, so the keeper is asked first.
 import test_tabs { BrowserTab, css, open_tab, wait }
-import ../reading { hatch_both, skip_days, time_shown }
+import ../reading { hatch_both, move_in, skip_days, time_shown }
 import ../sound/quiet { QuietSpeaker }
 import ../sound/speaker { Speaker }
 
@@ -16,11 +16,6 @@ fn news(tab: BrowserTab, kind: Str) -> Text { tab.texts(css(".{kind}-tray .news"
 fn asks(tab: BrowserTab, question: Str) -> Bool {
   detail = "The new clutch needs the tray, and a nymph that goes free is gone for good."
   tab.texts(css("dialog > h2, dialog > p")) == [question, detail]
-}
-
-fn move_in(tab: BrowserTab, nymph: Str, replacing: Str) {
-  tab.click("Move {nymph} in")
-  tab.click("Replace {replacing}")
 }
 
 test "one press of Pair or Gather loses no nymphs" {

@@ -1,7 +1,5 @@
 .trays { display: grid; grid-template-columns: repeat(auto-fit, minmax(min(100%, 26rem), 1fr)); gap: 0.9rem }
 .tray { display: flex; flex-direction: column; gap: 0.6rem; font-size: 0.85rem }
-.cicada-tray { --cage: #d8b27a }
-.katydid-tray { --cage: #a5cf86 }
 p { margin: 0; color: var(--muted-foreground) }
 b { font: 1rem var(--font-heading); color: var(--cage) }
 
@@ -9,10 +7,8 @@ b { font: 1rem var(--font-heading); color: var(--cage) }
 .mate { display: flex; align-items: center; gap: 0.6rem; padding: 0.4rem 0.6rem; border: 1px solid #ffffff1f; border-radius: 8px; cursor: pointer }
 .mate:has(:checked) { border-color: var(--cage); background: color-mix(in srgb, var(--cage) 12%, transparent) }
 
-.traits { display: grid; font-size: 0.75rem; font-weight: 400; line-height: 1.35; color: var(--muted-foreground); white-space: nowrap }
-.traits span span { color: var(--foreground) }
 .swap { display: grid; padding: 0.25rem 0.2rem }
-.swap .traits { display: flex; gap: 0.8rem }
+.swap :global(.traits) { display: flex; gap: 0.8rem }
 
 .clutch { display: grid; flex: 1; align-content: center; gap: 0.5rem; min-height: 6rem; padding: 0.7rem; border-radius: 8px; outline: none; background: var(--hush); text-align: center }
 .news { font-size: 0.78rem }

@@ -6,9 +6,9 @@ import widgets/menus { Menu, MenuItem }
 import ../keeper
 import ../rules/heredity { prospects }
 import ../rules/hours { length_text }
-import ../rules/insect { Genes, Insect, Kind }
+import ../rules/insect { Insect, Kind }
 import ../rules/nursery { Clutch, Source }
-import ./insects { InsectFigure }
+import ./insects { InsectFigure, Traits }
 import ./words
 
 pub view Trays() {
@@ -114,14 +114,6 @@ fn prospects_text(mates: [Insect], adult_count: Int, kind: Kind) -> Text {
     + "{length_text(range.most.song)}."
 }
 
-view Traits(genes: Genes) {
-  <span class="traits">
-    <span>"day " <span>{length_text(genes.period)}</span></span>
-    " "
-    <span>"song " <span>{length_text(genes.song)}</span></span>
-  </span>
-}
-
 view Eggs(clutch: Clutch) {
   live when = if clutch.hatches_on == keeper.today + 1 { "tonight" } else { "tomorrow night" }
 
@@ -139,10 +131,21 @@ view Nymphs(clutch: Clutch) {
         <b>{nymph.name}</b>
         <Traits genes={nymph.genes}/>
         <CageMenu nymph={nymph}/>
+        <button
+          class="small ghost"
+          aria-label="Shelve {nymph.name}"
+          disabled={keeper.shelf.is_full()}
+          on.click={keeper.shelve(nymph)}
+        >
+          "Shelve"
+        </button>
       </li>
     }
   </ul>
-  <p class="news">"Nymphs {words.origin(clutch)}. A new clutch sets any that are left free."</p>
+  <p class="news">
+    "Nymphs {words.origin(clutch)}. A new clutch sets any that are left free."
+    if keeper.shelf.is_full() { " The shelf is full." }
+  </p>
 }
 
 view CageMenu(nymph: Insect) {

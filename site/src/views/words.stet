@@ -2,10 +2,10 @@
 import ../rules/clock { Part, Period }
 import ../rules/forecast { Forecast }
 import ../rules/hours { day_length, length_text, time_text }
-import ../rules/insect { Insect, Kind }
+import ../rules/insect { Insect, Kind, Singer }
 import ../rules/nursery { Clutch }
 import ../rules/track { Track }
-import ../rules/watch { Place }
+import ../rules/watch { Place, Watch }
 
 pub fn descent(insect: Insect) -> Text {
   if insect.generation == 0 { return "Wild {insect.kind.name}" }
@@ -33,6 +33,11 @@ pub fn drift(forecast: Forecast, place: Place) -> Text {
   minutes = forecast.drifts[place]
   if minutes == 0 { return "None tomorrow, but it won't hold" }
   "{length_text(minutes.abs())} {if minutes > 0 { "later" } else { "earlier" }} a day"
+}
+
+pub fn next_song(singer: Singer, watch: Watch) -> Text {
+  minutes = watch.minute + singer.minutes_until_song()
+  "day {watch.today.number + minutes / day_length} at {time_text(minutes % day_length)}"
 }
 
 pub fn origin(clutch: Clutch) -> Text {

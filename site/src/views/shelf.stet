@@ -1,0 +1,50 @@
+// The shelf below the cages, where spare singers wait in dark jars.
+import ../keeper
+import ../rules/insect { Kind, Singer }
+import ../rules/shelf { Jar }
+import ./insects { InsectFigure, Traits }
+import ./words
+
+const outline = "M 22 20 V 26 C 22 33 6 32 6 46 V 102 Q 6 112 16 112 H 84 Q 94 112 94 102 V 46 C 94 32 78 33 78 26 V 20 Z"
+
+pub view Jars() {
+  <section class="shelf" aria-label="The shelf">
+    <ul>
+      for jar, adult in keeper.shelf.jars key jar {
+        <li class="jar" aria-label="Jar {jar + 1}" tabindex="-1">
+          if adult is some(shelved) {
+            <Occupant jar={jar} singer={shelved.singer}/>
+          } else {
+            <div class="unused"><JarDrawing jar={jar} kind={none}/><p>"Empty jar"</p></div>
+          }
+        </li>
+      }
+    </ul>
+  </section>
+}
+
+view Occupant(jar: Jar, singer: Singer) {
+  live insect = singer.insect
+
+  <div class="occupant {@insect.kind.name}-jar">
+    <JarDrawing jar={jar} kind={@insect.kind}/>
+    <div>
+      <b>{@insect.name}</b>
+      <p class="kind">{@insect.kind.title}</p>
+      <Traits genes={@insect.genes}/>
+    </div>
+    <p class="next-song">"Next song " <span>{words.next_song(singer, keeper.watch)}</span></p>
+  </div>
+}
+
+view JarDrawing(jar: Jar, kind: Kind?) {
+  <svg viewBox="0 0 100 114" aria-hidden="true">
+    <path class="clay" d={outline}/>
+    <path class="gleam" d="M 14 52 V 92"/>
+    <rect class="lid" x="16" y="0" width="68" height="24" rx="5"/>
+    <text x="50" y="19">"{jar + 1}"</text>
+    if kind is some(shown) {
+      <g transform="translate(51 78) scale(0.92)"><InsectFigure kind={shown}/></g>
+    }
+  </svg>
+}

@@ -1,0 +1,52 @@
+// What the jars show, and the moves to and from them.
+import test_tabs { BrowserTab, css, open_tab }
+import ../reading { hatch_both, jars, listen, shelve, skip_days }
+import ../sound/quiet { QuietSpeaker }
+import ../sound/speaker { Speaker }
+
+with test_tabs, Speaker = QuietSpeaker {}
+
+fn next_songs(tab: BrowserTab) -> List<Text> { tab.texts(css(".next-song span")) }
+
+test "a nymph goes to the first empty jar, which shows it until the keeper starts over" {
+  set_time_limit(120s)
+  tab = open_tab("/")
+  expect tab.texts(css(".jar p")) == List.filled(6, "Empty jar")
+  hatch_both(tab)
+  shelve(tab, ["Bramble", "Dusk"])
+  expect tab.is_visible("Dusk goes to jar 2.")
+  tab.reload()
+  expect jars(tab) == "Bramble Dusk - - - -" and tab.count(css(".jar .insect")) == 2
+  expect tab.texts(css(".jar .kind")) == ["Cicada", "Katydid"]
+  expect tab.texts(css(".jar .traits")) == ["day 23 h 56 song 3 h 53", "day 23 h 53 song 3 h 36"]
+  expect next_songs(tab) == ["day 14 at 10:05", "day 14 at 22:11"]
+  expect tab.texts(css(".nymphs b")) == ["Fennel", "Wick", "Clover", "Hazel", "Sedge", "Minnow"]
+
+  tab.click("Start over…")
+  tab.click("Start over")
+  expect jars(tab) == "- - - - - -"
+}
+
+test "a shelved clock runs on, and once its song would have begun the jar gives the next" {
+  set_time_limit(120s)
+  tab = open_tab("/")
+  hatch_both(tab)
+  shelve(tab, ["Bramble"])
+  listen(tab, 10)
+  expect next_songs(tab) == ["day 14 at 10:05"]
+  listen(tab, 1)
+  expect next_songs(tab) == ["day 15 at 10:01"]
+  skip_days(tab, 2)
+  expect next_songs(tab) == ["day 16 at 09:57"]
+}
+
+test "no nymph can be shelved once the six jars are full" {
+  set_time_limit(120s)
+  tab = open_tab("/")
+  hatch_both(tab)
+  shelve(tab, ["Bramble", "Fennel", "Wick", "Clover", "Dusk"])
+  expect tab.is_enabled("Shelve Sedge")
+  shelve(tab, ["Hazel"])
+  expect tab.is_disabled("Shelve Sedge") and jars(tab) == "Bramble Fennel Wick Clover Dusk Hazel"
+  expect tab.has_text(css(".katydid-tray .news"), "The shelf is full.")
+}
