@@ -2,6 +2,7 @@ import widgets/dialog
 import widgets/toasts
 import ./keeper
 import ./keys
+import ./rules/game { Game }
 import ./rules/nursery as nursery_rules { Nursery }
 import ./sound/speaker { Speaker, WebSpeaker }
 import ./views/cage_panel { CagePanel }
@@ -27,6 +28,15 @@ claim before Nursery.pair(nursery, one, _, _, _) {
 claim before Nursery.gather(nursery, kind, _, _) {
   freed = nursery.tray(kind).young
   freed.is_empty() or dialog.confirm(title: words.ask_to_free(freed)) returned true
+}
+
+// Nor does an insect go free from a cage or a jar without a yes to a question that was about it.
+claim before Game.free_from_cage(_, agreed, _, _) {
+  dialog.confirm(title: words.ask_to_free([agreed.insect])) returned true
+}
+
+claim before Game.free_from_jar(_, agreed, _) {
+  dialog.confirm(title: words.ask_to_free([agreed.insect])) returned true
 }
 
 view Page() {

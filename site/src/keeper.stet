@@ -3,12 +3,13 @@ import storage
 import widgets/toasts
 import ./playback
 import ./rules/forecast { Forecast }
-import ./rules/game { Game }
+import ./rules/game { Game, Question }
 import ./rules/hours { day_length }
 import ./rules/insect { Insect, Kind }
 import ./rules/lighting { Lamp, Shade }
 import ./rules/nursery { Source }
 import ./rules/opening { opening_watch }
+import ./rules/shelf { Jar }
 import ./rules/watch { Place, Watch }
 
 // Shades and lamps are set to a multiple of this many minutes.
@@ -145,11 +146,30 @@ pub fn lay_clutch(source: Source, freed: [Insect]) {
 fn new_seed() -> Int { Random.below(1_000_000_000) }
 
 pub fn move_in(nymph: Insect, place: Place) {
+  jar = @shelf.first_empty() else return
   leaving = @insects[place].name
-  if not @game.move_in(nymph, place) { return }
-  toasts.show("{nymph.name} moves into cage {place + 1}, and {leaving} goes free.")
+  if not (is_up_to_date() and @game.move_in(nymph, place)) { return refuse_move() }
+  tell("{nymph.name} moves into cage {place + 1}, and {leaving} goes to jar {jar + 1}.")
   @chosen = place
   after_change()
+}
+
+pub fn question_about(insect: Insect) -> Question { @game.question_about(insect) }
+
+// As with a new clutch, the game may have changed while the question was open.
+pub fn free_from_cage(agreed: Question, place: Place, nymph: Insect) {
+  @saved.read_again()
+  if not @game.free_from_cage(agreed, place, nymph) { return refuse_move() }
+  tell("{nymph.name} moves into cage {place + 1}, and {agreed.insect.name} goes free.")
+  @chosen = place
+  after_change()
+}
+
+pub fn free_from_jar(agreed: Question, jar: Jar) {
+  @saved.read_again()
+  if not @game.free_from_jar(agreed, jar) { return refuse_move() }
+  tell("{agreed.insect.name} goes free.")
+  save()
 }
 
 pub fn shelve(nymph: Insect) {

@@ -63,3 +63,10 @@ pub fn shelve(tab: BrowserTab, nymphs: [Str]) {
 pub fn jars(tab: BrowserTab) -> Text {
   tab.texts(css(".jar b, .jar .unused p")).join(" ").replace("Empty jar", "-")
 }
+
+pub fn cages(tab: BrowserTab) -> Text { tab.texts(css(".cage .name")).join(" ") }
+
+pub fn set_free(tab: BrowserTab, shelved: Str) {
+  tab.click("Set {shelved} free")
+  tab.click("Set free")
+}

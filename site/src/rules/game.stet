@@ -6,7 +6,7 @@ import ./insect { Insect, Kind }
 import ./judging { is_judged }
 import ./nursery { Nursery, Source }
 import ./passing { is_later, midnights_in, time_adds_up }
-import ./shelf { Shelf }
+import ./shelf { Jar, Shelf }
 import ./watch { Place, Watch }
 
 // Every game opens with the same singers, so `id` tells one from the next.
@@ -84,11 +84,22 @@ fn Game.is_caged(self, insect: Insect) -> Bool {
   @watch.cages.any(cage => cage.singer.insect == insect)
 }
 
-// Returns false if the nymph isn't waiting in the nursery.
+// Returns false if the nymph isn't waiting in the nursery, or the shelf is full.
+pub fn Game.shelve(edit self, nymph: Insect) -> Bool {
+  jar = @shelf.first_empty() else return false
+  newcomer = @nursery.take_out(nymph.kind, nymph.name, @today()) else return false
+  @shelf.jars[jar] = @watch.grown(newcomer)
+  true
+}
+
+// The cage's singer goes to the first empty jar. Returns false if there's none, or if the nymph
+// isn't waiting in the nursery.
 pub fn Game.move_in(edit self, nymph: Insect, place: Place) -> Bool {
   spec tray = old @nursery.tray(nymph.kind)
   claim result
-    == (old @today() >= tray.hatches_on and any young in tray.young { young.name == nymph.name })
+    == (not old @shelf.is_full()
+      and old @today() >= tray.hatches_on
+      and any young in tray.young { young.name == nymph.name })
   claim if not result { self == old self }
 
   // The singer has just what it inherited as an egg, and can't be in the tray and a cage at once.
@@ -104,15 +115,39 @@ pub fn Game.move_in(edit self, nymph: Insect, place: Place) -> Bool {
     other == nymph.kind or @nursery.tray(other) == (old @nursery).tray(other)
   }
 
+  jar = @shelf.first_empty() else return false
+  newcomer = @nursery.take_out(nymph.kind, nymph.name, @today()) else return false
+  @shelf.jars[jar] = @watch.adult(place)
+  @watch.move_in(place, @watch.grown(newcomer))
+  true
+}
+
+// Whether to set an insect free, with what a yes depends on.
+pub data Question { insect: Insect, game_id: Int, shelved: List<Insect> }
+
+pub fn Game.question_about(self, insect: Insect) -> Question {
+  Question { insect, game_id: @id, shelved: @shelf.insects() }
+}
+
+// Whether it was asked of this game, with the same insects on the shelf, in whichever jars.
+fn Game.still_asks(self, question: Question) -> Bool {
+  shelved = @shelf.insects()
+  question.game_id == @id
+    and shelved.all(insect => question.shelved.has(insect))
+    and question.shelved.all(insect => shelved.has(insect))
+}
+
+// Returns false if the question is out of date, or the nymph isn't waiting in the nursery.
+pub fn Game.free_from_cage(edit self, agreed: Question, place: Place, nymph: Insect) -> Bool {
+  if not @still_asks(agreed) or @watch.cages[place].singer.insect != agreed.insect { return false }
   newcomer = @nursery.take_out(nymph.kind, nymph.name, @today()) else return false
   @watch.move_in(place, @watch.grown(newcomer))
   true
 }
 
-// Returns false if the nymph isn't waiting in the nursery, or the shelf is full.
-pub fn Game.shelve(edit self, nymph: Insect) -> Bool {
-  jar = @shelf.first_empty() else return false
-  newcomer = @nursery.take_out(nymph.kind, nymph.name, @today()) else return false
-  @shelf.jars[jar] = @watch.grown(newcomer)
+// Returns false if the question is out of date.
+pub fn Game.free_from_jar(edit self, agreed: Question, jar: Jar) -> Bool {
+  if not @still_asks(agreed) or @shelf.jars[jar]?.singer.insect != agreed.insect { return false }
+  @shelf.jars[jar] = none
   true
 }

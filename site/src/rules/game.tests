@@ -21,7 +21,8 @@ fn breed(edit game: Game, kind: Kind, seed: Int) {
   for nymph in copy game.nursery.tray(kind).young {
     worst = ranked(game, kind)[2]
     if worth(nymph) > worth(game.watch.cages[worst].singer.insect) {
-      expect game.move_in(nymph, worst)
+      evicted = copy game.watch.cages[worst].singer.insect
+      expect game.move_in(nymph, worst) and game.free_from_jar(game.question_about(evicted), 0)
     }
   }
 

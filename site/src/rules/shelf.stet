@@ -1,6 +1,7 @@
 // Six dark jars for spare singers. They're outside the Watch, which is all that the sound, the chart,
 // the forecast and the aims are made from.
 import ./darkness { in_the_dark }
+import ./insect { Insect }
 import ./track { Track }
 import ./watch { Adult }
 
@@ -24,6 +25,8 @@ pub fn Shelf.first_empty(self) -> Jar? {
 }
 
 pub fn Shelf.is_full(self) -> Bool { @first_empty() is none }
+
+pub fn Shelf.insects(self) -> List<Insect> { @jars.filter_map(adult => adult?.singer.insect) }
 
 // Whether nobody is credited with this minute or a later one.
 pub fn Shelf.is_unheard_from(self, minute: Int) -> Bool {

@@ -1,6 +1,6 @@
 // A new clutch takes the place of the nymphs in its tray, so the keeper is asked first.
 import test_tabs { BrowserTab, css, open_tab, wait }
-import ../reading { hatch_both, move_in, skip_days, time_shown }
+import ../reading { hatch_both, move_in, set_free, skip_days, time_shown }
 import ../sound/quiet { QuietSpeaker }
 import ../sound/speaker { Speaker }
 
@@ -113,7 +113,10 @@ fn meddle(tab: BrowserTab, meddling: Meddling) {
       if meddling == :hatch_others { skip_days(tab, 2) }
     }
     :take_a_nymph => move_in(tab, "Wick", "Tansy")
-    :free_a_mate => move_in(tab, "Dusk", "Sorrel")
+    :free_a_mate => {
+      move_in(tab, "Dusk", "Sorrel")
+      set_free(tab, "Sorrel")
+    }
 
     // A new game hands out the same names again.
     :hatch_namesakes => {

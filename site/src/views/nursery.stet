@@ -8,6 +8,7 @@ import ../rules/heredity { prospects }
 import ../rules/hours { length_text }
 import ../rules/insect { Insect, Kind }
 import ../rules/nursery { Clutch, Source }
+import ../rules/watch { Place }
 import ./insects { InsectFigure, Traits }
 import ./words
 
@@ -102,6 +103,21 @@ action ask_and_lay(source: Source) {
   keeper.lay_clutch(source, freed)
 }
 
+action move_in(nymph: Insect, place: Place) {
+  skip if running
+
+  if not keeper.shelf.is_full() { return keeper.move_in(nymph, place) }
+  question = keeper.question_about(keeper.insects[place])
+  is_agreed = await dialog.confirm(
+    words.ask_to_free([question.insect]),
+    detail: "{nymph.name} needs the cage, and the shelf is full. A singer that goes free is gone for good.",
+    accept: "Set free",
+    is_destructive: true,
+  )
+
+  if is_agreed { keeper.free_from_cage(question, place, nymph) }
+}
+
 fn prospects_text(mates: [Insect], adult_count: Int, kind: Kind) -> Text {
   if adult_count < 2 {
     return "A pair needs two caged {kind.name}s. Gather wild eggs for more."
@@ -152,7 +168,7 @@ view CageMenu(nymph: Insect) {
   <Menu class="small" aria-label="Move {nymph.name} in">
     view label() { "Move in…" }
     for place, insect in keeper.insects key place {
-      <MenuItem aria-label="Replace {insect.name}" on.click={keeper.move_in(nymph, place)}>
+      <MenuItem aria-label="Replace {insect.name}" on.click={move_in(nymph, place)}>
         <span class="swap cage-{place}">
           <span>"Replace " <b>{insect.name}</b> " the {insect.kind.name}"</span>
           <Traits genes={insect.genes}/>

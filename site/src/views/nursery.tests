@@ -1,5 +1,5 @@
 import test_tabs { BrowserTab, css, open_tab }
-import ../reading { bars, skip_days, sung }
+import ../reading { bars, set_free, skip_days, sung }
 
 with test_tabs
 
@@ -64,6 +64,7 @@ test "a third mate takes the place of the first, and one that's set free is no l
   skip_days(tab, 2)
   tab.click("Move Wick in")
   tab.click("Replace Tansy")
+  set_free(tab, "Tansy")
   expect tab.texts(css(".mate:has(:checked) b")) == ["Sorrel"]
   expect tab.is_disabled("Pair the cicadas")
   tab.click("Mate Wick")
@@ -77,6 +78,7 @@ test "a kind that's down to one singer can be brought back from the garden" {
   for (nymph, katydid) in [("Wick", "Pip"), ("Clover", "Vesper")] {
     tab.click("Move {nymph} in")
     tab.click("Replace {katydid}")
+    set_free(tab, katydid)
   }
 
   expect tab.is_visible("A pair needs two caged katydids. Gather wild eggs for more.")

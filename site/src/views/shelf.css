@@ -11,6 +11,7 @@ b { font: 1.05rem/1.2 var(--font-heading); color: var(--cage) }
 
 .occupant { display: grid; grid-template-columns: 4.2rem auto; justify-content: center; align-content: end; align-items: center; gap: 0.25rem 0.6rem; padding-bottom: 0.45rem }
 .next-song { grid-column: 1 / -1; font-variant-numeric: tabular-nums }
+.moves { grid-column: 1 / -1; display: flex; flex-wrap: wrap; gap: 0.2rem }
 .next-song span { color: var(--foreground); white-space: nowrap }
 
 svg { display: block }

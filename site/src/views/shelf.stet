@@ -1,6 +1,7 @@
 // The shelf below the cages, where spare singers wait in dark jars.
+import widgets/dialog
 import ../keeper
-import ../rules/insect { Kind, Singer }
+import ../rules/insect { Insect, Kind, Singer }
 import ../rules/shelf { Jar }
 import ./insects { InsectFigure, Traits }
 import ./words
@@ -34,7 +35,30 @@ view Occupant(jar: Jar, singer: Singer) {
       <Traits genes={@insect.genes}/>
     </div>
     <p class="next-song">"Next song " <span>{words.next_song(singer, keeper.watch)}</span></p>
+    <div class="moves">
+      <button
+        class="small ghost"
+        aria-label="Set {@insect.name} free"
+        on.click={ask_and_free(@insect, jar)}
+      >
+        "Set free…"
+      </button>
+    </div>
   </div>
+}
+
+action ask_and_free(insect: Insect, jar: Jar) {
+  skip if running
+
+  question = keeper.question_about(insect)
+  is_agreed = await dialog.confirm(
+    words.ask_to_free([question.insect]),
+    detail: "That empties jar {jar + 1}, and an insect that goes free is gone for good.",
+    accept: "Set free",
+    is_destructive: true,
+  )
+
+  if is_agreed { keeper.free_from_jar(question, jar) }
 }
 
 view JarDrawing(jar: Jar, kind: Kind?) {

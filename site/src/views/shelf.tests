@@ -1,6 +1,6 @@
 // What the jars show, and the moves to and from them.
 import test_tabs { BrowserTab, css, open_tab }
-import ../reading { hatch_both, jars, listen, shelve, skip_days }
+import ../reading { hatch_both, jars, listen, move_in, shelve, skip_days, sung }
 import ../sound/quiet { QuietSpeaker }
 import ../sound/speaker { Speaker }
 
@@ -49,4 +49,20 @@ test "no nymph can be shelved once the six jars are full" {
   shelve(tab, ["Hazel"])
   expect tab.is_disabled("Shelve Sedge") and jars(tab) == "Bramble Fennel Wick Clover Dusk Hazel"
   expect tab.has_text(css(".katydid-tray .news"), "The shelf is full.")
+}
+
+test "a singer that's replaced goes to the first empty jar unasked, and isn't heard from there" {
+  set_time_limit(120s)
+  tab = open_tab("/")
+  hatch_both(tab)
+  move_in(tab, "Bramble", "Ember")
+  expect tab.count(css("dialog")) == 0 and jars(tab) == "Ember - - - - -"
+  expect tab.texts(css(".forecast [data-day='15'] .total")) == ["14 h 36"]
+  expect next_songs(tab) == ["day 14 at 15:19"]
+  for next_song in ["day 15 at 15:54", "day 16 at 16:29", "day 17 at 17:04"] {
+    skip_days(tab, 1)
+    expect next_songs(tab) == [next_song]
+  }
+
+  expect [14, 15, 16].map(day => sung(tab, day, 0)) == [[(605, 838)], [(601, 834)], [(597, 830)]]
 }
