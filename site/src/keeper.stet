@@ -154,6 +154,15 @@ pub fn move_in(nymph: Insect, place: Place) {
   after_change()
 }
 
+pub fn swap(jar: Jar, place: Place) {
+  arriving = @shelf.jars[jar]?.singer.insect.name else return
+  leaving = @insects[place].name
+  if not (is_up_to_date() and @game.swap(jar, place)) { return refuse_move() }
+  tell("{arriving} moves into cage {place + 1}, and {leaving} goes to jar {jar + 1}.")
+  @chosen = place
+  after_change()
+}
+
 pub fn question_about(insect: Insect) -> Question { @game.question_about(insect) }
 
 // As with a new clutch, the game may have changed while the question was open.

@@ -70,3 +70,8 @@ pub fn set_free(tab: BrowserTab, shelved: Str) {
   tab.click("Set {shelved} free")
   tab.click("Set free")
 }
+
+pub fn swap(tab: BrowserTab, shelved: Str, caged: Str) {
+  tab.click("Swap {shelved}")
+  tab.click("Swap with {caged}")
+}

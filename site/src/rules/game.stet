@@ -151,3 +151,11 @@ pub fn Game.free_from_jar(edit self, agreed: Question, jar: Jar) -> Bool {
   @shelf.jars[jar] = none
   true
 }
+
+// Returns false if the jar is empty.
+pub fn Game.swap(edit self, jar: Jar, place: Place) -> Bool {
+  shelved = copy @shelf.jars[jar] else return false
+  @shelf.jars[jar] = @watch.adult(place)
+  @watch.move_in(place, shelved)
+  true
+}

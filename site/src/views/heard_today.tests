@@ -1,7 +1,7 @@
 // What the cage's panel says that its singer has sung today, when a cage changes singers.
 import json
 import test_tabs { BrowserTab, css, open_tab }
-import ../reading { jars, listen, move_in, skip_days, sung, time_shown }
+import ../reading { hatch_both, jars, listen, move_in, shelve, skip_days, sung, swap, time_shown }
 import ../rules/game { Game }
 import ../rules/hours { hour }
 import ../rules/insect { Insect, Kind }
@@ -88,6 +88,37 @@ test "two tabs credit the same minutes, whichever of them makes a move" {
   expect heard(first) == "Clover: Nothing yet"
   listen(first, 2)
   expect heard(first) == "Clover: 12:00–13:30" and heard(second) == heard(first)
+}
+
+// Each cage's credit and today's bars, and the forecast.
+fn record(tab: BrowserTab) -> List<Text> {
+  List.filled_by(6, place => {
+    tab.click(css("button.cage-{place}"))
+    "{heard(tab)} {json.encode(sung(tab, 14, place))}"
+  }) + tab.texts(css(".forecast .total, .gaps"))
+}
+
+test "what's heard follows an insect through the shelf, and the chart stays by cage" {
+  set_time_limit(120s)
+  tab = open_tab("/")
+  hatch_both(tab)
+  shelve(tab, ["Bramble"])
+  listen(tab, 9)
+  swap(tab, "Bramble", "Sorrel")
+  expect tab.texts(css(".next-song span")) == ["day 15 at 07:33"]
+  listen(tab, 1)
+  swap(tab, "Sorrel", "Ember")
+  listen(tab, 2)
+  before = record(tab)
+  expect before[0] == "Sorrel: 08:17–09:00, 10:00–11:22 [[600,682]]"
+  expect before[2] == "Bramble: 10:05–12:00 [[497,540],[605,720]]"
+
+  saved = tab.stored(:local, "night-watch")
+  swap(tab, "Ember", "Sorrel")
+  expect heard(tab) == "Ember: Nothing yet"
+  swap(tab, "Sorrel", "Ember")
+  tab.reload()
+  expect record(tab) == before and tab.stored(:local, "night-watch") == saved
 }
 
 // The page saved this on day 14 at 20:00, just after Wick had replaced Ember, when it didn't yet

@@ -7,9 +7,6 @@ b { font: 1rem var(--font-heading); color: var(--cage) }
 .mate { display: flex; align-items: center; gap: 0.6rem; padding: 0.4rem 0.6rem; border: 1px solid #ffffff1f; border-radius: 8px; cursor: pointer }
 .mate:has(:checked) { border-color: var(--cage); background: color-mix(in srgb, var(--cage) 12%, transparent) }
 
-.swap { display: grid; padding: 0.25rem 0.2rem }
-.swap :global(.traits) { display: flex; gap: 0.8rem }
-
 .clutch { display: grid; flex: 1; align-content: center; gap: 0.5rem; min-height: 6rem; padding: 0.7rem; border-radius: 8px; outline: none; background: var(--hush); text-align: center }
 .news { font-size: 0.78rem }
 

@@ -2,13 +2,14 @@
 import json { Json }
 import storage
 import widgets/dialog
-import widgets/menus { Menu, MenuItem }
+import widgets/menus { Menu }
 import ../keeper
 import ../rules/heredity { prospects }
 import ../rules/hours { length_text }
 import ../rules/insect { Insect, Kind }
 import ../rules/nursery { Clutch, Source }
 import ../rules/watch { Place }
+import ./cage_menu { CageChoices }
 import ./insects { InsectFigure, Traits }
 import ./words
 
@@ -146,7 +147,10 @@ view Nymphs(clutch: Clutch) {
         <svg viewBox="-48 -54 96 88" aria-hidden="true"><InsectFigure kind={nymph.kind}/></svg>
         <b>{nymph.name}</b>
         <Traits genes={nymph.genes}/>
-        <CageMenu nymph={nymph}/>
+        <Menu class="small" aria-label="Move {nymph.name} in">
+          view label() { "Move in…" }
+          <CageChoices verb="Replace" on.choose={move_in(nymph, value)}/>
+        </Menu>
         <button
           class="small ghost"
           aria-label="Shelve {nymph.name}"
@@ -162,18 +166,4 @@ view Nymphs(clutch: Clutch) {
     "Nymphs {words.origin(clutch)}. A new clutch sets any that are left free."
     if keeper.shelf.is_full() { " The shelf is full." }
   </p>
-}
-
-view CageMenu(nymph: Insect) {
-  <Menu class="small" aria-label="Move {nymph.name} in">
-    view label() { "Move in…" }
-    for place, insect in keeper.insects key place {
-      <MenuItem aria-label="Replace {insect.name}" on.click={move_in(nymph, place)}>
-        <span class="swap cage-{place}">
-          <span>"Replace " <b>{insect.name}</b> " the {insect.kind.name}"</span>
-          <Traits genes={insect.genes}/>
-        </span>
-      </MenuItem>
-    }
-  </Menu>
 }

@@ -1,6 +1,8 @@
 // Nobody leaves a cage or a jar for good unless the keeper was asked about it, and said yes.
 import test_tabs { BrowserTab, css, open_tab, wait }
-import ../reading { cages, hatch_both, jars, move_in, set_free, shelve, skip_days, time_shown }
+import ../reading {
+  cages, hatch_both, jars, move_in, set_free, shelve, skip_days, swap, time_shown,
+}
 import ../sound/quiet { QuietSpeaker }
 import ../sound/speaker { Speaker }
 
@@ -104,6 +106,38 @@ test "a yes does nothing once another tab has moved the nymph, or the singer tha
   expect everyone(first) == left and everyone(second) == left and first.is_visible(too_late)
 }
 
+test "a yes does nothing once another tab has swapped the insect that it's about" {
+  set_time_limit(120s)
+  first = open_full_shelf()
+  ask(first, :about_pip)
+  second = open_tab("/")
+  swap(second, "Bramble", "Pip")
+  first.click("Set free")
+  for tab in [first, second] {
+    expect cages(tab) == "Ember Vesper Sorrel Bramble Tansy Juniper"
+    expect everyone(tab)[1..] == ["Pip Fennel Wick Clover Dusk Hazel", "Sedge Minnow"]
+  }
+
+  expect first.is_visible(too_late)
+}
+
+test "when another tab only rearranges the jars, a yes counts unless its own insect has moved" {
+  set_time_limit(120s)
+  first = open_full_shelf()
+  ask(first, :about_wick)
+  second = open_tab("/")
+  (moved, left) = each(
+    ("Wick", "Wick Fennel Bramble Clover Dusk Hazel"),
+    ("Fennel", "Fennel Bramble - Clover Dusk Hazel"),
+  )
+
+  swap(second, "Bramble", "Ember")
+  swap(second, moved, "Bramble")
+  swap(second, "Ember", moved)
+  first.click("Set free")
+  expect jars(second) == left and first.is_visible(too_late) == (moved == "Wick")
+}
+
 test "a yes still counts if another tab has changed only the rest of the game" {
   set_time_limit(120s)
   first = open_full_shelf()
@@ -131,7 +165,7 @@ test "a yes about one game's Ember doesn't free the next game's" {
   expect jars(second) == "Ember - - - - -" and first.is_visible(too_late)
 }
 
-type Attempt = shelving | moving_in | freeing
+type Attempt = shelving | moving_in | swapping | freeing
 
 test "a tab that slept through another's move doesn't save over it" {
   set_time_limit(120s)
@@ -145,6 +179,7 @@ test "a tab that slept through another's move doesn't save over it" {
   match Attempt.all[each(0..Attempt.all.size)] {
     :shelving => shelve(frozen, ["Sedge"])
     :moving_in => move_in(frozen, "Sedge", "Pip")
+    :swapping => swap(frozen, "Wick", "Pip")
     :freeing => set_free(frozen, "Wick")
   }
 

@@ -1,8 +1,10 @@
 // The shelf below the cages, where spare singers wait in dark jars.
 import widgets/dialog
+import widgets/menus { Menu }
 import ../keeper
 import ../rules/insect { Insect, Kind, Singer }
 import ../rules/shelf { Jar }
+import ./cage_menu { CageChoices }
 import ./insects { InsectFigure, Traits }
 import ./words
 
@@ -10,13 +12,13 @@ const outline = "M 22 20 V 26 C 22 33 6 32 6 46 V 102 Q 6 112 16 112 H 84 Q 94 1
 
 pub view Jars() {
   <section class="shelf" aria-label="The shelf">
-    <ul>
+    <ul class.bare={keeper.shelf.insects().is_empty()}>
       for jar, adult in keeper.shelf.jars key jar {
         <li class="jar" aria-label="Jar {jar + 1}" tabindex="-1">
           if adult is some(shelved) {
             <Occupant jar={jar} singer={shelved.singer}/>
           } else {
-            <div class="unused"><JarDrawing jar={jar} kind={none}/><p>"Empty jar"</p></div>
+            <div class="plank unused"><JarDrawing jar={jar} kind={none}/><p>"Empty jar"</p></div>
           }
         </li>
       }
@@ -27,15 +29,21 @@ pub view Jars() {
 view Occupant(jar: Jar, singer: Singer) {
   live insect = singer.insect
 
-  <div class="occupant {@insect.kind.name}-jar">
+  <div class="plank {@insect.kind.name}-jar">
     <JarDrawing jar={jar} kind={@insect.kind}/>
-    <div>
+    <div class="facts">
       <b>{@insect.name}</b>
       <p class="kind">{@insect.kind.title}</p>
       <Traits genes={@insect.genes}/>
     </div>
+  </div>
+  <div class="below">
     <p class="next-song">"Next song " <span>{words.next_song(singer, keeper.watch)}</span></p>
     <div class="moves">
+      <Menu class="small" aria-label="Swap {@insect.name}">
+        view label() { "Swap…" }
+        <CageChoices verb="Swap with" on.choose={keeper.swap(jar, value)}/>
+      </Menu>
       <button
         class="small ghost"
         aria-label="Set {@insect.name} free"

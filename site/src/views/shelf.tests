@@ -1,6 +1,6 @@
 // What the jars show, and the moves to and from them.
 import test_tabs { BrowserTab, css, open_tab }
-import ../reading { hatch_both, jars, listen, move_in, shelve, skip_days, sung }
+import ../reading { bars, cages, hatch_both, jars, listen, move_in, shelve, skip_days, sung, swap }
 import ../sound/quiet { QuietSpeaker }
 import ../sound/speaker { Speaker }
 
@@ -51,7 +51,7 @@ test "no nymph can be shelved once the six jars are full" {
   expect tab.has_text(css(".katydid-tray .news"), "The shelf is full.")
 }
 
-test "a singer that's replaced goes to the first empty jar unasked, and isn't heard from there" {
+test "a singer that's replaced goes to the first empty jar unasked, and comes back on its own time" {
   set_time_limit(120s)
   tab = open_tab("/")
   hatch_both(tab)
@@ -65,4 +65,61 @@ test "a singer that's replaced goes to the first empty jar unasked, and isn't he
   }
 
   expect [14, 15, 16].map(day => sung(tab, day, 0)) == [[(605, 838)], [(601, 834)], [(597, 830)]]
+
+  swap(tab, "Ember", "Bramble")
+  expect tab.count(css("dialog")) == 0 and jars(tab) == "Bramble - - - - -"
+  tab.reload()
+  skip_days(tab, 1)
+  undisturbed = open_tab("/", browser: "elsewhere")
+  skip_days(undisturbed, 6)
+  expect sung(tab, 17, 0) == [(1024, 1229)] and sung(undisturbed, 17, 0) == [(1024, 1229)]
+}
+
+test "a singer that daylight held drifts in its jar, and a cage's light stays with the cage" {
+  set_time_limit(120s)
+  tab = open_tab("/")
+  hatch_both(tab)
+  move_in(tab, "Bramble", "Sorrel")
+  for next_song in ["day 15 at 07:33", "day 16 at 06:49", "day 17 at 06:05"] {
+    skip_days(tab, 1)
+    expect next_songs(tab) == [next_song]
+  }
+
+  swap(tab, "Sorrel", "Juniper")
+  expect jars(tab) == "Juniper - - - - -"
+  skip_days(tab, 1)
+  expect sung(tab, 17, 5) == [(365, 550)]
+  expect bars(tab, ".log [data-day='17'] .lit") == [(1200, 1290)]
+  tab.click("Cage 3, Bramble")
+  expect tab.is_visible("Daylight 06:00–18:00")
+}
+
+test "the keyboard alone can shelve, swap and set free" {
+  set_time_limit(120s)
+  tab = open_tab("/")
+  hatch_both(tab)
+  tab.press_in("Shelve Wick", "enter")
+  tab.press_in("Swap Wick", "enter")
+  for key in ["down", "enter"] { tab.press(key) }
+  expect cages(tab) == "Ember Wick Sorrel Pip Tansy Juniper" and tab.is_focused("Swap Vesper")
+  for key in ["tab", "enter", "tab", "enter"] { tab.press(key) }
+  expect jars(tab) == "- - - - - -" and tab.is_focused("Jar 1")
+}
+
+test "a full shelf and its menus fit a phone and a tablet" {
+  set_time_limit(120s)
+  tab = open_tab("/")
+  hatch_both(tab)
+  shelve(tab, ["Bramble", "Fennel", "Wick", "Clover", "Dusk", "Minnow"])
+  for width in [340, 560, 820, 1060] {
+    tab.resize(width, 640)
+    expect not tab.overflows_horizontally(css("html"))
+    for jar in 1..=6 { expect not tab.overflows_horizontally("Jar {jar}") }
+    tab.click("Swap Minnow")
+    menu = tab.bounding_box(css("[role=menu]"))
+    expect menu.x >= 0.0 and menu.x + menu.width <= F64(width)
+    expect menu.y >= 0.0 and menu.y + menu.height <= 640.0
+    expect not tab.overflows_horizontally(css("[role=menu]"))
+    tab.press("escape")
+  }
 }
