@@ -6,7 +6,7 @@ import ./judging { has_settled }
 import ./logbook { Day, cage_count }
 import ./passing { is_later, is_page_of, left_alone, time_adds_up }
 import ./track { Track }
-import ./watch { Cage, Place, Watch, latest }
+import ./watch { Adult, Cage, Place, Watch, latest }
 
 pub const days_ahead = 9
 
@@ -54,6 +54,15 @@ pub fn Forecast.is_settled(self, place: Place) -> Bool {
   }
 
   true
+}
+
+// The minutes of tomorrow that would be sung if this adult took a cage now.
+pub fn song_tomorrow_with(watch: Watch, place: Place, adult: Adult) -> Int {
+  var future = watch
+  future.move_in(place, adult)
+  finish_day(edit future)
+  finish_day(edit future)
+  future.past[future.past.size - 1].chorus().total()
 }
 
 spec fn until_end_of(watch: Watch, days_on: Int) -> Int {

@@ -45,11 +45,12 @@ pub fn Game.pass_minutes(edit self, count: Int) {
 }
 
 // `freed` are the nymphs that the keeper has agreed to lose. Returns false if they're no longer
-// just what the tray holds, or if a mate has left its cage.
+// just what the tray holds, or if a mate is in no cage or jar.
 pub fn Game.lay_clutch(edit self, source: Source, freed: [Insect], seed: Int) -> Bool {
   spec has_mates = if source is :mates(one, other) {
     every mate in [one, other] {
       any cage in old @watch.cages { cage.singer.insect == mate }
+        or any adult in old @shelf.jars { adult?.singer.insect == mate }
     }
   }
 
@@ -71,7 +72,7 @@ pub fn Game.lay_clutch(edit self, source: Source, freed: [Insect], seed: Int) ->
   if @nursery.tray(source.kind()).young != freed { return false }
   match source {
     :mates(one, other) => {
-      if not (@is_caged(one) and @is_caged(other)) { return false }
+      if not (@can_mate(one) and @can_mate(other)) { return false }
       @nursery.pair(one, other, @today(), seed)
     }
     :garden(kind) => @nursery.gather(kind, @today(), seed)
@@ -80,8 +81,8 @@ pub fn Game.lay_clutch(edit self, source: Source, freed: [Insect], seed: Int) ->
   true
 }
 
-fn Game.is_caged(self, insect: Insect) -> Bool {
-  @watch.cages.any(cage => cage.singer.insect == insect)
+fn Game.can_mate(self, insect: Insect) -> Bool {
+  @watch.cages.any(cage => cage.singer.insect == insect) or @shelf.insects().has(insect)
 }
 
 // Returns false if the nymph isn't waiting in the nursery, or the shelf is full.

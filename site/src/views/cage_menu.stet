@@ -1,16 +1,35 @@
 // The six cages, as they're offered to a nymph or a shelved insect.
 import widgets/menus { MenuItem }
 import ../keeper
-import ../rules/watch { Place }
+import ../rules/forecast { song_tomorrow_with }
+import ../rules/hours { length_text }
+import ../rules/watch { Adult, Place }
 import ./insects { Traits }
 
-// `verb` says what would become of a cage's singer, as in "Replace".
-pub view CageChoices(verb: Str, on.choose: Place) {
+// This is drawn only while its menu is open, and its figures follow the time. `verb` says what
+// would become of a cage's singer, as in "Replace".
+pub view CageChoices(adult: Adult, verb: Str, on.choose: Place) {
+  live unmoved = keeper.forecast.days[0].chorus().total()
+
+  <p id="unmoved">
+    "Without a move, tomorrow has " <span>{length_text(@unmoved)}</span> " of song."
+  </p>
   for place, insect in keeper.insects key place {
-    <MenuItem aria-label="{verb} {insect.name}" on.click={on.choose(place)}>
+    song = song_tomorrow_with(keeper.watch, place, adult)
+    <MenuItem
+      aria-label="{verb} {insect.name}"
+      aria-describedby="tomorrow-{place} unmoved"
+      on.click={on.choose(place)}
+    >
       <span class="choice cage-{place}">
-        <span>"{verb} " <b>{insect.name}</b> " the {insect.kind.name}"</span>
-        <Traits genes={insect.genes}/>
+        <span>
+          <span>"{verb} " <b>{insect.name}</b> " the {insect.kind.name}"</span>
+          <Traits genes={insect.genes}/>
+        </span>
+        <span id="tomorrow-{place}" class="tomorrow" class.better={song > @unmoved}>
+          <strong>{length_text(song)}</strong>
+          <small>" tomorrow"</small>
+        </span>
       </span>
     </MenuItem>
   }

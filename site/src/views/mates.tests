@@ -1,6 +1,6 @@
-// How long a tick beside a mate lasts.
+// Who can be a mate, and how long a tick beside one lasts.
 import test_tabs { BrowserTab, css, open_tab }
-import ../reading { hatch_both, skip_days }
+import ../reading { bars, hatch_both, move_in, shelve, skip_days, swap }
 
 with test_tabs
 
@@ -80,4 +80,53 @@ test "mates stay ticked while another tab plays the same game" {
   other.click("Mate Tansy")
   skip_days(other, 1)
   expect ticked(tab) == mates and ticked(other) == ["Tansy"]
+}
+
+fn cicada_mates(tab: BrowserTab) -> Text {
+  tab.texts(css(".cicada-tray .mate :is(b, .home)")).join(" ")
+}
+
+fn day_14(tab: BrowserTab) -> List<List<(Int, Int)>> {
+  List.filled_by(6, place => bars(tab, ".log [data-day='14'] .sung.cage-{place}"))
+}
+
+test "shelved mates can pair, stay ticked through a swap, and disturb nobody" {
+  set_time_limit(120s)
+  tab = open_tab("/")
+  hatch_both(tab)
+  shelve(tab, ["Bramble", "Fennel"])
+  for name in ["Bramble", "Fennel"] { tab.click("Mate {name}") }
+  expect cicada_mates(tab) == "Ember Cage 1 Sorrel Cage 3 Tansy Cage 5 Bramble Jar 1 Fennel Jar 2"
+  expect tab.texts(css(".cicada-tray .prospects"))
+    == ["Their young will have inner days of 23 h 45 to 24 h 09, and songs of 2 h 49 to 4 h 09."]
+
+  swap(tab, "Fennel", "Tansy")
+  expect cicada_mates(tab) == "Ember Cage 1 Sorrel Cage 3 Fennel Cage 5 Bramble Jar 1 Tansy Jar 2"
+  expect ticked(tab) == ["Fennel", "Bramble", "Vesper", "Pip"]
+  swap(tab, "Tansy", "Fennel")
+  expect ticked(tab) == ["Bramble", "Fennel", "Vesper", "Pip"]
+
+  tab.click("Pair the cicadas")
+  expect tab.texts(css("dialog > h2")) == ["Set Wick and Clover free?"]
+  tab.click("Set free")
+  expect tab.is_visible("Eggs of Bramble and Fennel, which hatch at midnight tomorrow night.")
+  skip_days(tab, 1)
+  expect tab.texts(css(".log [data-day='14'] .total")) == ["15 h 55"]
+  expect tab.is_visible("Raise a singer of your own")
+  expect not tab.texts(css(".aims .reached span")).has("Raise a singer of your own")
+
+  undisturbed = open_tab("/", browser: "elsewhere")
+  skip_days(undisturbed, 3)
+  expect day_14(tab) == day_14(undisturbed)
+}
+
+test "a question about a pair stays good when another tab shelves a mate" {
+  set_time_limit(120s)
+  first = open_tab("/")
+  hatch_both(first)
+  first.click("Pair the cicadas")
+  move_in(open_tab("/"), "Dusk", "Ember")
+  expect ticked(first) == ["Sorrel", "Ember", "Vesper", "Pip"]
+  first.click("Set free")
+  expect first.is_visible("Eggs of Ember and Sorrel, which hatch at midnight tomorrow night.")
 }

@@ -5,6 +5,8 @@ b { font: 1rem var(--font-heading); color: var(--cage) }
 
 .mates { display: grid; grid-template-columns: repeat(auto-fill, minmax(9.5rem, 1fr)); gap: 0.5rem }
 .mate { display: flex; align-items: center; gap: 0.6rem; padding: 0.4rem 0.6rem; border: 1px solid #ffffff1f; border-radius: 8px; cursor: pointer }
+.mate.shelved { border-style: dashed; background: var(--hush) }
+.home { font-size: 0.7rem; color: var(--muted-foreground); white-space: nowrap }
 .mate:has(:checked) { border-color: var(--cage); background: color-mix(in srgb, var(--cage) 12%, transparent) }
 
 .clutch { display: grid; flex: 1; align-content: center; gap: 0.5rem; min-height: 6rem; padding: 0.7rem; border-radius: 8px; outline: none; background: var(--hush); text-align: center }

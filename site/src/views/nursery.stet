@@ -27,7 +27,7 @@ view Tray(kind: Kind) {
   // Ticks belong to one game in one tab, so making one isn't a move that would stop another tab.
   live ticks =
     storage.slot("night-watch-mates/{keeper.game_id}/{kind.name}", Ticks {}, area: :session)
-  live adults = keeper.insects.filter(insect => insect.kind == kind)
+  live adults = (keeper.insects + keeper.shelf.insects()).filter(insect => insect.kind == kind)
   live mates = @adults.filter(insect => @ticks.value.names.has(insect.name))
   live clutch = keeper.nursery.tray(kind)
   live has_eggs = not @clutch.has_hatched(keeper.today)
@@ -49,15 +49,24 @@ view Tray(kind: Kind) {
     <div class="mates" role="group" aria-label="Mates">
       for place, insect in keeper.insects key place {
         if insect.kind != kind { continue }
-        <label class="mate cage-{place}">
-          <input
-            type="checkbox"
-            aria-label="Mate {insect.name}"
-            checked={@ticks.value.names.has(insect.name)}
-            on.change={toggle(insect.name)}
-          />
-          <span><b>{insect.name}</b><Traits genes={insect.genes}/></span>
-        </label>
+        <Mate
+          insect={insect}
+          home="Cage {place + 1}"
+          class="cage-{place}"
+          ticks={@ticks.value}
+          on.toggle={toggle(insect.name)}
+        />
+      }
+      for jar, adult in keeper.shelf.jars key jar {
+        insect = adult?.singer.insect else continue
+        if insect.kind != kind { continue }
+        <Mate
+          insect={insect}
+          home="Jar {jar + 1}"
+          class="shelved"
+          ticks={@ticks.value}
+          on.toggle={toggle(insect.name)}
+        />
       }
     </div>
     <p class="prospects" role="status">{prospects_text(@mates, @adults.size, kind)}</p>
@@ -84,6 +93,21 @@ view Tray(kind: Kind) {
       }
     </div>
   </section>
+}
+
+view Mate(insect: Insect, home: Str, ticks: Ticks, on.toggle, ...label) {
+  <label class="mate" ...>
+    <input
+      type="checkbox"
+      aria-label="Mate {insect.name}"
+      aria-description={home}
+      checked={ticks.names.has(insect.name)}
+      on.change={on.toggle()}
+    />
+    <span>
+      <b>{insect.name}</b> " " <small class="home">{home}</small><Traits genes={insect.genes}/>
+    </span>
+  </label>
 }
 
 action ask_and_lay(source: Source) {
@@ -121,7 +145,7 @@ action move_in(nymph: Insect, place: Place) {
 
 fn prospects_text(mates: [Insect], adult_count: Int, kind: Kind) -> Text {
   if adult_count < 2 {
-    return "A pair needs two caged {kind.name}s. Gather wild eggs for more."
+    return "A pair needs two {kind.name}s, caged or shelved. Gather wild eggs for more."
   }
 
   [one, other] = mates else return "Choose two mates. Their young take after both, give or take."
@@ -149,7 +173,11 @@ view Nymphs(clutch: Clutch) {
         <Traits genes={nymph.genes}/>
         <Menu class="small" aria-label="Move {nymph.name} in">
           view label() { "Move in…" }
-          <CageChoices verb="Replace" on.choose={move_in(nymph, value)}/>
+          <CageChoices
+            adult={keeper.watch.grown(nymph)}
+            verb="Replace"
+            on.choose={move_in(nymph, value)}
+          />
         </Menu>
         <button
           class="small ghost"

@@ -81,7 +81,7 @@ test "a kind that's down to one singer can be brought back from the garden" {
     set_free(tab, katydid)
   }
 
-  expect tab.is_visible("A pair needs two caged katydids. Gather wild eggs for more.")
+  expect tab.is_visible("A pair needs two katydids, caged or shelved. Gather wild eggs for more.")
   tab.click("Gather wild katydid eggs")
   skip_days(tab, 2)
   tab.click("Move Dusk in")

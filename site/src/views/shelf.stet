@@ -2,8 +2,9 @@
 import widgets/dialog
 import widgets/menus { Menu }
 import ../keeper
-import ../rules/insect { Insect, Kind, Singer }
+import ../rules/insect { Insect, Kind }
 import ../rules/shelf { Jar }
+import ../rules/watch { Adult }
 import ./cage_menu { CageChoices }
 import ./insects { InsectFigure, Traits }
 import ./words
@@ -16,7 +17,7 @@ pub view Jars() {
       for jar, adult in keeper.shelf.jars key jar {
         <li class="jar" aria-label="Jar {jar + 1}" tabindex="-1">
           if adult is some(shelved) {
-            <Occupant jar={jar} singer={shelved.singer}/>
+            <Occupant jar={jar} adult={shelved}/>
           } else {
             <div class="plank unused"><JarDrawing jar={jar} kind={none}/><p>"Empty jar"</p></div>
           }
@@ -26,8 +27,8 @@ pub view Jars() {
   </section>
 }
 
-view Occupant(jar: Jar, singer: Singer) {
-  live insect = singer.insect
+view Occupant(jar: Jar, adult: Adult) {
+  live insect = adult.singer.insect
 
   <div class="plank {@insect.kind.name}-jar">
     <JarDrawing jar={jar} kind={@insect.kind}/>
@@ -38,11 +39,11 @@ view Occupant(jar: Jar, singer: Singer) {
     </div>
   </div>
   <div class="below">
-    <p class="next-song">"Next song " <span>{words.next_song(singer, keeper.watch)}</span></p>
+    <p class="next-song">"Next song " <span>{words.next_song(adult.singer, keeper.watch)}</span></p>
     <div class="moves">
       <Menu class="small" aria-label="Swap {@insect.name}">
         view label() { "Swap…" }
-        <CageChoices verb="Swap with" on.choose={keeper.swap(jar, value)}/>
+        <CageChoices adult={adult} verb="Swap with" on.choose={keeper.swap(jar, value)}/>
       </Menu>
       <button
         class="small ghost"

@@ -19,7 +19,7 @@ h1 { margin: 0; line-height: 1.15; font-size: 1.45rem; font-weight: 400; font-st
 /* News lies over the title, so the bar keeps its height and nothing below it moves. */
 .bulletin { position: absolute; inset: 0; display: flex; align-items: center; max-width: none; margin: 0; font-size: 0.95rem; line-height: 1.15; color: var(--gold); pointer-events: none }
 .has-news hgroup { opacity: 0 }
-.has-news .bulletin { padding-left: 0.6rem; border-left: 3px solid var(--gold); border-radius: 3px; background: #f3d5951f }
+.has-news .bulletin { padding-inline: 0.5rem 0.3rem; border-left: 3px solid var(--gold); border-radius: 3px; background: #f3d5951f }
 
 .time { margin: 0; color: var(--muted-foreground); font-variant-numeric: tabular-nums }
 .time b { font-size: 1.3rem; font-weight: 500; color: var(--foreground) }
