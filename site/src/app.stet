@@ -2,8 +2,11 @@ import widgets/dialog
 import widgets/toasts
 import ./keeper
 import ./keys
+import ./rules/forecast { song_tomorrow_with }
 import ./rules/game { Game }
 import ./rules/nursery as nursery_rules { Nursery }
+import ./rules/shelf as shelf_rules { Shelf }
+import ./rules/watch { Watch }
 import ./sound/speaker { Speaker, WebSpeaker }
 import ./views/cage_panel { CagePanel }
 import ./views/cages { Cages }
@@ -38,6 +41,17 @@ claim before Game.free_from_cage(_, agreed, _, _) {
 claim before Game.free_from_jar(_, agreed, _) {
   dialog.confirm(title: words.ask_to_free([agreed.insect])) returned true
 }
+
+// No other code takes an insect out of a cage, a jar or a tray.
+claim never uses Watch.move_in except [
+  Game.move_in,
+  Game.swap,
+  Game.free_from_cage,
+  song_tomorrow_with,
+]
+
+claim never uses Shelf.put except [Game.shelve, Game.move_in, Game.swap, Game.free_from_jar]
+claim never uses Nursery.take_out except [Game.shelve, Game.move_in, Game.free_from_cage]
 
 view Page() {
   <div class="page dark" on.keydown={keys.press(event)}>

@@ -9,7 +9,7 @@ import ./rules/insect { Insect, Kind }
 import ./rules/lighting { Lamp, Shade }
 import ./rules/nursery { Source }
 import ./rules/opening { opening_watch }
-import ./rules/shelf { Jar }
+import ./rules/shelf { Jar, Shelf }
 import ./rules/watch { Place, Watch }
 
 // Shades and lamps are set to a multiple of this many minutes.
@@ -89,6 +89,7 @@ pub fn pass_minutes(count: Int) {
   claim never uses Watch.pass_minute except [Game.pass_minutes, Forecast.new, opening_watch]
   claim Watch.new never called
   claim never uses Watch.move_in
+  claim never uses Shelf.put
   claim never uses Watch.set_shade
   claim never uses Watch.set_lamp
 

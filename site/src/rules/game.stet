@@ -4,6 +4,7 @@ import ./aims { Notebook }
 import ./hours { day_length }
 import ./insect { Insect, Kind }
 import ./judging { is_judged }
+import ./keeping { has_grown, is_current, is_waiting, keeps_everyone }
 import ./nursery { Nursery, Source }
 import ./passing { is_later, midnights_in, time_adds_up }
 import ./shelf { Jar, Shelf }
@@ -15,7 +16,7 @@ pub data Game {
   nursery: Nursery = Nursery {},
   notebook: Notebook = Notebook {},
   id: Int = 0,
-  shelf: Shelf = Shelf {},
+  shelf: Shelf = Shelf(),
 } where shelf.is_unheard_from(watch.minute)
 
 pub Game is Json { is_saved = true }
@@ -87,39 +88,60 @@ fn Game.can_mate(self, insect: Insect) -> Bool {
 
 // Returns false if the nymph isn't waiting in the nursery, or the shelf is full.
 pub fn Game.shelve(edit self, nymph: Insect) -> Bool {
+  claim result == (is_waiting(old self, nymph) and not old @shelf.is_full())
+  claim if not result { identical(self, old self) }
+  claim if result and old @shelf.first_empty() is some(first) {
+    @shelf.jars[first] is some(adult)
+      and has_grown(self, old self, nymph, adult)
+      and @shelf.has_put(old @shelf, first, adult)
+  }
+
+  claim identical(self, Game { ..old self, nursery: @nursery, shelf: @shelf })
+  claim keeps_everyone(self, old self, none)
+
   jar = @shelf.first_empty() else return false
   newcomer = @nursery.take_out(nymph.kind, nymph.name, @today()) else return false
-  @shelf.jars[jar] = @watch.grown(newcomer)
+  @shelf.put(jar, @watch.grown(newcomer))
   true
 }
 
 // The cage's singer goes to the first empty jar. Returns false if there's none, or if the nymph
 // isn't waiting in the nursery.
 pub fn Game.move_in(edit self, nymph: Insect, place: Place) -> Bool {
-  spec tray = old @nursery.tray(nymph.kind)
-  claim result
-    == (not old @shelf.is_full()
-      and old @today() >= tray.hatches_on
-      and any young in tray.young { young.name == nymph.name })
-  claim if not result { self == old self }
-
-  // The singer has just what it inherited as an egg, and can't be in the tray and a cage at once.
-  claim if result {
-    moved = @watch.cages[place].singer.insect
-    moved.name == nymph.name
-      and is_permutation(tray.young, @nursery.tray(nymph.kind).young + [moved])
+  claim result == (is_waiting(old self, nymph) and not old @shelf.is_full())
+  claim if not result { identical(self, old self) }
+  claim if result and old @shelf.first_empty() is some(first) {
+    has_grown(self, old self, nymph, @watch.adult(place))
+      and @shelf.has_put(old @shelf, first, old @watch.adult(place))
   }
 
-  claim @watch.differs_only_in_cage(old @watch, place) and @notebook == old @notebook
-  claim @watch.cages[place].lighting == old @watch.cages[place].lighting
-  claim every other: Kind {
-    other == nymph.kind or @nursery.tray(other) == (old @nursery).tray(other)
-  }
+  claim @watch.differs_only_in_singer(old @watch, place)
+  claim @notebook == old @notebook and @id == old @id
+  claim keeps_everyone(self, old self, none)
 
   jar = @shelf.first_empty() else return false
   newcomer = @nursery.take_out(nymph.kind, nymph.name, @today()) else return false
-  @shelf.jars[jar] = @watch.adult(place)
+  @shelf.put(jar, @watch.adult(place))
   @watch.move_in(place, @watch.grown(newcomer))
+  true
+}
+
+// Returns false if the jar is empty.
+pub fn Game.swap(edit self, jar: Jar, place: Place) -> Bool {
+  claim result == (old @shelf.jars[jar] is not none)
+  claim if not result { identical(self, old self) }
+  claim if result {
+    old @shelf.jars[jar] == @watch.adult(place)
+      and @shelf.has_put(old @shelf, jar, old @watch.adult(place))
+  }
+
+  claim @watch.differs_only_in_singer(old @watch, place)
+  claim identical(self, Game { ..old self, watch: @watch, shelf: @shelf })
+  claim keeps_everyone(self, old self, none)
+
+  shelved = copy @shelf.jars[jar] else return false
+  @shelf.put(jar, @watch.adult(place))
+  @watch.move_in(place, shelved)
   true
 }
 
@@ -127,19 +149,30 @@ pub fn Game.move_in(edit self, nymph: Insect, place: Place) -> Bool {
 pub data Question { insect: Insect, game_id: Int, shelved: List<Insect> }
 
 pub fn Game.question_about(self, insect: Insect) -> Question {
+  claim result.insect == insect and is_current(result, self)
+
   Question { insect, game_id: @id, shelved: @shelf.insects() }
 }
 
-// Whether it was asked of this game, with the same insects on the shelf, in whichever jars.
 fn Game.still_asks(self, question: Question) -> Bool {
+  claim result == is_current(question, self)
+
   shelved = @shelf.insects()
   question.game_id == @id
     and shelved.all(insect => question.shelved.has(insect))
     and question.shelved.all(insect => shelved.has(insect))
 }
 
-// Returns false if the question is out of date, or the nymph isn't waiting in the nursery.
+// The nymph takes the cage. Returns false if it isn't waiting, or the question is out of date.
 pub fn Game.free_from_cage(edit self, agreed: Question, place: Place, nymph: Insect) -> Bool {
+  spec is_there = old @watch.cages[place].singer.insect == agreed.insect
+  claim result == (is_current(agreed, old self) and is_there and is_waiting(old self, nymph))
+  claim if not result { identical(self, old self) }
+  claim if result { has_grown(self, old self, nymph, @watch.adult(place)) }
+  claim @watch.differs_only_in_singer(old @watch, place)
+  claim identical(self, Game { ..old self, watch: @watch, nursery: @nursery })
+  claim if result { keeps_everyone(self, old self, agreed.insect) }
+
   if not @still_asks(agreed) or @watch.cages[place].singer.insect != agreed.insect { return false }
   newcomer = @nursery.take_out(nymph.kind, nymph.name, @today()) else return false
   @watch.move_in(place, @watch.grown(newcomer))
@@ -148,15 +181,13 @@ pub fn Game.free_from_cage(edit self, agreed: Question, place: Place, nymph: Ins
 
 // Returns false if the question is out of date.
 pub fn Game.free_from_jar(edit self, agreed: Question, jar: Jar) -> Bool {
-  if not @still_asks(agreed) or @shelf.jars[jar]?.singer.insect != agreed.insect { return false }
-  @shelf.jars[jar] = none
-  true
-}
+  spec is_there = (old @shelf).jars[jar]?.singer.insect == agreed.insect
+  claim result == (is_current(agreed, old self) and is_there)
+  claim if result { @shelf.has_put(old @shelf, jar, none) } else { identical(self, old self) }
+  claim identical(self, Game { ..old self, shelf: @shelf })
+  claim if result { keeps_everyone(self, old self, agreed.insect) }
 
-// Returns false if the jar is empty.
-pub fn Game.swap(edit self, jar: Jar, place: Place) -> Bool {
-  shelved = copy @shelf.jars[jar] else return false
-  @shelf.jars[jar] = @watch.adult(place)
-  @watch.move_in(place, shelved)
+  if not @still_asks(agreed) or @shelf.jars[jar]?.singer.insect != agreed.insect { return false }
+  @shelf.put(jar, none)
   true
 }

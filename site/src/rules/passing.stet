@@ -37,6 +37,13 @@ pub spec fn is_later(later: Watch, start: Watch, minutes: Int) -> Bool {
     and every days_ago in 0..=later.past.size {
       is_page_of(page(later, days_ago), midnights - days_ago, start, minutes)
     }
+    and every place in 0..cage_count {
+      every minute in 0..day_length {
+        is_earlier = midnights == 0 and minute < start.minute
+        marks = if is_earlier { start.heard[place] } else { later.today.entries[place].sung }
+        later.heard[place].has(minute) == marks.has(minute)
+      }
+    }
 }
 
 // Whether this is the page for the day that's `days_on` from the start. What was written before the

@@ -1,5 +1,6 @@
-// Six dark jars for spare singers. They're outside the Watch, which is all that the sound, the chart,
-// the forecast and the aims are made from.
+// Six dark jars for spare singers. They're outside the Watch, which is all that the sound, the
+// chart, the forecast and the aims are made from.
+import json { Json }
 import ./darkness { in_the_dark }
 import ./insect { Insect }
 import ./track { Track }
@@ -9,7 +10,11 @@ pub const jar_count = 6
 
 pub type Jar = Int where 0 <= it < jar_count
 
-pub data Shelf { jars: [Adult?; jar_count] = [none; jar_count] }
+pub type Shelf { pub readonly jars: [Adult?; jar_count] = [none; jar_count] }
+
+pub Shelf is Json
+
+pub fn Shelf.new() -> Shelf { Shelf {} }
 
 pub fn Shelf.first_empty(self) -> Jar? {
   claim (result is none) == every adult in @jars { adult is not none }
@@ -33,6 +38,15 @@ pub fn Shelf.is_unheard_from(self, minute: Int) -> Bool {
   @jars.all(adult => adult is none or adult is some(shelved) and shelved.heard.end() <= minute)
 }
 
+// Whoever was in the jar is gone, unless the caller has kept it.
+pub fn Shelf.put(edit self, jar: Jar, adult: Adult?) { @jars[jar] = adult }
+
+pub spec fn Shelf.has_put(self, before: Shelf, jar: Jar, adult: Adult?) -> Bool {
+  every each_jar in 0..jar_count {
+    @jars[each_jar] == (if each_jar == jar { adult } else { before.jars[each_jar] })
+  }
+}
+
 pub fn Shelf.pass_minute(edit self, is_midnight: Bool) {
   for jar in 0..jar_count {
     if edit @jars[jar] is some(adult) {
@@ -47,9 +61,8 @@ pub fn Shelf.pass_minute(edit self, is_midnight: Bool) {
 pub spec fn Shelf.is_later(self, start: Shelf, minutes: Int, midnights: Int) -> Bool {
   every jar in 0..jar_count {
     match (start.jars[jar], @jars[jar]) {
-      (some(before), some(after)) =>
-        after.singer == in_the_dark(before.singer, minutes)
-          and (if midnights == 0 { after.heard == before.heard } else { after.heard.end() == 0 })
+      (some(before), some(after)) => after.singer == in_the_dark(before.singer, minutes)
+        and (if midnights == 0 { after.heard == before.heard } else { after.heard.end() == 0 })
       (none, none) => true
       else => false
     }

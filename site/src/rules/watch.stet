@@ -218,8 +218,7 @@ pub fn Watch.adult(self, place: Place) -> Adult {
 pub fn Watch.move_in(edit self, place: Place, adult: Adult) {
   require adult.heard.end() <= @minute
   claim @adult(place) == adult
-  claim @cages[place].lighting == old @cages[place].lighting
-  claim @differs_only_in_cage(old self, place)
+  claim @differs_only_in_singer(old self, place)
 
   @cages[place].singer = adult.singer
   @heard[place] = adult.heard
@@ -232,4 +231,8 @@ pub spec fn Watch.differs_only_in_cage(self, before: Watch, place: Place) -> Boo
       other == place
         or @cages[other] == before.cages[other] and @heard[other] == before.heard[other]
     }
+}
+
+pub spec fn Watch.differs_only_in_singer(self, before: Watch, place: Place) -> Bool {
+  @differs_only_in_cage(before, place) and @cages[place].lighting == before.cages[place].lighting
 }

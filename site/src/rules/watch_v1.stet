@@ -1,7 +1,7 @@
 // A Watch as it was saved before there was a shelf, when a singer's song today was all in one cage.
 import arrays
 import json { Json }
-import ./hours { Minute }
+import ./hours { Minute, day_length }
 import ./insect { Singer }
 import ./lighting { Lighting, daily_oil }
 import ./logbook { Day, cage_count }
@@ -30,10 +30,18 @@ pub fn WatchV1.plain_cages(self) -> [Cage; cage_count] {
 
 // Each singer is credited with what its cage has sung since it moved in.
 pub fn WatchV1.heard(self) -> [Track; cage_count] {
+  claim every place in 0..cage_count {
+    result[place].end() <= @minute and every minute in 0..day_length {
+      result[place].has(minute)
+        == (minute >= @cages[place].here_since and @today.entries[place].sung.has(minute))
+    }
+  }
+
   var heard = [Track(); cage_count]
   for place, cage in @cages {
     sung = @today.entries[place].sung
     heard[place] = Track.of(minute => minute >= cage.here_since and sung.has(minute))
+    prove if heard[place].end() > 0 { heard[place].has(heard[place].end() - 1) }
   }
 
   heard
