@@ -1,18 +1,25 @@
 // Carries darkness.stet's proof from one singer to a dark cage in a game, and to its logbook.
 import ./darkness { in_the_dark, repeats_forever }
-import ./game { Game }
+import ./game { Game, Question }
 import ./hours { Minute, day_length }
 import ./insect { Insect, Singer }
 import ./lighting { Lamp, Shade }
+import ./nursery { Source }
 import ./passing { is_later, is_page_of, left_alone, page }
+import ./shelf { Jar }
 import ./watch { Cage, Place, Watch }
 
-// All that the page can do to the cages of a game.
+// All that the page can do to a game, short of starting over.
 pub type Move =
   | pass_minutes(Int)
   | set_shade(Place, Shade)
   | set_lamp(Place, Lamp)
+  | lay_clutch(Source, List<Insect>, Int)
+  | shelve(Insect)
   | move_in(Place, Insect)
+  | swap(Place, Jar)
+  | free_from_cage(Place, Question, Insect)
+  | free_from_jar(Jar, Question)
 
 // Nothing calls this. It stands for any stretch of play in which one cage is left in the dark,
 // however the time is cut up and whatever is done to the others.
@@ -43,7 +50,12 @@ pub fn play_beside_dark_cage(edit game: Game, dark: Place, moves: [Move]) {
       }
       :set_shade(place, shade) => game.watch.set_shade(place, shade)
       :set_lamp(place, lamp) => game.watch.set_lamp(place, lamp)
+      :lay_clutch(source, freed, seed) => _ = game.lay_clutch(source, freed, seed)
+      :shelve(nymph) => _ = game.shelve(nymph)
       :move_in(place, nymph) => _ = game.move_in(nymph, place)
+      :swap(place, jar) => _ = game.swap(jar, place)
+      :free_from_cage(place, agreed, nymph) => _ = game.free_from_cage(agreed, place, nymph)
+      :free_from_jar(jar, agreed) => _ = game.free_from_jar(agreed, jar)
     }
   }
 
@@ -56,13 +68,14 @@ spec fn is_dark(cage: Cage) -> Bool {
 
 spec fn touches(move: Move, cage: Place) -> Bool {
   match move {
-    :pass_minutes(_) => false
+    :pass_minutes(_) | :lay_clutch(_, _, _) | :shelve(_) | :free_from_jar(_, _) => false
     :set_shade(place, _) | :set_lamp(place, _) | :move_in(place, _) => place == cage
+    :swap(place, _) | :free_from_cage(place, _, _) => place == cage
   }
 }
 
 // The minutes since day 0 began.
-spec fn now(watch: Watch) -> Int { watch.today.number * day_length + watch.minute }
+pub spec fn now(watch: Watch) -> Int { watch.today.number * day_length + watch.minute }
 
 spec fn minutes_kept(watch: Watch) -> Int { watch.past.size * day_length + watch.minute }
 
@@ -119,7 +132,7 @@ proof fn stays_on_dark_time(
   }
 }
 
-proof fn goes_on_in_the_dark(cage: Cage, from: Minute, minutes: Int, singer: Singer, age: Int) {
+pub proof fn goes_on_in_the_dark(cage: Cage, from: Minute, minutes: Int, singer: Singer, age: Int) {
   require is_dark(cage) and age >= 0 and minutes >= 0 and cage.singer == in_the_dark(singer, age)
   claim left_alone(cage, from, minutes).singer == in_the_dark(singer, age + minutes)
 

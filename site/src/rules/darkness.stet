@@ -27,6 +27,26 @@ pub proof fn repeats_forever(singer: Singer, minutes: Int) {
   if minutes > 0 { repeats_forever(singer, minutes - 1) } else { repeats_its_period(singer, 1) }
 }
 
+pub proof fn darkness_adds_up(singer: Singer, first: Int, then: Int) {
+  require first >= 0 and then >= 0
+  claim in_the_dark(in_the_dark(singer, first), then) == in_the_dark(singer, first + then)
+
+  if then > 0 { darkness_adds_up(singer, first, then - 1) }
+}
+
+// The time that a jar gives is the first, from this minute on, at which a song would begin.
+pub proof fn next_song_is_the_first(singer: Singer, wait: Int) {
+  require 0 <= wait <= singer.minutes_until_song()
+
+  // In the dark, the minute before this one was the same as the last of the coming period.
+  spec before = if wait == 0 { singer.insect.genes.period - 1 } else { wait - 1 }
+  claim (in_the_dark(singer, wait).sings(false) and not in_the_dark(singer, before).sings(false))
+    == (wait == singer.minutes_until_song())
+
+  keeps_time(singer, wait)
+  keeps_time(singer, before)
+}
+
 proof fn keeps_time(singer: Singer, minutes: Int) {
   require 0 <= minutes <= singer.insect.genes.period
 

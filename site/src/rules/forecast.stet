@@ -2,7 +2,7 @@
 import ./aims { keeps_its_shift }
 import ./clock { Clock, Part }
 import ./hours { Minute, day_length }
-import ./judging { has_settled }
+import ./judging { has_settled, minutes_of_song }
 import ./logbook { Day, cage_count }
 import ./passing { is_later, is_page_of, left_alone, time_adds_up }
 import ./track { Track }
@@ -20,6 +20,8 @@ pub fn Forecast.new(watch: Watch) -> Forecast {
   claim every index, day in result.days {
     is_page_of(day, index + 1, watch, until_end_of(watch, days_ahead))
   }
+
+  claim minutes_of_song(result.days[0]) == song_tomorrow(watch)
 
   var future = watch
   finish_day(edit future)
@@ -58,11 +60,39 @@ pub fn Forecast.is_settled(self, place: Place) -> Bool {
 
 // The minutes of tomorrow that would be sung if this adult took a cage now.
 pub fn song_tomorrow_with(watch: Watch, place: Place, adult: Adult) -> Int {
+  // Each move into a cage is proved to leave such a watch, and Forecast.new to give this total for
+  // it.
+  claim every moved: Watch {
+    if moved.differs_only_in_singer(watch, place) and moved.adult(place) == adult {
+      result == song_tomorrow(moved)
+    }
+  }
+
   var future = watch
   future.move_in(place, adult)
+  spec start = future
   finish_day(edit future)
+  spec tonight = future
   finish_day(edit future)
-  future.past[future.past.size - 1].chorus().total()
+  proof time_adds_up(start, until_end_of(start, 0), tonight, day_length, future)
+  prove every moved: Watch {
+    if moved.differs_only_in_singer(watch, place) and moved.adult(place) == adult { moved == start }
+  }
+
+  tomorrow = future.past[future.past.size - 1]
+  prove is_page_of(tomorrow, 1, start, until_end_of(start, 1))
+  prove minutes_of_song(tomorrow) == song_tomorrow(start)
+  tomorrow.chorus().total()
+}
+
+spec fn song_tomorrow(watch: Watch) -> Int {
+  range_list(0, day_length).count(minute => is_sung_tomorrow(watch, minute))
+}
+
+spec fn is_sung_tomorrow(watch: Watch, minute: Int) -> Bool {
+  0 <= minute < day_length and any cage in watch.cages {
+    left_alone(cage, watch.minute, day_length + minute - watch.minute).sings(minute)
+  }
 }
 
 spec fn until_end_of(watch: Watch, days_on: Int) -> Int {

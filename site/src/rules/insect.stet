@@ -65,5 +65,7 @@ pub fn Singer.ticked(self, is_lit: Bool) -> Singer {
 
 // The minutes until its song would next begin in the dark, which are 0 if it begins in this one.
 pub fn Singer.minutes_until_song(self) -> Int {
+  claim 0 <= result < @clock.period
+
   (@insect.song_start() - @clock.phase).ceil_div(60).floor_mod(@clock.period)
 }
