@@ -49,18 +49,28 @@ These are proved, for every insect and every setting:
 - **Each insect goes by its own clock and the light in its own cage.** A cage is lit just when its
   lamp burns or its shade is up. A cicada sings its inherited length of song around its own noon,
   and a katydid around its own midnight, except while it's lit. Setting a shade or a lamp touches
-  no clock and no other cage. Only time and moving in can change a singer, and only time can change
-  the logbook.
+  no clock and no other cage. Only time and a move can change a cage's singer, and only time
+  can change the logbook.
 - **Time never resets a clock.** After any number of minutes, on any day, each cage is just as its
-  own clock and light would leave it, and the nursery is untouched.
+  own clock and light would leave it, each jar is as darkness would, and the nursery is untouched.
 - **In constant darkness, an insect repeats its inherited period to the minute,** and no sooner. In
   a game, a dark cage's logbook marks each minute just as it did one period earlier, for as long as
-  it's left dark, however the time is cut up and whatever is done to the other cages.
+  it's left dark, however the time is cut up and whatever is done to the other cages. An insect
+  that's kept dark is just as it was one period earlier, through any moves between jars and cages.
 - **The logbook marks exactly the minutes that were sung,** and those that were lit, on the page for
   the day that they happened. Nothing is marked ahead of time, and a past day never changes. A day's
   silences are just the minutes in which nobody sang.
-- **A singer is credited with just the minutes that it has sung since midnight,** however often its
-  cage changes singers. A newcomer starts with none, and the logbook keeps what the last one sang.
+- **A singer is credited with just the minutes that it has sung since midnight,** in whichever
+  cages. A nymph starts with none, a jar adds none, and the logbook keeps what was sung in each cage.
+- **No move loses an insect, doubles one or changes a running clock.** Each does just what "The
+  shelf" says above, or nothing. Swapping two insects and swapping them back leaves the whole game
+  as it was.
+- **An insect goes free from a cage or a jar only after a yes to a question about that very insect.**
+  It goes just when it's still in that place in that game, the shelf holds the same insects, and any
+  nymph that's to replace it is still waiting. Nobody else goes, and otherwise nothing changes.
+- **The figure for a move is the total that the forecast gives tomorrow after that move.**
+- **The wait that's worked out for a jar** ends at the first minute, from this one on, in which its
+  song would begin in the dark.
 - **An aim is awarded at the first midnight that earns it,** by the rules below, and is never taken
   back. A week is only awarded when the logbook's last seven days were all unbroken, and for the
   last aim, unlit too.
@@ -71,36 +81,41 @@ These are proved, for every insect and every setting:
 - The voices that are chosen for a minute are those of just the cages that sing in it.
 - **The lamps together are never set to more than six hours,** and each burns just as it's set.
 - A pair's young are within the range that's worked out for that pair, near their parents' average.
-  A nymph can move in just when it has hatched, and then leaves the tray, with the genes it had.
-  The cage's light and the other tray stay as they were.
+  A nymph can move just when it has hatched and there's an empty jar, or a singer is set free for
+  it. It then leaves the tray, with the genes it had. The cage's light and the other tray stay as
+  they were.
 - **A new clutch sets nymphs free only after a yes to a question about those very nymphs.** It's
-  laid just when its tray still holds them and no others, and any mates are still in their cages.
+  laid just when its tray still holds them and no others, and any mates are in cages or jars.
   Its four eggs then hatch at the second midnight, and the rest of the game is untouched. Otherwise
   nothing changes.
 - **A repeat of a held shortcut never skips time, starts or stops it, or switches the sound.**
 
 Where the proofs stop:
 
-- Apart from the question and the held keys, they're about the values in rules/. Of the page itself,
+- Apart from the questions and the held keys, they're about the values in rules/. Of the page itself,
   it's also proved that each step of time calls `Game.pass_minutes` once, for at most a day, and
-  doesn't begin a new watch, move a singer in or set a light. That the page goes back to a saved
+  doesn't begin a new watch, move an insect or set a light. That the page goes back to a saved
   game only on loading or following another tab is only tested.
-- The dark cage's proof goes through a list of the keeper's moves, in dark_cage.stet. A new kind of
-  move has to be added there by hand, though the prover refuses a new method of `Watch` that
-  touches a singer or the logbook.
-- The question's proof covers every call of `Nursery.pair` and `Nursery.gather` on the page, but not
-  code that would write to a tray by itself. That its words name each nymph is only tested.
+- The proofs about a dark cage and a dark insect go through a list of the keeper's moves, in
+  dark_cage.stet. A new kind of move has to be added there by hand, though the prover refuses a new
+  method of `Watch` that touches a singer or the logbook.
+- The questions' proofs cover every call on the page that lays a clutch, or takes an insect out of
+  a tray, a cage or a jar. They don't cover code that would write to a tray by itself, or replace
+  the whole watch or shelf. It's only tested that the words name each insect, that a question notes
+  the shelf as it was when it was asked, and that a cage's is asked only when the shelf is full.
+- That an insect is in just one place also needs each egg to have a new name, which is only tested.
 - The week's proof supposes that the counts of unbroken days were true to begin with, as a new
   game's are. A saved game that was edited by hand can say otherwise.
 
 These are checked as the page runs. A saved game is left aside if it breaks a limit on a clock, a
-song or the lamps, or if today's page is marked ahead of time. Two mates have to be of one kind.
+song or the lamps, or if today's page or a singer's credit is marked ahead of time. Two mates have
+to be of one kind.
 
 These are only tested:
 
 - **The chart draws the logbook.** Each bar of eight busy weeks is read back, and one is measured
-  against the hours above it. The totals, "Heard today", the rail, the dial, the panels, the aims
-  and a pair's range are read back too.
+  against the hours above it. The totals, "Heard today", the rail, the dial, the panels, the aims,
+  a pair's range, the jars and the figures in the cages' menus are read back too.
 - **What's heard is what's marked.** test/sound.mjs records the built page through Chromium's own
   audio nodes, on a simulated clock. Each cage has to be heard on its note and from its side for the
   whole of its song, and then fall silent, alone and in a chorus. It also tries Mute, Pause, Skip, a
@@ -112,6 +127,9 @@ These are only tested:
   its song at midnight. A simple keeper can reach all seven aims.
 - The first press of a key acts, and J, K and a slider's arrows repeat.
 - An empty tray asks nothing, and time goes on behind a question.
+- Random moves agree with a plain model that follows each insect by name.
+- Saves from before the shelf open as they were.
+- The news fits in the top bar, and the shelf works by keyboard and fits a phone.
 - A pair's young reach both ends of their range, and no two share a name.
 - How long mates stay ticked, saving, a second tab, interrupted gestures and narrow screens.
 
@@ -131,6 +149,13 @@ These are only tested:
 - Mates are ticked in each tab separately. Once a game has been saved, its ticks last through a
   reload. A new game has none, whichever tab began it.
 - A nymph's clock starts when it gets a cage or a jar, with its dusk at 18:00. Nothing ages or dies.
+- A question about a cage or a jar goes by how things stand at the yes. So it stays good if another
+  tab has moved its insect and moved it back, or has only changed which jars the others are in.
+- While time passes, an open menu's figures follow it. One that beats staying put is gold. A swap
+  chooses its cage, as moving in does.
+- A jar whose insect would be in the middle of a song gives the start of the next one.
+- A tab that has missed another's save reads it before it moves an insect. It then moves nobody, and
+  says so, unless the move was a yes to a question that's still good.
 - News of hatching and of moves shows for ten seconds in the top bar, in place of the title, where
   it hides no insect or button. Later news takes the place of earlier.
 - Each midnight judges the day that has ended, from the second day on. The drifters are settled when
@@ -154,6 +179,7 @@ These are only tested:
   six unbroken days wins the week after one more.
 - If a saved game can't be read, the page says so and opens a new one. The old text stays in the
   browser's storage, under "night-watch.unread".
+- A page from before the shelf can't read a game that has been saved since.
 - If a saved game doesn't say when a singer moved in, as one from an earlier version doesn't, that
   singer is taken to have been there since midnight. So for the rest of that day, its "Heard today"
   may include the song of the one that it replaced.
@@ -163,11 +189,13 @@ These are only tested:
 | In site/src | |
 |-|-|
 | rules/ | The rules and their claims, with no vars or views. Start at clock.stet and watch.stet. |
-| rules/passing.stet, darkness.stet, dark_cage.stet, judging.stet | What's proved of time, darkness and the aims. The page runs none of it. |
+| rules/shelf.stet, game.stet | The jars, and the moves between trays, cages and jars. |
+| rules/passing.stet, darkness.stet, dark_cage.stet, dark_insect.stet, keeping.stet, judging.stet | What's proved of time, darkness, the moves and the aims. The page runs none of it. |
 | sound/ | song.stet works out the samples, and speaker.stet plays them. |
 | views/ | What's drawn, with a style sheet beside each view. |
 | keeper.stet, playback.stet, keys.stet | The state, the passing of time and the shortcuts. |
 
 It uses Stet's look, icons, range slider, menus, dialog, toasts and shortcuts. It leaves out
 extra/data_table, since the chart's rows are drawings with nothing to sort or filter, and
-extra/zoomable, since the chart has to stay lined up with the lamp's rail.
+extra/zoomable, since the chart has to stay lined up with the lamp's rail. The top
+bar's news isn't a toast, since toasts float over the page and covered the nursery.

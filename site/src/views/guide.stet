@@ -33,8 +33,24 @@ pub view Guide() {
         <h3>"Breeding"</h3>
         <p>
           "The young are near the average of their parents, so pair a long clock with a short one, "
-          "and keep the longest songs. A nymph grows up by the window, and moves in with its dusk "
-          "at 18:00."
+          "and keep the longest songs. Mates can be caged or shelved. A nymph grows up by the "
+          "window, and starts in a cage or a jar with its dusk at 18:00."
+        </p>
+      </article>
+      <article>
+        <h3>"The shelf"</h3>
+        <p>
+          "Six dark jars keep breeders and understudies. Nobody sings there, but clocks run on, so "
+          "a singer that light had held will drift. Each jar says when its song would next begin "
+          "in a dark cage."
+        </p>
+      </article>
+      <article>
+        <h3>"Moving"</h3>
+        <p>
+          "Before a move, each cage says how much of tomorrow would then be sung. A singer that's "
+          "replaced goes to a jar, and can be swapped back. Shades and lamps stay with their "
+          "cages, and nobody goes free until you say so."
         </p>
       </article>
     </div>
