@@ -179,4 +179,10 @@ test "a game that was saved before there was a shelf opens as it was, and stays 
     tab.click(css("button.cage-{place}"))
     expect heard(tab) == credit
   }
+
+  shelve(tab, ["Wick"])
+  expect jars(tab) == "Wick - - - - -"
+  tab.click("Start over…")
+  tab.click("Start over")
+  expect jars(tab) == "- - - - - -"
 }
