@@ -198,4 +198,5 @@ These are only tested:
 It uses Stet's look, icons, range slider, menus, dialog, toasts and shortcuts. It leaves out
 extra/data_table, since the chart's rows are drawings with nothing to sort or filter, and
 extra/zoomable, since the chart has to stay lined up with the lamp's rail. The top
-bar's news isn't a toast, since toasts float over the page and covered the nursery.
+bar's news isn't a toast, since toasts float over the page and covered the nursery. Moves use menus
+and not extra/sortable, since a move is an exchange, and all six figures have to be seen first.
