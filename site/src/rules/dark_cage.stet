@@ -112,6 +112,7 @@ proof fn stays_on_dark_time(
   require has_kept_dark_time(before, place, singer, since) and is_later(after, before, minutes)
   claim has_kept_dark_time(after, place, singer, since)
 
+  // The cage is never lit, so its singer goes on as it would by itself.
   prove every passed in 0..=minutes {
     left_alone(before.cages[place], before.minute, passed).singer
       == in_the_dark(singer, now(before) - since + passed)

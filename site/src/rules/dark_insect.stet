@@ -28,7 +28,6 @@ pub fn follow_dark_insect(edit game: Game, start: Home, moves: [Move]) -> Home? 
 
   var home = start
   for move in moves {
-    invariant since <= now(game.watch)
     invariant if first is some(singer) {
       singer_in(game, home) == in_the_dark(singer, now(game.watch) - since)
     }

@@ -43,6 +43,7 @@ pub proof fn next_song_is_the_first(singer: Singer, wait: Int) {
   claim (in_the_dark(singer, wait).sings(false) and not in_the_dark(singer, before).sings(false))
     == (wait == singer.minutes_until_song())
 
+  // That follows from where the clock stands in each of the two minutes.
   keeps_time(singer, wait)
   keeps_time(singer, before)
 }
