@@ -1,5 +1,4 @@
 // A Watch as it was saved before there was a shelf, when a singer's song today was all in one cage.
-import arrays
 import json { Json }
 import ./hours { Minute, day_length }
 import ./insect { Singer }
@@ -11,6 +10,8 @@ import ./watch { Cage }
 // `here_since` is the minute at which the singer moved in, or 0 if it was here at midnight. A game
 // that was saved without it gets 0 too.
 pub data CageV1 { singer: Singer, lighting: Lighting, here_since: Minute = 0 }
+
+fn CageV1.plain(self) -> Cage { Cage { singer: @singer, lighting: @lighting } }
 
 pub type WatchV1 {
   cages: [CageV1; cage_count],
@@ -25,7 +26,9 @@ pub type WatchV1 {
 pub WatchV1 is Json
 
 pub fn WatchV1.plain_cages(self) -> [Cage; cage_count] {
-  arrays.map(@cages, cage => Cage { singer: cage.singer, lighting: cage.lighting })
+  var cages = [@cages[0].plain(); cage_count]
+  for place, cage in @cages { cages[place] = cage.plain() }
+  cages
 }
 
 // Each singer is credited with what its cage has sung since it moved in.
