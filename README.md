@@ -22,6 +22,7 @@ It's written in Stet, whose pages are experimental. It has been tried only in Ch
 - Wild songs are too short to fill a day. Pair two singers of a kind in the nursery, and move the
   best of their young into a cage. Each cage says how much of tomorrow would then be sung.
 - Keep breeders and understudies on the shelf, and swap them with caged singers when you need them.
+- Give an insect a name of your own with the pencil in its panel, at its jar or in its tray.
 - Seven aims lead from settling the drifters to a week of unbroken song with no light at all.
 
 ## The shelf
@@ -38,6 +39,21 @@ It's written in Stet, whose pages are experimental. It has been tried only in Ch
   singer while the shelf is full. If another tab has since moved an insect concerned, or changed
   who is on the shelf, a yes does nothing and a notice says so.
 - "Heard today" follows the insect, through any cages and jars. The chart stays by cage.
+
+## Names
+
+- A caged singer, a shelved insect or a hatched nymph can be renamed, and an egg can't. Enter or
+  Rename accepts what's typed. Escape, Cancel or a reload leaves the name as it was. Time goes on
+  meanwhile, and no key is a shortcut.
+- Spaces at either end are dropped. What's left has to be 1 to 16 characters, and is shown just as
+  it was typed. If it can't be taken, the page says why. Accepting the present name is no error.
+- No two insects share a name, since a menu or a question has to say which one it means. So a name
+  is refused while another insect or an egg has it, and new eggs pass over the names that you've
+  given.
+- A name shows at once wherever the page names that insect, and stays with it through any moves and
+  reloads. Renaming changes nothing else, and a ticked mate stays ticked.
+- Names are saved with the game. An older save opens with the names that it had, and starting over
+  brings back the usual six.
 
 ## The rules that it keeps
 
