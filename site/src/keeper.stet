@@ -148,16 +148,16 @@ fn new_seed() -> Int { Random.below(1_000_000_000) }
 
 pub fn move_in(nymph: Insect, place: Place) {
   jar = @shelf.first_empty() else return
-  leaving = @insects[place].name
+  leaving = @insects[place].birth_name
   if not (is_up_to_date() and @game.move_in(nymph, place)) { return refuse_move() }
-  tell("{nymph.name} moves into cage {place + 1}, and {leaving} goes to jar {jar + 1}.")
+  tell("{nymph.birth_name} moves into cage {place + 1}, and {leaving} goes to jar {jar + 1}.")
   @chosen = place
   after_change()
 }
 
 pub fn swap(jar: Jar, place: Place) {
-  arriving = @shelf.jars[jar]?.singer.insect.name else return
-  leaving = @insects[place].name
+  arriving = @shelf.jars[jar]?.singer.insect.birth_name else return
+  leaving = @insects[place].birth_name
   if not (is_up_to_date() and @game.swap(jar, place)) { return refuse_move() }
   tell("{arriving} moves into cage {place + 1}, and {leaving} goes to jar {jar + 1}.")
   @chosen = place
@@ -170,7 +170,7 @@ pub fn question_about(insect: Insect) -> Question { @game.question_about(insect)
 pub fn free_from_cage(agreed: Question, place: Place, nymph: Insect) {
   @saved.read_again()
   if not @game.free_from_cage(agreed, place, nymph) { return refuse_move() }
-  tell("{nymph.name} moves into cage {place + 1}, and {agreed.insect.name} goes free.")
+  tell("{nymph.birth_name} moves into cage {place + 1}, and {agreed.insect.birth_name} goes free.")
   @chosen = place
   after_change()
 }
@@ -178,14 +178,14 @@ pub fn free_from_cage(agreed: Question, place: Place, nymph: Insect) {
 pub fn free_from_jar(agreed: Question, jar: Jar) {
   @saved.read_again()
   if not @game.free_from_jar(agreed, jar) { return refuse_move() }
-  tell("{agreed.insect.name} goes free.")
+  tell("{agreed.insect.birth_name} goes free.")
   save()
 }
 
 pub fn shelve(nymph: Insect) {
   jar = @shelf.first_empty() else return
   if not (is_up_to_date() and @game.shelve(nymph)) { return refuse_move() }
-  tell("{nymph.name} goes to jar {jar + 1}.")
+  tell("{nymph.birth_name} goes to jar {jar + 1}.")
   save()
 }
 

@@ -27,7 +27,7 @@ fn listen(edit watch: Watch, edit hearings: List<Hearing>, minutes: Int) {
   for _ in 0..minutes {
     for place, cage in watch.cages {
       if cage.sings(watch.minute) {
-        hearings.push(Hearing { name: cage.singer.insect.name, place, minute: watch.minute })
+        hearings.push(Hearing { name: cage.singer.insect.birth_name, place, minute: watch.minute })
       }
     }
 
@@ -37,7 +37,7 @@ fn listen(edit watch: Watch, edit hearings: List<Hearing>, minutes: Int) {
 }
 
 fn named(name: Str, kind: Kind) -> Insect {
-  Insect { ..samples.insect(kind, 1480, song: 300), name }
+  Insect { ..samples.insect(kind, 1480, song: 300), birth_name: name }
 }
 
 fn minutes_of(track: Track) -> List<Int> {
@@ -67,7 +67,7 @@ test "each singer is credited with just what it sang, and each cage with all tha
     }
 
     for place, cage in watch.cages {
-      by_singer = hearings.filter(hearing => hearing.name == cage.singer.insect.name)
+      by_singer = hearings.filter(hearing => hearing.name == cage.singer.insect.birth_name)
       in_cage = hearings.filter(hearing => hearing.place == place)
       expect minutes_of(watch.heard[place]) == by_singer.map(hearing => Int(hearing.minute))
       expect minutes_of(watch.today.entries[place].sung)

@@ -100,7 +100,7 @@ pub fn Game.shelve(edit self, nymph: Insect) -> Bool {
   claim keeps_everyone(self, old self, none)
 
   jar = @shelf.first_empty() else return false
-  newcomer = @nursery.take_out(nymph.kind, nymph.name, @today()) else return false
+  newcomer = @nursery.take_out(nymph.kind, nymph.birth_name, @today()) else return false
   @shelf.put(jar, @watch.grown(newcomer))
   true
 }
@@ -120,7 +120,7 @@ pub fn Game.move_in(edit self, nymph: Insect, place: Place) -> Bool {
   claim keeps_everyone(self, old self, none)
 
   jar = @shelf.first_empty() else return false
-  newcomer = @nursery.take_out(nymph.kind, nymph.name, @today()) else return false
+  newcomer = @nursery.take_out(nymph.kind, nymph.birth_name, @today()) else return false
   @shelf.put(jar, @watch.adult(place))
   @watch.move_in(place, @watch.grown(newcomer))
   true
@@ -174,7 +174,7 @@ pub fn Game.free_from_cage(edit self, agreed: Question, place: Place, nymph: Ins
   claim if result { keeps_everyone(self, old self, agreed.insect) }
 
   if not @still_asks(agreed) or @watch.cages[place].singer.insect != agreed.insect { return false }
-  newcomer = @nursery.take_out(nymph.kind, nymph.name, @today()) else return false
+  newcomer = @nursery.take_out(nymph.kind, nymph.birth_name, @today()) else return false
   @watch.move_in(place, @watch.grown(newcomer))
   true
 }

@@ -1,4 +1,5 @@
 // What an insect inherits, and how it decides to sing.
+import json { Json }
 import ./clock { Clock, Period }
 import ./hours { hour }
 
@@ -17,8 +18,11 @@ pub type Note = Int where 0 <= it <= highest_note
 
 pub data Genes { period: Period, song: SongLength, note: Note }
 
-// A wild insect is of generation 0.
-pub data Insect { name: Text, kind: Kind, genes: Genes, generation: Int = 0 }
+// `birth_name` is the name that the page handed out. It never changes, and tells one insect of a
+// game from another. A wild insect is of generation 0.
+pub data Insect { birth_name: Text, kind: Kind, genes: Genes, generation: Int = 0 }
+
+pub Insect is Json { birth_name as "name" }
 
 // An insect whose clock is running.
 pub data Singer { insect: Insect, clock: Clock } where clock.period == insect.genes.period

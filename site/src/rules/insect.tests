@@ -10,7 +10,7 @@ fn minutes_sung(start: Singer, minutes: Int, is_lit: Bool) -> List<Int> {
 }
 
 fn at_dusk(kind: Kind) -> Singer {
-  Singer(Insect { name: "Pip", kind, genes: Genes { period: 1480, song: 200, note: 0 } }, 0)
+  Singer(Insect { birth_name: "Pip", kind, genes: Genes { period: 1480, song: 200, note: 0 } }, 0)
 }
 
 test "a katydid sings around its midnight, and a cicada around its noon" {
@@ -39,7 +39,7 @@ test "a song next begins at the first minute that's sung after one that isn't" (
   seconds: u32,
 ) {
   clock = Clock { period: genes.period, phase: Int(seconds) % (genes.period * 60) }
-  var singer = Singer { insect: Insect { name: "Pip", kind, genes }, clock }
+  var singer = Singer { insect: Insect { birth_name: "Pip", kind, genes }, clock }
 
   // Each wait has to be one less than the last, until the very minute that the song begins.
   for _ in 0..genes.period {

@@ -31,13 +31,14 @@ pub spec fn keeps_everyone(after: Game, before: Game, freed: Insect?) -> Bool {
 
 pub spec fn is_waiting(game: Game, nymph: Insect) -> Bool {
   tray = game.nursery.tray(nymph.kind)
-  game.today() >= tray.hatches_on and any young in tray.young { young.name == nymph.name }
+  game.today() >= tray.hatches_on
+    and any young in tray.young { young.birth_name == nymph.birth_name }
 }
 
 // The nymph has left its tray with just what it inherited, nobody else has, and its clock starts.
 pub spec fn has_grown(after: Game, before: Game, nymph: Insect, adult: Adult) -> Bool {
   moved = adult.singer.insect
-  moved.name == nymph.name
+  moved.birth_name == nymph.birth_name
     and adult == before.watch.grown(moved)
     and is_permutation(
       before.nursery.tray(nymph.kind).young,

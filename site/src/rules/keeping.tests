@@ -46,8 +46,8 @@ fn next_nymph(edit game: Game, kind: Kind, seed: Int) -> Insect {
 }
 
 fn Model.start_clock(edit self, nymph: Insect, minute: Minute) {
-  expect not @lives.has(nymph.name)
-  @lives[nymph.name] = Life { singer: Singer(nymph, minute - 18 * 60) }
+  expect not @lives.has(nymph.birth_name)
+  @lives[nymph.birth_name] = Life { singer: Singer(nymph, minute - 18 * 60) }
 }
 
 fn take_step(edit game: Game, edit model: Model, step: Step, seed: Int) {
@@ -60,7 +60,7 @@ fn take_step(edit game: Game, edit model: Model, step: Step, seed: Int) {
       nymph = next_nymph(edit game, kind, seed)
       expect game.shelve(nymph) == (empty is not none)
       jar = empty else return
-      model.jars[jar] = nymph.name
+      model.jars[jar] = nymph.birth_name
       model.start_clock(nymph, now)
     }
     :move_in(place, kind) => {
@@ -68,13 +68,13 @@ fn take_step(edit game: Game, edit model: Model, step: Step, seed: Int) {
       leaving = copy model.lives.get(model.cages[place])?.singer.insect else panic("an empty cage")
       expect game.move_in(nymph, place) == (empty is not none)
       if empty is some(jar) {
-        model.jars[jar] = leaving.name
+        model.jars[jar] = leaving.birth_name
       } else {
         expect game.free_from_cage(game.question_about(leaving), place, nymph)
-        _ = model.lives.swap_remove(leaving.name)
+        _ = model.lives.swap_remove(leaving.birth_name)
       }
 
-      model.cages[place] = nymph.name
+      model.cages[place] = nymph.birth_name
       model.start_clock(nymph, now)
     }
     :swap(jar, place) => {
@@ -107,8 +107,8 @@ test "whatever is moved, each insect is in one place, with its own clock and its
   var model = Model { cages: [], jars: List.filled(6, ""), lives: Map() }
   for place in 0..6 {
     life = life_of(game.watch.adult(place))
-    model.cages.push(life.singer.insect.name)
-    model.lives[life.singer.insect.name] = life
+    model.cages.push(life.singer.insect.birth_name)
+    model.lives[life.singer.insect.birth_name] = life
   }
 
   for seed, step in List.filled(first_shelved, Step.shelve(:cicada)) + steps {
@@ -122,7 +122,7 @@ test "whatever is moved, each insect is in one place, with its own clock and its
     }
 
     for kind in Kind.all {
-      expect not game.nursery.tray(kind).young.any(nymph => model.lives.has(nymph.name))
+      expect not game.nursery.tray(kind).young.any(nymph => model.lives.has(nymph.birth_name))
     }
   }
 }

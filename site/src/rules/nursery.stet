@@ -41,11 +41,15 @@ pub fn Nursery.pair(edit self, one: Insect, other: Insect, today: Int, seed: Int
   var rng = random.new(seed), young = List<Insect>()
   for _ in 0..clutch_size {
     genes = inherit(one.genes, other.genes, Luck.draw(edit rng))
-    young.push(Insect { name: @next_name(), kind: one.kind, genes, generation })
+    young.push(Insect { birth_name: @next_name(), kind: one.kind, genes, generation })
   }
 
   edit tray = @tray(one.kind)
-  tray = Clutch { parents: [one.name, other.name], young, hatches_on: today + days_to_hatch }
+  tray = Clutch {
+    parents: [one.birth_name, other.birth_name],
+    young,
+    hatches_on: today + days_to_hatch,
+  }
 }
 
 spec fn is_child_of(child: Insect, one: Insect, other: Insect) -> Bool {
@@ -68,7 +72,7 @@ pub fn Nursery.gather(edit self, kind: Kind, today: Int, seed: Int) {
 
   var rng = random.new(seed), young = List<Insect>()
   for _ in 0..clutch_size {
-    young.push(Insect { name: @next_name(), kind, genes: wild_genes(edit rng) })
+    young.push(Insect { birth_name: @next_name(), kind, genes: wild_genes(edit rng) })
   }
 
   edit tray = @tray(kind)
@@ -81,20 +85,21 @@ fn Nursery.next_name(edit self) -> Text {
 }
 
 // Returns none if there's no such nymph, or it's still an egg.
-pub fn Nursery.take_out(edit self, kind: Kind, name: Str, today: Int) -> Insect? {
+pub fn Nursery.take_out(edit self, kind: Kind, birth_name: Str, today: Int) -> Insect? {
   spec waiting = old @tray(kind).young
   claim (result is not none)
-    == (today >= old @tray(kind).hatches_on and any nymph in waiting { nymph.name == name })
+    == (today >= old @tray(kind).hatches_on
+      and any nymph in waiting { nymph.birth_name == birth_name })
   claim if result is none { self == old self }
 
   // The nymph leaves the tray, and nobody else does.
   claim if result is some(nymph) {
-    nymph.name == name and is_permutation(waiting, @tray(kind).young + [nymph])
+    nymph.birth_name == birth_name and is_permutation(waiting, @tray(kind).young + [nymph])
   }
 
   claim every other: Kind { other == kind or @tray(other) == (old self).tray(other) }
 
   edit tray = @tray(kind)
   if not tray.has_hatched(today) { return none }
-  tray.young.remove(try tray.young.find_where(nymph => nymph.name == name))
+  tray.young.remove(try tray.young.find_where(nymph => nymph.birth_name == birth_name))
 }

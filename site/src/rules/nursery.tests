@@ -7,7 +7,7 @@ test "a nymph can be taken out once, and not before it has hatched" {
   expect nursery.take_out(:cicada, "Wick", 12) is none
   expect nursery.take_out(:katydid, "Wick", 12)?.generation == 3
   expect nursery.take_out(:katydid, "Wick", 12) is none
-  expect nursery.katydids.young.map(nymph => nymph.name) == ["Bramble", "Fennel", "Clover"]
+  expect nursery.katydids.young.map(nymph => nymph.birth_name) == ["Bramble", "Fennel", "Clover"]
 }
 
 test "a new clutch replaces only the one of its own kind" {
@@ -15,8 +15,8 @@ test "a new clutch replaces only the one of its own kind" {
   nursery.gather(:cicada, 1, 1)
   nursery.gather(:katydid, 1, 2)
   nursery.gather(:cicada, 5, 3)
-  expect nursery.cicadas.young[0].name == "Thistle" and nursery.cicadas.hatches_on == 7
-  expect nursery.katydids.young[0].name == "Dusk" and nursery.katydids.hatches_on == 3
+  expect nursery.cicadas.young[0].birth_name == "Thistle" and nursery.cicadas.hatches_on == 7
+  expect nursery.katydids.young[0].birth_name == "Dusk" and nursery.katydids.hatches_on == 3
 }
 
 test "six wild songs are too short to fill a day" (seed: Int) {

@@ -28,5 +28,8 @@ pub fn opening_watch() -> Watch {
 }
 
 fn cage(name: Str, kind: Kind, genes: Genes, lighting: Lighting, dusk_hour: Int) -> Cage {
-  Cage { singer: Singer(Insect { name, kind, genes }, day_length - dusk_hour * hour), lighting }
+  Cage {
+    singer: Singer(Insect { birth_name: name, kind, genes }, day_length - dusk_hour * hour),
+    lighting,
+  }
 }

@@ -7,7 +7,7 @@ import ./track { Track }
 import ./watch { Cage, Watch }
 
 pub fn insect(kind: Kind, period: Period, song: SongLength = 200) -> Insect {
-  Insect { name: "Pip", kind, genes: Genes { period, song, note: 3 } }
+  Insect { birth_name: "Pip", kind, genes: Genes { period, song, note: 3 } }
 }
 
 pub fn dark_cage(occupant: Insect, minutes_past_dusk: Int = 0) -> Cage {

@@ -17,13 +17,13 @@ pub view CageChoices(adult: Adult, verb: Str, on.choose: Place) {
   for place, insect in keeper.insects key place {
     song = song_tomorrow_with(keeper.watch, place, adult)
     <MenuItem
-      aria-label="{verb} {insect.name}"
+      aria-label="{verb} {insect.birth_name}"
       aria-describedby="tomorrow-{place} unmoved"
       on.click={on.choose(place)}
     >
       <span class="choice cage-{place}">
         <span>
-          <span>"{verb} " <b>{insect.name}</b> " the {insect.kind.name}"</span>
+          <span>"{verb} " <b>{insect.birth_name}</b> " the {insect.kind.name}"</span>
           <Traits genes={insect.genes}/>
         </span>
         <span id="tomorrow-{place}" class="tomorrow" class.better={song > @unmoved}>

@@ -22,12 +22,12 @@ view CageButton(place: Place, cage: Cage, minute: Minute) {
 
   <button
     class="plain cage cage-{place}"
-    aria-label="Cage {place + 1}, {@insect.name}"
+    aria-label="Cage {place + 1}, {@insect.birth_name}"
     aria-pressed={place == keeper.chosen}
     on.click={keeper.choose(place)}
   >
     <CageDrawing place={place} cage={cage} minute={minute}/>
-    <span class="name">{@insect.name}</span>
+    <span class="name">{@insect.birth_name}</span>
     <span class="doing" class.singing={cage.sings(minute)}>{activity(cage, minute)}</span>
   </button>
 }

@@ -25,7 +25,9 @@ fn open_day_14(at_hour: Int, nymphs: Kind) -> BrowserTab {
   game.pass_minutes((27 + at_hour) * hour)
   nymph = samples.insect(nymphs, 1480, song: 200)
   edit tray = game.nursery.tray(nymphs)
-  tray = Clutch { young: [Insect { ..nymph, name: "Wick" }, Insect { ..nymph, name: "Clover" }] }
+  tray = Clutch {
+    young: [Insect { ..nymph, birth_name: "Wick" }, Insect { ..nymph, birth_name: "Clover" }],
+  }
 
   tab = open_tab("/")
   tab.store(:local, "night-watch", json.encode(game))

@@ -19,7 +19,7 @@ pub view Trays() {
   </div>
 }
 
-// Mates are remembered by name, so one that's set free doesn't pass its tick to a newcomer.
+// Mates are remembered by birth name, so one that's set free doesn't pass its tick to a newcomer.
 data Ticks { names: List<Text> = [] }
 Ticks is Json
 
@@ -28,12 +28,12 @@ view Tray(kind: Kind) {
   live ticks =
     storage.slot("night-watch-mates/{keeper.game_id}/{kind.name}", Ticks {}, area: :session)
   live adults = (keeper.insects + keeper.shelf.insects()).filter(insect => insect.kind == kind)
-  live mates = @adults.filter(insect => @ticks.value.names.has(insect.name))
+  live mates = @adults.filter(insect => @ticks.value.names.has(insect.birth_name))
   live clutch = keeper.nursery.tray(kind)
   live has_eggs = not @clutch.has_hatched(keeper.today)
 
   fn toggle(name: Str) {
-    var names = @ticks.value.names.filter(other => @mates.any(mate => mate.name == other))
+    var names = @ticks.value.names.filter(other => @mates.any(mate => mate.birth_name == other))
     if names.find(name) is some(index) {
       _ = names.remove(index)
     } else {
@@ -54,7 +54,7 @@ view Tray(kind: Kind) {
           home="Cage {place + 1}"
           class="cage-{place}"
           ticks={@ticks.value}
-          on.toggle={toggle(insect.name)}
+          on.toggle={toggle(insect.birth_name)}
         />
       }
       for jar, adult in keeper.shelf.jars key jar {
@@ -65,7 +65,7 @@ view Tray(kind: Kind) {
           home="Jar {jar + 1}"
           class="shelved"
           ticks={@ticks.value}
-          on.toggle={toggle(insect.name)}
+          on.toggle={toggle(insect.birth_name)}
         />
       }
     </div>
@@ -99,13 +99,15 @@ view Mate(insect: Insect, home: Str, ticks: Ticks, on.toggle, ...label) {
   <label class="mate" ...>
     <input
       type="checkbox"
-      aria-label="Mate {insect.name}"
+      aria-label="Mate {insect.birth_name}"
       aria-description={home}
-      checked={ticks.names.has(insect.name)}
+      checked={ticks.names.has(insect.birth_name)}
       on.change={on.toggle()}
     />
     <span>
-      <b>{insect.name}</b> " " <small class="home">{home}</small><Traits genes={insect.genes}/>
+      <b>{insect.birth_name}</b> " "
+      <small class="home">{home}</small>
+      <Traits genes={insect.genes}/>
     </span>
   </label>
 }
@@ -135,7 +137,7 @@ action move_in(nymph: Insect, place: Place) {
   question = keeper.question_about(keeper.insects[place])
   is_agreed = await dialog.confirm(
     words.ask_to_free([question.insect]),
-    detail: "{nymph.name} needs the cage, and the shelf is full. A singer that goes free is gone for good.",
+    detail: "{nymph.birth_name} needs the cage, and the shelf is full. A singer that goes free is gone for good.",
     accept: "Set free",
     is_destructive: true,
   )
@@ -159,19 +161,19 @@ view Eggs(clutch: Clutch) {
   live when = if clutch.hatches_on == keeper.today + 1 { "tonight" } else { "tomorrow night" }
 
   <div class="eggs" aria-hidden="true">
-    for egg in clutch.young key egg.name { <span></span> }
+    for egg in clutch.young key egg.birth_name { <span></span> }
   </div>
   <p class="news">"Eggs {words.origin(clutch)}, which hatch at midnight {@when}."</p>
 }
 
 view Nymphs(clutch: Clutch) {
   <ul class="nymphs">
-    for nymph in clutch.young key nymph.name {
+    for nymph in clutch.young key nymph.birth_name {
       <li>
         <svg viewBox="-48 -54 96 88" aria-hidden="true"><InsectFigure kind={nymph.kind}/></svg>
-        <b>{nymph.name}</b>
+        <b>{nymph.birth_name}</b>
         <Traits genes={nymph.genes}/>
-        <Menu class="small" aria-label="Move {nymph.name} in">
+        <Menu class="small" aria-label="Move {nymph.birth_name} in">
           view label() { "Move in…" }
           <CageChoices
             adult={keeper.watch.grown(nymph)}
@@ -181,7 +183,7 @@ view Nymphs(clutch: Clutch) {
         </Menu>
         <button
           class="small ghost"
-          aria-label="Shelve {nymph.name}"
+          aria-label="Shelve {nymph.birth_name}"
           disabled={keeper.shelf.is_full()}
           on.click={keeper.shelve(nymph)}
         >

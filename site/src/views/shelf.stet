@@ -33,7 +33,7 @@ view Occupant(jar: Jar, adult: Adult) {
   <div class="plank {@insect.kind.name}-jar">
     <JarDrawing jar={jar} kind={@insect.kind}/>
     <div class="facts">
-      <b>{@insect.name}</b>
+      <b>{@insect.birth_name}</b>
       <p class="kind">{@insect.kind.title}</p>
       <Traits genes={@insect.genes}/>
     </div>
@@ -41,13 +41,13 @@ view Occupant(jar: Jar, adult: Adult) {
   <div class="below">
     <p class="next-song">"Next song " <span>{words.next_song(adult.singer, keeper.watch)}</span></p>
     <div class="moves">
-      <Menu class="small" aria-label="Swap {@insect.name}">
+      <Menu class="small" aria-label="Swap {@insect.birth_name}">
         view label() { "Swap…" }
         <CageChoices adult={adult} verb="Swap with" on.choose={keeper.swap(jar, value)}/>
       </Menu>
       <button
         class="small ghost"
-        aria-label="Set {@insect.name} free"
+        aria-label="Set {@insect.birth_name} free"
         on.click={ask_and_free(@insect, jar)}
       >
         "Set free…"

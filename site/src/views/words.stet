@@ -45,7 +45,7 @@ pub fn origin(clutch: Clutch) -> Text {
 }
 
 pub fn ask_to_free(nymphs: [Insect]) -> Text {
-  names = nymphs.map(nymph => nymph.name)
+  names = nymphs.map(nymph => nymph.birth_name)
   if names.size < 2 { return "Set {names.join("")} free?" }
   "Set {names[..names.size - 1].join(", ")} and {names[names.size - 1]} free?"
 }
