@@ -23,12 +23,12 @@ with Speaker = WebSpeaker {}
 
 // Whatever lays a clutch, the nymphs in its tray are the very ones that the keeper has just been
 // asked about, and the answer was yes.
-claim before Nursery.pair(nursery, one, _, _, _) {
+claim before Nursery.pair(nursery, one, _, _, _, _) {
   freed = nursery.tray(one.kind).young
   freed.is_empty() or dialog.confirm(title: words.ask_to_free(freed)) returned true
 }
 
-claim before Nursery.gather(nursery, kind, _, _) {
+claim before Nursery.gather(nursery, kind, _, _, _) {
   freed = nursery.tray(kind).young
   freed.is_empty() or dialog.confirm(title: words.ask_to_free(freed)) returned true
 }

@@ -19,7 +19,7 @@ fn opening_on(day: Int) -> Watch {
 test "listening and skipping do to a game just what Game.pass_minutes does" {
   day = each(13, 57, 100, 101, 365, 1000, 100_000)
   var game = Game { watch: opening_on(day - 1) }
-  game.nursery.gather(:cicada, day - 1, 1)
+  game.nursery.gather(:cicada, day - 1, 1, game.names)
   tab = open_game(game)
   tab.click("30 days a minute")
   tab.click("Listen")

@@ -1,10 +1,12 @@
 // Everything that a keeper has.
 import json { Json }
+import unicode
 import ./aims { Notebook }
 import ./hours { day_length }
 import ./insect { Insect, Kind }
 import ./judging { is_judged }
 import ./keeping { has_grown, is_current, is_waiting, keeps_everyone }
+import ./names { Names, longest_name }
 import ./nursery { Nursery, Source }
 import ./passing { is_later, midnights_in, time_adds_up }
 import ./shelf { Jar, Shelf }
@@ -17,6 +19,7 @@ pub data Game {
   notebook: Notebook = Notebook {},
   id: Int = 0,
   shelf: Shelf = Shelf(),
+  names: Names = Names(),
 } where shelf.is_unheard_from(watch.minute)
 
 pub Game is Json { is_saved = true }
@@ -74,9 +77,9 @@ pub fn Game.lay_clutch(edit self, source: Source, freed: [Insect], seed: Int) ->
   match source {
     :mates(one, other) => {
       if not (@can_mate(one) and @can_mate(other)) { return false }
-      @nursery.pair(one, other, @today(), seed)
+      @nursery.pair(one, other, @today(), seed, @names)
     }
-    :garden(kind) => @nursery.gather(kind, @today(), seed)
+    :garden(kind) => @nursery.gather(kind, @today(), seed, @names)
   }
 
   true
@@ -190,4 +193,30 @@ pub fn Game.free_from_jar(edit self, agreed: Question, jar: Jar) -> Bool {
   if not @still_asks(agreed) or @shelf.jars[jar]?.singer.insect != agreed.insect { return false }
   @shelf.put(jar, none)
   true
+}
+
+// Why a name can't be taken.
+pub type Refusal = not_here | blank | too_long | in_use | promised_to_egg
+
+// `game_id` is that of the game in which the keeper chose the insect. A letter with its accents
+// counts as one character, and so does an emoji.
+pub fn Game.rename(edit self, game_id: Int, insect: Insect, typed: Str) {
+  hatched = @hatched()
+  if game_id != @id or not hatched.has(insect) { fail Refusal.not_here }
+  name = unicode.trim(typed)
+  if name == @names.of(insect) { return }
+  if name.is_empty() { fail Refusal.blank }
+  if unicode.grapheme_count(name) > longest_name { fail Refusal.too_long }
+  if hatched.any(other => @names.of(other) == name) { fail Refusal.in_use }
+  young = @nursery.cicadas.young + @nursery.katydids.young
+  if young.any(egg => @names.of(egg) == name) { fail Refusal.promised_to_egg }
+  @names.give(insect, name)
+}
+
+// Everyone in the cages, the jars and the trays, apart from eggs.
+fn Game.hatched(self) -> List<Insect> {
+  @watch.cages.map(cage => cage.singer.insect)
+    + @shelf.insects()
+    + @nursery.cicadas.nymphs(@today())
+    + @nursery.katydids.nymphs(@today())
 }

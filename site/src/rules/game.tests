@@ -27,7 +27,7 @@ fn breed(edit game: Game, kind: Kind, seed: Int) {
   }
 
   best = ranked(game, kind).map(place => game.watch.cages[place].singer.insect)
-  game.nursery.pair(best[0], best[1], game.today(), seed)
+  game.nursery.pair(best[0], best[1], game.today(), seed, game.names)
 }
 
 // At midnight, sets a lamp to push one singer toward starting at a given time.

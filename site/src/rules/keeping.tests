@@ -41,7 +41,7 @@ fn listen(edit game: Game, edit model: Model, minutes: Int) {
 
 // The first nymph in a tray, which is refilled with eggs that have already hatched.
 fn next_nymph(edit game: Game, kind: Kind, seed: Int) -> Insect {
-  if game.nursery.tray(kind).young.is_empty() { game.nursery.gather(kind, 0, seed) }
+  if game.nursery.tray(kind).young.is_empty() { game.nursery.gather(kind, 0, seed, game.names) }
   game.nursery.tray(kind).young[0]
 }
 

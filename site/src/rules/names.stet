@@ -1,4 +1,6 @@
-// Names for the young, which are handed out in turn.
+// Birth names for the young, which are handed out in turn, and the names that the keeper gives.
+import json { Json }
+import ./insect { Insect }
 
 const names = [
   "Bramble", "Fennel", "Wick", "Clover", "Dusk", "Hazel", "Sedge", "Minnow", "Thistle", "Cinder",
@@ -11,7 +13,7 @@ const names = [
   "Walnut", "Alder", "Birch", "Catkin", "Dapple", "Flax", "Glimmer", "Holly", "Larch", "Maple",
 ]
 
-// When the list runs out it starts again with a number, so no two insects share a name.
+// When the list runs out it starts again with a number, so no two insects share a birth name.
 pub fn name_number(number: Size) -> Text {
   round = number / names.size + 1
   name = names[number % names.size]
@@ -20,3 +22,21 @@ pub fn name_number(number: Size) -> Text {
 
 expect name_number(0) == "Bramble" and name_number(81) == "Fennel 2"
 expect Set.of(List.filled_by(200, number => name_number(number))).size == 200
+
+pub const longest_name = 16
+
+// The keeper's names, by birth name. They're kept apart from the insects, so that no move can lose
+// one, and a clutch's parent keeps its name after it has gone free.
+pub type Names { given: Map<Text, Text> = Map() }
+
+pub Names is Json
+
+pub fn Names.new() -> Names { Names {} }
+
+pub fn Names.of_born(self, birth_name: Str) -> Text { @given.get(birth_name) else birth_name }
+
+pub fn Names.of(self, insect: Insect) -> Text { @of_born(insect.birth_name) }
+
+pub fn Names.has_given(self, name: Str) -> Bool { @given.any((_, given) => given == name) }
+
+pub fn Names.give(edit self, insect: Insect, name: Str) { @given[insect.birth_name] = name }

@@ -2,17 +2,22 @@
 import random
 import ./heredity { Luck, inherit, prospects, wild_genes }
 import ./insect { Insect, Kind }
-import ./names { name_number }
+import ./names { Names, name_number }
 
 pub const clutch_size = 4
 
 // Eggs hatch at the second midnight after they're laid.
 pub const days_to_hatch = 2
 
-// Eggs from the garden have no known parents. A tray with no young in it is empty.
+// `parents` has birth names, and none for eggs from the garden. A tray with no young in it is
+// empty.
 pub data Clutch { parents: List<Text> = [], young: List<Insect> = [], hatches_on: Int = 0 }
 
 pub fn Clutch.has_hatched(self, today: Int) -> Bool { today >= @hatches_on }
+
+pub fn Clutch.nymphs(self, today: Int) -> List<Insect> {
+  if @has_hatched(today) { @young } else { [] }
+}
 
 // Where a new clutch comes from.
 pub type Source = mates(Insect, Insect) | garden(Kind)
@@ -31,7 +36,7 @@ pub fn Nursery.tray(self, kind: Kind) -> edit Clutch {
 }
 
 // The new clutch takes the place of whatever was in its tray.
-pub fn Nursery.pair(edit self, one: Insect, other: Insect, today: Int, seed: Int) {
+pub fn Nursery.pair(edit self, one: Insect, other: Insect, today: Int, seed: Int, names: Names) {
   require one.kind == other.kind
   claim @tray(one.kind).young.size == clutch_size
   claim every child in @tray(one.kind).young { is_child_of(child, one, other) }
@@ -41,7 +46,7 @@ pub fn Nursery.pair(edit self, one: Insect, other: Insect, today: Int, seed: Int
   var rng = random.new(seed), young = List<Insect>()
   for _ in 0..clutch_size {
     genes = inherit(one.genes, other.genes, Luck.draw(edit rng))
-    young.push(Insect { birth_name: @next_name(), kind: one.kind, genes, generation })
+    young.push(Insect { birth_name: @next_name(names), kind: one.kind, genes, generation })
   }
 
   edit tray = @tray(one.kind)
@@ -66,20 +71,22 @@ pub spec fn Nursery.has_new_clutch(self, before: Nursery, kind: Kind, today: Int
     and every other: Kind { other == kind or @tray(other) == before.tray(other) }
 }
 
-pub fn Nursery.gather(edit self, kind: Kind, today: Int, seed: Int) {
+pub fn Nursery.gather(edit self, kind: Kind, today: Int, seed: Int, names: Names) {
   claim @has_new_clutch(old self, kind, today)
   claim every egg in @tray(kind).young { egg.generation == 0 }
 
   var rng = random.new(seed), young = List<Insect>()
   for _ in 0..clutch_size {
-    young.push(Insect { birth_name: @next_name(), kind, genes: wild_genes(edit rng) })
+    young.push(Insect { birth_name: @next_name(names), kind, genes: wild_genes(edit rng) })
   }
 
   edit tray = @tray(kind)
   tray = Clutch { young, hatches_on: today + days_to_hatch }
 }
 
-fn Nursery.next_name(edit self) -> Text {
+// A name that the keeper has given is passed over.
+fn Nursery.next_name(edit self, names: Names) -> Text {
+  while names.has_given(name_number(@named)) { @named += 1 }
   @named += 1
   name_number(@named - 1)
 }

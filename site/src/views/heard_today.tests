@@ -140,7 +140,8 @@ test "a game that was saved without times of moving in opens whole, and counts f
   today = json.decode<Game>(saved_again).watch.today
   credits = `,"heard":` + json.encode(today.entries.map(entry => entry.sung))
   empty_shelf = `,"shelf":{"jars":[null,null,null,null,null,null]}`
-  additions = [`"stet_version":2,`, credits, `,"id":0`, empty_shelf]
+  no_names = `,"names":{"given":{}}`
+  additions = [`"stet_version":2,`, credits, `,"id":0`, empty_shelf, no_names]
   var without_additions = saved_again
   for addition in additions {
     expect saved_again.contains(addition)
