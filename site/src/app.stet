@@ -22,24 +22,24 @@ import ./views/words
 with Speaker = WebSpeaker {}
 
 // Whatever lays a clutch, the nymphs in its tray are the very ones that the keeper has just been
-// asked about, and the answer was yes.
-claim before Nursery.pair(nursery, one, _, _, _, _) {
+// asked about, by the names that they still have, and the answer was yes.
+claim before Nursery.pair(nursery, one, _, _, _, names) {
   freed = nursery.tray(one.kind).young
-  freed.is_empty() or dialog.confirm(title: words.ask_to_free(freed)) returned true
+  freed.is_empty() or dialog.confirm(title: words.ask_to_free(names.of_each(freed))) returned true
 }
 
-claim before Nursery.gather(nursery, kind, _, _, _) {
+claim before Nursery.gather(nursery, kind, _, _, names) {
   freed = nursery.tray(kind).young
-  freed.is_empty() or dialog.confirm(title: words.ask_to_free(freed)) returned true
+  freed.is_empty() or dialog.confirm(title: words.ask_to_free(names.of_each(freed))) returned true
 }
 
 // Nor does an insect go free from a cage or a jar without a yes to a question that was about it.
 claim before Game.free_from_cage(_, agreed, _, _) {
-  dialog.confirm(title: words.ask_to_free([agreed.insect])) returned true
+  dialog.confirm(title: words.ask_to_free([agreed.name])) returned true
 }
 
 claim before Game.free_from_jar(_, agreed, _) {
-  dialog.confirm(title: words.ask_to_free([agreed.insect])) returned true
+  dialog.confirm(title: words.ask_to_free([agreed.name])) returned true
 }
 
 // No other code takes an insect out of a cage, a jar or a tray.

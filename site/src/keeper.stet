@@ -37,6 +37,7 @@ pub live game_id = @game.id
 pub live watch = @game.watch
 pub live shelf = @game.shelf
 pub live nursery = @game.nursery
+pub live names = @game.names
 pub live notebook = @game.notebook
 pub live today = @game.today()
 pub live cage = @watch.cages[@chosen]
@@ -132,10 +133,10 @@ pub fn set_lamp(lamp: Lamp) {
 }
 
 // Time and other tabs go on while the question is open, so the game may not be as it was.
-pub fn lay_clutch(source: Source, freed: [Insect]) {
+pub fn lay_clutch(source: Source, freed: [Insect], called: [Text]) {
   // A tab that was frozen may not have heard of nymphs that hatched in another.
   @saved.read_again()
-  if not @game.lay_clutch(source, freed, new_seed()) {
+  if not @game.lay_clutch(source, freed, called, new_seed()) {
     notice = "The tray or the mates have changed, so no eggs were laid and nobody went free."
     toasts.show(notice, kind: :warning)
     return
@@ -148,16 +149,16 @@ fn new_seed() -> Int { Random.below(1_000_000_000) }
 
 pub fn move_in(nymph: Insect, place: Place) {
   jar = @shelf.first_empty() else return
-  leaving = @insects[place].birth_name
+  leaving = @names.of(@insects[place])
   if not (is_up_to_date() and @game.move_in(nymph, place)) { return refuse_move() }
-  tell("{nymph.birth_name} moves into cage {place + 1}, and {leaving} goes to jar {jar + 1}.")
+  tell("{@names.of(nymph)} moves into cage {place + 1}, and {leaving} goes to jar {jar + 1}.")
   @chosen = place
   after_change()
 }
 
 pub fn swap(jar: Jar, place: Place) {
-  arriving = @shelf.jars[jar]?.singer.insect.birth_name else return
-  leaving = @insects[place].birth_name
+  arriving = @names.of(@shelf.jars[jar]?.singer.insect else return)
+  leaving = @names.of(@insects[place])
   if not (is_up_to_date() and @game.swap(jar, place)) { return refuse_move() }
   tell("{arriving} moves into cage {place + 1}, and {leaving} goes to jar {jar + 1}.")
   @chosen = place
@@ -170,7 +171,7 @@ pub fn question_about(insect: Insect) -> Question { @game.question_about(insect)
 pub fn free_from_cage(agreed: Question, place: Place, nymph: Insect) {
   @saved.read_again()
   if not @game.free_from_cage(agreed, place, nymph) { return refuse_move() }
-  tell("{nymph.birth_name} moves into cage {place + 1}, and {agreed.insect.birth_name} goes free.")
+  tell("{@names.of(nymph)} moves into cage {place + 1}, and {agreed.name} goes free.")
   @chosen = place
   after_change()
 }
@@ -178,14 +179,14 @@ pub fn free_from_cage(agreed: Question, place: Place, nymph: Insect) {
 pub fn free_from_jar(agreed: Question, jar: Jar) {
   @saved.read_again()
   if not @game.free_from_jar(agreed, jar) { return refuse_move() }
-  tell("{agreed.insect.birth_name} goes free.")
+  tell("{agreed.name} goes free.")
   save()
 }
 
 pub fn shelve(nymph: Insect) {
   jar = @shelf.first_empty() else return
   if not (is_up_to_date() and @game.shelve(nymph)) { return refuse_move() }
-  tell("{nymph.birth_name} goes to jar {jar + 1}.")
+  tell("{@names.of(nymph)} goes to jar {jar + 1}.")
   save()
 }
 

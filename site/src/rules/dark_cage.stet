@@ -14,7 +14,7 @@ pub type Move =
   | pass_minutes(Int)
   | set_shade(Place, Shade)
   | set_lamp(Place, Lamp)
-  | lay_clutch(Source, List<Insect>, Int)
+  | lay_clutch(Source, List<Insect>, List<Text>, Int)
   | shelve(Insect)
   | move_in(Place, Insect)
   | swap(Place, Jar)
@@ -50,7 +50,7 @@ pub fn play_beside_dark_cage(edit game: Game, dark: Place, moves: [Move]) {
       }
       :set_shade(place, shade) => game.watch.set_shade(place, shade)
       :set_lamp(place, lamp) => game.watch.set_lamp(place, lamp)
-      :lay_clutch(source, freed, seed) => _ = game.lay_clutch(source, freed, seed)
+      :lay_clutch(source, freed, called, seed) => _ = game.lay_clutch(source, freed, called, seed)
       :shelve(nymph) => _ = game.shelve(nymph)
       :move_in(place, nymph) => _ = game.move_in(nymph, place)
       :swap(place, jar) => _ = game.swap(jar, place)
@@ -68,7 +68,7 @@ spec fn is_dark(cage: Cage) -> Bool {
 
 spec fn touches(move: Move, cage: Place) -> Bool {
   match move {
-    :pass_minutes(_) | :lay_clutch(_, _, _) | :shelve(_) | :free_from_jar(_, _) => false
+    :pass_minutes(_) | :lay_clutch(_, _, _, _) | :shelve(_) | :free_from_jar(_, _) => false
     :set_shade(place, _) | :set_lamp(place, _) | :move_in(place, _) => place == cage
     :swap(place, _) | :free_from_cage(place, _, _) => place == cage
   }

@@ -48,9 +48,16 @@ pub fn Game.pass_minutes(edit self, count: Int) {
   }
 }
 
-// `freed` are the nymphs that the keeper has agreed to lose. Returns false if they're no longer
-// just what the tray holds, or if a mate is in no cage or jar.
-pub fn Game.lay_clutch(edit self, source: Source, freed: [Insect], seed: Int) -> Bool {
+// `freed` are the nymphs that the keeper has agreed to lose, and `called` their names in the
+// question. Returns false if they're no longer just what the tray holds, if one has been renamed,
+// or if a mate is in no cage or jar.
+pub fn Game.lay_clutch(
+  edit self,
+  source: Source,
+  freed: [Insect],
+  called: [Text],
+  seed: Int,
+) -> Bool {
   spec has_mates = if source is :mates(one, other) {
     every mate in [one, other] {
       any cage in old @watch.cages { cage.singer.insect == mate }
@@ -58,7 +65,8 @@ pub fn Game.lay_clutch(edit self, source: Source, freed: [Insect], seed: Int) ->
     }
   }
 
-  claim result == (old @nursery.tray(source.kind()).young == freed and has_mates)
+  spec has_names = old @names.of_each(freed) == called
+  claim result == (old @nursery.tray(source.kind()).young == freed and has_names and has_mates)
   claim if result {
     @nursery.has_new_clutch(old @nursery, source.kind(), @today())
   }
@@ -73,7 +81,7 @@ pub fn Game.lay_clutch(edit self, source: Source, freed: [Insect], seed: Int) ->
     }
   }
 
-  if @nursery.tray(source.kind()).young != freed { return false }
+  if @nursery.tray(source.kind()).young != freed or @names.of_each(freed) != called { return false }
   match source {
     :mates(one, other) => {
       if not (@can_mate(one) and @can_mate(other)) { return false }
@@ -149,12 +157,12 @@ pub fn Game.swap(edit self, jar: Jar, place: Place) -> Bool {
 }
 
 // Whether to set an insect free, with what a yes depends on.
-pub data Question { insect: Insect, game_id: Int, shelved: List<Insect> }
+pub data Question { insect: Insect, name: Text, game_id: Int, shelved: List<Insect> }
 
 pub fn Game.question_about(self, insect: Insect) -> Question {
   claim result.insect == insect and is_current(result, self)
 
-  Question { insect, game_id: @id, shelved: @shelf.insects() }
+  Question { insect, name: @names.of(insect), game_id: @id, shelved: @shelf.insects() }
 }
 
 fn Game.still_asks(self, question: Question) -> Bool {
@@ -162,6 +170,7 @@ fn Game.still_asks(self, question: Question) -> Bool {
 
   shelved = @shelf.insects()
   question.game_id == @id
+    and question.name == @names.of(question.insect)
     and shelved.all(insect => question.shelved.has(insect))
     and question.shelved.all(insect => shelved.has(insect))
 }

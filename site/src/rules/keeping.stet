@@ -49,9 +49,12 @@ pub spec fn has_grown(after: Game, before: Game, nymph: Insect, adult: Adult) ->
     }
 }
 
-// The question was asked of this game, and nobody has joined the shelf or left it.
+// The question was asked of this game, its insect still has that name, and nobody has joined the
+// shelf or left it.
 pub spec fn is_current(question: Question, game: Game) -> Bool {
-  question.game_id == game.id and lists_the_shelf(question.shelved, game)
+  question.game_id == game.id
+    and question.name == game.names.of(question.insect)
+    and lists_the_shelf(question.shelved, game)
 }
 
 spec fn lists_the_shelf(insects: [Insect], game: Game) -> Bool {

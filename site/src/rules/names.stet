@@ -37,6 +37,8 @@ pub fn Names.of_born(self, birth_name: Str) -> Text { @given.get(birth_name) els
 
 pub fn Names.of(self, insect: Insect) -> Text { @of_born(insect.birth_name) }
 
+pub fn Names.of_each(self, insects: [Insect]) -> List<Text> { insects.map(insect => @of(insect)) }
+
 pub fn Names.has_given(self, name: Str) -> Bool { @given.any((_, given) => given == name) }
 
 pub fn Names.give(edit self, insect: Insect, name: Str) { @given[insect.birth_name] = name }

@@ -10,9 +10,7 @@ fn caged(game: Game, place: Int) -> Insect { game.watch.cages[place].singer.inse
 
 fn rename(edit game: Game, insect: Insect, typed: Str) { game.rename(game.id, insect, typed) }
 
-fn young(game: Game, kind: Kind) -> List<Text> {
-  game.nursery.tray(kind).young.map(insect => game.names.of(insect))
-}
+fn young(game: Game, kind: Kind) -> List<Text> { game.names.of_each(game.nursery.tray(kind).young) }
 
 test "a name loses the spaces at its ends, and is otherwise kept as it was typed" {
   (typed, kept) = each(
@@ -85,8 +83,8 @@ test "new eggs pass over the names that the keeper has given" {
     rename(edit game, copy caged(game, place), name)
   }
 
-  expect game.lay_clutch(:mates(copy caged(game, 0), copy caged(game, 2)), [], 1)
-  expect game.lay_clutch(:garden(:katydid), [], 2)
+  expect game.lay_clutch(:mates(copy caged(game, 0), copy caged(game, 2)), [], [], 1)
+  expect game.lay_clutch(:garden(:katydid), [], [], 2)
   expect young(game, :cicada) == ["Wick", "Dusk", "Hazel", "Sedge"]
   expect young(game, :katydid) == ["Minnow", "Cinder", "Willow", "Burr"]
 }

@@ -15,15 +15,16 @@ pub view CageChoices(adult: Adult, verb: Str, on.choose: Place) {
     "Without a move, tomorrow has " <span>{length_text(@unmoved)}</span> " of song."
   </p>
   for place, insect in keeper.insects key place {
+    name = keeper.names.of(insect)
     song = song_tomorrow_with(keeper.watch, place, adult)
     <MenuItem
-      aria-label="{verb} {insect.birth_name}"
+      aria-label="{verb} {name}"
       aria-describedby="tomorrow-{place} unmoved"
       on.click={on.choose(place)}
     >
       <span class="choice cage-{place}">
         <span>
-          <span>"{verb} " <b>{insect.birth_name}</b> " the {insect.kind.name}"</span>
+          <span>"{verb} " <b>{name}</b> " the {insect.kind.name}"</span>
           <Traits genes={insect.genes}/>
         </span>
         <span id="tomorrow-{place}" class="tomorrow" class.better={song > @unmoved}>

@@ -22,7 +22,7 @@ view Portrait(singer: Singer) {
   <div class="portrait">
     <header>
       <div>
-        <h2>{singer.insect.birth_name}</h2>
+        <h2>{keeper.names.of(singer.insect)}</h2>
         <p>"{words.descent(singer.insect)}, in cage {keeper.chosen + 1}"</p>
         <p class="effect">{words.effect_of_light(singer.clock.part())}</p>
       </div>

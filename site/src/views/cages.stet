@@ -18,16 +18,16 @@ pub view Cages() {
 }
 
 view CageButton(place: Place, cage: Cage, minute: Minute) {
-  live insect = cage.singer.insect
+  live name = keeper.names.of(cage.singer.insect)
 
   <button
     class="plain cage cage-{place}"
-    aria-label="Cage {place + 1}, {@insect.birth_name}"
+    aria-label="Cage {place + 1}, {@name}"
     aria-pressed={place == keeper.chosen}
     on.click={keeper.choose(place)}
   >
     <CageDrawing place={place} cage={cage} minute={minute}/>
-    <span class="name">{@insect.birth_name}</span>
+    <span class="name">{@name}</span>
     <span class="doing" class.singing={cage.sings(minute)}>{activity(cage, minute)}</span>
   </button>
 }

@@ -13,7 +13,7 @@ data Grip { pointer: Int, offset: Int, before: Lamp }
 pub view LampRail() {
   var grip: Grip? = none
   live lighting = keeper.cage.lighting
-  live name = keeper.cage.singer.insect.birth_name
+  live name = keeper.names.of(keeper.cage.singer.insect)
 
   fn grab(event: PointerEvent) {
     if event.button != 0 or @grip is not none { return }

@@ -19,7 +19,7 @@ pub view Trays() {
   </div>
 }
 
-// Mates are remembered by birth name, so one that's set free doesn't pass its tick to a newcomer.
+// Mates are remembered by birth name, so a tick outlasts a renaming, and never passes to a newcomer.
 data Ticks { names: List<Text> = [] }
 Ticks is Json
 
@@ -96,16 +96,18 @@ view Tray(kind: Kind) {
 }
 
 view Mate(insect: Insect, home: Str, ticks: Ticks, on.toggle, ...label) {
+  live name = keeper.names.of(insect)
+
   <label class="mate" ...>
     <input
       type="checkbox"
-      aria-label="Mate {insect.birth_name}"
+      aria-label="Mate {@name}"
       aria-description={home}
       checked={ticks.names.has(insect.birth_name)}
       on.change={on.toggle()}
     />
     <span>
-      <b>{insect.birth_name}</b> " "
+      <b>{@name}</b> " "
       <small class="home">{home}</small>
       <Traits genes={insect.genes}/>
     </span>
@@ -116,9 +118,10 @@ action ask_and_lay(source: Source) {
   skip if running
 
   freed = copy keeper.nursery.tray(source.kind()).young
+  called = keeper.names.of_each(freed)
   if not freed.is_empty() {
     is_agreed = await dialog.confirm(
-      words.ask_to_free(freed),
+      words.ask_to_free(called),
       detail: "The new clutch needs the tray, and a nymph that goes free is gone for good.",
       accept: "Set free",
       is_destructive: true,
@@ -127,7 +130,7 @@ action ask_and_lay(source: Source) {
     if not is_agreed { return }
   }
 
-  keeper.lay_clutch(source, freed)
+  keeper.lay_clutch(source, freed, called)
 }
 
 action move_in(nymph: Insect, place: Place) {
@@ -136,8 +139,8 @@ action move_in(nymph: Insect, place: Place) {
   if not keeper.shelf.is_full() { return keeper.move_in(nymph, place) }
   question = keeper.question_about(keeper.insects[place])
   is_agreed = await dialog.confirm(
-    words.ask_to_free([question.insect]),
-    detail: "{nymph.birth_name} needs the cage, and the shelf is full. A singer that goes free is gone for good.",
+    words.ask_to_free([question.name]),
+    detail: "{keeper.names.of(nymph)} needs the cage, and the shelf is full. A singer that goes free is gone for good.",
     accept: "Set free",
     is_destructive: true,
   )
@@ -163,17 +166,18 @@ view Eggs(clutch: Clutch) {
   <div class="eggs" aria-hidden="true">
     for egg in clutch.young key egg.birth_name { <span></span> }
   </div>
-  <p class="news">"Eggs {words.origin(clutch)}, which hatch at midnight {@when}."</p>
+  <p class="news">"Eggs {words.origin(clutch, keeper.names)}, which hatch at midnight {@when}."</p>
 }
 
 view Nymphs(clutch: Clutch) {
   <ul class="nymphs">
     for nymph in clutch.young key nymph.birth_name {
+      name = keeper.names.of(nymph)
       <li>
         <svg viewBox="-48 -54 96 88" aria-hidden="true"><InsectFigure kind={nymph.kind}/></svg>
-        <b>{nymph.birth_name}</b>
+        <b>{name}</b>
         <Traits genes={nymph.genes}/>
-        <Menu class="small" aria-label="Move {nymph.birth_name} in">
+        <Menu class="small" aria-label="Move {name} in">
           view label() { "Move in…" }
           <CageChoices
             adult={keeper.watch.grown(nymph)}
@@ -183,7 +187,7 @@ view Nymphs(clutch: Clutch) {
         </Menu>
         <button
           class="small ghost"
-          aria-label="Shelve {nymph.birth_name}"
+          aria-label="Shelve {name}"
           disabled={keeper.shelf.is_full()}
           on.click={keeper.shelve(nymph)}
         >
@@ -193,7 +197,7 @@ view Nymphs(clutch: Clutch) {
     }
   </ul>
   <p class="news">
-    "Nymphs {words.origin(clutch)}. A new clutch sets any that are left free."
+    "Nymphs {words.origin(clutch, keeper.names)}. A new clutch sets any that are left free."
     if keeper.shelf.is_full() { " The shelf is full." }
   </p>
 }

@@ -29,11 +29,12 @@ pub view Jars() {
 
 view Occupant(jar: Jar, adult: Adult) {
   live insect = adult.singer.insect
+  live name = keeper.names.of(@insect)
 
   <div class="plank {@insect.kind.name}-jar">
     <JarDrawing jar={jar} kind={@insect.kind}/>
     <div class="facts">
-      <b>{@insect.birth_name}</b>
+      <b>{@name}</b>
       <p class="kind">{@insect.kind.title}</p>
       <Traits genes={@insect.genes}/>
     </div>
@@ -41,13 +42,13 @@ view Occupant(jar: Jar, adult: Adult) {
   <div class="below">
     <p class="next-song">"Next song " <span>{words.next_song(adult.singer, keeper.watch)}</span></p>
     <div class="moves">
-      <Menu class="small" aria-label="Swap {@insect.birth_name}">
+      <Menu class="small" aria-label="Swap {@name}">
         view label() { "Swap…" }
         <CageChoices adult={adult} verb="Swap with" on.choose={keeper.swap(jar, value)}/>
       </Menu>
       <button
         class="small ghost"
-        aria-label="Set {@insect.birth_name} free"
+        aria-label="Set {@name} free"
         on.click={ask_and_free(@insect, jar)}
       >
         "Set free…"
@@ -61,7 +62,7 @@ action ask_and_free(insect: Insect, jar: Jar) {
 
   question = keeper.question_about(insect)
   is_agreed = await dialog.confirm(
-    words.ask_to_free([question.insect]),
+    words.ask_to_free([question.name]),
     detail: "That empties jar {jar + 1}, and an insect that goes free is gone for good.",
     accept: "Set free",
     is_destructive: true,

@@ -3,6 +3,7 @@ import ../rules/clock { Part, Period }
 import ../rules/forecast { Forecast }
 import ../rules/hours { day_length, length_text, time_text }
 import ../rules/insect { Insect, Kind, Singer }
+import ../rules/names { Names }
 import ../rules/nursery { Clutch }
 import ../rules/track { Track }
 import ../rules/watch { Place, Watch }
@@ -40,12 +41,12 @@ pub fn next_song(singer: Singer, watch: Watch) -> Text {
   "day {watch.today.number + minutes / day_length} at {time_text(minutes % day_length)}"
 }
 
-pub fn origin(clutch: Clutch) -> Text {
-  if clutch.parents.is_empty() { "from the garden" } else { "of {clutch.parents.join(" and ")}" }
+pub fn origin(clutch: Clutch, names: Names) -> Text {
+  if clutch.parents.is_empty() { return "from the garden" }
+  "of {clutch.parents.map(parent => names.of_born(parent)).join(" and ")}"
 }
 
-pub fn ask_to_free(nymphs: [Insect]) -> Text {
-  names = nymphs.map(nymph => nymph.birth_name)
+pub fn ask_to_free(names: [Text]) -> Text {
   if names.size < 2 { return "Set {names.join("")} free?" }
   "Set {names[..names.size - 1].join(", ")} and {names[names.size - 1]} free?"
 }
