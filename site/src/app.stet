@@ -15,6 +15,7 @@ import ./views/guide { Guide }
 import ./views/lamp_rail { LampRail }
 import ./views/notebook { Aims, NextAim }
 import ./views/nursery { Trays }
+import ./views/renaming { RenameDialog }
 import ./views/shelf { Jars }
 import ./views/transport { Transport }
 import ./views/words
@@ -76,5 +77,6 @@ view Page() {
     </main>
     <toasts.ToastList/>
     <dialog.ConfirmDialog/>
+    <RenameDialog/>
   </div>
 }

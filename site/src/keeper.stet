@@ -190,6 +190,17 @@ pub fn shelve(nymph: Insect) {
   save()
 }
 
+// As with a question, the game may have changed while the name was being typed.
+pub fn rename(game_id: Int, insect: Insect, typed: Str) {
+  @saved.read_again()
+  old_name = @names.of(insect)
+  @game.rename(game_id, insect, typed)
+
+  // News that has the old name would now be of nobody.
+  if @names.of(insect) != old_name and @news.contains(old_name) { @news = "" }
+  save()
+}
+
 // A tab that was frozen may not have heard of another's moves, and mustn't save over them.
 fn is_up_to_date() -> Bool {
   seen = copy @game

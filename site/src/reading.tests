@@ -75,3 +75,9 @@ pub fn swap(tab: BrowserTab, shelved: Str, caged: Str) {
   tab.click("Swap {shelved}")
   tab.click("Swap with {caged}")
 }
+
+pub fn rename(tab: BrowserTab, name: Str, typed: Str) {
+  tab.click("Rename {name}")
+  tab.type("Name", typed)
+  tab.press("enter")
+}

@@ -1,6 +1,7 @@
 .cage-panel { display: grid; align-content: start; gap: 0.7rem; font-size: 0.85rem }
 header { display: flex; justify-content: space-between; align-items: center; gap: 0.5rem }
 h2 { font-size: 1.5rem; color: var(--cage) }
+.naming { display: flex; align-items: center; gap: 0.3rem }
 h3 { margin: 0; font: 1.1rem var(--font-heading); color: var(--gold) }
 p { margin: 0; color: var(--muted-foreground) }
 small { font-size: 0.78rem; color: var(--muted-foreground) }

@@ -5,6 +5,7 @@ import ../rules/hours { day_length, length_text, time_text }
 import ../rules/insect { Singer }
 import ../rules/lighting { Lamp, Shade, daily_oil, drawn_shade, open_shade, sunrise, sunset }
 import ./dial { Dial }
+import ./renaming { RenameButton }
 import ./words
 
 pub view CagePanel() {
@@ -22,7 +23,10 @@ view Portrait(singer: Singer) {
   <div class="portrait">
     <header>
       <div>
-        <h2>{keeper.names.of(singer.insect)}</h2>
+        <div class="naming">
+          <h2>{keeper.names.of(singer.insect)}</h2>
+          <RenameButton insect={singer.insect}/>
+        </div>
         <p>"{words.descent(singer.insect)}, in cage {keeper.chosen + 1}"</p>
         <p class="effect">{words.effect_of_light(singer.clock.part())}</p>
       </div>

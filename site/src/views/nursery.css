@@ -18,7 +18,8 @@ b { font: 1rem var(--font-heading); color: var(--cage) }
 
 .nymphs { display: grid; grid-template-columns: repeat(4, 1fr); gap: 0.8rem 0.5rem; margin: 0; padding: 0; list-style: none }
 .nymphs li { display: grid; justify-items: center; gap: 0.2rem; margin: 0 }
-.nymphs svg { width: 3.8rem }
+.nymphs li > svg { width: 3.8rem }
+.chores { display: flex; flex-wrap: wrap; justify-content: center }
 
 @media (max-width: 30rem) {
   .nymphs { grid-template-columns: repeat(2, 1fr) }

@@ -11,6 +11,7 @@ import ../rules/nursery { Clutch, Source }
 import ../rules/watch { Place }
 import ./cage_menu { CageChoices }
 import ./insects { InsectFigure, Traits }
+import ./renaming { RenameButton }
 import ./words
 
 pub view Trays() {
@@ -19,7 +20,8 @@ pub view Trays() {
   </div>
 }
 
-// Mates are remembered by birth name, so a tick outlasts a renaming, and never passes to a newcomer.
+// Mates are remembered by birth name, so a tick outlasts a renaming, and never passes to a
+// newcomer.
 data Ticks { names: List<Text> = [] }
 Ticks is Json
 
@@ -185,14 +187,17 @@ view Nymphs(clutch: Clutch) {
             on.choose={move_in(nymph, value)}
           />
         </Menu>
-        <button
-          class="small ghost"
-          aria-label="Shelve {name}"
-          disabled={keeper.shelf.is_full()}
-          on.click={keeper.shelve(nymph)}
-        >
-          "Shelve"
-        </button>
+        <div class="chores">
+          <button
+            class="small ghost"
+            aria-label="Shelve {name}"
+            disabled={keeper.shelf.is_full()}
+            on.click={keeper.shelve(nymph)}
+          >
+            "Shelve"
+          </button>
+          <RenameButton insect={nymph}/>
+        </div>
       </li>
     }
   </ul>

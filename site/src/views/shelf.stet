@@ -7,6 +7,7 @@ import ../rules/shelf { Jar }
 import ../rules/watch { Adult }
 import ./cage_menu { CageChoices }
 import ./insects { InsectFigure, Traits }
+import ./renaming { RenameButton }
 import ./words
 
 const outline = "M 22 20 V 26 C 22 33 6 32 6 46 V 102 Q 6 112 16 112 H 84 Q 94 112 94 102 V 46 C 94 32 78 33 78 26 V 20 Z"
@@ -53,6 +54,7 @@ view Occupant(jar: Jar, adult: Adult) {
       >
         "Set free…"
       </button>
+      <RenameButton insect={@insect}/>
     </div>
   </div>
 }
