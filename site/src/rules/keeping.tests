@@ -1,5 +1,7 @@
-// A plain model of the ticket's moves, which keeps each insect's clock and minutes under its name.
+// A plain model of the ticket's moves, which keeps each insect's clock, minutes and name under its
+// birth name.
 import json
+import ./game { Refusal }
 import ./hours { Minute, day_length }
 import ./insect { Singer }
 import ./lighting { Lamp }
@@ -7,6 +9,12 @@ import ./opening { opening_watch }
 
 // With only three cages to choose from, an insect often visits several in a day.
 type BusyPlace = Int where 0 <= it <= 2
+
+// Most of these are handed out too, so they often clash with a singer's, a nymph's or a later
+// egg's.
+const wishes: List<Text> = ["Tom", "Ember", "Bramble", "Wick", "Dusk", "Thistle"]
+
+type Wish = Int where 0 <= it <= 5
 type Hours = Int where 1 <= it <= 6
 
 type Step =
@@ -17,12 +25,20 @@ type Step =
   | swap(Jar, BusyPlace)
   | set_free(Jar)
   | lamp(BusyPlace, Lamp)
+  | rename_singer(BusyPlace, Wish)
+  | rename_shelved(Jar, Wish)
+  | rename_nymph(Kind, Wish)
   | reload
 
 data Life { singer: Singer, sung: List<Int> = [] }
 
 // An empty jar has no name in it.
-data Model { cages: List<Text>, jars: List<Text>, lives: Map<Text, Life> }
+data Model {
+  cages: List<Text>,
+  jars: List<Text>,
+  lives: Map<Text, Life>,
+  names: Map<Text, Text> = Map(),
+}
 
 fn listen(edit game: Game, edit model: Model, minutes: Int) {
   for passed in 0..minutes {
@@ -48,6 +64,24 @@ fn next_nymph(edit game: Game, kind: Kind, seed: Int) -> Insect {
 fn Model.start_clock(edit self, nymph: Insect, minute: Minute) {
   expect not @lives.has(nymph.birth_name)
   @lives[nymph.birth_name] = Life { singer: Singer(nymph, minute - 18 * 60) }
+}
+
+fn Model.name(self, born: Str) -> Text { @names.get(born) else born }
+
+// The birth names of all who are in a cage, a jar or a tray.
+fn everyone(game: Game, model: Model) -> List<Text> {
+  young = game.nursery.cicadas.young + game.nursery.katydids.young
+  model.lives.keys() + young.map(nymph => nymph.birth_name)
+}
+
+fn rename(edit game: Game, edit model: Model, insect: Insect, name: Str) {
+  if everyone(game, model).any(born => born != insect.birth_name and model.name(born) == name) {
+    expect game.rename(game.id, insect, name) fails Refusal.in_use
+    return
+  }
+
+  game.rename(game.id, insect, name)
+  model.names[insect.birth_name] = name
 }
 
 fn take_step(edit game: Game, edit model: Model, step: Step, seed: Int) {
@@ -87,6 +121,17 @@ fn take_step(edit game: Game, edit model: Model, step: Step, seed: Int) {
       expect game.free_from_jar(game.question_about(life.singer.insect), jar)
     }
     :lamp(place, lamp) => game.watch.set_lamp(place, lamp)
+    :rename_singer(place, wish) => {
+      rename(edit game, edit model, copy game.watch.cages[place].singer.insect, wishes[wish])
+    }
+    :rename_shelved(jar, wish) => {
+      insect = copy game.shelf.jars[jar]?.singer.insect else return
+      rename(edit game, edit model, insect, wishes[wish])
+    }
+    :rename_nymph(kind, wish) => {
+      nymph = next_nymph(edit game, kind, seed)
+      rename(edit game, edit model, nymph, wishes[wish])
+    }
     :reload => game = json.decode<Game>(json.encode(game))
   }
 }
@@ -98,7 +143,7 @@ fn life_of(adult: Adult) -> Life {
 
 const first_evening = opening_watch()
 
-test "whatever is moved, each insect is in one place, with its own clock and its own minutes" (
+test "whatever is moved, each insect is in one place, with its own clock, minutes and name" (
   first_shelved: Jar,
   steps: List<Step>,
 ) {
@@ -124,6 +169,10 @@ test "whatever is moved, each insect is in one place, with its own clock and its
     for kind in Kind.all {
       expect not game.nursery.tray(kind).young.any(nymph => model.lives.has(nymph.birth_name))
     }
+
+    names = everyone(game, model).map(born => game.names.of_born(born))
+    expect names == everyone(game, model).map(born => model.name(born))
+    expect Set.of(names).size == names.size
   }
 }
 

@@ -1,6 +1,9 @@
 // Giving an insect a name.
 import test_tabs { BrowserTab, css, open_tab, wait }
-import ../reading { bars, cages, hatch_both, listen, rename, shelve, skip_days, sung, time_shown }
+import ../reading {
+  bars, cages, hatch_both, jars, listen, move_in, rename, set_free, shelve, skip_days, sung, swap,
+  time_shown,
+}
 import ../sound/quiet { QuietSpeaker }
 import ../sound/speaker { Speaker }
 
@@ -174,4 +177,95 @@ test "renaming changes nothing else that the page shows, and a second tab follow
   for second in [other, open_tab("/")] {
     expect cages(second) == "Ember Vesper Early Pip Tansy Juniper"
   }
+}
+
+test "a tick outlasts another tab's renaming, and so does a question about that mate's pair" {
+  set_time_limit(120s)
+  first = open_tab("/")
+  hatch_both(first)
+  first.click("Pair the cicadas")
+  rename(open_tab("/"), "Ember", "Noon")
+  first.click("Set free")
+  expect first.is_visible("Eggs of Noon and Sorrel, which hatch at midnight tomorrow night.")
+  first.reload()
+  expect ticked(first) == ["Noon", "Sorrel", "Vesper", "Pip"]
+}
+
+test "a yes frees nobody whom another tab has since renamed" {
+  set_time_limit(120s)
+  first = open_tab("/")
+  hatch_both(first)
+  shelve(first, ["Bramble", "Fennel", "Wick", "Dusk", "Hazel", "Sedge"])
+  asked_about = each("Ember", "Wick", "Clover")
+  match asked_about {
+    "Ember" => move_in(first, "Minnow", "Ember")
+    "Wick" => first.click("Set Wick free")
+    else => first.click("Pair the cicadas")
+  }
+
+  second = open_tab("/")
+  rename(second, asked_about, "Champion")
+  rename(second, "Dusk", asked_about)
+  everyone = css(".cage .name, .jar b, .nymphs b")
+  left = second.texts(everyone)
+  first.click("Set free")
+  expect left.has("Champion") and first.texts(everyone) == left and second.texts(everyone) == left
+  expect first.has_text(css(".toast"), "nobody went free")
+}
+
+type Meddling = move_it | take_the_name | free_it | hatch_a_namesake
+
+test "a name is judged by how things stand when it's accepted, even in a tab that slept" {
+  set_time_limit(120s)
+  tab = open_tab("/")
+  hatch_both(tab)
+  shelve(tab, ["Wick"])
+  tab.click("Rename Wick")
+  tab.type("Name", "Spare")
+  elsewhere = open_tab("/", browser: "elsewhere")
+  elsewhere.store(:local, "night-watch", tab.stored(:local, "night-watch"))
+  gone = "Another tab has changed the game, and this insect is no longer in it."
+  (reason, first_cage, first_jar) = match Meddling.all[each(0..Meddling.all.size)] {
+    :move_it => {
+      swap(elsewhere, "Wick", "Ember")
+      ("", "Spare", "Ember")
+    }
+    :take_the_name => {
+      rename(elsewhere, "Ember", "Spare")
+      ("Another insect already has that name.", "Spare", "Wick")
+    }
+    :free_it => {
+      set_free(elsewhere, "Wick")
+      shelve(elsewhere, ["Dusk"])
+      (gone, "Ember", "Dusk")
+    }
+    :hatch_a_namesake => {
+      elsewhere.click("Start over…")
+      elsewhere.click("Start over")
+      hatch_both(elsewhere)
+      shelve(elsewhere, ["Wick"])
+      (gone, "Ember", "Wick")
+    }
+  }
+
+  saved = elsewhere.stored(:local, "night-watch")
+  tab.store(:local, "night-watch", saved, is_heard: each(false, true))
+  tab.press("enter")
+  expect refusal(tab) == reason and is_closed(tab) == (reason == "")
+  tab.reload()
+  expect cages(tab) == usual_six.replace("Ember", first_cage)
+  expect jars(tab) == "{first_jar} - - - - -"
+}
+
+const older_save: Str = embed "midday_save.json"
+
+test "an older save's insects can be renamed, and its clutches follow" {
+  tab = open_tab("/")
+  tab.store(:local, "night-watch", older_save, is_heard: false)
+  tab.reload()
+  expect cages(tab) == "Ember Vesper Bramble Pip Tansy Juniper"
+  rename(tab, "Ember", "Noon")
+  tab.reload()
+  expect cages(tab) == "Noon Vesper Bramble Pip Tansy Juniper"
+  expect tab.has_text(css(".cicada-tray .news"), "Nymphs of Noon and Sorrel.")
 }
