@@ -40,6 +40,10 @@ body { background: var(--night) }
 .katydid-tray, .katydid-jar { --cage: #a5cf86 }
 
 h2 { margin: 0; font: 1.2rem/1.3 var(--font-heading); color: var(--gold) }
+
+/* These can hold a keeper's name, which keeps its inner spaces and may have nowhere to break. */
+b, h2, .name, .news, .bulletin, dialog p { white-space-collapse: preserve; overflow-wrap: anywhere }
+
 dialog h2 { margin-bottom: 1rem }
 
 .page { max-width: 90rem; margin: 0 auto; background: var(--night) }

@@ -11,6 +11,7 @@
 .cage {
   position: relative;
   display: grid;
+  grid-template-columns: minmax(0, 1fr);
   justify-items: center;
   align-content: start;
   gap: 0;
@@ -29,7 +30,7 @@
 }
 
 svg { width: min(92%, 9.2rem); height: auto; overflow: visible; fill: none; stroke-linecap: round }
-.name { font: 1.05rem/1.3 var(--font-heading); color: var(--cage) }
+.name { max-width: 100%; font: 1.05rem/1.3 var(--font-heading); color: var(--cage) }
 .doing { font-size: 0.72rem; line-height: 1.3; color: #a9b4c6 }
 .doing.singing { color: white }
 .doing.singing::before { content: "♪ " }
@@ -72,7 +73,7 @@ svg { width: min(92%, 9.2rem); height: auto; overflow: visible; fill: none; stro
   .name { font-size: 0.95rem }
 
   /* The upper row's words are against the sky, which is pale by day. */
-  .name, .doing { width: 6.6rem; background: #0e1b26c4 }
+  .name, .doing { width: min(6.6rem, 100%); background: #0e1b26c4 }
   .name { border-radius: 6px 6px 0 0 }
   .doing { padding-bottom: 2px; border-radius: 0 0 6px 6px; font-size: 0.66rem }
 }

@@ -17,7 +17,7 @@ b { font: 1rem var(--font-heading); color: var(--cage) }
 .eggs span:nth-child(even) { rotate: 9deg }
 
 .nymphs { display: grid; grid-template-columns: repeat(4, 1fr); gap: 0.8rem 0.5rem; margin: 0; padding: 0; list-style: none }
-.nymphs li { display: grid; justify-items: center; gap: 0.2rem; margin: 0 }
+.nymphs li { display: grid; justify-items: center; align-content: start; gap: 0.2rem; margin: 0 }
 .nymphs li > svg { width: 3.8rem }
 .chores { display: flex; flex-wrap: wrap; justify-content: center }
 

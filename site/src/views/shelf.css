@@ -5,8 +5,10 @@ p { margin: 0; font-size: 0.75rem; line-height: 1.35; color: var(--muted-foregro
 b { font: 1.05rem/1.2 var(--font-heading); color: var(--cage) }
 
 /* Each jar stands on its own length of plank, so the shelf can wrap. */
-.plank { display: flex; align-items: end; justify-content: center; gap: 0.6rem; padding-top: 0.5rem; border-bottom: 7px solid #5a4126; background: linear-gradient(transparent, #17140f) }
+.plank { display: flex; align-items: end; justify-content: center; gap: 0.6rem; padding: 0.5rem 0.2rem 0; border-bottom: 7px solid #5a4126; background: linear-gradient(transparent, #17140f) }
 .facts, .unused p { min-width: 4.4rem; padding-bottom: 0.3rem }
+.naming { display: flex; align-items: center; gap: 0.1rem }
+.naming > :global(button) { width: 1.7rem; min-width: 0; height: 1.7rem; min-height: 0 }
 
 .below { display: grid; justify-items: center; gap: 0.25rem; padding: 0.3rem 0.2rem 0.5rem; text-align: center }
 .next-song { font-variant-numeric: tabular-nums }

@@ -36,7 +36,9 @@ view Occupant(jar: Jar, adult: Adult) {
     <JarDrawing jar={jar} kind={@insect.kind}/>
     <div class="facts">
       <b>{@name}</b>
-      <p class="kind">{@insect.kind.title}</p>
+      <div class="naming">
+        <p class="kind">{@insect.kind.title}</p><RenameButton insect={@insect}/>
+      </div>
       <Traits genes={@insect.genes}/>
     </div>
   </div>
@@ -54,7 +56,6 @@ view Occupant(jar: Jar, adult: Adult) {
       >
         "Set free…"
       </button>
-      <RenameButton insect={@insect}/>
     </div>
   </div>
 }

@@ -11,13 +11,14 @@
   backdrop-filter: blur(8px);
 }
 
-.masthead { position: relative; flex: 1 1 auto }
-hgroup { display: block; margin: 0 }
+.masthead { display: grid; flex: 1 1 auto }
+.masthead > * { grid-area: 1 / 1 }
+hgroup { display: block; align-self: center; margin: 0 }
 hgroup p { margin: 0; font-size: 0.78rem; color: var(--muted-foreground) }
 h1 { margin: 0; line-height: 1.15; font-size: 1.45rem; font-weight: 400; font-style: italic; color: var(--gold) }
 
-/* News lies over the title, so the bar keeps its height and nothing below it moves. */
-.bulletin { position: absolute; inset: 0; display: flex; align-items: center; max-width: none; margin: 0; font-size: 0.95rem; line-height: 1.15; color: var(--gold); pointer-events: none }
+/* News lies over the title, so the bar keeps its height unless long names need another line. */
+.bulletin { contain: inline-size; display: flex; align-items: center; max-width: none; margin: 0; font-size: 0.95rem; line-height: 1.15; color: var(--gold); pointer-events: none }
 .has-news hgroup { opacity: 0 }
 .has-news .bulletin { padding-inline: 0.5rem 0.3rem; border-left: 3px solid var(--gold); border-radius: 3px; background: #f3d5951f }
 
@@ -28,13 +29,13 @@ h1 { margin: 0; line-height: 1.15; font-size: 1.45rem; font-weight: 400; font-st
 
 @media (max-width: 72rem) {
   hgroup p, .ghost span { display: none }
-  .bulletin { inset-block: -0.2rem; font-size: 0.78rem }
+  .bulletin { margin-block: -0.2rem; font-size: 0.78rem }
 }
 
 @media (max-width: 50rem) {
   .transport { display: grid; grid-template-columns: 1fr auto auto auto; gap: 0.3rem 0.4rem }
   .masthead { grid-area: 1 / 1 / 2 / -1 }
-  .bulletin { right: 6.6rem; font-size: 0.72rem }
+  .bulletin { margin-right: 6.6rem; font-size: 0.72rem }
   h1 { font-size: 1.15rem }
   .time { grid-area: 1 / 2 / 2 / -1; justify-self: end; font-size: 0.8rem }
   .time b { font-size: 1.05rem }
