@@ -4,6 +4,7 @@ import ./keeper
 import ./keys
 import ./rules/forecast { song_tomorrow_with }
 import ./rules/game { Game }
+import ./rules/names { Names }
 import ./rules/nursery as nursery_rules { Nursery }
 import ./rules/shelf as shelf_rules { Shelf }
 import ./rules/watch { Watch }
@@ -53,6 +54,9 @@ claim never uses Watch.move_in except [
 
 claim never uses Shelf.put except [Game.shelve, Game.move_in, Game.swap, Game.free_from_jar]
 claim never uses Nursery.take_out except [Game.shelve, Game.move_in, Game.free_from_cage]
+
+// No other code gives a name.
+claim never uses Names.give except [Game.rename]
 
 view Page() {
   <div class="page dark" on.keydown={keys.press(event)}>

@@ -20,6 +20,7 @@ pub type Move =
   | swap(Place, Jar)
   | free_from_cage(Place, Question, Insect)
   | free_from_jar(Jar, Question)
+  | rename(Int, Insect, Text)
 
 // Nothing calls this. It stands for any stretch of play in which one cage is left in the dark,
 // however the time is cut up and whatever is done to the others.
@@ -56,6 +57,7 @@ pub fn play_beside_dark_cage(edit game: Game, dark: Place, moves: [Move]) {
       :swap(place, jar) => _ = game.swap(jar, place)
       :free_from_cage(place, agreed, nymph) => _ = game.free_from_cage(agreed, place, nymph)
       :free_from_jar(jar, agreed) => _ = game.free_from_jar(agreed, jar)
+      :rename(game_id, insect, typed) => game.rename(game_id, insect, typed) catch _ {}
     }
   }
 
@@ -69,6 +71,7 @@ spec fn is_dark(cage: Cage) -> Bool {
 spec fn touches(move: Move, cage: Place) -> Bool {
   match move {
     :pass_minutes(_) | :lay_clutch(_, _, _, _) | :shelve(_) | :free_from_jar(_, _) => false
+    :rename(_, _, _) => false
     :set_shade(place, _) | :set_lamp(place, _) | :move_in(place, _) => place == cage
     :swap(place, _) | :free_from_cage(place, _, _) => place == cage
   }

@@ -65,6 +65,7 @@ pub fn follow_dark_insect(edit game: Game, start: Home, moves: [Move]) -> Home? 
       :free_from_jar(jar, agreed) => {
         if game.free_from_jar(agreed, jar) and home == :jar(jar) { return none }
       }
+      :rename(game_id, insect, typed) => game.rename(game_id, insect, typed) catch _ {}
     }
   }
 

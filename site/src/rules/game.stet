@@ -5,7 +5,9 @@ import ./aims { Notebook }
 import ./hours { day_length }
 import ./insect { Insect, Kind }
 import ./judging { is_judged }
-import ./keeping { has_grown, is_current, is_waiting, keeps_everyone }
+import ./keeping {
+  has_grown, has_hatched, is_current, is_in_use, is_waiting, keeps_everyone, places_of,
+}
 import ./names { Names, longest_name }
 import ./nursery { Nursery, Source }
 import ./passing { is_later, midnights_in, time_adds_up }
@@ -29,7 +31,7 @@ pub fn Game.today(self) -> Int { @watch.today.number }
 pub fn Game.pass_minutes(edit self, count: Int) {
   claim is_later(@watch, old @watch, max(count, 0))
   claim @shelf.is_later(old @shelf, max(count, 0), midnights_in(old @watch, max(count, 0)))
-  claim identical(@nursery, old @nursery)
+  claim identical(@nursery, old @nursery) and identical(@names, old @names)
 
   // Each midnight's day is judged once. The page never passes two midnights in one call.
   claim is_judged(@notebook, old @notebook, @watch, midnights_in(old @watch, max(count, 0)))
@@ -73,6 +75,15 @@ pub fn Game.lay_clutch(
 
   claim if not result { identical(self, old self) }
   claim identical(self, Game { ..old self, nursery: @nursery })
+
+  // No egg is born with a name that the keeper has given to another.
+  claim if result {
+    every egg in @nursery.tray(source.kind()).young {
+      every other: Insect {
+        @names.of(other) != egg.birth_name or other.birth_name == egg.birth_name
+      }
+    }
+  }
 
   // Nobody else is lost, from either tray.
   claim every kind: Kind {
@@ -127,7 +138,7 @@ pub fn Game.move_in(edit self, nymph: Insect, place: Place) -> Bool {
   }
 
   claim @watch.differs_only_in_singer(old @watch, place)
-  claim @notebook == old @notebook and @id == old @id
+  claim @notebook == old @notebook and @id == old @id and identical(@names, old @names)
   claim keeps_everyone(self, old self, none)
 
   jar = @shelf.first_empty() else return false
@@ -210,6 +221,30 @@ pub type Refusal = not_here | blank | too_long | in_use | promised_to_egg
 // `game_id` is that of the game in which the keeper chose the insect. A letter with its accents
 // counts as one character, and so does an emoji.
 pub fn Game.rename(edit self, game_id: Int, insect: Insect, typed: Str) {
+  spec wanted = unicode.trim(typed)
+  spec is_new = wanted != old @names.of(insect)
+  spec fits = not wanted.is_empty() and unicode.grapheme_count(wanted) <= 16
+  claim succeeds
+    == (game_id == @id
+      and has_hatched(old self, insect)
+      and (not is_new or fits and not is_in_use(old self, wanted)))
+  claim if succeeds { @names.of(insect) == wanted } else { identical(self, old self) }
+
+  // Nothing else changes: no clock, trait, light, logbook, credit or aim, and nobody else's name.
+  claim identical(self, Game { ..old self, names: @names })
+  claim every other: Insect {
+    other.birth_name == insect.birth_name or @names.of(other) == old @names.of(other)
+  }
+
+  // No menu or question could mistake it for anyone else in the game.
+  claim if succeeds and is_new {
+    every other: Insect {
+      if places_of(self, other) > 0 and other.birth_name != insect.birth_name {
+        @names.of(other) != @names.of(insect)
+      }
+    }
+  }
+
   hatched = @hatched()
   if game_id != @id or not hatched.has(insect) { fail Refusal.not_here }
   name = unicode.trim(typed)

@@ -6,7 +6,7 @@ import ./shelf { Jar }
 import ./watch { Adult, Place }
 
 // In how many cages, jars and places in a tray an insect is.
-spec fn places_of(game: Game, insect: Insect) -> Int {
+pub spec fn places_of(game: Game, insect: Insect) -> Int {
   game.watch.cages.count(cage => cage.singer.insect == insect)
     + game.shelf.jars.count(adult => adult?.singer.insect == insect)
     + game.nursery.cicadas.young.count(nymph => nymph == insect)
@@ -33,6 +33,25 @@ pub spec fn is_waiting(game: Game, nymph: Insect) -> Bool {
   tray = game.nursery.tray(nymph.kind)
   game.today() >= tray.hatches_on
     and any young in tray.young { young.birth_name == nymph.birth_name }
+}
+
+// Whether it's in a cage or a jar, or is a nymph that has hatched.
+pub spec fn has_hatched(game: Game, insect: Insect) -> Bool {
+  any cage in game.watch.cages { cage.singer.insect == insect }
+    or any adult in game.shelf.jars { adult?.singer.insect == insect }
+    or any tray in [game.nursery.cicadas, game.nursery.katydids] {
+      game.today() >= tray.hatches_on and tray.young.has(insect)
+    }
+}
+
+// Whether any insect or egg in the game is called that.
+pub spec fn is_in_use(game: Game, name: Str) -> Bool {
+  any cage in game.watch.cages { game.names.of(cage.singer.insect) == name }
+    or any adult in game.shelf.jars {
+      adult is some(shelved) and game.names.of(shelved.singer.insect) == name
+    }
+    or any young in game.nursery.cicadas.young { game.names.of(young) == name }
+    or any young in game.nursery.katydids.young { game.names.of(young) == name }
 }
 
 // The nymph has left its tray with just what it inherited, nobody else has, and its clock starts.

@@ -39,6 +39,10 @@ pub fn Names.of(self, insect: Insect) -> Text { @of_born(insect.birth_name) }
 
 pub fn Names.of_each(self, insects: [Insect]) -> List<Text> { insects.map(insect => @of(insect)) }
 
-pub fn Names.has_given(self, name: Str) -> Bool { @given.any((_, given) => given == name) }
+pub fn Names.has_given(self, name: Str) -> Bool {
+  claim result or every born: Text { born == name or @of_born(born) != name }
+
+  @given.any((_, given) => given == name)
+}
 
 pub fn Names.give(edit self, insect: Insect, name: Str) { @given[insect.birth_name] = name }
