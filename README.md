@@ -36,8 +36,8 @@ It's written in Stet, whose pages are experimental. It has been tried only in Ch
   A shelved insect can swap with any caged singer, and swapping back leaves the game as it was.
 - Every insect is in exactly one place. Short of starting over, one goes free only after a yes to a
   question that names it. The page asks before it empties a jar, and before a nymph replaces a
-  singer while the shelf is full. If another tab has since moved an insect concerned, or changed
-  who is on the shelf, a yes does nothing and a notice says so.
+  singer while the shelf is full. If another tab has since moved an insect concerned, renamed
+  the one that would go, or changed who is on the shelf, a yes does nothing and a notice says so.
 - "Heard today" follows the insect, through any cages and jars. The chart stays by cage.
 
 ## Names
@@ -82,8 +82,9 @@ These are proved, for every insect and every setting:
   shelf" says above, or nothing. Swapping two insects and swapping them back leaves the whole game
   as it was.
 - **An insect goes free from a cage or a jar only after a yes to a question about that very insect.**
-  It goes just when it's still in that place in that game, the shelf holds the same insects, and any
-  nymph that's to replace it is still waiting. Nobody else goes, and otherwise nothing changes.
+  It goes just when it's still in that place in that game under that name, the shelf holds the same
+  insects, and any nymph that's to replace it is still waiting. Nobody else goes, and otherwise
+  nothing changes.
 - **The figure for a move is the total that the forecast gives tomorrow after that move.**
 - **The wait that's worked out for a jar** ends at the first minute, from this one on, in which its
   song would begin in the dark.
@@ -101,9 +102,14 @@ These are proved, for every insect and every setting:
   it. It then leaves the tray, with the genes it had. The cage's light and the other tray stay as
   they were.
 - **A new clutch sets nymphs free only after a yes to a question about those very nymphs.** It's
-  laid just when its tray still holds them and no others, and any mates are in cages or jars.
-  Its four eggs then hatch at the second midnight, and the rest of the game is untouched. Otherwise
-  nothing changes.
+  laid just when its tray still holds them, under those names, and no others, and any mates are in
+  cages or jars. Its four eggs then hatch at the second midnight, and the rest of the game is
+  untouched. Otherwise nothing changes.
+- **Renaming changes that insect's name and nothing else in the game:** no clock, trait, light,
+  logbook, aim or "Heard today", and so nothing that the forecast is made from. Time, moves and new
+  clutches change no name.
+- **A name is taken just when "Names" above allows it,** and a refusal changes nothing. A new name
+  is never that of another insect or egg, and no egg is born with a name that you've given another.
 - **A repeat of a held shortcut never skips time, starts or stops it, or switches the sound.**
 
 Where the proofs stop:
@@ -119,7 +125,9 @@ Where the proofs stop:
   a tray, a cage or a jar. They don't cover code that would write to a tray by itself, or replace
   the whole watch or shelf. It's only tested that the words name each insect, that a question notes
   the shelf as it was when it was asked, and that a cage's is asked only when the shelf is full.
-- That an insect is in just one place also needs each egg to have a new name, which is only tested.
+- An insect is known by its birth name, which the page handed out and which never changes. That
+  it's in just one place, and that its name is its alone, also need each egg to have a new birth
+  name, which is only tested.
 - The week's proof supposes that the counts of unbroken days were true to begin with, as a new
   game's are. A saved game that was edited by hand can say otherwise.
 
@@ -143,8 +151,11 @@ These are only tested:
   its song at midnight. A simple keeper can reach all seven aims.
 - The first press of a key acts, and J, K and a slider's arrows repeat.
 - An empty tray asks nothing, and time goes on behind a question.
-- Random moves agree with a plain model that follows each insect by name.
+- Random moves and renamings agree with a plain model that follows each insect and its name.
 - Saves from before the shelf open as they were.
+- Names show in every place, menu, question and piece of news, last through a reload, and keep a
+  mate ticked. A refusal gives the right reason, the field takes no shortcuts, and the longest names
+  fit a phone.
 - The news fits in the top bar, and the shelf works by keyboard and fits a phone.
 - A pair's young reach both ends of their range, and no two share a name.
 - How long mates stay ticked, saving, a second tab, interrupted gestures and narrow screens.
@@ -173,7 +184,15 @@ These are only tested:
 - A tab that has missed another's save reads it before it moves an insect. It then moves nobody, and
   says so, unless the move was a yes to a question that's still good.
 - News of hatching and of moves shows for ten seconds in the top bar, in place of the title, where
-  it hides no insect or button. Later news takes the place of earlier.
+  it hides no insect or button. Later news takes the place of earlier. The bar grows if long names
+  need another line. Renaming makes no news, and ends any in that tab that has the old name.
+- A name is typed in a dialog, and a click outside it cancels. A letter with its accents counts as
+  one character, and so does an emoji. Names that differ at all, even as "Pip" and "pip" do, are
+  different names. One can be given again once its insect is renamed or goes free, though a parent
+  that has gone keeps its last name in its clutch's line.
+- A name goes to the insect whose pencil was pressed, wherever another tab has since moved it. If
+  that tab has set it free or started over, the dialog says so. Renaming counts as a move between
+  tabs, so it reads the latest save first, and pauses any other tab.
 - Each midnight judges the day that has ended, from the second day on. The drifters are settled when
   every cage has sung, and none differs from the day before for more than three minutes running.
   Eighteen and twenty-two hours count the minutes in which anyone sang. A singer of your own is a
@@ -195,7 +214,8 @@ These are only tested:
   six unbroken days wins the week after one more.
 - If a saved game can't be read, the page says so and opens a new one. The old text stays in the
   browser's storage, under "night-watch.unread".
-- A page from before the shelf can't read a game that has been saved since.
+- A page from before the shelf can't read a game that has been saved since. One from before
+  renaming can, but shows birth names, and drops yours when it saves.
 - If a saved game doesn't say when a singer moved in, as one from an earlier version doesn't, that
   singer is taken to have been there since midnight. So for the rest of that day, its "Heard today"
   may include the song of the one that it replaced.
@@ -205,7 +225,8 @@ These are only tested:
 | In site/src | |
 |-|-|
 | rules/ | The rules and their claims, with no vars or views. Start at clock.stet and watch.stet. |
-| rules/shelf.stet, game.stet | The jars, and the moves between trays, cages and jars. |
+| rules/shelf.stet, game.stet | The jars, the moves between trays, cages and jars, and renaming. |
+| rules/names.stet | The birth names, and the keeper's names, which are what the page shows. |
 | rules/passing.stet, darkness.stet, dark_cage.stet, dark_insect.stet, keeping.stet, judging.stet | What's proved of time, darkness, the moves and the aims. The page runs none of it. |
 | sound/ | song.stet works out the samples, and speaker.stet plays them. |
 | views/ | What's drawn, with a style sheet beside each view. |

@@ -1,6 +1,7 @@
 // How the insects behave, for a keeper who is new.
 import widgets/shortcuts
 import ../keys
+import ../rules/names { longest_name }
 
 pub view Guide() {
   <section class="panel guide" aria-label="The keeper's guide">
@@ -51,6 +52,14 @@ pub view Guide() {
           "Before a move, each cage says how much of tomorrow would then be sung. A singer that's "
           "replaced goes to a jar, and can be swapped back. Shades and lamps stay with their "
           "cages, and nobody goes free until you say so."
+        </p>
+      </article>
+      <article>
+        <h3>"Names"</h3>
+        <p>
+          "Press the pencil in a singer's panel, at a jar or under a nymph to give it a name of your "
+          "own, of up to {longest_name} characters. The name goes wherever the insect does, and no "
+          "two can share one."
         </p>
       </article>
     </div>
