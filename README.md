@@ -57,7 +57,8 @@ It's written in Stet, whose pages are experimental. It has been tried only in Ch
 
 ## The rules that it keeps
 
-These are proved, for every insect and every setting:
+These are proved for a game in one tab, with any insects and any settings. Saving it and sharing it
+between tabs are only tested. The logbook is the record that the chart is drawn from.
 
 - **An inner day is never exactly ours,** and is within 90 minutes of it.
 - **Light early in an insect's night delays its clock, and light late in its night advances it.**
@@ -69,38 +70,38 @@ These are proved, for every insect and every setting:
   can change the logbook.
 - **Time never resets a clock.** After any number of minutes, on any day, each cage is just as its
   own clock and light would leave it, each jar is as darkness would, and the nursery is untouched.
-- **In constant darkness, an insect repeats its inherited period to the minute,** and no sooner. In
-  a game, a dark cage's logbook marks each minute just as it did one period earlier, for as long as
-  it's left dark, however the time is cut up and whatever is done to the other cages. An insect
-  that's kept dark is just as it was one period earlier, through any moves between jars and cages.
-- **The logbook marks exactly the minutes that were sung,** and those that were lit, on the page for
-  the day that they happened. Nothing is marked ahead of time, and a past day never changes. A day's
+- **In constant darkness, an insect repeats its inherited period to the minute,** and no sooner.
+  That holds through any moves between jars and dark cages. While a cage is left dark with the same
+  singer, its song repeats in the logbook too, whatever is done to the other cages.
+- **The logbook marks exactly the minutes that were sung,** and those that were lit, under the day
+  that they happened. Nothing is marked ahead of time, and a past day never changes. A day's
   silences are just the minutes in which nobody sang.
-- **A singer is credited with just the minutes that it has sung since midnight,** in whichever
-  cages. A nymph starts with none, a jar adds none, and the logbook keeps what was sung in each cage.
+- **"Heard today" has just the minutes that a singer has sung since midnight,** in whichever cages.
+  A nymph starts with none, a jar adds none, and the logbook keeps what was sung in each cage.
 - **No move loses an insect, doubles one or changes a running clock.** Each does just what "The
   shelf" says above, or nothing. Swapping two insects and swapping them back leaves the whole game
   as it was.
 - **An insect goes free from a cage or a jar only after a yes to a question about that very insect.**
-  It goes just when it's still in that place in that game under that name, the shelf holds the same
-  insects, and any nymph that's to replace it is still waiting. Nobody else goes, and otherwise
-  nothing changes.
-- **The figure for a move is the total that the forecast gives tomorrow after that move.**
-- **The wait that's worked out for a jar** ends at the first minute, from this one on, in which its
-  song would begin in the dark.
+  Nobody else goes. A yes frees it unless the question is out of date, and then changes nothing.
+  It's out of date if the insect is no longer there or has been renamed, the shelf holds different
+  insects, the nymph that was to take the cage has gone, or the game has been started over.
+- **A menu's figure for a move is the song that the forecast gives tomorrow after that move.**
+- **A jar's next song** is the first that would begin in the dark, from this minute on.
 - **An aim is awarded at the first midnight that earns it,** by the rules below, and is never taken
   back. A week is only awarded when the logbook's last seven days were all unbroken, and for the
   last aim, unlit too.
 - **The forecast's nine days are what the logbook will hold** if nothing is changed. It counts a
-  singer as settled only if its song keeps to its shift through all nine.
+  singer as settled only if its song moves by at most three minutes a day through all nine.
 - **The rail's night is the one that the singer will have** in the next 24 hours, with all that its
   cage's light will do to its clock.
-- The voices that are chosen for a minute are those of just the cages that sing in it.
+- **The voices chosen for each minute are those of just the cages that sing in it.** Playing them is
+  only tested.
 - **The lamps together are never set to more than six hours,** and each burns just as it's set.
-- A pair's young are within the range that's worked out for that pair, near their parents' average.
-  A nymph can move just when it has hatched and there's an empty jar, or a singer is set free for
-  it. It then leaves the tray, with the genes it had. The cage's light and the other tray stay as
-  they were.
+- **A pair's young have inner days and songs within the range that's worked out for the pair.** That
+  the range is near the parents' average, and that the parents are the two you ticked, is only
+  tested.
+- **A nymph can leave its tray once it has hatched,** if there's an empty jar or a singer is set free
+  for it. It keeps its genes, and the cage's light and the other tray stay as they were.
 - **A new clutch sets nymphs free only after a yes to a question about those very nymphs.** It's
   laid just when its tray still holds them, under those names, and no others, and any mates are in
   cages or jars. Its four eggs then hatch at the second midnight, and the rest of the game is
@@ -108,16 +109,24 @@ These are proved, for every insect and every setting:
 - **Renaming changes that insect's name and nothing else in the game:** no clock, trait, light,
   logbook, aim or "Heard today", and so nothing that the forecast is made from. Time, moves and new
   clutches change no name.
-- **A name is taken just when "Names" above allows it,** and a refusal changes nothing. A new name
-  is never that of another insect or egg, and no egg is born with a name that you've given another.
+- **A hatched insect can be given any name of 1 to 16 characters that no other insect or egg has,**
+  and no other name. A refusal changes nothing. No egg is born with a name that you've given
+  another. Names are compared character by character, so two can still look alike.
 - **A repeat of a held shortcut never skips time, starts or stops it, or switches the sound.**
 
 Where the proofs stop:
 
-- Apart from the questions and the held keys, they're about the values in rules/. Of the page itself,
-  it's also proved that each step of time calls `Game.pass_minutes` once, for at most a day, and
-  doesn't begin a new watch, move an insect or set a light. That the page goes back to a saved
-  game only on loading or following another tab is only tested.
+- **A second tab can undo what these rules keep.** Taking over from a tab that's listening turns
+  time back to its last save, by up to five seconds of listening. There's also a known bug: a name
+  that's given, or a new game that's begun, just as the listening tab passes midnight can be lost
+  without a word (REVIEWS.md).
+- The proofs are mostly about the game's rules, in rules/, and not about the page. It's only tested
+  that each button acts on the insect or cage that it names, and that the page shows what the rules
+  work out.
+- Of the page itself, the questions, the held keys and the choice of voices are proved. So is that
+  each step of time runs the game on once, for at most a day, and doesn't start over, move an insect
+  or set a light. It's only tested that the page goes back to a saved game only on loading or
+  following another tab.
 - The proofs about a dark cage and a dark insect go through a list of the keeper's moves, in
   dark_cage.stet. A new kind of move has to be added there by hand, though the prover refuses a new
   method of `Watch` that touches a singer or the logbook.
@@ -125,9 +134,9 @@ Where the proofs stop:
   a tray, a cage or a jar. They don't cover code that would write to a tray by itself, or replace
   the whole watch or shelf. It's only tested that the words name each insect, that a question notes
   the shelf as it was when it was asked, and that a cage's is asked only when the shelf is full.
-- An insect is known by its birth name, which the page handed out and which never changes. That
-  it's in just one place, and that its name is its alone, also need each egg to have a new birth
-  name, which is only tested.
+- The game tells insects apart by their birth names, which the page hands out and which never
+  change. It's only tested that each egg gets a new one. If two shared one, they'd share any name
+  that you gave either, and a move could take the wrong nymph.
 - The week's proof supposes that the counts of unbroken days were true to begin with, as a new
   game's are. A saved game that was edited by hand can say otherwise.
 
