@@ -1,0 +1,151 @@
+// On a phone, a finger on the rail or a slider may only be there to scroll or to pinch.
+import test_tabs { BrowserTab, css, open_blank_tab, wait }
+import ../reading { bars, skip_days, time_shown }
+import ../sound/quiet { QuietSpeaker }
+import ../sound/speaker { Speaker }
+
+with test_tabs, Speaker = QuietSpeaker {}
+
+// A place on a control, in pixels from its top left corner.
+data Spot { target: Text, x: F64, y: F64 }
+
+fn open_phone() -> BrowserTab {
+  tab = open_blank_tab()
+  tab.add_touch_screen()
+  tab.resize(390, 800)
+  tab.visit("/")
+  tab
+}
+
+// `share` is how much of the control is to the left of the spot.
+fn spot_on(tab: BrowserTab, target: Str, share: F64) -> Spot {
+  box = tab.bounding_box(target)
+  Spot { target, x: box.width * share, y: box.height / 2.0 }
+}
+
+// A knob is 16 pixels wide, and stays inside its slider.
+fn knob_of(tab: BrowserTab, slider: Str, share: F64) -> Spot {
+  spot = spot_on(tab, slider, share)
+  Spot { ..spot, x: spot.x + 8.0 - 16.0 * share }
+}
+
+fn shade_slider() -> Text { css("[aria-label=Daylight]") }
+
+fn on_rail(tab: BrowserTab, minute: Int) -> Spot {
+  spot_on(tab, css(".rail"), F64(minute) / 1440.0)
+}
+
+// The control is first brought to the middle of the screen, so that there's room to move.
+fn put_down(tab: BrowserTab, spot: Spot) {
+  tab.scroll_by(css(".time"), 0.0, tab.bounding_box(spot.target).y - 450.0)
+  tab.finger_down(spot.target, spot.x, spot.y)
+}
+
+fn draw(tab: BrowserTab, spot: Spot, right: F64, up: F64, finger: Int = 1) {
+  tab.finger_move(spot.target, spot.x + right, spot.y - up, finger: finger)
+}
+
+fn scroll_from(tab: BrowserTab, spot: Spot, rest: Duration) {
+  put_down(tab, spot)
+  top = tab.bounding_box(spot.target).y
+  wait(rest)
+  draw(tab, spot, 0.0, 160.0)
+  tab.finger_up()
+  expect tab.bounding_box(spot.target).y < top - 100.0
+}
+
+fn pinch_from(tab: BrowserTab, spot: Spot, rest: Duration) {
+  other = Spot { ..spot, x: spot.x + 30.0, y: spot.y - 60.0 }
+  put_down(tab, spot)
+  wait(rest)
+  tab.finger_down(css(".lamp-rail h2"), 60.0, 10.0, finger: 2)
+  draw(tab, other, 100.0, 40.0, finger: 2)
+  draw(tab, spot, -20.0, -10.0)
+  tab.finger_up()
+  tab.finger_up(finger: 2)
+}
+
+fn light(tab: BrowserTab) -> List<Text> { tab.texts(css(".setting")) }
+
+test "scrolling from a slider or its knob leaves the light as it was" {
+  set_time_limit(120s)
+  (cage, slider, knob, kept) = each(
+    ("Cage 6, Juniper", "Lit at", 1200.0 / 1430.0, "No daylight; 20:00–21:30, 1 h 30"),
+    ("Cage 1, Ember", "Burns for", 0.0, "No daylight; Unlit"),
+    ("Cage 3, Sorrel", shade_slider(), 0.0, "Daylight 06:00–18:00; Unlit"),
+  )
+
+  tab = open_phone()
+  tab.click(cage)
+  for rest in [100ms, 1s] {
+    for spot in [spot_on(tab, slider, 0.5), knob_of(tab, slider, knob)] {
+      scroll_from(tab, spot, rest)
+      expect light(tab).join("; ") == kept
+    }
+  }
+
+  tab.reload()
+  tab.click(cage)
+  expect light(tab).join("; ") == kept
+}
+
+type Slip = scroll_from_rail | scroll_from_slider | pinch_on_rail
+
+test "scrolling or pinching while listening lets no light into a dark cage" {
+  set_time_limit(120s)
+  tab = open_phone()
+  skip_days(tab, 1)
+  tab.click("Cage 4, Pip")
+  tab.type("Lit at", "0")
+  tab.click("Listen")
+  rest = each(100ms, 1s)
+  match Slip.all[each(0..Slip.all.size)] {
+    :scroll_from_rail => scroll_from(tab, on_rail(tab, 20), rest)
+    :scroll_from_slider => scroll_from(tab, spot_on(tab, "Burns for", 0.5), rest)
+    :pinch_on_rail => pinch_from(tab, on_rail(tab, 20), rest)
+  }
+
+  tab.click("30 days a minute")
+  wait(1s)
+  expect "Day 13 12:00" <= time_shown(tab) <= "Day 13 13:00"
+  expect tab.texts(css(".portrait dd"))[3] == "00:00–02:04" and light(tab)[1] == "Unlit"
+  expect bars(tab, ".log [data-day='13'] .lit") == []
+  skip_days(tab, 1)
+  expect tab.texts(css(".log [data-day='13'] .total")) == ["15 h 22"]
+}
+
+test "taps and sideways drags set the light, and the forecast follows before the finger lifts" {
+  set_time_limit(120s)
+  tab = open_phone()
+  tomorrow = ".forecast [data-day='13'] .lit"
+  put_down(tab, on_rail(tab, 420))
+  tab.finger_up()
+  expect light(tab)[1] == "06:30–07:30, 1 h"
+
+  lamp = on_rail(tab, 420)
+  put_down(tab, lamp)
+  draw(tab, lamp, on_rail(tab, 120).x, 0.0)
+  expect bars(tab, tomorrow) == [(510, 570)]
+  tab.finger_up()
+  expect light(tab)[1] == "08:30–09:30, 1 h"
+
+  knob = knob_of(tab, "Burns for", 60.0 / 360.0)
+  put_down(tab, knob)
+  draw(tab, knob, knob_of(tab, "Burns for", 1.0).x - knob.x, 0.0)
+  expect bars(tab, tomorrow) == [(510, 780)] and tab.value("Burns for") == "270"
+  tab.finger_up()
+  expect light(tab)[1] == "08:30–13:00, 4 h 30"
+
+  put_down(tab, knob_of(tab, "Lit at", 1080.0 / 1430.0))
+  tab.finger_up()
+  expect light(tab)[1] == "18:00–22:30, 4 h 30"
+
+  tab.click("Leave open")
+  thumb = knob_of(tab, shade_slider(), 0.0)
+  put_down(tab, thumb)
+  draw(tab, thumb, (tab.bounding_box(shade_slider()).width - 32.0) / 4.0, 0.0)
+  expect bars(tab, tomorrow) == [(540, 1350)]
+  tab.finger_up()
+  tab.reload()
+  expect light(tab) == ["Daylight 09:00–18:00", "18:00–22:30, 4 h 30"]
+}
