@@ -1,6 +1,10 @@
 // On a phone, a finger on the rail or a slider may only be there to scroll or to pinch.
+import json
 import test_tabs { BrowserTab, css, open_blank_tab, wait }
 import ../reading { bars, skip_days, time_shown }
+import ../rules/game { Game }
+import ../rules/opening { opening_watch }
+import ../rules/watch { Place }
 import ../sound/quiet { QuietSpeaker }
 import ../sound/speaker { Speaker }
 
@@ -35,10 +39,13 @@ fn on_rail(tab: BrowserTab, minute: Int) -> Spot {
   spot_on(tab, css(".rail"), F64(minute) / 1440.0)
 }
 
-// The control is first brought to the middle of the screen, so that there's room to move.
-fn put_down(tab: BrowserTab, spot: Spot) {
+// This leaves a finger room to move.
+fn bring_to_middle(tab: BrowserTab, spot: Spot) {
   tab.scroll_by(css(".time"), 0.0, tab.bounding_box(spot.target).y - 450.0)
-  tab.finger_down(spot.target, spot.x, spot.y)
+}
+
+fn put_down(tab: BrowserTab, spot: Spot, finger: Int = 1) {
+  tab.finger_down(spot.target, spot.x, spot.y, finger: finger)
 }
 
 fn draw(tab: BrowserTab, spot: Spot, right: F64, up: F64, finger: Int = 1) {
@@ -46,6 +53,7 @@ fn draw(tab: BrowserTab, spot: Spot, right: F64, up: F64, finger: Int = 1) {
 }
 
 fn scroll_from(tab: BrowserTab, spot: Spot, rest: Duration) {
+  bring_to_middle(tab, spot)
   put_down(tab, spot)
   top = tab.bounding_box(spot.target).y
   wait(rest)
@@ -56,6 +64,7 @@ fn scroll_from(tab: BrowserTab, spot: Spot, rest: Duration) {
 
 fn pinch_from(tab: BrowserTab, spot: Spot, rest: Duration) {
   other = Spot { ..spot, x: spot.x + 30.0, y: spot.y - 60.0 }
+  bring_to_middle(tab, spot)
   put_down(tab, spot)
   wait(rest)
   tab.finger_down(css(".lamp-rail h2"), 60.0, 10.0, finger: 2)
@@ -148,4 +157,84 @@ test "taps and sideways drags set the light, and the forecast follows before the
   tab.finger_up()
   tab.reload()
   expect light(tab) == ["Daylight 09:00–18:00", "18:00–22:30, 4 h 30"]
+}
+
+type Control = rail | shade | lit_at | burns_for
+
+fn target_of(control: Control) -> Text {
+  match control {
+    :rail => css(".rail")
+    :shade => shade_slider()
+    :lit_at => "Lit at"
+    :burns_for => "Burns for"
+  }
+}
+
+type Percent = Int where 1 <= it <= 99
+type Wobble = Int where -7 <= it <= 7
+type RestMs = Int where 0 <= it <= 1500
+
+type Gesture =
+  | scroll_up
+  | scroll_down
+  | pinch
+  | join_a_pinch
+  | drag_then_pinch
+  | join_a_scroll
+  | drag_until_interrupted
+
+// Where there's a second finger, it's on the words above the control.
+fn make(tab: BrowserTab, gesture: Gesture, spot: Spot, wobble: F64, rest: Duration) {
+  inward = if spot.x < 100.0 { 40.0 } else { -40.0 }
+  words = if spot.target == css(".rail") { ".lamp-rail h2" } else { ".portrait dl" }
+  beside = Spot { target: css(words), x: 60.0, y: 10.0 }
+  bring_to_middle(tab, spot)
+  if gesture is :join_a_pinch | :join_a_scroll { put_down(tab, beside, finger: 2) }
+  if gesture is :join_a_scroll { draw(tab, beside, 0.0, 40.0, finger: 2) }
+  put_down(tab, spot)
+  wait(rest)
+  draw(tab, spot, wobble, 0.0)
+  match gesture {
+    :scroll_up => draw(tab, spot, 4.0 * wobble, 160.0)
+    :scroll_down => draw(tab, spot, 4.0 * wobble, -160.0)
+    :pinch => put_down(tab, beside, finger: 2)
+    :join_a_pinch | :join_a_scroll => {}
+    :drag_then_pinch | :drag_until_interrupted => draw(tab, spot, inward, 0.0)
+  }
+
+  wait(rest)
+  if gesture is :drag_until_interrupted { return tab.cancel_touch() }
+  if gesture is :drag_then_pinch { put_down(tab, beside, finger: 2) }
+  if gesture is not (:scroll_up | :scroll_down) {
+    draw(tab, beside, 0.0, 80.0, finger: 2)
+    tab.finger_up(finger: 2)
+    draw(tab, spot, 1.5 * inward, 0.0)
+  }
+
+  tab.finger_up()
+}
+
+test "only a tap or a sideways drag of one finger changes the game, wherever a touch begins" (
+  gesture: Gesture,
+  control: Control,
+  place: Place,
+  along: Percent,
+  wobble: Wobble,
+  rest_ms: RestMs,
+) {
+  set_time_limit(120s)
+  tab = open_phone()
+  skip_days(tab, 1)
+  tab.click(css(".cage.cage-{place}"))
+  tab.click("Listen")
+  saved = tab.stored(:local, "night-watch")
+  settings = light(tab)
+  spot = spot_on(tab, target_of(control), F64(along) / 100.0)
+  make(tab, gesture, spot, F64(wobble), Duration.from_ms(rest_ms))
+  expect light(tab) == settings and tab.stored(:local, "night-watch") == saved
+
+  skip_days(tab, 1)
+  var untouched = Game { watch: opening_watch() }
+  untouched.pass_minutes(180 + 1440)
+  expect json.decode<Game>(tab.stored(:local, "night-watch") else "").watch == untouched.watch
 }
