@@ -25,6 +25,15 @@ It's written in Stet, whose pages are experimental. It has been tried only in Ch
 - Give an insect a name of your own with the pencil in its panel, at its jar or in its tray.
 - Seven aims lead from settling the drifters to a week of unbroken song with no light at all.
 
+## Touch
+
+- A cage's light changes only when you set it, and never because you scrolled or pinched.
+- The mouse and the keyboard set a light at once. A finger or a pen sets it on lifting, after a tap
+  or a sideways drag. During the drag the controls and the forecast show what it would set, and the
+  cage keeps the light that it had.
+- A touch sets nothing if it becomes a scroll, is joined by a second finger, is interrupted, or only
+  stops the page from coasting, or if another cage is chosen before it lifts.
+
 ## The shelf
 
 - It has six jars, each for one insect of either kind. It's saved with the game, and is empty in a
@@ -167,7 +176,10 @@ These are only tested:
   fit a phone.
 - The news fits in the top bar, and the shelf works by keyboard and fits a phone.
 - A pair's young reach both ends of their range, and no two share a name.
-- How long mates stay ticked, saving, a second tab, interrupted gestures and narrow screens.
+- Scrolls, pinches and interrupted drags change nothing, from the rail or any slider, and taps and
+  drags set the light. That's in Chromium's touch emulation, and not on a real phone. No test has a
+  pen or a page that's coasting.
+- How long mates stay ticked, saving, a second tab and narrow screens.
 
 ## What was decided where the brief is silent
 
@@ -240,6 +252,7 @@ These are only tested:
 | sound/ | song.stet works out the samples, and speaker.stet plays them. |
 | views/ | What's drawn, with a style sheet beside each view. |
 | keeper.stet, playback.stet, keys.stet | The state, the passing of time and the shortcuts. |
+| finger.stet | Tells a tap or a drag from a scroll or a pinch. Every light is set through it. |
 
 It uses Stet's look, icons, range slider, menus, dialog, toasts and shortcuts. It leaves out
 extra/data_table, since the chart's rows are drawings with nothing to sort or filter, and

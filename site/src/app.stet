@@ -1,5 +1,6 @@
 import widgets/dialog
 import widgets/toasts
+import ./finger
 import ./keeper
 import ./keys
 import ./rules/forecast { song_tomorrow_with }
@@ -54,6 +55,11 @@ claim never uses Watch.move_in except [
 
 claim never uses Shelf.put except [Game.shelve, Game.move_in, Game.swap, Game.free_from_jar]
 claim never uses Nursery.take_out except [Game.shelve, Game.move_in, Game.free_from_cage]
+
+// No control sets a light by itself, since the touch on it may turn out to be a scroll or a pinch.
+claim never uses keeper.set_light except [finger.ask_for, finger.lift]
+claim never uses Watch.set_shade except [keeper.with_setting]
+claim never uses Watch.set_lamp except [keeper.with_setting]
 
 // No other code gives a name.
 claim never uses Names.give except [Game.rename]

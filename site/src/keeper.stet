@@ -15,6 +15,8 @@ import ./rules/watch { Place, Watch }
 // Shades and lamps are set to a multiple of this many minutes.
 pub const notch = 10
 
+pub type Setting = shade(Shade) | lamp(Lamp)
+
 live saved = storage.slot<Game?>("night-watch", none, on.outside_change: follow_other_tab())
 
 // Saving a game that hasn't changed tells the other tabs nothing, so each save is counted too.
@@ -25,10 +27,14 @@ var game = @saved.value else new_game()
 
 // This isn't a live value, which would be worked out again for every minute that passes. It only
 // changes at midnight, and when the keeper does something.
-pub var forecast = Forecast(@game.watch)
+var untried_forecast = Forecast(@game.watch)
 
 // The cage whose controls are showing.
 pub var chosen: Place = 0
+
+// What a finger would set if it lifted now. The controls and the forecast show it, but no cage gets
+// its light.
+var trial: Setting? = none
 
 // What has just happened, or nothing. A toast would cover the nursery, so this goes in the top bar.
 pub var news = ""
@@ -40,7 +46,15 @@ pub live nursery = @game.nursery
 pub live names = @game.names
 pub live notebook = @game.notebook
 pub live today = @game.today()
-pub live cage = @watch.cages[@chosen]
+
+pub live tried = if @trial is some(setting) {
+  with_setting(@watch, @chosen, setting)
+} else {
+  @watch
+}
+
+pub live forecast = if @trial is none { @untried_forecast } else { Forecast(@tried) }
+pub live cage = @tried.cages[@chosen]
 pub live insects = @watch.cages.map(each_cage => each_cage.singer.insect)
 
 fn new_game() -> Game { Game { watch: opening_watch(), id: new_seed() } }
@@ -67,7 +81,7 @@ pub fn save_unless_overtaken() {
 fn follow_other_tab() {
   playback.stop()
   @game = @saved.value else return
-  @forecast = Forecast(@watch)
+  @untried_forecast = Forecast(@watch)
 }
 
 pub fn start_over() {
@@ -122,14 +136,20 @@ action tell(text: Text) {
   @news = ""
 }
 
-pub fn set_shade(shade: Shade) {
-  @game.watch.set_shade(@chosen, shade)
+pub fn set_light(setting: Setting) {
+  @game.watch = with_setting(@watch, @chosen, setting)
   after_change()
 }
 
-pub fn set_lamp(lamp: Lamp) {
-  @game.watch.set_lamp(@chosen, lamp)
-  after_change()
+pub fn try_out(setting: Setting?) { @trial = setting }
+
+fn with_setting(take watch: Watch, place: Place, setting: Setting) -> Watch {
+  match setting {
+    :shade(shade) => watch.set_shade(place, shade)
+    :lamp(lamp) => watch.set_lamp(place, lamp)
+  }
+
+  watch
 }
 
 // Time and other tabs go on while the question is open, so the game may not be as it was.
@@ -214,6 +234,6 @@ fn refuse_move() {
 }
 
 fn after_change() {
-  @forecast = Forecast(@watch)
+  @untried_forecast = Forecast(@watch)
   save()
 }

@@ -1,5 +1,6 @@
 // The chosen cage: who lives in it, and the controls for its shade and its lamp.
 import widgets/range_slider { Range, Slider }
+import ../finger
 import ../keeper
 import ../rules/hours { day_length, length_text, time_text }
 import ../rules/insect { Singer }
@@ -9,7 +10,12 @@ import ./renaming { RenameButton }
 import ./words
 
 pub view CagePanel() {
-  <section class="panel cage-panel cage-{keeper.chosen}" aria-label="The chosen cage">
+  <section
+    class="panel cage-panel cage-{keeper.chosen}"
+    aria-label="The chosen cage"
+    on.pointerdown={finger.land(event)}
+    on.touchstart={finger.note_touch(event.handle)}
+  >
     <Portrait singer={keeper.cage.singer}/>
     <ShadeControls shade={keeper.cage.lighting.shade}/>
     <LampControls lamp={keeper.cage.lighting.lamp}/>
@@ -52,9 +58,9 @@ view Portrait(singer: Singer) {
 view ShadeControls(shade: Shade) {
   var daylight = Range { low: shade.up_at, high: shade.down_at }
 
-  // The slider edits a var of its own, which has to follow any other change to the shade.
+  // The slider edits a var of its own, which has to follow the shade whether or not that's set.
   task follow_shade {
-    restart on shade
+    restart on shade, @daylight
 
     @daylight = Range { low: shade.up_at, high: shade.down_at }
   }
@@ -72,16 +78,20 @@ view ShadeControls(shade: Shade) {
       max={sunset}
       step={keeper.notch}
       value={edit @daylight}
-      on.input={keeper.set_shade(Shade { up_at: @daylight.low, down_at: @daylight.high })}
+      on.input={finger.ask_for(:shade(Shade { up_at: @daylight.low, down_at: @daylight.high }))}
     />
     <div class="presets">
-      <button class="small" aria-pressed={shade.is_open()} on.click={keeper.set_shade(open_shade)}>
+      <button
+        class="small"
+        aria-pressed={shade.is_open()}
+        on.click={finger.ask_for(:shade(open_shade))}
+      >
         "Leave open"
       </button>
       <button
         class="small"
         aria-pressed={shade.minutes_up() == 0}
-        on.click={keeper.set_shade(drawn_shade)}
+        on.click={finger.ask_for(:shade(drawn_shade))}
       >
         "Keep drawn"
       </button>
@@ -109,7 +119,7 @@ view LampControls(lamp: Lamp) {
         step={keeper.notch}
         aria-valuetext={time_text(lamp.lit_at)}
         value={lamp.lit_at}
-        on.input={keeper.set_lamp(Lamp { ..lamp, lit_at: value })}
+        on.input={finger.ask_for(:lamp(Lamp { ..lamp, lit_at: value }))}
       />
     </label>
     <label>
@@ -121,7 +131,7 @@ view LampControls(lamp: Lamp) {
         step={keeper.notch}
         aria-valuetext={length_text(lamp.burns_for)}
         value={lamp.burns_for}
-        on.input={keeper.set_lamp(Lamp { ..lamp, burns_for: value })}
+        on.input={finger.ask_for(:lamp(Lamp { ..lamp, burns_for: value }))}
       />
     </label>
     <Oil/>
@@ -135,11 +145,11 @@ fn lamp_text(lamp: Lamp) -> Text {
 }
 
 view Oil() {
-  live left = keeper.watch.oil_left()
+  live left = keeper.tried.oil_left()
   live limit = length_text(daily_oil)
 
   <div class="oil" aria-hidden="true">
-    for place, cage in keeper.watch.cages key place {
+    for place, cage in keeper.tried.cages key place {
       share = F64(cage.lighting.lamp.burns_for) / F64(daily_oil)
       <span class="cage-{place}" style.width="{share * 100.0}%"></span>
     }

@@ -2,7 +2,7 @@ header { display: flex; flex-wrap: wrap; align-items: baseline; gap: 0 1rem; mar
 h2 { color: var(--cage) }
 small { color: var(--muted-foreground) }
 
-.rail { position: relative; height: 2.5rem; background: var(--hush); cursor: pointer; touch-action: pan-y; user-select: none }
+.rail { position: relative; height: 2.5rem; background: var(--hush); cursor: pointer; touch-action: pan-y pinch-zoom; user-select: none }
 .rail.held { cursor: grabbing }
 .rail span { position: absolute; top: 0; bottom: 0; display: grid; place-content: start center; padding-top: 4px; overflow: hidden; white-space: nowrap; font-size: 0.75rem; color: white }
 

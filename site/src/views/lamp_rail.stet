@@ -1,5 +1,6 @@
 // A rail under the chart, which shows the chosen singer's night and lets a lamp be dragged into it.
 import widgets/toasts
+import ../finger
 import ../keeper
 import ../rules/clock { Part }
 import ../rules/forecast { coming_hours }
@@ -7,45 +8,48 @@ import ../rules/hours { day_length, hour }
 import ../rules/lighting { Lamp }
 import ../rules/track { Track }
 
-// `offset` is how many minutes into its burning the lamp was taken hold of.
-data Grip { pointer: Int, offset: Int, before: Lamp }
+// `offset` is how many minutes into its burning the lamp was taken hold of, and `asked` is the lamp
+// that was last asked for.
+data Grip { pointer: Int, offset: Int, asked: Lamp }
 
 pub view LampRail() {
   var grip: Grip? = none
   live lighting = keeper.cage.lighting
   live name = keeper.names.of(keeper.cage.singer.insect)
 
+  // An unlit lamp is hung for an hour, if there's that much left.
+  live burns_for = if @lighting.lamp.burns_for > 0 {
+    @lighting.lamp.burns_for
+  } else {
+    min(hour, keeper.watch.oil_left())
+  }
+
   fn grab(event: PointerEvent) {
+    finger.land(event)
     if event.button != 0 or @grip is not none { return }
-    before = @lighting.lamp
-    if before.burns_for == 0 { keeper.set_lamp(Lamp { ..before, burns_for: hour }) }
-
     lamp = @lighting.lamp
-    if lamp.burns_for == 0 {
-      toasts.show("The other lamps are set to burn for all the hours allowed. Turn one down first.")
-      return
-    }
-
     into_burning = (minute_under(event) - lamp.lit_at).floor_mod(day_length)
-    is_on_lamp = into_burning < before.burns_for
-    offset = if is_on_lamp { into_burning } else { lamp.burns_for / 2 }
-    @grip = Grip { pointer: event.id, offset, before }
+    offset = if into_burning < lamp.burns_for { into_burning } else { @burns_for / 2 }
+    @grip = Grip { pointer: event.id, offset, asked: lamp }
     drag(event)
   }
 
   fn drag(event: PointerEvent) {
     held = @grip else return
-    if held.pointer != event.id { return }
+    if held.pointer != event.id or @burns_for == 0 { return }
     lit_at = nearest_notch(minute_under(event) - held.offset).floor_mod(day_length)
-    if lit_at != @lighting.lamp.lit_at { keeper.set_lamp(Lamp { ..@lighting.lamp, lit_at }) }
+    asked = Lamp { lit_at, burns_for: @burns_for }
+    if asked == held.asked { return }
+    @grip = Grip { ..held, asked }
+    finger.ask_for(:lamp(asked))
   }
 
-  // The browser cancels a touch that turns out to be a scroll, which shouldn't move the lamp.
   fn let_go(event: PointerEvent, is_canceled: Bool) {
-    held = @grip else return
-    if held.pointer != event.id { return }
-    if is_canceled { keeper.set_lamp(held.before) }
+    if @grip?.pointer != event.id { return }
     @grip = none
+    if @burns_for == 0 and not is_canceled {
+      toasts.show("The other lamps are set to burn for all the hours allowed. Turn one down first.")
+    }
   }
 
   <section class="lamp-rail cage-{keeper.chosen}" aria-label="{@name}'s night">
@@ -59,6 +63,7 @@ pub view LampRail() {
         class="rail"
         class.held={@grip is not none}
         on.pointerdown={grab(event)}
+        on.touchstart={finger.note_touch(event.handle)}
         on.pointermove={drag(event)}
         on.pointerup={let_go(event, false)}
         on.pointercancel={let_go(event, true)}

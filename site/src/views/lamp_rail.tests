@@ -82,7 +82,9 @@ test "a touch that's canceled puts the lamp back" {
   tab = open_blank_tab()
   tab.add_touch_screen()
   tab.visit("/")
-  tab.finger_down(css(rail), x_of(tab, 7.0), 15.0)
+  tab.finger_down(css(rail), x_of(tab, 5.0), 15.0)
+  expect lamp(tab) == "Unlit"
+  tab.finger_move(css(rail), x_of(tab, 7.0), 15.0)
   expect lamp(tab) == "06:30–07:30, 1 h"
   tab.cancel_touch()
   expect lamp(tab) == "Unlit"

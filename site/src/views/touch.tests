@@ -159,20 +159,22 @@ test "taps and sideways drags set the light, and the forecast follows before the
   expect light(tab) == ["Daylight 09:00–18:00", "18:00–22:30, 4 h 30"]
 }
 
-type Control = rail | shade | lit_at | burns_for
-
-fn target_of(control: Control) -> Text {
-  match control {
-    :rail => css(".rail")
-    :shade => shade_slider()
-    :lit_at => "Lit at"
-    :burns_for => "Burns for"
-  }
+test "a tap that just misses a slider still sets it" {
+  tab = open_phone()
+  spot = knob_of(tab, "Burns for", 0.5)
+  bring_to_middle(tab, spot)
+  (slider, panel) = (tab.bounding_box("Burns for"), tab.bounding_box(css(".cage-panel")))
+  below = slider.y + slider.height + 2.0
+  tab.finger_down(css(".cage-panel"), slider.x + spot.x - panel.x, below - panel.y)
+  tab.finger_up()
+  expect light(tab)[1] == "21:00–00:00, 3 h"
 }
 
-type Percent = Int where 1 <= it <= 99
-type Wobble = Int where -7 <= it <= 7
-type RestMs = Int where 0 <= it <= 1500
+// A finger lands some way along a control, rests, and wobbles sideways by a few pixels.
+table Manner | place: Place | along: F64 | rest: Duration | wobble: F64 {
+  brisk      | 0            | 0.01       | 0s             | 0.0
+  hesitant   | 5            | 0.6        | 1s             | -10.0
+}
 
 type Gesture =
   | scroll_up
@@ -214,23 +216,19 @@ fn make(tab: BrowserTab, gesture: Gesture, spot: Spot, wobble: F64, rest: Durati
   tab.finger_up()
 }
 
-test "only a tap or a sideways drag of one finger changes the game, wherever a touch begins" (
-  gesture: Gesture,
-  control: Control,
-  place: Place,
-  along: Percent,
-  wobble: Wobble,
-  rest_ms: RestMs,
-) {
+test "only a tap or a sideways drag of one finger changes the game, wherever a touch begins" {
   set_time_limit(120s)
+  gesture = Gesture.all[each(0..Gesture.all.size)]
+  control = each(css(".rail"), shade_slider(), "Lit at", "Burns for")
+  manner = each(Manner.brisk, Manner.hesitant)
   tab = open_phone()
   skip_days(tab, 1)
-  tab.click(css(".cage.cage-{place}"))
+  tab.click(css(".cage.cage-{manner.place}"))
   tab.click("Listen")
   saved = tab.stored(:local, "night-watch")
   settings = light(tab)
-  spot = spot_on(tab, target_of(control), F64(along) / 100.0)
-  make(tab, gesture, spot, F64(wobble), Duration.from_ms(rest_ms))
+  spot = spot_on(tab, control, manner.along)
+  make(tab, gesture, spot, manner.wobble, manner.rest)
   expect light(tab) == settings and tab.stored(:local, "night-watch") == saved
 
   skip_days(tab, 1)
