@@ -1,6 +1,11 @@
 // Word of one tab's saves reaches another a moment later, or never if that one is asleep.
 import test_tabs { BrowserTab, css, open_blank_tab, open_tab, wait }
-import ./reading { cages, hatch_both, jars, rename, shelve, skip_days, time_shown }
+import ./reading {
+  cages, hatch_both, jars, move_in, open_game, rename, set_free, shelve, skip_days, swap,
+  time_shown,
+}
+import ./rules/game { Game }
+import ./rules/opening { opening_watch }
 import ./sound/quiet { QuietSpeaker }
 import ./sound/speaker { Speaker }
 
@@ -91,4 +96,101 @@ test "a tab that slept through five days acts on the latest game" {
   first.reload()
   expect time_shown(first) == time and jars(first) == "Wick - - - - -"
   expect first.texts(css(".setting"))[0] == shade
+}
+
+// Everything that the keeper can do to the game.
+type Move =
+  | listen_or_pause
+  | skip
+  | open_shade
+  | raise_shade
+  | hang_lamp
+  | burn_lamp
+  | rename
+  | gather
+  | shelve
+  | move_in
+  | swap
+  | set_free
+  | start_over
+
+fn make(tab: BrowserTab, move: Move) {
+  match move {
+    :listen_or_pause => tab.click(css(".play"))
+    :skip => tab.click("Skip to midnight")
+    :open_shade => tab.click("Leave open")
+    :raise_shade => tab.type("Shade goes up at", "400")
+    :hang_lamp => tab.type("Lit at", "100")
+    :burn_lamp => tab.type("Burns for", "30")
+    :rename => rename(tab, "Ember", "Old Copper")
+    :gather => tab.click("Gather wild katydid eggs")
+    :shelve => shelve(tab, ["Fennel"])
+    :move_in => move_in(tab, "Fennel", "Pip")
+    :swap => swap(tab, "Wick", "Pip")
+    :set_free => set_free(tab, "Wick")
+    :start_over => {
+      tab.click("Start over…")
+      tab.click("Start over")
+    }
+  }
+}
+
+// It's day 13, 00:00, with three cicada nymphs in their tray and Wick in jar 1.
+const game_in_play = begin_game()
+
+fn begin_game() -> Game {
+  var game = Game { watch: opening_watch() }
+  game.pass_minutes(180)
+  game.nursery.gather(:cicada, 1, 1, game.names)
+  _ = game.shelve(copy game.nursery.cicadas.young[2])
+  game
+}
+
+fn game_shown(tab: BrowserTab) -> List<Text> {
+  tab.texts(css(".time, .cage .name, .jar b, .portrait dd, .setting, .total, .clutch .news"))
+}
+
+test "however late a listening tab hears of a move, it undoes none of it" {
+  set_time_limit(120s)
+  var tabs = Tabs(open_game(game_in_play))
+  tabs.a.click("30 days a minute")
+  tabs.a.click("Listen")
+  tabs.exchange()
+  make(tabs.b, Move.all[each(0..Move.all.size)])
+  wait(2200ms)
+
+  // Leaving the page is its last chance to save.
+  if each(false, true) { tabs.a.reload() }
+  made = game_shown(tabs.b)
+  tabs.exchange()
+  expect is_paused(tabs.a) and game_shown(tabs.a) == made and game_shown(tabs.b) == made
+  expect game_shown(open_copy(tabs.agreed, "later")) == made
+}
+
+test "a tab that slept does what one that's up to date would, or else nothing and says so" {
+  set_time_limit(120s)
+  var tabs = Tabs(open_game(game_in_play))
+  was_listening = each(false, true)
+  if was_listening { tabs.a.click("Listen") }
+  tabs.exchange()
+  for (slider, value) in [("Shade comes down at", "900"), ("Lit at", "600"), ("Burns for", "90")] {
+    tabs.b.type(slider, value)
+  }
+
+  shelve(tabs.b, ["Clover"])
+  skip_days(tabs.b, 1)
+  tabs.exchange(a_hears: false)
+  awake = open_copy(tabs.agreed, "awake")
+
+  move = Move.all[each(0..Move.all.size)]
+  make(tabs.a, move)
+  if tabs.a.texts(css(".toast")).any(notice => notice.contains("Another tab has changed")) {
+    expect move is not (:listen_or_pause | :skip | :start_over)
+  } else {
+    make(awake, move)
+  }
+
+  expect is_paused(tabs.a) == (was_listening or move != :listen_or_pause)
+  expect game_shown(tabs.a) == game_shown(awake)
+  expect game_shown(open_copy(storage_of(tabs.a), "later")) == game_shown(awake)
 }
