@@ -1,5 +1,6 @@
 // The keeper goes back and forth between two tabs, and the one that was used last is in charge.
 import test_tabs { BrowserTab, css, open_tab, wait }
+import ./reading { rename, skip_days, sung, time_shown }
 import ./sound/quiet { QuietSpeaker }
 import ./sound/speaker { Speaker }
 
@@ -50,4 +51,30 @@ test "only the tab that was used last goes on listening, and the other shows its
   wait(5200ms)
   expect is_listening(used) == goes_on and not is_listening(other)
   expect goes_on or game_shown(used) == game and game_shown(other) == game
+}
+
+test "a second tab takes over from where a listening one had got to" {
+  set_time_limit(120s)
+  first = open_tab("/")
+  skip_days(first, 1)
+  second = open_tab("/")
+  first.click("Cage 3, Sorrel")
+  first.click("6 days a minute")
+  first.click("Listen")
+  wait(4520ms)
+  expect time_shown(first) == "Day 13 10:50"
+
+  listens = each(false, true)
+  if listens { second.click("Listen") } else { rename(second, "Ember", "Old Copper") }
+  expect not is_listening(first) and is_listening(second) == listens
+  second.click("Cage 3, Sorrel")
+  for tab in [first, second] {
+    expect time_shown(tab) == "Day 13 10:50" and tab.texts(css(".portrait dd"))[3] == "08:17–10:50"
+  }
+
+  skip_days(second, 1)
+  alone = open_tab("/", browser: "elsewhere")
+  skip_days(alone, 2)
+  expect second.texts(css(".log [data-day='13'] .total")) == ["15 h 22"]
+  for place in 0..6 { expect sung(second, 13, place) == sung(alone, 13, place) }
 }
