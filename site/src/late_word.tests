@@ -31,11 +31,11 @@ fn Tabs.new(a: BrowserTab) -> Tabs {
 }
 
 // Each gets what the other has written. Where both wrote, A was the later.
-fn Tabs.exchange(edit self, a_hears: Bool = true) {
+fn Tabs.exchange(edit self, a_hears: Bool = true, b_hears: Bool = true) {
   (in_a, in_b) = (storage_of(@a), storage_of(@b))
   for key in Set.of(@agreed.keys() + in_a.keys() + in_b.keys()) {
     if in_a.get(key) != @agreed.get(key) {
-      @b.store(:local, key, in_a.get(key))
+      @b.store(:local, key, in_a.get(key), is_heard: b_hears)
     } else if in_b.get(key) != @agreed.get(key) {
       @a.store(:local, key, in_b.get(key), is_heard: a_hears)
     }
@@ -193,4 +193,27 @@ test "a tab that slept does what one that's up to date would, or else nothing an
   expect is_paused(tabs.a) == (was_listening or move != :listen_or_pause)
   expect game_shown(tabs.a) == game_shown(awake)
   expect game_shown(open_copy(storage_of(tabs.a), "later")) == game_shown(awake)
+}
+
+test "whatever is done in a second tab, it comes out as it would have in the listening one" {
+  set_time_limit(120s)
+  var tabs = Tabs(open_game(game_in_play))
+  alone = open_copy(tabs.agreed, "alone")
+
+  // The first stops before noon, and the second is past midnight.
+  (pace, time) = each(("6 days a minute", 3s), ("30 days a minute", 2600ms))
+  for tab in [tabs.a, alone] {
+    tab.click(pace)
+    tab.click("Listen")
+  }
+
+  tabs.exchange()
+  wait(time)
+  tabs.exchange(b_hears: false)
+  move = Move.all[each(0..Move.all.size)]
+  make(tabs.b, move)
+  make(alone, move)
+  tabs.exchange()
+  expect is_paused(tabs.a) and is_paused(tabs.b) == (move != :listen_or_pause)
+  expect game_shown(tabs.a) == game_shown(alone) and game_shown(tabs.b) == game_shown(alone)
 }
