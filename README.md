@@ -34,6 +34,18 @@ It's written in Stet, whose pages are experimental. It has been tried only in Ch
 - A touch sets nothing if it becomes a scroll, is joined by a second finger, is interrupted, or only
   stops the page from coasting, or if another cage is chosen before it lifts.
 
+## Two tabs
+
+- The last tab to listen, pause or make a move takes over, and any other pauses. A tab that's left
+  listening or asleep never undoes what you do in another.
+- Short of starting over, a tab takes over from where a listening one had got to. It loses a quarter
+  of a second of listening at most. Until then it shows the other's time as that passes.
+- A tab that has missed another's save reads it first, and acts on the latest game. In two cases it
+  does nothing, and says why: it moves no insect, unless the move was a yes to a question that's
+  still good, and it sets no light in a cage whose light has changed.
+- If you act in two tabs within the same instant, one may lose without a word, since a browser has
+  no lock on its storage.
+
 ## The shelf
 
 - It has six jars, each for one insect of either kind. It's saved with the game, and is empty in a
@@ -66,8 +78,8 @@ It's written in Stet, whose pages are experimental. It has been tried only in Ch
 
 ## The rules that it keeps
 
-These are proved for a game in one tab, with any insects and any settings. Saving it and sharing it
-between tabs are only tested. The logbook is the record that the chart is drawn from.
+These are proved for a game in one tab, with any insects and any settings. Saving it is only tested, and so
+is most of sharing it between tabs. The logbook is the record that the chart is drawn from.
 
 - **An inner day is never exactly ours,** and is within 90 minutes of it.
 - **Light early in an insect's night delays its clock, and light late in its night advances it.**
@@ -125,16 +137,15 @@ between tabs are only tested. The logbook is the record that the chart is drawn 
 
 Where the proofs stop:
 
-- **A second tab can undo what these rules keep.** Taking over from a tab that's listening turns
-  time back to its last save, by up to five seconds of listening. There's also a known bug: a name
-  that's given, or a new game that's begun, just as the listening tab passes midnight can be lost
-  without a word (REVIEWS.md).
+- Between tabs, it's proved only that the page looks for a later game before each save, and that
+  listening never writes over the saved game. The rest of "Two tabs" is only tested.
 - The proofs are mostly about the game's rules, in rules/, and not about the page. It's only tested
   that each button acts on the insect or cage that it names, and that the page shows what the rules
   work out.
 - Of the page itself, the questions, the held keys and the choice of voices are proved. So is that
   each step of time runs the game on once, for at most a day, and doesn't start over, move an insect
-  or set a light. It's only tested that the page goes back to a saved game only on loading or
+  or set a light. A step first looks for a later game from another tab, which that leaves out. It's
+  only tested that the page goes back to a saved game only on loading or
   following another tab.
 - The proofs about a dark cage and a dark insect go through a list of the keeper's moves, in
   dark_cage.stet. A new kind of move has to be added there by hand, though the prover refuses a new
@@ -179,7 +190,9 @@ These are only tested:
 - Scrolls, pinches and interrupted drags change nothing, from the rail or any slider, and taps and
   drags set the light. That's in Chromium's touch emulation, and not on a real phone. No test has a
   pen or a page that's coasting.
-- How long mates stay ticked, saving, a second tab and narrow screens.
+- Every move is tried beside a tab that's listening, in one that has slept, and as a takeover, with
+  word between the tabs held back. No test times the quarter of a second in a real browser.
+- How long mates stay ticked, saving and narrow screens.
 
 ## What was decided where the brief is silent
 
@@ -202,8 +215,6 @@ These are only tested:
 - While time passes, an open menu's figures follow it. One that beats staying put is gold. A swap
   chooses its cage, as moving in does.
 - A jar whose insect would be in the middle of a song gives the start of the next one.
-- A tab that has missed another's save reads it before it moves an insect. It then moves nobody, and
-  says so, unless the move was a yes to a question that's still good.
 - News of hatching and of moves shows for ten seconds in the top bar, in place of the title, where
   it hides no insect or button. Later news takes the place of earlier. The bar grows if long names
   need another line. Renaming makes no news, and ends any in that tab that has the old name.
@@ -224,19 +235,19 @@ These are only tested:
   under half an hour at thirty.
 - S, L and M act once for a press, however long it's held. J, K and a slider's arrows repeat.
 - Time passes only while you listen, which goes on in a background tab. The game is saved in the
-  browser at each change, at midnight, on leaving, and every five seconds of listening. A browser
-  that's killed may lose its last minute of saves.
+  browser at each change, and how far you've listened since is stored beside it as time passes. A
+  browser that's killed may lose its last minute of saves. If a change can't be saved, the page says
+  so, and neither it nor later listening is kept until the next change or pause that can be.
 - A muted, hidden tab doesn't catch up, since days shouldn't pass unheard after the computer has
   slept. A gap of over two seconds counts as two. Chromium comes to wake a silent, hidden tab only
   once a minute, so such a tab gets two seconds of listening a minute, and its time nearly stops.
-- If two tabs are open, the last one to listen, pause or make a move takes over from the latest
-  save, and the other pauses.
 - A save that was edited by hand is trusted, so long as it passes the checks above. One that claims
   six unbroken days wins the week after one more.
 - If a saved game can't be read, the page says so and opens a new one. The old text stays in the
   browser's storage, under "night-watch.unread".
 - A page from before the shelf can't read a game that has been saved since. One from before
-  renaming can, but shows birth names, and drops yours when it saves.
+  renaming can, but shows birth names, and drops yours when it saves. One that doesn't know the keys
+  under "night-watch-listening/" loses any listening since the last change or pause.
 - If a saved game doesn't say when a singer moved in, as one from an earlier version doesn't, that
   singer is taken to have been there since midnight. So for the rest of that day, its "Heard today"
   may include the song of the one that it replaced.
@@ -252,6 +263,7 @@ These are only tested:
 | sound/ | song.stet works out the samples, and speaker.stet plays them. |
 | views/ | What's drawn, with a style sheet beside each view. |
 | keeper.stet, playback.stet, keys.stet | The state, the passing of time and the shortcuts. |
+| listening.stet | Stores how far listening has got, apart from the saved game. |
 | finger.stet | Tells a tap or a drag from a scroll or a pinch. Every light is set through it. |
 
 It uses Stet's look, icons, range slider, menus, dialog, toasts and shortcuts. It leaves out

@@ -61,6 +61,9 @@ claim never uses keeper.set_light except [finger.ask_for, finger.lift]
 claim never uses Watch.set_shade except [keeper.with_setting]
 claim never uses Watch.set_lamp except [keeper.with_setting]
 
+// Whatever is saved was done to the latest game, and not to one that another tab has moved on from.
+claim before keeper.save() { keeper.catch_up called }
+
 // No other code gives a name.
 claim never uses Names.give except [Game.rename]
 

@@ -1,6 +1,7 @@
 // The game's state, and everything that the keeper can do to it.
 import storage
 import widgets/toasts
+import ./listening
 import ./playback
 import ./rules/forecast { Forecast }
 import ./rules/game { Game, Question }
@@ -18,12 +19,9 @@ pub const notch = 10
 pub type Setting = shade(Shade) | lamp(Lamp)
 
 live saved = storage.slot<Game?>("night-watch", none, on.outside_change: follow_other_tab())
+live other_listener = storage.watch(listening.prefix, on.outside_change: follow_listening())
 
-// Saving a game that hasn't changed tells the other tabs nothing, so each save is counted too.
-const saves_key = "night-watch-saves"
-live saves = storage.slot<u32>(saves_key, 0, on.outside_change: follow_other_tab())
-
-var game = @saved.value else new_game()
+var game = latest_game()
 
 // This isn't a live value, which would be worked out again for every minute that passes. It only
 // changes at midnight, and when the keeper does something.
@@ -38,6 +36,9 @@ var trial: Setting? = none
 
 // What has just happened, or nothing. A toast would cover the nursery, so this goes in the top bar.
 pub var news = ""
+
+// Whether the keeper has been told, since the last save, that the browser's storage is failing.
+var has_warned = false
 
 pub live game_id = @game.id
 pub live watch = @game.watch
@@ -59,6 +60,12 @@ pub live insects = @watch.cages.map(each_cage => each_cage.singer.insect)
 
 fn new_game() -> Game { Game { watch: opening_watch(), id: new_seed() } }
 
+fn latest_game() -> Game {
+  var latest = @saved.value else return new_game()
+  _ = listening.follow(edit latest)
+  latest
+}
+
 // At the next save, the slot copies what it couldn't read to "night-watch.unread".
 task tell_of_unreadable_game {
   if @saved.is_unreadable {
@@ -67,24 +74,41 @@ task tell_of_unreadable_game {
   }
 }
 
-pub fn save() {
+fn save() {
+  @game.saves = @game.saves +% 1
   @saved.set(@game)
-  @saves.set(@saves.value +% 1)
+  if not @saved.has_failed { listening.forget() }
+  @has_warned = @saved.has_failed
 }
 
-// A tab that was frozen may be closed before it has heard that another took over.
-pub fn save_unless_overtaken() {
-  if Storage.get(:local, saves_key) == "{@saves.value}" { save() }
+// Word from another tab comes late, and never to a tab that's asleep.
+fn catch_up() {
+  @saved.read_again()
+  follow_listening()
 }
 
-// If two tabs both let time pass, each would keep undoing the other, so this one stops.
+// Only one tab is in charge, so this one stops.
 fn follow_other_tab() {
   playback.stop()
-  @game = @saved.value else return
+  if @saved.value is none { return }
+  @game = latest_game()
   @untried_forecast = Forecast(@watch)
 }
 
+fn follow_listening() {
+  first_day = @today
+  if listening.follow(edit @game) { playback.stop() }
+  if @today != first_day { @untried_forecast = Forecast(@watch) }
+}
+
+// Any other tab pauses.
+pub fn take_over() {
+  catch_up()
+  save()
+}
+
 pub fn start_over() {
+  catch_up()
   playback.stop()
   @game = new_game()
   @chosen = 0
@@ -94,7 +118,28 @@ pub fn start_over() {
 
 pub fn choose(place: Place) { @chosen = place }
 
-pub fn pass_minutes(count: Int) {
+pub fn listen(count: Int) {
+  proved require count <= day_length
+
+  // No look at the storage can rule out that another tab has just saved, so this never does.
+  claim never uses save
+
+  catch_up()
+  if not playback.is_playing { return }
+  first_day = @today
+  pass_minutes(count)
+  if listening.note(@game, @today != first_day) or @has_warned { return }
+  @has_warned = true
+  toasts.show("What you're listening to couldn't be saved on this device.", kind: :warning)
+}
+
+pub fn skip_to_midnight() {
+  catch_up()
+  pass_minutes(day_length - @watch.minute)
+  save()
+}
+
+fn pass_minutes(count: Int) {
   proved require count <= day_length
 
   // The page lets just that many minutes pass. It doesn't begin a new watch, move a singer in or
@@ -112,7 +157,7 @@ pub fn pass_minutes(count: Int) {
   @game.pass_minutes(count)
   if @today == first_day { return }
   announce_since(first_day)
-  after_change()
+  @untried_forecast = Forecast(@watch)
 }
 
 fn announce_since(day: Int) {
@@ -137,6 +182,16 @@ action tell(text: Text) {
 }
 
 pub fn set_light(setting: Setting) {
+  // A control changes one figure of the light that it shows, and passes on the rest as it was.
+  shown = copy @watch.cages[@chosen].lighting
+  catch_up()
+  if @watch.cages[@chosen].lighting != shown {
+    return toasts.show(
+      "Another tab has changed this cage's light, so it wasn't set.",
+      kind: :warning,
+    )
+  }
+
   @game.watch = with_setting(@watch, @chosen, setting)
   after_change()
 }
@@ -154,8 +209,7 @@ fn with_setting(take watch: Watch, place: Place, setting: Setting) -> Watch {
 
 // Time and other tabs go on while the question is open, so the game may not be as it was.
 pub fn lay_clutch(source: Source, freed: [Insect], called: [Text]) {
-  // A tab that was frozen may not have heard of nymphs that hatched in another.
-  @saved.read_again()
+  catch_up()
   if not @game.lay_clutch(source, freed, called, new_seed()) {
     notice = "The tray or the mates have changed, so no eggs were laid and nobody went free."
     toasts.show(notice, kind: :warning)
@@ -189,7 +243,7 @@ pub fn question_about(insect: Insect) -> Question { @game.question_about(insect)
 
 // As with a new clutch, the game may have changed while the question was open.
 pub fn free_from_cage(agreed: Question, place: Place, nymph: Insect) {
-  @saved.read_again()
+  catch_up()
   if not @game.free_from_cage(agreed, place, nymph) { return refuse_move() }
   tell("{@names.of(nymph)} moves into cage {place + 1}, and {agreed.name} goes free.")
   @chosen = place
@@ -197,7 +251,7 @@ pub fn free_from_cage(agreed: Question, place: Place, nymph: Insect) {
 }
 
 pub fn free_from_jar(agreed: Question, jar: Jar) {
-  @saved.read_again()
+  catch_up()
   if not @game.free_from_jar(agreed, jar) { return refuse_move() }
   tell("{agreed.name} goes free.")
   save()
@@ -212,7 +266,7 @@ pub fn shelve(nymph: Insect) {
 
 // As with a question, the game may have changed while the name was being typed.
 pub fn rename(game_id: Int, insect: Insect, typed: Str) {
-  @saved.read_again()
+  catch_up()
   old_name = @names.of(insect)
   @game.rename(game_id, insect, typed)
 
@@ -223,9 +277,9 @@ pub fn rename(game_id: Int, insect: Insect, typed: Str) {
 
 // A tab that was frozen may not have heard of another's moves, and mustn't save over them.
 fn is_up_to_date() -> Bool {
-  seen = copy @game
-  @saved.read_again()
-  @game == seen
+  seen = copy @saved.value
+  catch_up()
+  @saved.value == seen
 }
 
 fn refuse_move() {

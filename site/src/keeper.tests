@@ -55,11 +55,35 @@ test "however the page is left, and at any pace, it opens again as it was" {
 }
 
 // A tab that crashes has no chance to save.
-test "while listening, what's saved is never more than a few seconds old" {
+test "while listening, what's heard is saved as it's heard" {
   tab = open_tab("/")
   tab.click("Listen")
   wait(17s)
-  expect "Day 13 02:58" <= time_shown(open_tab("/")) <= "Day 13 03:00"
+  expect time_shown(open_tab("/")) == "Day 13 03:48"
+}
+
+test "a pause leaves nothing in the storage but the game" {
+  tab = open_tab("/")
+  tab.click("30 days a minute")
+  tab.click("Listen")
+  wait(400ms)
+  expect tab.stored_keys(:local).size == 3
+  tab.click("Pause")
+  expect tab.stored_keys(:local) == ["night-watch"]
+}
+
+test "a keeper whose storage fills up while listening is told so once, and loses nothing" {
+  tab = open_tab("/")
+  tab.click("Listen")
+  wait(6s)
+  tab.set_storage_full(true)
+  wait(3s)
+  expect tab.count(css(".toast"), showing: "couldn't be saved") == 1
+  expect time_shown(open_tab("/")) == "Day 12 23:24" and time_shown(tab) == "Day 13 00:36"
+  tab.set_storage_full(false)
+  tab.click("Pause")
+  tab.reload()
+  expect time_shown(tab) == "Day 13 00:36"
 }
 
 test "closing a tab that never heard of another's game doesn't save over it" {
@@ -69,7 +93,6 @@ test "closing a tab that never heard of another's game doesn't save over it" {
   var later = Game { watch: opening_watch() }
   later.pass_minutes(3 * 1440)
   frozen.store(:local, "night-watch", json.encode(later), is_heard: false)
-  frozen.store(:local, "night-watch-saves", "9", is_heard: false)
   frozen.close()
   expect time_shown(open_tab("/")) == "Day 15 21:00"
 }
@@ -119,8 +142,9 @@ test "a game that couldn't be saved isn't lost when a second tab is used" {
   skip_days(first, 3)
   expect first.has_text(css("body"), "couldn't be saved")
 
-  // There's room for the other tab's count of saves, though not for a longer game.
-  first.store(:local, "night-watch-saves", "9")
+  // There's room for the time that the other tab has listened to, though not for a longer game.
+  older = json.decode<Game>(first.stored(:local, "night-watch") else "")
+  first.store(:local, "night-watch-listening/{older.id}/{older.saves}/time", "{13 * 1440 + 60}")
   expect time_shown(first) == "Day 16 00:00"
 }
 

@@ -30,7 +30,7 @@ pub fn press(event: KeyEvent) {
   if event.repeat and shortcut is not (:next_cage | :previous_cage) { return }
   match shortcut {
     :listen => playback.toggle()
-    :skip => playback.skip_to_midnight()
+    :skip => keeper.skip_to_midnight()
     :mute => playback.toggle_mute()
     :next_cage => keeper.choose((keeper.chosen + 1) % cage_count)
     :previous_cage => keeper.choose((keeper.chosen + cage_count - 1) % cage_count)

@@ -147,6 +147,7 @@ fn begin_game() -> Game {
 }
 
 fn game_shown(tab: BrowserTab) -> List<Text> {
+  tab.click(css(".cage.cage-0"))
   tab.texts(css(".time, .cage .name, .jar b, .portrait dd, .setting, .total, .clutch .news"))
 }
 
@@ -216,4 +217,17 @@ test "whatever is done in a second tab, it comes out as it would have in the lis
   tabs.exchange()
   expect is_paused(tabs.a) and is_paused(tabs.b) == (move != :listen_or_pause)
   expect game_shown(tabs.a) == game_shown(alone) and game_shown(tabs.b) == game_shown(alone)
+}
+
+test "if Listen is pressed in two tabs in the same instant, the one that falls behind stops" {
+  set_time_limit(120s)
+  var tabs = Tabs(open_game(game_in_play))
+  tabs.a.click("6 days a minute")
+  for tab in [tabs.a, tabs.b] { tab.click("Listen") }
+  for _ in 0..5 {
+    wait(40ms)
+    tabs.exchange()
+  }
+
+  expect not is_paused(tabs.a) and is_paused(tabs.b) and time_shown(tabs.a) == time_shown(tabs.b)
 }

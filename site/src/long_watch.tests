@@ -28,7 +28,7 @@ test "listening and skipping do to a game just what Game.pass_minutes does" {
   tab.click("Pause")
 
   game.pass_minutes(180 + 1440)
-  expect tab.stored(:local, "night-watch") == json.encode(game)
+  expect tab.stored(:local, "night-watch") == json.encode(Game { ..game, saves: 3 })
 }
 
 // Ember's song starts at minute 884 on the day after the opening, and 35 minutes later each day.

@@ -21,8 +21,11 @@ live heard = if @is_playing and not @is_muted { voices(keeper.watch) } else { []
 
 pub fn toggle() {
   Speaker.wake()
-  @is_playing = not @is_playing
-  keeper.save()
+
+  // Catching up with another tab stops this one, and that mustn't turn a Pause into a Listen.
+  will_play = not @is_playing
+  keeper.take_over()
+  @is_playing = will_play
 }
 
 pub fn stop() { @is_playing = false }
@@ -30,8 +33,6 @@ pub fn stop() { @is_playing = false }
 pub fn toggle_mute() { @is_muted = not @is_muted }
 
 pub fn set_pace(chosen: Pace) { @pace = chosen }
-
-pub fn skip_to_midnight() { keeper.pass_minutes(day_length - keeper.watch.minute) }
 
 // This uses a timer and not frames, so that the song goes on while its tab is in the background.
 task keep_time {
@@ -46,26 +47,8 @@ task keep_time {
     now = Clock.monotonic()
     earned += min(now - last, longest_gap) * @pace.days_a_minute * day_length
     last = now
-    keeper.pass_minutes(earned / 1m)
+    keeper.listen(earned / 1m)
     earned -= earned.round_down(1m)
-  }
-}
-
-task save_now_and_then {
-  run while @is_playing
-
-  loop {
-    await sleep(5s)
-    keeper.save()
-  }
-}
-
-task save_on_leaving {
-  run while @is_playing
-
-  loop {
-    await Window.wait_for(["pagehide"])
-    keeper.save_unless_overtaken()
   }
 }
 

@@ -14,7 +14,8 @@ import ./passing { is_later, midnights_in, time_adds_up }
 import ./shelf { Jar, Shelf }
 import ./watch { Place, Watch }
 
-// Every game opens with the same singers, so `id` tells one from the next.
+// Every game opens with the same singers, so `id` tells one from the next. `saves` counts its
+// saves, so that even one that changes nothing else can be told from the last.
 pub data Game {
   watch: Watch,
   nursery: Nursery = Nursery {},
@@ -22,6 +23,7 @@ pub data Game {
   id: Int = 0,
   shelf: Shelf = Shelf(),
   names: Names = Names(),
+  saves: u32 = 0,
 } where shelf.is_unheard_from(watch.minute)
 
 pub Game is Json { is_saved = true }

@@ -115,12 +115,13 @@ test "what's heard follows an insect through the shelf, and the chart stays by c
   expect before[0] == "Sorrel: 08:17–09:00, 10:00–11:22 [[600,682]]"
   expect before[2] == "Bramble: 10:05–12:00 [[497,540],[605,720]]"
 
-  saved = tab.stored(:local, "night-watch")
+  saved = json.decode<Game>(tab.stored(:local, "night-watch") else "")
   swap(tab, "Ember", "Sorrel")
   expect heard(tab) == "Ember: Nothing yet"
   swap(tab, "Sorrel", "Ember")
   tab.reload()
-  expect record(tab) == before and tab.stored(:local, "night-watch") == saved
+  expect record(tab) == before
+  expect tab.stored(:local, "night-watch") == json.encode(Game { ..saved, saves: saved.saves + 2 })
 }
 
 // The page saved this on day 14 at 20:00, just after Wick had replaced Ember, when it didn't yet
@@ -141,7 +142,7 @@ test "a game that was saved without times of moving in opens whole, and counts f
   credits = `,"heard":` + json.encode(today.entries.map(entry => entry.sung))
   empty_shelf = `,"shelf":{"jars":[null,null,null,null,null,null]}`
   no_names = `,"names":{"given":{}}`
-  additions = [`"stet_version":2,`, credits, `,"id":0`, empty_shelf, no_names]
+  additions = [`"stet_version":2,`, credits, `,"id":0`, empty_shelf, no_names, `,"saves":2`]
   var without_additions = saved_again
   for addition in additions {
     expect saved_again.contains(addition)

@@ -40,7 +40,7 @@ pub view Transport() {
       </div>
       <small aria-hidden="true">"days a minute"</small>
     </div>
-    <button class="ghost" aria-label="Skip to midnight" on.click={playback.skip_to_midnight()}>
+    <button class="ghost" aria-label="Skip to midnight" on.click={keeper.skip_to_midnight()}>
       <Icon name={icons.skip_forward}/>
       <span>"Skip to midnight"</span>
     </button>
