@@ -120,6 +120,44 @@ test "a name that can't be taken gets a reason and another try" {
   expect is_closed(tab) and tab.texts(css(".cage.cage-3 .name")) == ["Señor <b> & Co"]
 }
 
+test "a name that's invisible, looks like another or turns the writing round is refused" {
+  set_time_limit(120s)
+  tab = open_tab("/")
+  hatch_both(tab)
+  rename(tab, "Ember", "Zo\u{eb}")
+  tab.click("Rename Wick")
+  for (typed, reason) in [
+    ("\u{200b}", "A name needs at least one character that can be seen."),
+    ("\u{200b} \u{200b}", "A name needs at least one character that can be seen."),
+    ("Pip\u{200b}", "Another insect already has that name."),
+    ("Pip \u{200b}", "Another insect already has that name."),
+    ("Zoe\u{308}", "Another insect already has that name."),
+    ("\u{202e}Spare", "That name has a hidden character that changes the direction of writing."),
+  ] {
+    tab.type("Name", typed)
+    tab.press("enter")
+    expect refusal(tab) == reason and tab.is_visible("Rename Wick")
+  }
+
+  tab.click("Cancel")
+  var name = "Wick"
+  for typed in ["pip", "Zoe", "צרצר", "\u{1f469}\u{200d}\u{1f680}"] {
+    rename(tab, name, typed)
+    expect tab.texts(css(".cicada-tray .nymphs b")) == ["Bramble", "Fennel", typed, "Clover"]
+    name = typed
+  }
+}
+
+test "eggs pass over a name that differs from theirs only invisibly" {
+  set_time_limit(120s)
+  tab = open_tab("/")
+  tab.click("Cage 5, Tansy")
+  rename(tab, "Tansy", "Bramble\u{200b}")
+  for control in ["Mate Ember", "Mate Sorrel", "Pair the cicadas"] { tab.click(control) }
+  skip_days(tab, 2)
+  expect tab.texts(css(".nymphs b")) == ["Fennel", "Wick", "Clover", "Dusk"]
+}
+
 test "Escape, Cancel, a reload and accepting the present name all leave it as it was" {
   set_time_limit(120s)
   tab = open_tab("/")
@@ -268,4 +306,26 @@ test "an older save's insects can be renamed, and its clutches follow" {
   tab.reload()
   expect cages(tab) == "Noon Vesper Bramble Pip Tansy Juniper"
   expect tab.has_text(css(".cicada-tray .news"), "Nymphs of Noon and Sorrel.")
+}
+
+test "an older save keeps two names that look the same, and either can be renamed" {
+  set_time_limit(120s)
+  twins = older_save.trim().strip_suffix("}") else ""
+  tab = open_tab("/")
+  tab.store(:local, "night-watch", twins + `,"names":{"given":{"Ember":"Pip\u200b"}}}`)
+  tab.reload()
+  expect cages(tab) == "Pip\u{200b} Vesper Bramble Pip Tansy Juniper"
+  (place, renamed) = each(
+    (0, "Tom Vesper Bramble Pip Tansy Juniper"),
+    (3, "Pip\u{200b} Vesper Bramble Tom Tansy Juniper"),
+  )
+
+  tab.click(css(".cage.cage-{place}"))
+  tab.click(css(".portrait .naming button"))
+  tab.press("enter")
+  expect is_closed(tab)
+  tab.click(css(".portrait .naming button"))
+  tab.type("Name", "Tom")
+  tab.press("enter")
+  expect cages(tab) == renamed
 }
