@@ -8,7 +8,7 @@ import ./judging { is_judged }
 import ./keeping {
   has_grown, has_hatched, is_current, is_in_use, is_waiting, keeps_everyone, places_of,
 }
-import ./names { Names, longest_name }
+import ./names { Names, as_seen, longest_name, steers_writing }
 import ./nursery { Nursery, Source }
 import ./passing { is_later, midnights_in, time_adds_up }
 import ./shelf { Jar, Shelf }
@@ -78,11 +78,11 @@ pub fn Game.lay_clutch(
   claim if not result { identical(self, old self) }
   claim identical(self, Game { ..old self, nursery: @nursery })
 
-  // No egg is born with a name that the keeper has given to another.
+  // No egg is born with a name that looks like one that the keeper has given.
   claim if result {
     every egg in @nursery.tray(source.kind()).young {
       every other: Insect {
-        @names.of(other) != egg.birth_name or other.birth_name == egg.birth_name
+        @names.of(other) == other.birth_name or as_seen(@names.of(other)) != as_seen(egg.birth_name)
       }
     }
   }
@@ -225,11 +225,13 @@ pub type Refusal = not_here | blank | too_long | in_use | promised_to_egg
 pub fn Game.rename(edit self, game_id: Int, insect: Insect, typed: Str) {
   spec wanted = unicode.trim(typed)
   spec is_new = wanted != old @names.of(insect)
-  spec fits = not wanted.is_empty() and unicode.grapheme_count(wanted) <= 16
+  spec fits = not as_seen(wanted).is_empty()
+    and unicode.grapheme_count(wanted) <= 16
+    and not steers_writing(wanted)
   claim succeeds
     == (game_id == @id
       and has_hatched(old self, insect)
-      and (not is_new or fits and not is_in_use(old self, wanted)))
+      and (not is_new or fits and not is_in_use(old self, wanted, insect)))
   claim if succeeds { @names.of(insect) == wanted } else { identical(self, old self) }
 
   // Nothing else changes: no clock, trait, light, logbook, credit or aim, and nobody else's name.
@@ -242,7 +244,7 @@ pub fn Game.rename(edit self, game_id: Int, insect: Insect, typed: Str) {
   claim if succeeds and is_new {
     every other: Insect {
       if places_of(self, other) > 0 and other.birth_name != insect.birth_name {
-        @names.of(other) != @names.of(insect)
+        as_seen(@names.of(other)) != as_seen(@names.of(insect))
       }
     }
   }

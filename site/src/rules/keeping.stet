@@ -2,6 +2,7 @@
 import ./game { Game, Question }
 import ./insect { Insect, Kind }
 import ./logbook { cage_count }
+import ./names { as_seen }
 import ./shelf { Jar }
 import ./watch { Adult, Place }
 
@@ -44,14 +45,18 @@ pub spec fn has_hatched(game: Game, insect: Insect) -> Bool {
     }
 }
 
-// Whether any insect or egg in the game is called that.
-pub spec fn is_in_use(game: Game, name: Str) -> Bool {
-  any cage in game.watch.cages { game.names.of(cage.singer.insect) == name }
+// Whether any insect or egg in the game, apart from `own`, has a name that looks like that.
+pub spec fn is_in_use(game: Game, name: Str, own: Insect) -> Bool {
+  any cage in game.watch.cages { is_namesake(game, cage.singer.insect, name, own) }
     or any adult in game.shelf.jars {
-      adult is some(shelved) and game.names.of(shelved.singer.insect) == name
+      adult is some(shelved) and is_namesake(game, shelved.singer.insect, name, own)
     }
-    or any young in game.nursery.cicadas.young { game.names.of(young) == name }
-    or any young in game.nursery.katydids.young { game.names.of(young) == name }
+    or any young in game.nursery.cicadas.young { is_namesake(game, young, name, own) }
+    or any young in game.nursery.katydids.young { is_namesake(game, young, name, own) }
+}
+
+spec fn is_namesake(game: Game, other: Insect, name: Str, own: Insect) -> Bool {
+  other.birth_name != own.birth_name and as_seen(game.names.of(other)) == as_seen(name)
 }
 
 // The nymph has left its tray with just what it inherited, nobody else has, and its clock starts.

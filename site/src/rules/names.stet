@@ -1,5 +1,6 @@
 // Birth names for the young, which are handed out in turn, and the names that the keeper gives.
 import json { Json }
+import unicode
 import ./insect { Insect }
 
 const names = [
@@ -24,6 +25,26 @@ expect name_number(0) == "Bramble" and name_number(81) == "Fennel 2"
 expect Set.of(List.filled_by(200, number => name_number(number))).size == 200
 
 pub const longest_name = 16
+
+// Names are judged by this: no invisible characters, no spaces at the ends, and each accented
+// letter in one form however it was typed.
+pub fn as_seen(name: Str) -> Text {
+  var visible = ""
+  for character in name.chars {
+    if not unicode.is_default_ignorable(character) { visible.push_char(character) }
+  }
+
+  unicode.nfc(unicode.trim(visible))
+}
+
+// Whether it has an override, an embedding or an isolate, which can reach the words around it.
+pub fn steers_writing(name: Str) -> Bool {
+  for character in name.chars {
+    if character is '\u{202a}'..='\u{202e}' | '\u{2066}'..='\u{2069}' { return true }
+  }
+
+  false
+}
 
 // The keeper's names, by birth name. They're kept apart from the insects, so that no move can lose
 // one, and a clutch's parent keeps its name after it has gone free.

@@ -88,3 +88,70 @@ test "new eggs pass over the names that the keeper has given" {
   expect young(game, :cicada) == ["Wick", "Dusk", "Hazel", "Sedge"]
   expect young(game, :katydid) == ["Minnow", "Cinder", "Willow", "Burr"]
 }
+
+// The claims share `as_seen` and `steers_writing` with the code, so these use neither. The ranges
+// are Unicode's Default_Ignorable_Code_Point.
+const invisible_ranges = [
+  (0xad, 0xad), (0x34f, 0x34f), (0x61c, 0x61c), (0x115f, 0x1160), (0x17b4, 0x17b5),
+  (0x180b, 0x180f), (0x200b, 0x200f), (0x202a, 0x202e), (0x2060, 0x206f), (0x3164, 0x3164),
+  (0xfe00, 0xfe0f), (0xfeff, 0xfeff), (0xffa0, 0xffa0), (0xfff0, 0xfff8), (0x1bca0, 0x1bca3),
+  (0x1d173, 0x1d17a), (0xe0000, 0xe0fff),
+]
+
+const steering = [0x202a, 0x202b, 0x202c, 0x202d, 0x202e, 0x2066, 0x2067, 0x2068, 0x2069]
+
+test "no invisible character makes a name or tells two apart, and none that steers is taken" {
+  var game = Game { watch: first_evening }
+  (ember, vesper) = (copy caged(game, 0), copy caged(game, 1))
+  for (first, last) in invisible_ranges {
+    for code in first..=last {
+      hidden = Char.of(code) else panic("these are all characters")
+      expect rename(edit game, ember, "{hidden} {hidden}") fails Refusal.blank
+      if steering.has(code) {
+        expect rename(edit game, ember, "T{hidden}om") fails _
+        continue
+      }
+
+      expect rename(edit game, ember, "{hidden} P{hidden}ip {hidden}") fails Refusal.in_use
+      rename(edit game, ember, "T{hidden}om")
+      expect game.names.of(ember) == "T{hidden}om"
+      expect rename(edit game, vesper, "Tom") fails Refusal.in_use
+    }
+  }
+}
+
+// Each letter has two spellings that look the same, and looks like no other letter.
+table Letter  | whole: Str | in_parts: Str {
+  e           | "e"        | "e\u{200d}"
+  capital_e   | "E"        | "\u{ad}E"
+  cyrillic_e  | "\u{435}"  | "\u{435}\u{fe0f}"
+  diaeresis   | "\u{eb}"   | "e\u{34f}\u{308}"
+  two_accents | "\u{1ec7}" | "e\u{302}\u{323}"
+  hangul      | "\u{d55c}" | "\u{1112}\u{1161}\u{11ab}"
+}
+
+type Spelling = List<(Letter, Bool)> where 1 <= it.size <= 2
+
+fn spelled(spelling: Spelling) -> Text {
+  spelling
+    .map(((letter, is_whole)) => if is_whole { letter.whole } else { letter.in_parts })
+    .join("")
+}
+
+test "two names clash just when they have the same letters, however those were typed" (
+  one: Spelling,
+  other: Spelling,
+) {
+  var game = Game { watch: first_evening }
+  (ember, vesper) = (copy caged(game, 0), copy caged(game, 1))
+  rename(edit game, ember, spelled(one))
+  respelled = spelled(one.map(((letter, is_whole)) => (letter, not is_whole)))
+  expect rename(edit game, vesper, respelled) fails Refusal.in_use
+
+  // An insect's own name is never in its way.
+  rename(edit game, ember, respelled)
+  expect game.names.of(ember) == respelled
+  if one.map(part => part.0) == other.map(part => part.0) { return }
+  rename(edit game, vesper, spelled(other))
+  expect game.names.of(vesper) == spelled(other)
+}
