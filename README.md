@@ -68,13 +68,19 @@ It's written in Stet, whose pages are experimental. It has been tried only in Ch
   meanwhile, and no key is a shortcut.
 - Spaces at either end are dropped. What's left has to be 1 to 16 characters, and is shown just as
   it was typed. If it can't be taken, the page says why. Accepting the present name is no error.
+- Invisible characters alone never make a name, or tell two apart. A name is judged without them
+  (Unicode's default-ignorable characters), then without any spaces at its ends, and with an
+  accented letter the same however it was typed. It's refused if nothing is left.
 - No two insects share a name, since a menu or a question has to say which one it means. So a name
-  is refused while another insect or an egg has it, and new eggs pass over the names that you've
-  given.
+  is refused while another insect's or an egg's comes to the same, and new eggs pass over any that
+  comes to the same as one that you've given.
+- "Pip" and "pip" still differ, and so do look-alikes from different alphabets.
+- A name is refused if it has a character that overrides, embeds or isolates a direction of writing
+  (U+202A to U+202E, and U+2066 to U+2069). Names in Hebrew or Arabic need none of those.
 - A name shows at once wherever the page names that insect, and stays with it through any moves and
   reloads. Renaming changes nothing else, and a ticked mate stays ticked.
-- Names are saved with the game. An older save opens with the names that it had, and starting over
-  brings back the usual six.
+- Names are saved with the game. An older save opens with the names that it had, even those that
+  would now be refused, and starting over brings back the usual six.
 
 ## The rules that it keeps
 
@@ -130,9 +136,9 @@ is most of sharing it between tabs. The logbook is the record that the chart is 
 - **Renaming changes that insect's name and nothing else in the game:** no clock, trait, light,
   logbook, aim or "Heard today", and so nothing that the forecast is made from. Time, moves and new
   clutches change no name.
-- **A hatched insect can be given any name of 1 to 16 characters that no other insect or egg has,**
-  and no other name. A refusal changes nothing. No egg is born with a name that you've given
-  another. Names are compared character by character, so two can still look alike.
+- **A hatched insect can be given any name that "Names" allows,** and no other new name. A refusal
+  changes nothing. No egg is born with a name that comes to the same as one that you've given. What
+  a name comes to, and which characters turn the writing, are only tested.
 - **A repeat of a held shortcut never skips time, starts or stops it, or switches the sound.**
 
 Where the proofs stop:
@@ -219,9 +225,9 @@ These are only tested:
   it hides no insect or button. Later news takes the place of earlier. The bar grows if long names
   need another line. Renaming makes no news, and ends any in that tab that has the old name.
 - A name is typed in a dialog, and a click outside it cancels. A letter with its accents counts as
-  one character, and so does an emoji. Names that differ at all, even as "Pip" and "pip" do, are
-  different names. One can be given again once its insect is renamed or goes free, though a parent
-  that has gone keeps its last name in its clutch's line.
+  one character, and so does an emoji. An invisible character that stands by itself counts toward
+  the 16. A name can be given again once its insect is renamed or goes free, though a parent that
+  has gone keeps its last name in its clutch's line.
 - A name goes to the insect whose pencil was pressed, wherever another tab has since moved it. If
   that tab has set it free or started over, the dialog says so. Renaming counts as a move between
   tabs, so it reads the latest save first, and pauses any other tab.

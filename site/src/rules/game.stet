@@ -218,7 +218,7 @@ pub fn Game.free_from_jar(edit self, agreed: Question, jar: Jar) -> Bool {
 }
 
 // Why a name can't be taken.
-pub type Refusal = not_here | blank | too_long | in_use | promised_to_egg
+pub type Refusal = not_here | blank | too_long | steers_writing | in_use | promised_to_egg
 
 // `game_id` is that of the game in which the keeper chose the insect. A letter with its accents
 // counts as one character, and so does an emoji.
@@ -253,12 +253,18 @@ pub fn Game.rename(edit self, game_id: Int, insect: Insect, typed: Str) {
   if game_id != @id or not hatched.has(insect) { fail Refusal.not_here }
   name = unicode.trim(typed)
   if name == @names.of(insect) { return }
-  if name.is_empty() { fail Refusal.blank }
+  seen = as_seen(name)
+  if seen.is_empty() { fail Refusal.blank }
   if unicode.grapheme_count(name) > longest_name { fail Refusal.too_long }
-  if hatched.any(other => @names.of(other) == name) { fail Refusal.in_use }
+  if steers_writing(name) { fail Refusal.steers_writing }
+  if @has_namesake(hatched, insect, seen) { fail Refusal.in_use }
   young = @nursery.cicadas.young + @nursery.katydids.young
-  if young.any(egg => @names.of(egg) == name) { fail Refusal.promised_to_egg }
+  if @has_namesake(young, insect, seen) { fail Refusal.promised_to_egg }
   @names.give(insect, name)
+}
+
+fn Game.has_namesake(self, among: [Insect], own: Insect, seen: Str) -> Bool {
+  among.any(other => other.birth_name != own.birth_name and as_seen(@names.of(other)) == seen)
 }
 
 // Everyone in the cages, the jars and the trays, apart from eggs.

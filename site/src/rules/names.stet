@@ -60,10 +60,13 @@ pub fn Names.of(self, insect: Insect) -> Text { @of_born(insect.birth_name) }
 
 pub fn Names.of_each(self, insects: [Insect]) -> List<Text> { insects.map(insect => @of(insect)) }
 
+// Whether the keeper has given a name that looks like that.
 pub fn Names.has_given(self, name: Str) -> Bool {
-  claim result or every born: Text { born == name or @of_born(born) != name }
+  claim result or every born: Text {
+    @of_born(born) == born or as_seen(@of_born(born)) != as_seen(name)
+  }
 
-  @given.any((_, given) => given == name)
+  @given.any((_, given) => as_seen(given) == as_seen(name))
 }
 
 pub fn Names.give(edit self, insect: Insect, name: Str) { @given[insect.birth_name] = name }

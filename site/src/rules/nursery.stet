@@ -84,7 +84,7 @@ pub fn Nursery.gather(edit self, kind: Kind, today: Int, seed: Int, names: Names
   tray = Clutch { young, hatches_on: today + days_to_hatch }
 }
 
-// A name that the keeper has given is passed over.
+// A name that looks like one that the keeper has given is passed over.
 fn Nursery.next_name(edit self, names: Names) -> Text {
   while names.has_given(name_number(@named)) { @named += 1 }
   @named += 1

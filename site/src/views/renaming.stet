@@ -71,8 +71,9 @@ view NameForm(insect: Insect, game_id: Int, on.close) {
 
 fn reason(refusal: Refusal) -> Text {
   match refusal {
-    :blank => "A name needs at least one character that isn't a space."
+    :blank => "A name needs at least one character that can be seen."
     :too_long => "A name can have at most {longest_name} characters."
+    :steers_writing => "That name has a hidden character that changes the direction of writing."
     :in_use => "Another insect already has that name."
     :promised_to_egg => "An egg in the nursery is going to hatch with that name."
     :not_here => "Another tab has changed the game, and this insect is no longer in it."

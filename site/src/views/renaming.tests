@@ -102,8 +102,8 @@ test "a name that can't be taken gets a reason and another try" {
   tab = open_tab("/")
   for control in ["Gather wild cicada eggs", "Cage 4, Pip", "Rename Pip"] { tab.click(control) }
   for (typed, reason) in [
-    ("", "A name needs at least one character that isn't a space."),
-    ("   ", "A name needs at least one character that isn't a space."),
+    ("", "A name needs at least one character that can be seen."),
+    ("   ", "A name needs at least one character that can be seen."),
     ("abcdefghijklmnopq", "A name can have at most 16 characters."),
     ("Ember", "Another insect already has that name."),
     ("Wick", "An egg in the nursery is going to hatch with that name."),
