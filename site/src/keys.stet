@@ -19,20 +19,26 @@ var listener = Listener()
 pub fn press(event: KeyEvent) {
   // A key that's being held lets no time pass, saves no move, and doesn't switch the time or the
   // sound on or off.
-  claim if event.repeat {
-    keeper.pass_minutes never called
-      and keeper.save never called
-      and playback.toggle never called
-      and playback.toggle_mute never called
-  }
+  claim never uses keeper.pass_minutes except [act_once]
+  claim never uses keeper.save except [act_once]
+  claim never uses playback.toggle except [act_once]
+  claim never uses playback.toggle_mute except [act_once]
 
   shortcut = @listener.press(event, @commands) else return
-  if event.repeat and shortcut is not (:next_cage | :previous_cage) { return }
+  match shortcut {
+    :next_cage => keeper.choose((keeper.chosen + 1) % cage_count)
+    :previous_cage => keeper.choose((keeper.chosen + cage_count - 1) % cage_count)
+    else => if not event.repeat { act_once(shortcut, event) }
+  }
+}
+
+fn act_once(shortcut: Shortcut, event: KeyEvent) {
+  proved require not event.repeat
+
   match shortcut {
     :listen => playback.toggle()
     :skip => keeper.skip_to_midnight()
     :mute => playback.toggle_mute()
-    :next_cage => keeper.choose((keeper.chosen + 1) % cage_count)
-    :previous_cage => keeper.choose((keeper.chosen + cage_count - 1) % cage_count)
+    :next_cage | :previous_cage => {}
   }
 }
