@@ -80,12 +80,14 @@ It's written in Stet, whose pages are experimental. It has been tried only in Ch
 - A name shows at once wherever the page names that insect, and stays with it through any moves and
   reloads. Renaming changes nothing else, and a ticked mate stays ticked.
 - Names are saved with the game. An older save opens with the names that it had, even those that
-  would now be refused, and starting over brings back the usual six.
+  would now be refused. So one that turns the writing goes on doing that until it's renamed.
+  Starting over brings back the usual six.
 
 ## The rules that it keeps
 
-These are proved for a game in one tab, with any insects and any settings. Saving it is only tested, and so
-is most of sharing it between tabs. The logbook is the record that the chart is drawn from.
+These are proved for a game in one tab, with any insects and any settings. Saving it is only
+tested, and so is most of sharing it between tabs. The logbook is the record that the chart is drawn
+from.
 
 - **An inner day is never exactly ours,** and is within 90 minutes of it.
 - **Light early in an insect's night delays its clock, and light late in its night advances it.**
@@ -144,15 +146,17 @@ is most of sharing it between tabs. The logbook is the record that the chart is 
 Where the proofs stop:
 
 - Between tabs, it's proved only that the page looks for a later game before each save, and that
-  listening never writes over the saved game. The rest of "Two tabs" is only tested.
+  a step of listening never makes a save. What's found, where listening is stored, and the rest of
+  "Two tabs" are only tested.
+- Every control is proved to set a light only by way of finger.stet. How that tells a tap or a drag
+  from a scroll or a pinch is only tested.
 - The proofs are mostly about the game's rules, in rules/, and not about the page. It's only tested
   that each button acts on the insect or cage that it names, and that the page shows what the rules
   work out.
 - Of the page itself, the questions, the held keys and the choice of voices are proved. So is that
   each step of time runs the game on once, for at most a day, and doesn't start over, move an insect
   or set a light. A step first looks for a later game from another tab, which that leaves out. It's
-  only tested that the page goes back to a saved game only on loading or
-  following another tab.
+  only tested that the page goes back to a saved game only on loading or following another tab.
 - The proofs about a dark cage and a dark insect go through a list of the keeper's moves, in
   dark_cage.stet. A new kind of move has to be added there by hand, though the prover refuses a new
   method of `Watch` that touches a singer or the logbook.

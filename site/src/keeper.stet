@@ -121,7 +121,7 @@ pub fn choose(place: Place) { @chosen = place }
 pub fn listen(count: Int) {
   proved require count <= day_length
 
-  // No look at the storage can rule out that another tab has just saved, so this never does.
+  // No look at the storage can rule out that another tab has just saved, so this mustn't.
   claim never uses save
 
   catch_up()
