@@ -248,9 +248,6 @@ These are only tested:
   browser at each change, and how far you've listened since is stored beside it as time passes. A
   browser that's killed may lose its last minute of saves. If a change can't be saved, the page says
   so, and neither it nor later listening is kept until the next change or pause that can be.
-- A muted, hidden tab doesn't catch up, since days shouldn't pass unheard after the computer has
-  slept. A gap of over two seconds counts as two. Chromium comes to wake a silent, hidden tab only
-  once a minute, so such a tab gets two seconds of listening a minute, and its time nearly stops.
 - A save that was edited by hand is trusted, so long as it passes the checks above. One that claims
   six unbroken days wins the week after one more.
 - If a saved game can't be read, the page says so and opens a new one. The old text stays in the
@@ -261,6 +258,17 @@ These are only tested:
 - If a saved game doesn't say when a singer moved in, as one from an earlier version doesn't, that
   singer is taken to have been there since midnight. So for the rest of that day, its "Heard today"
   may include the song of the one that it replaced.
+
+## Known limits
+
+- A hidden tab can nearly stop while it's muted, and in a long silence even when it isn't. Chromium
+  comes to wake a silent, hidden tab only once a minute, and a gap of over two seconds counts as
+  two, since days shouldn't pass unheard after the computer has slept.
+- In a light high-contrast theme, the rail's night, the dial's hand and the lamps' gauge can't be
+  seen.
+- With two tabs on a game that has never been saved, a move in one unticks the other's mates, and
+  has its open renaming refused.
+- A blank-looking character that Unicode doesn't call ignorable, such as U+2800, can make a name.
 
 ## The code
 
