@@ -1,6 +1,7 @@
 import test_tabs { css, open_tab, wait }
-import ./reading { bars, skip_days, sung, time_shown }
 import ./sound/quiet { QuietSpeaker }
+import ./testing/playing { skip_days }
+import ./testing/reading { bars, songs, sung, time_shown }
 
 with test_tabs, Speaker = QuietSpeaker {}
 
@@ -54,11 +55,11 @@ test "today's row is marked only as far as the present minute" {
 test "a day's total counts each minute of song once, and the rest is marked as silence" {
   tab = open_tab("/")
   for day in [1, 7, 11] {
-    songs = [0, 1, 2, 3, 4, 5].flat_map(place => sung(tab, day, place))
+    stretches = songs(tab, day).flat_map(song => song)
     silences = bars(tab, ".log [data-day='{day}'] .silence")
     var total = 0
     for minute in 0..1440 {
-      has_song = songs.any(((from, to)) => from <= minute < to)
+      has_song = stretches.any(((from, to)) => from <= minute < to)
       expect has_song != silences.any(((from, to)) => from <= minute < to)
       if has_song { total += 1 }
     }

@@ -1,8 +1,9 @@
 import json
 import test_tabs { css, open_tab, wait }
-import ./reading { skip_days, sung, time_shown }
 import ./sound/quiet { QuietSpeaker }
 import ./sound/speaker { Speaker }
+import ./testing/playing { skip_days }
+import ./testing/reading { sung, time_shown }
 
 with test_tabs, Speaker = QuietSpeaker {}
 
@@ -129,8 +130,7 @@ test "starting over in a second tab isn't undone by the first, which has only ju
   first.click("Listen")
   wait(3s)
   second = open_tab("/")
-  second.click("Start over…")
-  second.click("Start over")
+  playing.start_over(second)
   wait(10s)
   expect time_shown(first) == "Day 12 21:00" and time_shown(second) == "Day 12 21:00"
 }
@@ -190,8 +190,7 @@ test "starting over asks first, and then lasts" {
   tab.click("Start over…")
   tab.click("Cancel")
   expect time_shown(tab) == "Day 14 00:00"
-  tab.click("Start over…")
-  tab.click("Start over")
+  playing.start_over(tab)
   tab.reload()
   expect time_shown(tab) == "Day 12 21:00"
 }
@@ -199,8 +198,7 @@ test "starting over asks first, and then lasts" {
 test "starting over stops the time" {
   tab = open_tab("/")
   tab.click("Listen")
-  tab.click("Start over…")
-  tab.click("Start over")
+  playing.start_over(tab)
   wait(5s)
   expect time_shown(tab) == "Day 12 21:00"
 }

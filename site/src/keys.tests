@@ -1,7 +1,7 @@
 import test_tabs { BrowserTab, css, open_tab, wait }
-import ./reading { time_shown }
 import ./sound/quiet { QuietSpeaker }
 import ./sound/speaker { Speaker }
+import ./testing/reading { time_shown }
 
 with test_tabs, Speaker = QuietSpeaker {}
 

@@ -1,13 +1,13 @@
 // Word of one tab's saves reaches another a moment later, or never if that one is asleep.
 import test_tabs { BrowserTab, css, open_blank_tab, open_tab, wait }
-import ./reading {
-  cages, hatch_both, jars, move_in, open_game, rename, set_free, shelve, skip_days, swap,
-  time_shown,
-}
 import ./rules/game { Game }
 import ./rules/opening { opening_watch }
 import ./sound/quiet { QuietSpeaker }
 import ./sound/speaker { Speaker }
+import ./testing/playing {
+  hatch_both, move_in, open_game, rename, set_free, shelve, skip_days, start_over, swap,
+}
+import ./testing/reading { cages, game_shown, is_listening, jars, settings, time_shown }
 
 with test_tabs, Speaker = QuietSpeaker {}
 
@@ -44,8 +44,6 @@ fn Tabs.exchange(edit self, a_hears: Bool = true, b_hears: Bool = true) {
   @agreed = storage_of(@a)
 }
 
-fn is_paused(tab: BrowserTab) -> Bool { tab.texts(css(".play")) == ["Listen"] }
-
 test "a name or a new game from one tab stands, though the other is passing midnight" {
   set_time_limit(120s)
   first = open_tab("/")
@@ -58,12 +56,7 @@ test "a name or a new game from one tab stands, though the other is passing midn
   wait(each(1960ms, 2000ms, 2040ms))
   tabs.exchange()
   starts_over = each(false, true)
-  if starts_over {
-    tabs.b.click("Start over…")
-    tabs.b.click("Start over")
-  } else {
-    rename(tabs.b, "Ember", "Old Copper")
-  }
+  if starts_over { start_over(tabs.b) } else { rename(tabs.b, "Ember", "Old Copper") }
 
   wait(80ms)
   tabs.exchange(a_hears: each(true, false))
@@ -71,7 +64,7 @@ test "a name or a new game from one tab stands, though the other is passing midn
   for is_reloaded in [false, true] {
     for tab in [tabs.a, tabs.b] {
       if is_reloaded { tab.reload() }
-      expect is_paused(tab) and cages(tab).starts_with("Old Copper") != starts_over
+      expect not is_listening(tab) and cages(tab).starts_with("Old Copper") != starts_over
       expect (time_shown(tab) == "Day 12 21:00") == starts_over
     }
   }
@@ -95,7 +88,7 @@ test "a tab that slept through five days acts on the latest game" {
   wait(1s)
   first.reload()
   expect time_shown(first) == time and jars(first) == "Wick - - - - -"
-  expect first.texts(css(".setting"))[0] == shade
+  expect settings(first)[0] == shade
 }
 
 // Everything that the keeper can do to the game.
@@ -128,10 +121,7 @@ fn make(tab: BrowserTab, move: Move) {
     :move_in => move_in(tab, "Fennel", "Pip")
     :swap => swap(tab, "Wick", "Pip")
     :set_free => set_free(tab, "Wick")
-    :start_over => {
-      tab.click("Start over…")
-      tab.click("Start over")
-    }
+    :start_over => start_over(tab)
   }
 }
 
@@ -144,11 +134,6 @@ fn begin_game() -> Game {
   game.nursery.gather(:cicada, 1, 1, game.names)
   _ = game.shelve(copy game.nursery.cicadas.young[2])
   game
-}
-
-fn game_shown(tab: BrowserTab) -> List<Text> {
-  tab.click(css(".cage.cage-0"))
-  tab.texts(css(".time, .cage .name, .jar b, .portrait dd, .setting, .total, .clutch .news"))
 }
 
 test "however late a listening tab hears of a move, it undoes none of it" {
@@ -164,7 +149,7 @@ test "however late a listening tab hears of a move, it undoes none of it" {
   if each(false, true) { tabs.a.reload() }
   made = game_shown(tabs.b)
   tabs.exchange()
-  expect is_paused(tabs.a) and game_shown(tabs.a) == made and game_shown(tabs.b) == made
+  expect not is_listening(tabs.a) and game_shown(tabs.a) == made and game_shown(tabs.b) == made
   expect game_shown(open_copy(tabs.agreed, "later")) == made
 }
 
@@ -191,7 +176,7 @@ test "a tab that slept does what one that's up to date would, or else nothing an
     make(awake, move)
   }
 
-  expect is_paused(tabs.a) == (was_listening or move != :listen_or_pause)
+  expect is_listening(tabs.a) == (not was_listening and move == :listen_or_pause)
   expect game_shown(tabs.a) == game_shown(awake)
   expect game_shown(open_copy(storage_of(tabs.a), "later")) == game_shown(awake)
 }
@@ -215,7 +200,7 @@ test "whatever is done in a second tab, it comes out as it would have in the lis
   make(tabs.b, move)
   make(alone, move)
   tabs.exchange()
-  expect is_paused(tabs.a) and is_paused(tabs.b) == (move != :listen_or_pause)
+  expect not is_listening(tabs.a) and is_listening(tabs.b) == (move == :listen_or_pause)
   expect game_shown(tabs.a) == game_shown(alone) and game_shown(tabs.b) == game_shown(alone)
 }
 
@@ -229,5 +214,7 @@ test "if Listen is pressed in two tabs in the same instant, the one that falls b
     tabs.exchange()
   }
 
-  expect not is_paused(tabs.a) and is_paused(tabs.b) and time_shown(tabs.a) == time_shown(tabs.b)
+  expect is_listening(tabs.a)
+    and not is_listening(tabs.b)
+    and time_shown(tabs.a) == time_shown(tabs.b)
 }

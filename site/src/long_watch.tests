@@ -1,12 +1,13 @@
 // The proofs stop at Game.pass_minutes, so these follow the page itself through a game that's old.
 import json
 import test_tabs { wait }
-import ./reading { open_game, skip_days, sung }
 import ./rules/game { Game }
 import ./rules/opening { opening_watch }
 import ./rules/watch { Watch }
 import ./sound/quiet { QuietSpeaker }
 import ./sound/speaker { Speaker }
+import ./testing/playing { open_game, skip_days }
+import ./testing/reading { sung }
 
 with test_tabs, Speaker = QuietSpeaker {}
 

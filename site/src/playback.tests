@@ -1,6 +1,6 @@
 import test_tabs { css, open_tab, wait }
-import ./reading { sung, time_shown }
 import ./sound/quiet { QuietSpeaker }
+import ./testing/reading { songs, sung, time_shown }
 
 with test_tabs, Speaker = QuietSpeaker {}
 
@@ -30,7 +30,7 @@ test "through a whole day, the cages that are heard are the ones that the chart 
     wait(1s)
   }
 
-  marked = List.filled_by(6, place => sung(tab, 13, place))
+  marked = songs(tab, 13)
   for second, places in recording {
     expect places == [0, 1, 2, 3, 4, 5].filter(place => {
       marked[place].any(((from, to)) => from <= second * 24 < to)

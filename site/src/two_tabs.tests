@@ -1,8 +1,9 @@
 // The keeper goes back and forth between two tabs, and the one that was used last is in charge.
 import test_tabs { BrowserTab, css, open_tab, wait }
-import ./reading { rename, skip_days, sung, time_shown }
 import ./sound/quiet { QuietSpeaker }
 import ./sound/speaker { Speaker }
+import ./testing/playing { rename, skip_days, start_over }
+import ./testing/reading { game_shown, is_listening, songs, time_shown }
 
 with test_tabs, Speaker = QuietSpeaker {}
 
@@ -15,16 +16,9 @@ fn use_tab(tab: BrowserTab, use: Use) {
     :skip => tab.click("Skip to midnight")
     :open_shade => tab.click("Leave open")
     :draw_shade => tab.click("Keep drawn")
-    :start_over => {
-      tab.click("Start over…")
-      tab.click("Start over")
-    }
+    :start_over => start_over(tab)
   }
 }
-
-fn is_listening(tab: BrowserTab) -> Bool { tab.texts(css(".play")) == ["Pause"] }
-
-fn game_shown(tab: BrowserTab) -> List<Text> { tab.texts(css(".time, .setting, .total")) }
 
 test "only the tab that was used last goes on listening, and the other shows its game" {
   set_time_limit(120s)
@@ -76,5 +70,5 @@ test "a second tab takes over from where a listening one had got to" {
   alone = open_tab("/", browser: "elsewhere")
   skip_days(alone, 2)
   expect second.texts(css(".log [data-day='13'] .total")) == ["15 h 22"]
-  for place in 0..6 { expect sung(second, 13, place) == sung(alone, 13, place) }
+  expect songs(second, 13) == songs(alone, 13)
 }

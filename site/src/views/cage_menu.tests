@@ -1,8 +1,9 @@
 // What each cage says of tomorrow, before a move is made.
 import test_tabs { BrowserTab, css, open_tab, wait }
-import ../reading { hatch_both, move_in, shelve, skip_days, time_shown }
 import ../sound/quiet { QuietSpeaker }
 import ../sound/speaker { Speaker }
+import ../testing/playing { hatch_both, move_in, shelve, skip_days }
+import ../testing/reading { time_shown }
 
 with test_tabs, Speaker = QuietSpeaker {}
 

@@ -1,11 +1,10 @@
-import test_tabs { BrowserTab, css, open_tab, wait }
-import ../reading { bars, skip_days, sung }
+import test_tabs { css, open_tab, wait }
 import ../sound/quiet { QuietSpeaker }
 import ../sound/speaker { Speaker }
+import ../testing/playing { skip_days }
+import ../testing/reading { bars, lamp, settings, sung }
 
 with test_tabs, Speaker = QuietSpeaker {}
-
-fn settings(tab: BrowserTab) -> List<Text> { tab.texts(css(".setting")) }
 
 test "the panel describes the chosen singer and its light" {
   tab = open_tab("/")
@@ -59,7 +58,7 @@ test "a lamp can't be turned up past the hours that are left" {
   tab = open_tab("/")
   expect tab.is_visible("Between them the lamps can be set to burn for 6 h, and 4 h 30 is left.")
   tab.type("Burns for", "360")
-  expect settings(tab)[1] == "21:00–01:30, 4 h 30" and tab.value("Burns for") == "270"
+  expect lamp(tab) == "21:00–01:30, 4 h 30" and tab.value("Burns for") == "270"
   tab.type("Burns for", "350")
   expect tab.value("Burns for") == "270"
   expect tab.is_visible(

@@ -1,12 +1,13 @@
 // The proofs stop at the logbook, so these compare it with what the chart draws.
 import random
 import test_tabs { BoundingBox, css, open_tab }
-import ../reading { bars, open_game, sung }
 import ../rules/game { Game }
 import ../rules/insect { Kind }
 import ../rules/lighting { Lamp, Shade }
 import ../rules/opening { opening_watch }
 import ../rules/samples { ends }
+import ../testing/playing { open_game }
+import ../testing/reading { bars, sung }
 
 with test_tabs
 

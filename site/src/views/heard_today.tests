@@ -1,7 +1,6 @@
 // What the cage's panel says that its singer has sung today, when a cage changes singers.
 import json
 import test_tabs { BrowserTab, css, open_tab }
-import ../reading { hatch_both, jars, listen, move_in, shelve, skip_days, sung, swap, time_shown }
 import ../rules/game { Game }
 import ../rules/hours { hour }
 import ../rules/insect { Insect, Kind }
@@ -10,13 +9,12 @@ import ../rules/opening { opening_watch }
 import ../rules/samples
 import ../sound/quiet { QuietSpeaker }
 import ../sound/speaker { Speaker }
+import ../testing/playing {
+  hatch_both, listen, move_in, open_game, open_save, shelve, skip_days, start_over, swap,
+}
+import ../testing/reading { heard, jars, nymphs, sung, time_shown }
 
 with test_tabs, Speaker = QuietSpeaker {}
-
-// The name at the top of the panel, and what it's credited with.
-fn heard(tab: BrowserTab) -> Text {
-  "{tab.texts(css(".portrait h2"))[0]}: {tab.texts(css(".portrait dd"))[3]}"
-}
 
 // A new game that has been left alone until day 14, with Wick and Clover waiting in the nursery.
 // Each has an inner day of 24 h 40 and a song of 3 h 20.
@@ -29,9 +27,7 @@ fn open_day_14(at_hour: Int, nymphs: Kind) -> BrowserTab {
     young: [Insect { ..nymph, birth_name: "Wick" }, Insect { ..nymph, birth_name: "Clover" }],
   }
 
-  tab = open_tab("/")
-  tab.store(:local, "night-watch", json.encode(game))
-  tab
+  open_game(game)
 }
 
 test "a newcomer isn't credited with the last singer's song, which stays on the chart" {
@@ -129,9 +125,7 @@ test "what's heard follows an insect through the shelf, and the chart stays by c
 const earlier_save: Str = embed "earlier_save.json"
 
 test "a game that was saved without times of moving in opens whole, and counts from midnight" {
-  tab = open_tab("/")
-  tab.store(:local, "night-watch", earlier_save, is_heard: false)
-  tab.reload()
+  tab = open_save(earlier_save)
   expect time_shown(tab) == "Day 14 20:00" and heard(tab) == "Wick: 15:19–18:44"
 
   // A game is only written when it changes, so make a change and take it back.
@@ -161,9 +155,7 @@ const midday_save: Str = embed "midday_save.json"
 
 test "a game that was saved before there was a shelf opens as it was, and stays so once saved" {
   set_time_limit(120s)
-  tab = open_tab("/")
-  tab.store(:local, "night-watch", midday_save, is_heard: false)
-  tab.reload()
+  tab = open_save(midday_save)
   if each(false, true) {
     tab.click("Leave open")
     tab.click("Keep drawn")
@@ -172,7 +164,7 @@ test "a game that was saved before there was a shelf opens as it was, and stays 
 
   expect time_shown(tab) == "Day 14 12:00" and sung(tab, 14, 2) == [(497, 540), (605, 720)]
   expect jars(tab) == "- - - - - -"
-  expect tab.texts(css(".nymphs b")).join(" ") == "Fennel Wick Clover Dusk Hazel Sedge Minnow"
+  expect nymphs(tab) == "Fennel Wick Clover Dusk Hazel Sedge Minnow"
   expect tab.texts(css(".log .total"))[9..] == ["14 h 51", "15 h 22", "6 h 22"]
   expect tab.texts(css(".forecast .total"))[..2] == ["16 h 10", "16 h 21"]
   expect tab.is_visible("Your best day: 15 h 22") and tab.count(css(".aims .reached")) == 0
@@ -186,7 +178,6 @@ test "a game that was saved before there was a shelf opens as it was, and stays 
 
   shelve(tab, ["Wick"])
   expect jars(tab) == "Wick - - - - -"
-  tab.click("Start over…")
-  tab.click("Start over")
+  start_over(tab)
   expect jars(tab) == "- - - - - -"
 }

@@ -1,8 +1,9 @@
 // The six hours limit how the lamps are set at one moment, and burning uses nothing up.
 import test_tabs { BrowserTab, css, open_tab, wait }
-import ../reading { bars, skip_days, time_shown }
 import ../sound/quiet { QuietSpeaker }
 import ../sound/speaker { Speaker }
+import ../testing/playing { skip_days }
+import ../testing/reading { bars, time_shown }
 
 with test_tabs, Speaker = QuietSpeaker {}
 

@@ -1,15 +1,14 @@
 import test_tabs { BrowserTab, css, open_blank_tab, open_tab }
-import ../reading { bars, open_game }
 import ../rules/game { Game }
 import ../rules/opening { opening_watch }
+import ../testing/playing { open_game }
+import ../testing/reading { bars, lamp }
 
 with test_tabs
 
 const rail = ".rail"
 
 fn x_of(tab: BrowserTab, hours: F64) -> F64 { tab.bounding_box(css(rail)).width * hours / 24.0 }
-
-fn lamp(tab: BrowserTab) -> Text { tab.texts(css(".setting"))[1] }
 
 fn press_at(tab: BrowserTab, hours: F64) {
   tab.point_at(css(rail), x_of(tab, hours), 15.0)

@@ -1,20 +1,14 @@
 // Who can be a mate, and how long a tick beside one lasts.
 import test_tabs { BrowserTab, css, open_tab }
-import ../reading { bars, hatch_both, move_in, shelve, skip_days, swap }
+import ../testing/playing { hatch_both, move_in, shelve, skip_days, start_over, swap }
+import ../testing/reading { question, songs, ticked }
 
 with test_tabs
 
 const mates: List<Text> = ["Ember", "Sorrel", "Vesper", "Pip"]
 
-fn ticked(tab: BrowserTab) -> List<Text> { tab.texts(css(".mate:has(:checked) b")) }
-
 fn has_no_pair(tab: BrowserTab) -> Bool {
   ticked(tab) == [] and tab.is_disabled("Pair the cicadas") and tab.is_disabled("Pair the katydids")
-}
-
-fn start_over(tab: BrowserTab) {
-  tab.click("Start over…")
-  tab.click("Start over")
 }
 
 test "the mates stay ticked when the question about nymphs is declined, escaped or reloaded" {
@@ -86,10 +80,6 @@ fn cicada_mates(tab: BrowserTab) -> Text {
   tab.texts(css(".cicada-tray .mate :is(b, .home)")).join(" ")
 }
 
-fn day_14(tab: BrowserTab) -> List<List<(Int, Int)>> {
-  List.filled_by(6, place => bars(tab, ".log [data-day='14'] .sung.cage-{place}"))
-}
-
 test "shelved mates can pair, stay ticked through a swap, and disturb nobody" {
   set_time_limit(120s)
   tab = open_tab("/")
@@ -107,7 +97,7 @@ test "shelved mates can pair, stay ticked through a swap, and disturb nobody" {
   expect ticked(tab) == ["Bramble", "Fennel", "Vesper", "Pip"]
 
   tab.click("Pair the cicadas")
-  expect tab.texts(css("dialog > h2")) == ["Set Wick and Clover free?"]
+  expect question(tab)[0] == "Set Wick and Clover free?"
   tab.click("Set free")
   expect tab.is_visible("Eggs of Bramble and Fennel, which hatch at midnight tomorrow night.")
   skip_days(tab, 1)
@@ -117,7 +107,7 @@ test "shelved mates can pair, stay ticked through a swap, and disturb nobody" {
 
   undisturbed = open_tab("/", browser: "elsewhere")
   skip_days(undisturbed, 3)
-  expect day_14(tab) == day_14(undisturbed)
+  expect songs(tab, 14) == songs(undisturbed, 14)
 }
 
 test "a question about a pair stays good when another tab shelves a mate" {

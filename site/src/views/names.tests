@@ -1,14 +1,11 @@
 // The keeper's names, wherever the page names an insect.
 import test_tabs { BrowserTab, css, open_tab }
-import ../reading { cages, hatch_both, jars, move_in, open_game, rename, set_free, shelve, swap }
 import ../rules/game { Game }
 import ../rules/opening { opening_watch }
+import ../testing/playing { hatch_both, move_in, open_game, rename, set_free, shelve, swap }
+import ../testing/reading { cages, jars, news, nymphs, question }
 
 with test_tabs
-
-fn news(tab: BrowserTab) -> Text { tab.texts(css(".bulletin")).join("") }
-
-fn question(tab: BrowserTab) -> Text { tab.texts(css("dialog > h2, dialog > p")).join(" ") }
 
 // Both trays have hatched. The singers are called C1 to C6, and the nymphs N1 to N8.
 fn renamed_game() -> Game {
@@ -30,7 +27,7 @@ test "the keeper's names are used in every place, menu, question and piece of ne
   expect cages(tab) == "C1 C2 C3 C4 C5 C6" and tab.is_visible("Cage 2, C2")
   expect tab.texts(css(".portrait h2, .lamp-rail h2")) == ["C1's night", "C1"]
   expect tab.texts(css(".mate b")).join(" ") == "C1 C3 C5 C2 C4 C6"
-  expect tab.texts(css(".nymphs b")).join(" ") == "N1 N2 N3 N4 N5 N6 N7 N8"
+  expect nymphs(tab) == "N1 N2 N3 N4 N5 N6 N7 N8"
   expect tab.has_text(css(".katydid-tray .news"), "Nymphs of C2 and C4.")
 
   shelve(tab, ["N1"])
@@ -43,12 +40,12 @@ test "the keeper's names are used in every place, menu, question and piece of ne
   expect jars(tab) == "C4 C1 N5 N6 N7 N8" and tab.is_visible("Mate N5")
 
   tab.click("Gather wild cicada eggs")
-  expect question(tab).starts_with("Set N3 and N4 free?")
+  expect question(tab)[0] == "Set N3 and N4 free?"
   tab.click("Cancel")
   tab.click("Move N3 in")
   expect tab.texts(css("[role=menu] b")).join(" ") == "N2 C2 C3 N1 C5 C6"
   tab.click("Replace C2")
-  expect question(tab).starts_with("Set C2 free? N3 needs the cage")
+  expect question(tab)[0] == "Set C2 free?" and question(tab)[1].starts_with("N3 needs the cage")
   tab.click("Set free")
   expect news(tab) == "N3 moves into cage 2, and C2 goes free."
   set_free(tab, "C1")

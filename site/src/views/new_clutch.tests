@@ -1,8 +1,9 @@
 // A new clutch takes the place of the nymphs in its tray, so the keeper is asked first.
 import test_tabs { BrowserTab, css, open_tab, wait }
-import ../reading { hatch_both, move_in, set_free, skip_days, time_shown }
 import ../sound/quiet { QuietSpeaker }
 import ../sound/speaker { Speaker }
+import ../testing/playing { hatch_both, move_in, set_free, skip_days, start_over }
+import ../testing/reading { caption, question, time_shown }
 
 with test_tabs, Speaker = QuietSpeaker {}
 
@@ -11,11 +12,9 @@ const too_late = "The tray or the mates have changed, so no eggs were laid and n
 // Each nymph's name and traits, and whatever is said of eggs.
 fn trays(tab: BrowserTab) -> List<Text> { tab.texts(css(".clutch")) }
 
-fn news(tab: BrowserTab, kind: Str) -> Text { tab.texts(css(".{kind}-tray .news"))[0] }
-
-fn asks(tab: BrowserTab, question: Str) -> Bool {
+fn asks(tab: BrowserTab, title: Str) -> Bool {
   detail = "The new clutch needs the tray, and a nymph that goes free is gone for good."
-  tab.texts(css("dialog > h2, dialog > p")) == [question, detail]
+  question(tab) == [title, detail]
 }
 
 test "one press of Pair or Gather loses no nymphs" {
@@ -71,13 +70,13 @@ test "even one nymph is asked about, but an empty tray isn't, whatever the other
   tab = open_tab("/")
   hatch_both(tab)
   move_in(tab, "Bramble", "Ember")
-  for (leaving, nymph, question) in [
+  for (leaving, nymph, title) in [
     ("Sorrel", "Fennel", "Set Wick and Clover free?"),
     ("Tansy", "Wick", "Set Clover free?"),
   ] {
     move_in(tab, nymph, leaving)
     tab.click("Gather wild cicada eggs")
-    expect asks(tab, question)
+    expect asks(tab, title)
     tab.click("Cancel")
   }
 
@@ -97,7 +96,7 @@ test "time goes on behind the question, and the eggs hatch at the second midnigh
   expect time_shown(tab) == "Day 15 12:00" and asks(tab, "Set Dusk, Hazel, Sedge and Minnow free?")
   tab.click("Set free")
   skip_days(tab, 1)
-  expect news(tab, "katydid") == "Eggs from the garden, which hatch at midnight tonight."
+  expect caption(tab, "katydid") == "Eggs from the garden, which hatch at midnight tonight."
   skip_days(tab, 1)
   expect time_shown(tab) == "Day 17 00:00"
   expect tab.texts(css(".katydid-tray .nymphs b")) == ["Thistle", "Cinder", "Willow", "Burr"]
@@ -120,8 +119,7 @@ fn meddle(tab: BrowserTab, meddling: Meddling) {
 
     // A new game hands out the same names again.
     :hatch_namesakes => {
-      tab.click("Start over…")
-      tab.click("Start over")
+      start_over(tab)
       hatch_both(tab)
     }
   }

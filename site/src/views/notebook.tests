@@ -1,8 +1,7 @@
-import json
 import test_tabs { BrowserTab, css, open_tab }
-import ../reading { skip_days }
 import ../rules/game { Game }
 import ../rules/samples { relay }
+import ../testing/playing { open_game, skip_days }
 
 with test_tabs
 
@@ -34,8 +33,7 @@ test "the best day is the keeper's highest total" {
 }
 
 fn open_relay(song: Int) -> BrowserTab {
-  tab = open_tab("/")
-  tab.store(:local, "night-watch", json.encode(Game { watch: relay(song: song) }))
+  tab = open_game(Game { watch: relay(song: song) })
   skip_days(tab, 2)
   tab
 }

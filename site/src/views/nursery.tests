@@ -1,5 +1,6 @@
 import test_tabs { BrowserTab, css, open_tab }
-import ../reading { bars, set_free, skip_days, sung }
+import ../testing/playing { move_in, set_free, skip_days }
+import ../testing/reading { bars, sung, ticked }
 
 with test_tabs
 
@@ -43,8 +44,7 @@ test "a nymph that moves into a dark cage sings the day and the song that its ca
   pair_ember_and_sorrel(tab)
   skip_days(tab, 2)
   (period, song) = (nymph_traits(tab, 1)[1], nymph_traits(tab, 2)[1])
-  tab.click("Move Fennel in")
-  tab.click("Replace Pip")
+  move_in(tab, "Fennel", "Pip")
   expect tab.is_visible("Cicada, generation 1, in cage 4")
   expect tab.texts(css(".nymphs b")) == ["Bramble", "Wick", "Clover"]
   foretold = bars(tab, ".forecast [data-day='15'] .cage-3")
@@ -60,15 +60,14 @@ test "a third mate takes the place of the first, and one that's set free is no l
   tab = open_tab("/")
   pair_ember_and_sorrel(tab)
   tab.click("Mate Tansy")
-  expect tab.texts(css(".mate:has(:checked) b")) == ["Sorrel", "Tansy"]
+  expect ticked(tab) == ["Sorrel", "Tansy"]
   skip_days(tab, 2)
-  tab.click("Move Wick in")
-  tab.click("Replace Tansy")
+  move_in(tab, "Wick", "Tansy")
   set_free(tab, "Tansy")
-  expect tab.texts(css(".mate:has(:checked) b")) == ["Sorrel"]
+  expect ticked(tab) == ["Sorrel"]
   expect tab.is_disabled("Pair the cicadas")
   tab.click("Mate Wick")
-  expect tab.texts(css(".mate:has(:checked) b")) == ["Sorrel", "Wick"]
+  expect ticked(tab) == ["Sorrel", "Wick"]
 }
 
 test "a kind that's down to one singer can be brought back from the garden" {
@@ -76,16 +75,14 @@ test "a kind that's down to one singer can be brought back from the garden" {
   pair_ember_and_sorrel(tab)
   skip_days(tab, 2)
   for (nymph, katydid) in [("Wick", "Pip"), ("Clover", "Vesper")] {
-    tab.click("Move {nymph} in")
-    tab.click("Replace {katydid}")
+    move_in(tab, nymph, katydid)
     set_free(tab, katydid)
   }
 
   expect tab.is_visible("A pair needs two katydids, caged or shelved. Gather wild eggs for more.")
   tab.click("Gather wild katydid eggs")
   skip_days(tab, 2)
-  tab.click("Move Dusk in")
-  tab.click("Replace Ember")
+  move_in(tab, "Dusk", "Ember")
   expect tab.is_visible("Wild katydid, in cage 1")
   expect tab.texts(css(".katydid-tray .mate b")) == ["Dusk", "Juniper"]
 }
@@ -96,8 +93,7 @@ test "a nymph moves into the cage that was chosen for it, and no other" {
   tab = open_tab("/")
   tab.click("Gather wild cicada eggs")
   skip_days(tab, 2)
-  tab.click("Move Wick in")
-  tab.click("Replace {names[place]}")
+  move_in(tab, "Wick", names[place])
   names[place] = "Wick"
   expect tab.texts(css(".cage .name")) == names
 }

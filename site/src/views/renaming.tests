@@ -1,11 +1,11 @@
 // Giving an insect a name.
 import test_tabs { BrowserTab, css, open_tab, wait }
-import ../reading {
-  bars, cages, hatch_both, jars, listen, move_in, rename, set_free, shelve, skip_days, sung, swap,
-  time_shown,
-}
 import ../sound/quiet { QuietSpeaker }
 import ../sound/speaker { Speaker }
+import ../testing/playing {
+  hatch_both, listen, move_in, open_save, rename, set_free, shelve, skip_days, start_over, swap,
+}
+import ../testing/reading { bars, cages, everyone, jars, question, songs, ticked, time_shown }
 
 with test_tabs, Speaker = QuietSpeaker {}
 
@@ -14,12 +14,6 @@ const usual_six = "Ember Vesper Sorrel Pip Tansy Juniper"
 fn refusal(tab: BrowserTab) -> Text { tab.texts(css("dialog [role=alert]")).join("") }
 
 fn is_closed(tab: BrowserTab) -> Bool { tab.count(css("dialog")) == 0 }
-
-fn ticked(tab: BrowserTab) -> List<Text> { tab.texts(css(".mate:has(:checked) b")) }
-
-fn songs(tab: BrowserTab, day: Int) -> List<List<(Int, Int)>> {
-  List.filled_by(6, place => sung(tab, day, place))
-}
 
 test "a singer's new name shows at once, changes no song, and lasts until starting over" {
   set_time_limit(120s)
@@ -36,8 +30,7 @@ test "a singer's new name shows at once, changes no song, and lasts until starti
   skip_days(undisturbed, 2)
   expect songs(tab, 13) == songs(undisturbed, 13)
 
-  tab.click("Start over…")
-  tab.click("Start over")
+  start_over(tab)
   expect cages(tab) == usual_six
 }
 
@@ -90,11 +83,11 @@ test "questions use the new name" {
   hatch_both(tab)
   rename(tab, "Wick", "Spare")
   tab.click("Pair the cicadas")
-  expect tab.texts(css("dialog > h2")) == ["Set Bramble, Fennel, Spare and Clover free?"]
+  expect question(tab)[0] == "Set Bramble, Fennel, Spare and Clover free?"
   tab.click("Cancel")
   shelve(tab, ["Spare"])
   tab.click("Set Spare free")
-  expect tab.texts(css("dialog > h2")) == ["Set Spare free?"]
+  expect question(tab)[0] == "Set Spare free?"
 }
 
 test "a name that can't be taken gets a reason and another try" {
@@ -244,10 +237,11 @@ test "a yes frees nobody whom another tab has since renamed" {
   second = open_tab("/")
   rename(second, asked_about, "Champion")
   rename(second, "Dusk", asked_about)
-  everyone = css(".cage .name, .jar b, .nymphs b")
-  left = second.texts(everyone)
+  left = everyone(second)
   first.click("Set free")
-  expect left.has("Champion") and first.texts(everyone) == left and second.texts(everyone) == left
+  expect left.join(" ").contains("Champion")
+    and everyone(first) == left
+    and everyone(second) == left
   expect first.has_text(css(".toast"), "nobody went free")
 }
 
@@ -278,8 +272,7 @@ test "a name is judged by how things stand when it's accepted, even in a tab tha
       (gone, "Ember", "Dusk")
     }
     :hatch_a_namesake => {
-      elsewhere.click("Start over…")
-      elsewhere.click("Start over")
+      start_over(elsewhere)
       hatch_both(elsewhere)
       shelve(elsewhere, ["Wick"])
       (gone, "Ember", "Wick")
@@ -298,9 +291,7 @@ test "a name is judged by how things stand when it's accepted, even in a tab tha
 const older_save: Str = embed "midday_save.json"
 
 test "an older save's insects can be renamed, and its clutches follow" {
-  tab = open_tab("/")
-  tab.store(:local, "night-watch", older_save, is_heard: false)
-  tab.reload()
+  tab = open_save(older_save)
   expect cages(tab) == "Ember Vesper Bramble Pip Tansy Juniper"
   rename(tab, "Ember", "Noon")
   tab.reload()
@@ -311,9 +302,7 @@ test "an older save's insects can be renamed, and its clutches follow" {
 test "an older save keeps two names that look the same, and either can be renamed" {
   set_time_limit(120s)
   twins = older_save.trim().strip_suffix("}") else ""
-  tab = open_tab("/")
-  tab.store(:local, "night-watch", twins + `,"names":{"given":{"Ember":"Pip\u200b"}}}`)
-  tab.reload()
+  tab = open_save(twins + `,"names":{"given":{"Ember":"Pip\u200b"}}}`)
   expect cages(tab) == "Pip\u{200b} Vesper Bramble Pip Tansy Juniper"
   (place, renamed) = each(
     (0, "Tom Vesper Bramble Pip Tansy Juniper"),

@@ -1,10 +1,9 @@
 // Nobody leaves a cage or a jar for good unless the keeper was asked about it, and said yes.
-import test_tabs { BrowserTab, css, open_tab, wait }
-import ../reading {
-  cages, hatch_both, jars, move_in, set_free, shelve, skip_days, swap, time_shown,
-}
+import test_tabs { BrowserTab, open_tab, wait }
 import ../sound/quiet { QuietSpeaker }
 import ../sound/speaker { Speaker }
+import ../testing/playing { hatch_both, move_in, set_free, shelve, skip_days, start_over, swap }
+import ../testing/reading { cages, everyone, jars, question, time_shown }
 
 with test_tabs, Speaker = QuietSpeaker {}
 
@@ -18,18 +17,11 @@ fn open_full_shelf() -> BrowserTab {
   tab
 }
 
-// Who is in the cages, the jars and the trays.
-fn everyone(tab: BrowserTab) -> List<Text> {
-  [cages(tab), jars(tab), tab.texts(css(".nymphs b")).join(" ")]
-}
-
-fn asked(tab: BrowserTab) -> List<Text> { tab.texts(css("dialog > h2")) }
-
 type Asking = about_pip | about_wick
 
 fn ask(tab: BrowserTab, asking: Asking) {
   if asking == :about_pip { move_in(tab, "Sedge", "Pip") } else { tab.click("Set Wick free") }
-  expect asked(tab) == [if asking == :about_pip { "Set Pip free?" } else { "Set Wick free?" }]
+  expect question(tab)[0] == if asking == :about_pip { "Set Pip free?" } else { "Set Wick free?" }
 }
 
 test "a full shelf means a question, and a jar that has been emptied is used without one" {
@@ -46,7 +38,8 @@ test "a full shelf means a question, and a jar that has been emptied is used wit
   expect jars(tab) == "Bramble Fennel - Clover Dusk Hazel"
 
   move_in(tab, "Minnow", "Vesper")
-  expect asked(tab) == [] and tab.is_visible("Minnow moves into cage 2, and Vesper goes to jar 3.")
+  expect question(tab) == []
+    and tab.is_visible("Minnow moves into cage 2, and Vesper goes to jar 3.")
   expect everyone(tab)
     == ["Ember Minnow Sorrel Sedge Tansy Juniper", "Bramble Fennel Vesper Clover Dusk Hazel", ""]
 }
@@ -62,10 +55,10 @@ test "declining, Escape and a reload each leave everyone where they were" {
     expect everyone(tab) == before
     ask(tab, asking)
     tab.press("escape")
-    expect everyone(tab) == before and asked(tab) == []
+    expect everyone(tab) == before and question(tab) == []
     ask(tab, asking)
     tab.reload()
-    expect everyone(tab) == before and asked(tab) == []
+    expect everyone(tab) == before and question(tab) == []
   }
 }
 
@@ -157,8 +150,7 @@ test "a yes about one game's Ember doesn't free the next game's" {
   move_in(first, "Bramble", "Ember")
   first.click("Set Ember free")
   second = open_tab("/")
-  second.click("Start over…")
-  second.click("Start over")
+  start_over(second)
   hatch_both(second)
   move_in(second, "Bramble", "Ember")
   first.click("Set free")

@@ -1,8 +1,9 @@
 // What the jars show, and the moves to and from them.
 import test_tabs { BrowserTab, css, open_tab }
-import ../reading { bars, cages, hatch_both, jars, listen, move_in, shelve, skip_days, sung, swap }
 import ../sound/quiet { QuietSpeaker }
 import ../sound/speaker { Speaker }
+import ../testing/playing { hatch_both, listen, move_in, shelve, skip_days, start_over, swap }
+import ../testing/reading { bars, cages, jars, sung }
 
 with test_tabs, Speaker = QuietSpeaker {}
 
@@ -22,8 +23,7 @@ test "a nymph goes to the first empty jar, which shows it until the keeper start
   expect next_songs(tab) == ["day 14 at 10:05", "day 14 at 22:11"]
   expect tab.texts(css(".nymphs b")) == ["Fennel", "Wick", "Clover", "Hazel", "Sedge", "Minnow"]
 
-  tab.click("Start over…")
-  tab.click("Start over")
+  start_over(tab)
   expect jars(tab) == "- - - - - -"
 }
 

@@ -1,12 +1,13 @@
 // On a phone, a finger on the rail or a slider may only be there to scroll or to pinch.
 import json
 import test_tabs { BrowserTab, css, open_blank_tab, wait }
-import ../reading { bars, skip_days, time_shown }
 import ../rules/game { Game }
 import ../rules/opening { opening_watch }
 import ../rules/watch { Place }
 import ../sound/quiet { QuietSpeaker }
 import ../sound/speaker { Speaker }
+import ../testing/playing { skip_days }
+import ../testing/reading { bars, lamp, settings, time_shown }
 
 with test_tabs, Speaker = QuietSpeaker {}
 
@@ -74,8 +75,6 @@ fn pinch_from(tab: BrowserTab, spot: Spot, rest: Duration) {
   tab.finger_up(finger: 2)
 }
 
-fn light(tab: BrowserTab) -> List<Text> { tab.texts(css(".setting")) }
-
 test "scrolling from a slider or its knob leaves the light as it was" {
   set_time_limit(120s)
   (cage, slider, knob, kept) = each(
@@ -89,13 +88,13 @@ test "scrolling from a slider or its knob leaves the light as it was" {
   for rest in [100ms, 1s] {
     for spot in [spot_on(tab, slider, 0.5), knob_of(tab, slider, knob)] {
       scroll_from(tab, spot, rest)
-      expect light(tab).join("; ") == kept
+      expect settings(tab).join("; ") == kept
     }
   }
 
   tab.reload()
   tab.click(cage)
-  expect light(tab).join("; ") == kept
+  expect settings(tab).join("; ") == kept
 }
 
 type Slip = scroll_from_rail | scroll_from_slider | pinch_on_rail
@@ -117,7 +116,7 @@ test "scrolling or pinching while listening lets no light into a dark cage" {
   tab.click("30 days a minute")
   wait(1s)
   expect "Day 13 12:00" <= time_shown(tab) <= "Day 13 13:00"
-  expect tab.texts(css(".portrait dd"))[3] == "00:00–02:04" and light(tab)[1] == "Unlit"
+  expect tab.texts(css(".portrait dd"))[3] == "00:00–02:04" and lamp(tab) == "Unlit"
   expect bars(tab, ".log [data-day='13'] .lit") == []
   skip_days(tab, 1)
   expect tab.texts(css(".log [data-day='13'] .total")) == ["15 h 22"]
@@ -129,25 +128,25 @@ test "taps and sideways drags set the light, and the forecast follows before the
   tomorrow = ".forecast [data-day='13'] .lit"
   put_down(tab, on_rail(tab, 420))
   tab.finger_up()
-  expect light(tab)[1] == "06:30–07:30, 1 h"
+  expect lamp(tab) == "06:30–07:30, 1 h"
 
-  lamp = on_rail(tab, 420)
-  put_down(tab, lamp)
-  draw(tab, lamp, on_rail(tab, 120).x, 0.0)
+  lit = on_rail(tab, 420)
+  put_down(tab, lit)
+  draw(tab, lit, on_rail(tab, 120).x, 0.0)
   expect bars(tab, tomorrow) == [(510, 570)]
   tab.finger_up()
-  expect light(tab)[1] == "08:30–09:30, 1 h"
+  expect lamp(tab) == "08:30–09:30, 1 h"
 
   knob = knob_of(tab, "Burns for", 60.0 / 360.0)
   put_down(tab, knob)
   draw(tab, knob, knob_of(tab, "Burns for", 1.0).x - knob.x, 0.0)
   expect bars(tab, tomorrow) == [(510, 780)] and tab.value("Burns for") == "270"
   tab.finger_up()
-  expect light(tab)[1] == "08:30–13:00, 4 h 30"
+  expect lamp(tab) == "08:30–13:00, 4 h 30"
 
   put_down(tab, knob_of(tab, "Lit at", 1080.0 / 1430.0))
   tab.finger_up()
-  expect light(tab)[1] == "18:00–22:30, 4 h 30"
+  expect lamp(tab) == "18:00–22:30, 4 h 30"
 
   tab.click("Leave open")
   thumb = knob_of(tab, shade_slider(), 0.0)
@@ -156,7 +155,7 @@ test "taps and sideways drags set the light, and the forecast follows before the
   expect bars(tab, tomorrow) == [(540, 1350)]
   tab.finger_up()
   tab.reload()
-  expect light(tab) == ["Daylight 09:00–18:00", "18:00–22:30, 4 h 30"]
+  expect settings(tab) == ["Daylight 09:00–18:00", "18:00–22:30, 4 h 30"]
 }
 
 test "a tap that just misses a slider still sets it" {
@@ -167,7 +166,7 @@ test "a tap that just misses a slider still sets it" {
   below = slider.y + slider.height + 2.0
   tab.finger_down(css(".cage-panel"), slider.x + spot.x - panel.x, below - panel.y)
   tab.finger_up()
-  expect light(tab)[1] == "21:00–00:00, 3 h"
+  expect lamp(tab) == "21:00–00:00, 3 h"
 }
 
 // A finger lands some way along a control, rests, and wobbles sideways by a few pixels.
@@ -226,10 +225,10 @@ test "only a tap or a sideways drag of one finger changes the game, wherever a t
   tab.click(css(".cage.cage-{manner.place}"))
   tab.click("Listen")
   saved = tab.stored(:local, "night-watch")
-  settings = light(tab)
+  before = settings(tab)
   spot = spot_on(tab, control, manner.along)
   make(tab, gesture, spot, manner.wobble, manner.rest)
-  expect light(tab) == settings and tab.stored(:local, "night-watch") == saved
+  expect settings(tab) == before and tab.stored(:local, "night-watch") == saved
 
   skip_days(tab, 1)
   var untouched = Game { watch: opening_watch() }

@@ -1,10 +1,9 @@
 // The news in the top bar.
-import test_tabs { BrowserTab, css, open_tab, wait }
-import ../reading { hatch_both, skip_days }
+import test_tabs { css, open_tab, wait }
+import ../testing/playing { hatch_both, skip_days, start_over }
+import ../testing/reading { news }
 
 with test_tabs
-
-fn news(tab: BrowserTab) -> Text { tab.texts(css(".bulletin")).join("") }
 
 test "hatching is told in the top bar for ten seconds, and not in a toast" {
   tab = open_tab("/")
@@ -20,8 +19,7 @@ test "hatching is told in the top bar for ten seconds, and not in a toast" {
 test "a new game has no news of the last one" {
   tab = open_tab("/")
   hatch_both(tab)
-  tab.click("Start over…")
-  tab.click("Start over")
+  start_over(tab)
   expect news(tab) == ""
 }
 

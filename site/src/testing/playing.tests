@@ -1,33 +1,15 @@
-// Reads figures and drawings back from the page.
+// Plays the page as a keeper would.
 import json
-import test_tabs { BrowserTab, css, open_blank_tab, wait }
-import ./rules/game { Game }
+import test_tabs { BrowserTab, open_blank_tab, wait }
+import ../rules/game { Game }
 
-pub fn open_game(game: Game) -> BrowserTab {
+pub fn open_game(game: Game) -> BrowserTab { open_save(json.encode(game)) }
+
+pub fn open_save(text: Str) -> BrowserTab {
   tab = open_blank_tab()
-  tab.store(:local, "night-watch", json.encode(game))
+  tab.store(:local, "night-watch", text)
   tab.visit("/")
   tab
-}
-
-pub fn time_shown(tab: BrowserTab) -> Text { tab.texts(css(".time"))[0] }
-
-// Where each bar inside an element starts and ends, in minutes.
-pub fn bars(tab: BrowserTab, within: Str) -> List<(Int, Int)> {
-  List.filled_by(tab.count(css("{within} rect")), index => {
-    bar = css("{within} rect:nth-of-type({index + 1})")
-    from = number(tab, bar, "x")
-    (from, from + number(tab, bar, "width"))
-  })
-}
-
-// What the chart says that a cage sang on one day.
-pub fn sung(tab: BrowserTab, day: Int, place: Int) -> List<(Int, Int)> {
-  bars(tab, ".log [data-day='{day}'] .sung.cage-{place}")
-}
-
-fn number(tab: BrowserTab, target: Str, attribute: Str) -> Int {
-  tab.attribute(target, attribute)?.to_int() else panic("{target} has no number for {attribute}")
 }
 
 pub fn skip_days(tab: BrowserTab, days: Int) {
@@ -59,13 +41,6 @@ pub fn shelve(tab: BrowserTab, nymphs: [Str]) {
   for nymph in nymphs { tab.click("Shelve {nymph}") }
 }
 
-// Who is in each jar, with a dash for an empty one.
-pub fn jars(tab: BrowserTab) -> Text {
-  tab.texts(css(".jar b, .jar .unused p")).join(" ").replace("Empty jar", "-")
-}
-
-pub fn cages(tab: BrowserTab) -> Text { tab.texts(css(".cage .name")).join(" ") }
-
 pub fn set_free(tab: BrowserTab, shelved: Str) {
   tab.click("Set {shelved} free")
   tab.click("Set free")
@@ -80,4 +55,9 @@ pub fn rename(tab: BrowserTab, name: Str, typed: Str) {
   tab.click("Rename {name}")
   tab.type("Name", typed)
   tab.press("enter")
+}
+
+pub fn start_over(tab: BrowserTab) {
+  tab.click("Start over…")
+  tab.click("Start over")
 }
