@@ -1,6 +1,6 @@
 import test_tabs { css, open_tab, wait }
 import ./sound/quiet { QuietSpeaker }
-import ./testing/playing { skip_days }
+import ./testing/playing { skip_days, start_over }
 import ./testing/reading { bars, songs, sung, time_shown }
 
 with test_tabs, Speaker = QuietSpeaker {}
@@ -121,4 +121,28 @@ test "the page fits a phone and a tablet" {
   expect not tab.overflows_horizontally(css("html"))
   expect not tab.overflows_horizontally("Listen")
   expect not tab.bounding_box(css(".time")).overlaps(tab.bounding_box("Listen"))
+}
+
+test "starting over asks first, and then lasts" {
+  tab = open_tab("/")
+  skip_days(tab, 2)
+  tab.click("Start over…")
+  tab.click("Cancel")
+  expect time_shown(tab) == "Day 14 00:00"
+  start_over(tab)
+  tab.reload()
+  expect time_shown(tab) == "Day 12 21:00"
+}
+
+test "starting over stops the time" {
+  tab = open_tab("/")
+  tab.click("Listen")
+  start_over(tab)
+  wait(5s)
+  expect time_shown(tab) == "Day 12 21:00"
+}
+
+test "the page survives whatever is pressed" {
+  set_time_limit(120s)
+  open_tab("/").run_random_steps(80)
 }

@@ -1,5 +1,5 @@
-// A plain model of the ticket's moves, which keeps each insect's clock, minutes and name under its
-// birth name.
+// A plain model of the moves between trays, cages and jars, and of renaming. It keeps each insect's
+// clock, minutes and name under its birth name.
 import json
 import ./game { Refusal }
 import ./hours { Minute, day_length }

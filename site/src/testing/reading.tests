@@ -56,6 +56,8 @@ pub fn heard(tab: BrowserTab) -> Text {
 // What the top bar says has just happened.
 pub fn news(tab: BrowserTab) -> Text { tab.texts(css(".bulletin")).join("") }
 
+pub fn has_dialog(tab: BrowserTab) -> Bool { tab.count(css("dialog")) > 0 }
+
 // The open question and then its detail, or nothing.
 pub fn question(tab: BrowserTab) -> List<Text> { tab.texts(css("dialog > h2, dialog > p")) }
 

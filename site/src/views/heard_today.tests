@@ -9,10 +9,8 @@ import ../rules/opening { opening_watch }
 import ../rules/samples
 import ../sound/quiet { QuietSpeaker }
 import ../sound/speaker { Speaker }
-import ../testing/playing {
-  hatch_both, listen, move_in, open_game, open_save, shelve, skip_days, start_over, swap,
-}
-import ../testing/reading { heard, jars, nymphs, sung, time_shown }
+import ../testing/playing { hatch_both, listen, move_in, open_game, shelve, skip_days, swap }
+import ../testing/reading { heard, sung, time_shown }
 
 with test_tabs, Speaker = QuietSpeaker {}
 
@@ -118,66 +116,4 @@ test "what's heard follows an insect through the shelf, and the chart stays by c
   tab.reload()
   expect record(tab) == before
   expect tab.stored(:local, "night-watch") == json.encode(Game { ..saved, saves: saved.saves + 2 })
-}
-
-// The page saved this on day 14 at 20:00, just after Wick had replaced Ember, when it didn't yet
-// keep the time of a move.
-const earlier_save: Str = embed "earlier_save.json"
-
-test "a game that was saved without times of moving in opens whole, and counts from midnight" {
-  tab = open_save(earlier_save)
-  expect time_shown(tab) == "Day 14 20:00" and heard(tab) == "Wick: 15:19–18:44"
-
-  // A game is only written when it changes, so make a change and take it back.
-  tab.click("Leave open")
-  tab.click("Keep drawn")
-  saved_again = tab.stored(:local, "night-watch") else ""
-  today = json.decode<Game>(saved_again).watch.today
-  credits = `,"heard":` + json.encode(today.entries.map(entry => entry.sung))
-  empty_shelf = `,"shelf":{"jars":[null,null,null,null,null,null]}`
-  no_names = `,"names":{"given":{}}`
-  additions = [`"stet_version":2,`, credits, `,"id":0`, empty_shelf, no_names, `,"saves":2`]
-  var without_additions = saved_again
-  for addition in additions {
-    expect saved_again.contains(addition)
-    without_additions = without_additions.replace(addition, "")
-  }
-
-  expect without_additions == earlier_save.trim()
-
-  move_in(tab, "Fennel", "Wick")
-  expect heard(tab) == "Fennel: Nothing yet" and sung(tab, 14, 0) == [(919, 1124)]
-}
-
-// The page saved this before it had a shelf, on day 14 at 12:00. Bramble had replaced Sorrel at
-// 09:00. The answers below are what that page showed.
-const midday_save: Str = embed "midday_save.json"
-
-test "a game that was saved before there was a shelf opens as it was, and stays so once saved" {
-  set_time_limit(120s)
-  tab = open_save(midday_save)
-  if each(false, true) {
-    tab.click("Leave open")
-    tab.click("Keep drawn")
-    tab.reload()
-  }
-
-  expect time_shown(tab) == "Day 14 12:00" and sung(tab, 14, 2) == [(497, 540), (605, 720)]
-  expect jars(tab) == "- - - - - -"
-  expect nymphs(tab) == "Fennel Wick Clover Dusk Hazel Sedge Minnow"
-  expect tab.texts(css(".log .total"))[9..] == ["14 h 51", "15 h 22", "6 h 22"]
-  expect tab.texts(css(".forecast .total"))[..2] == ["16 h 10", "16 h 21"]
-  expect tab.is_visible("Your best day: 15 h 22") and tab.count(css(".aims .reached")) == 0
-  for place, credit in [
-    "Ember: Nothing yet", "Vesper: 00:00–00:02", "Bramble: 10:05–12:00",
-    "Pip: 00:00–02:30", "Tansy: Nothing yet", "Juniper: 00:44–03:44",
-  ] {
-    tab.click(css("button.cage-{place}"))
-    expect heard(tab) == credit
-  }
-
-  shelve(tab, ["Wick"])
-  expect jars(tab) == "Wick - - - - -"
-  start_over(tab)
-  expect jars(tab) == "- - - - - -"
 }

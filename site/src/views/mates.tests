@@ -2,6 +2,7 @@
 import test_tabs { BrowserTab, css, open_tab }
 import ../testing/playing { hatch_both, move_in, shelve, skip_days, start_over, swap }
 import ../testing/reading { question, songs, ticked }
+import ../testing/two_tabs { Tabs }
 
 with test_tabs
 
@@ -53,9 +54,10 @@ test "however a game ends, the next one's nursery is as a first visit finds it" 
     :start_over_here => start_over(tab)
     :start_over_elsewhere => start_over(open_tab("/"))
     :start_over_unheard => {
-      elsewhere = open_tab("/", browser: "elsewhere")
-      start_over(elsewhere)
-      reload_with(tab, elsewhere.stored(:local, "night-watch"))
+      var tabs = Tabs(tab)
+      start_over(tabs.b)
+      tabs.exchange(a_hears: false)
+      tab.reload()
     }
     :spoiled => reload_with(tab, "spoiled")
     :erased => reload_with(tab, none)

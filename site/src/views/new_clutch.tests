@@ -3,7 +3,8 @@ import test_tabs { BrowserTab, css, open_tab, wait }
 import ../sound/quiet { QuietSpeaker }
 import ../sound/speaker { Speaker }
 import ../testing/playing { hatch_both, move_in, set_free, skip_days, start_over }
-import ../testing/reading { caption, question, time_shown }
+import ../testing/reading { caption, has_dialog, question, time_shown }
+import ../testing/two_tabs { Tabs }
 
 with test_tabs, Speaker = QuietSpeaker {}
 
@@ -37,12 +38,12 @@ test "declining, Escape and a reload each leave both trays as they were" {
 
   tab.click("Pair the cicadas")
   tab.press("escape")
-  expect trays(tab) == hatched and tab.count(css("dialog")) == 0
+  expect trays(tab) == hatched and not has_dialog(tab)
 
   tab.click("Pair the cicadas")
   expect asks(tab, "Set Bramble, Fennel, Wick and Clover free?")
   tab.reload()
-  expect trays(tab) == hatched and tab.count(css("dialog")) == 0
+  expect trays(tab) == hatched and not has_dialog(tab)
 }
 
 test "the question names the nymphs that are left, and a yes changes only their tray" {
@@ -82,7 +83,7 @@ test "even one nymph is asked about, but an empty tray isn't, whatever the other
 
   move_in(tab, "Clover", "Juniper")
   tab.click("Gather wild cicada eggs")
-  expect tab.count(css("dialog")) == 0 and tab.count(css(".cicada-tray .eggs span")) == 4
+  expect not has_dialog(tab) and tab.count(css(".cicada-tray .eggs span")) == 4
   expect tab.count(css(".katydid-tray .nymphs li")) == 4
 }
 
@@ -154,19 +155,19 @@ test "a yes still counts if another tab has changed only the rest of the game" {
 test "a tab that slept through another's clutch doesn't lay over it" {
   set_time_limit(120s)
   is_asking = each(false, true)
-  elsewhere = open_tab("/", browser: "elsewhere")
-  elsewhere.click("Gather wild cicada eggs")
-  skip_days(elsewhere, 2)
-
   frozen = open_tab("/")
   if is_asking {
     hatch_both(frozen)
     frozen.click("Gather wild cicada eggs")
   }
 
-  frozen.store(:local, "night-watch", elsewhere.stored(:local, "night-watch"), is_heard: false)
+  var tabs = Tabs(frozen)
+  if is_asking { start_over(tabs.b) }
+  tabs.b.click("Gather wild cicada eggs")
+  skip_days(tabs.b, 2)
+  tabs.exchange(a_hears: false)
   frozen.click(if is_asking { "Set free" } else { "Gather wild cicada eggs" })
-  expect trays(frozen) == trays(elsewhere) and frozen.is_visible(too_late)
+  expect trays(frozen) == trays(tabs.b) and frozen.is_visible(too_late)
 }
 
 test "a game that couldn't be saved isn't lost to a new clutch" {

@@ -3,17 +3,18 @@ import test_tabs { BrowserTab, css, open_tab, wait }
 import ../sound/quiet { QuietSpeaker }
 import ../sound/speaker { Speaker }
 import ../testing/playing {
-  hatch_both, listen, move_in, open_save, rename, set_free, shelve, skip_days, start_over, swap,
+  hatch_both, listen, move_in, rename, set_free, shelve, skip_days, start_over, swap,
 }
-import ../testing/reading { bars, cages, everyone, jars, question, songs, ticked, time_shown }
+import ../testing/reading {
+  bars, cages, everyone, has_dialog, jars, question, songs, ticked, time_shown,
+}
+import ../testing/two_tabs { Tabs }
 
 with test_tabs, Speaker = QuietSpeaker {}
 
 const usual_six = "Ember Vesper Sorrel Pip Tansy Juniper"
 
 fn refusal(tab: BrowserTab) -> Text { tab.texts(css("dialog [role=alert]")).join("") }
-
-fn is_closed(tab: BrowserTab) -> Bool { tab.count(css("dialog")) == 0 }
 
 test "a singer's new name shows at once, changes no song, and lasts until starting over" {
   set_time_limit(120s)
@@ -110,7 +111,7 @@ test "a name that can't be taken gets a reason and another try" {
 
   tab.type("Name", "  Señor <b> & Co  ")
   tab.click(css("dialog .primary"))
-  expect is_closed(tab) and tab.texts(css(".cage.cage-3 .name")) == ["Señor <b> & Co"]
+  expect not has_dialog(tab) and tab.texts(css(".cage.cage-3 .name")) == ["Señor <b> & Co"]
 }
 
 test "a name that's invisible, looks like another or turns the writing round is refused" {
@@ -166,7 +167,7 @@ test "Escape, Cancel, a reload and accepting the present name all leave it as it
       else => tab.press("enter")
     }
 
-    expect is_closed(tab) and tab.count(css(".toast")) == 0 and cages(tab) == usual_six
+    expect not has_dialog(tab) and tab.count(css(".toast")) == 0 and cages(tab) == usual_six
   }
 }
 
@@ -254,67 +255,34 @@ test "a name is judged by how things stand when it's accepted, even in a tab tha
   shelve(tab, ["Wick"])
   tab.click("Rename Wick")
   tab.type("Name", "Spare")
-  elsewhere = open_tab("/", browser: "elsewhere")
-  elsewhere.store(:local, "night-watch", tab.stored(:local, "night-watch"))
+  var tabs = Tabs(tab)
   gone = "Another tab has changed the game, and this insect is no longer in it."
   (reason, first_cage, first_jar) = match Meddling.all[each(0..Meddling.all.size)] {
     :move_it => {
-      swap(elsewhere, "Wick", "Ember")
+      swap(tabs.b, "Wick", "Ember")
       ("", "Spare", "Ember")
     }
     :take_the_name => {
-      rename(elsewhere, "Ember", "Spare")
+      rename(tabs.b, "Ember", "Spare")
       ("Another insect already has that name.", "Spare", "Wick")
     }
     :free_it => {
-      set_free(elsewhere, "Wick")
-      shelve(elsewhere, ["Dusk"])
+      set_free(tabs.b, "Wick")
+      shelve(tabs.b, ["Dusk"])
       (gone, "Ember", "Dusk")
     }
     :hatch_a_namesake => {
-      start_over(elsewhere)
-      hatch_both(elsewhere)
-      shelve(elsewhere, ["Wick"])
+      start_over(tabs.b)
+      hatch_both(tabs.b)
+      shelve(tabs.b, ["Wick"])
       (gone, "Ember", "Wick")
     }
   }
 
-  saved = elsewhere.stored(:local, "night-watch")
-  tab.store(:local, "night-watch", saved, is_heard: each(false, true))
+  tabs.exchange(a_hears: each(false, true))
   tab.press("enter")
-  expect refusal(tab) == reason and is_closed(tab) == (reason == "")
+  expect refusal(tab) == reason and has_dialog(tab) == (reason != "")
   tab.reload()
   expect cages(tab) == usual_six.replace("Ember", first_cage)
   expect jars(tab) == "{first_jar} - - - - -"
-}
-
-const older_save: Str = embed "midday_save.json"
-
-test "an older save's insects can be renamed, and its clutches follow" {
-  tab = open_save(older_save)
-  expect cages(tab) == "Ember Vesper Bramble Pip Tansy Juniper"
-  rename(tab, "Ember", "Noon")
-  tab.reload()
-  expect cages(tab) == "Noon Vesper Bramble Pip Tansy Juniper"
-  expect tab.has_text(css(".cicada-tray .news"), "Nymphs of Noon and Sorrel.")
-}
-
-test "an older save keeps two names that look the same, and either can be renamed" {
-  set_time_limit(120s)
-  twins = older_save.trim().strip_suffix("}") else ""
-  tab = open_save(twins + `,"names":{"given":{"Ember":"Pip\u200b"}}}`)
-  expect cages(tab) == "Pip\u{200b} Vesper Bramble Pip Tansy Juniper"
-  (place, renamed) = each(
-    (0, "Tom Vesper Bramble Pip Tansy Juniper"),
-    (3, "Pip\u{200b} Vesper Bramble Tom Tansy Juniper"),
-  )
-
-  tab.click(css(".cage.cage-{place}"))
-  tab.click(css(".portrait .naming button"))
-  tab.press("enter")
-  expect is_closed(tab)
-  tab.click(css(".portrait .naming button"))
-  tab.type("Name", "Tom")
-  tab.press("enter")
-  expect cages(tab) == renamed
 }

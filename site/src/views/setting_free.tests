@@ -4,6 +4,7 @@ import ../sound/quiet { QuietSpeaker }
 import ../sound/speaker { Speaker }
 import ../testing/playing { hatch_both, move_in, set_free, shelve, skip_days, start_over, swap }
 import ../testing/reading { cages, everyone, jars, question, time_shown }
+import ../testing/two_tabs { Tabs }
 
 with test_tabs, Speaker = QuietSpeaker {}
 
@@ -164,10 +165,9 @@ test "a tab that slept through another's move doesn't save over it" {
   frozen = open_tab("/")
   hatch_both(frozen)
   shelve(frozen, ["Wick"])
-  elsewhere = open_tab("/", browser: "elsewhere")
-  elsewhere.store(:local, "night-watch", frozen.stored(:local, "night-watch"))
-  move_in(elsewhere, "Dusk", "Pip")
-  frozen.store(:local, "night-watch", elsewhere.stored(:local, "night-watch"), is_heard: false)
+  var tabs = Tabs(frozen)
+  move_in(tabs.b, "Dusk", "Pip")
+  tabs.exchange(a_hears: false)
   match Attempt.all[each(0..Attempt.all.size)] {
     :shelving => shelve(frozen, ["Sedge"])
     :moving_in => move_in(frozen, "Sedge", "Pip")
@@ -175,7 +175,7 @@ test "a tab that slept through another's move doesn't save over it" {
     :freeing => set_free(frozen, "Wick")
   }
 
-  expect everyone(frozen) == everyone(elsewhere) and frozen.is_visible(too_late)
+  expect everyone(frozen) == everyone(tabs.b) and frozen.is_visible(too_late)
 }
 
 test "a game that couldn't be saved isn't lost to a move" {

@@ -3,7 +3,7 @@ import test_tabs { BrowserTab, css, open_tab }
 import ../sound/quiet { QuietSpeaker }
 import ../sound/speaker { Speaker }
 import ../testing/playing { hatch_both, listen, move_in, shelve, skip_days, start_over, swap }
-import ../testing/reading { bars, cages, jars, sung }
+import ../testing/reading { bars, cages, has_dialog, jars, sung }
 
 with test_tabs, Speaker = QuietSpeaker {}
 
@@ -56,7 +56,7 @@ test "a singer that's replaced goes to the first empty jar unasked, and comes ba
   tab = open_tab("/")
   hatch_both(tab)
   move_in(tab, "Bramble", "Ember")
-  expect tab.count(css("dialog")) == 0 and jars(tab) == "Ember - - - - -"
+  expect not has_dialog(tab) and jars(tab) == "Ember - - - - -"
   expect tab.texts(css(".forecast [data-day='15'] .total")) == ["14 h 36"]
   expect next_songs(tab) == ["day 14 at 15:19"]
   for next_song in ["day 15 at 15:54", "day 16 at 16:29", "day 17 at 17:04"] {
@@ -67,7 +67,7 @@ test "a singer that's replaced goes to the first empty jar unasked, and comes ba
   expect [14, 15, 16].map(day => sung(tab, day, 0)) == [[(605, 838)], [(601, 834)], [(597, 830)]]
 
   swap(tab, "Ember", "Bramble")
-  expect tab.count(css("dialog")) == 0 and jars(tab) == "Bramble - - - - -"
+  expect not has_dialog(tab) and jars(tab) == "Bramble - - - - -"
   tab.reload()
   skip_days(tab, 1)
   undisturbed = open_tab("/", browser: "elsewhere")

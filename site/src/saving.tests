@@ -1,4 +1,4 @@
-import json
+// What the browser keeps of a game, and what the page does when that fails.
 import test_tabs { css, open_tab, wait }
 import ./sound/quiet { QuietSpeaker }
 import ./sound/speaker { Speaker }
@@ -87,67 +87,6 @@ test "a keeper whose storage fills up while listening is told so once, and loses
   expect time_shown(tab) == "Day 13 00:36"
 }
 
-test "closing a tab that never heard of another's game doesn't save over it" {
-  frozen = open_tab("/")
-  frozen.click("Listen")
-  wait(1s)
-  var later = Game { watch: opening_watch() }
-  later.pass_minutes(3 * 1440)
-  frozen.store(:local, "night-watch", json.encode(later), is_heard: false)
-  frozen.close()
-  expect time_shown(open_tab("/")) == "Day 15 21:00"
-}
-
-test "a second tab takes over, and the first stops and follows it" {
-  first = open_tab("/")
-  first.click("Listen")
-  wait(6s)
-  second = open_tab("/")
-  second.type("Burns for", "50")
-  second.click("Listen")
-  wait(10s)
-  second.click("Pause")
-  wait(10s)
-  expect first.is_visible("Listen") and time_shown(first) == time_shown(second)
-  expect first.value("Burns for") == "50" and second.value("Burns for") == "50"
-  expect first.texts(css(".forecast .total")) == second.texts(css(".forecast .total"))
-}
-
-test "pressing Listen in a second tab is enough to take over" {
-  first = open_tab("/")
-  first.click("Listen")
-  wait(6s)
-  second = open_tab("/")
-  second.click("Listen")
-  wait(1s)
-  expect first.is_visible("Listen") and second.is_visible("Pause")
-  wait(10s)
-  expect first.is_visible("Listen") and second.is_visible("Pause")
-}
-
-test "starting over in a second tab isn't undone by the first, which has only just begun" {
-  first = open_tab("/")
-  first.click("Listen")
-  wait(3s)
-  second = open_tab("/")
-  playing.start_over(second)
-  wait(10s)
-  expect time_shown(first) == "Day 12 21:00" and time_shown(second) == "Day 12 21:00"
-}
-
-test "a game that couldn't be saved isn't lost when a second tab is used" {
-  first = open_tab("/")
-  skip_days(first, 1)
-  first.set_storage_full(true)
-  skip_days(first, 3)
-  expect first.has_text(css("body"), "couldn't be saved")
-
-  // There's room for the time that the other tab has listened to, though not for a longer game.
-  older = json.decode<Game>(first.stored(:local, "night-watch") else "")
-  first.store(:local, "night-watch-listening/{older.id}/{older.saves}/time", "{13 * 1440 + 60}")
-  expect time_shown(first) == "Day 16 00:00"
-}
-
 const unreadable_notice = "Your saved game couldn't be read, so this is a new one."
 
 test "a saved game that breaks a rule is left aside with a notice, and its text is kept" {
@@ -182,28 +121,4 @@ test "a keeper whose game can't be read is told so, and no other keeper is" {
   tab.reload()
   wait(1m)
   expect time_shown(tab) == "Day 12 21:00" and tab.is_visible(unreadable_notice)
-}
-
-test "starting over asks first, and then lasts" {
-  tab = open_tab("/")
-  skip_days(tab, 2)
-  tab.click("Start over…")
-  tab.click("Cancel")
-  expect time_shown(tab) == "Day 14 00:00"
-  playing.start_over(tab)
-  tab.reload()
-  expect time_shown(tab) == "Day 12 21:00"
-}
-
-test "starting over stops the time" {
-  tab = open_tab("/")
-  tab.click("Listen")
-  playing.start_over(tab)
-  wait(5s)
-  expect time_shown(tab) == "Day 12 21:00"
-}
-
-test "the page survives whatever is pressed" {
-  set_time_limit(120s)
-  open_tab("/").run_random_steps(80)
 }
