@@ -1,7 +1,7 @@
 import test_tabs { css, open_tab, wait }
 import ./sound/quiet { QuietSpeaker }
 import ./testing/playing { skip_days, start_over }
-import ./testing/reading { bars, songs, sung, time_shown }
+import ./testing/reading { bars, chosen, songs, sung, time_shown }
 
 with test_tabs, Speaker = QuietSpeaker {}
 
@@ -112,7 +112,7 @@ test "tomorrow's silences are spelled out, and are the ones that the chart then 
 test "pressing a bar chooses its cage" {
   tab = open_tab("/")
   tab.click(css(".log [data-day='10'] .cage-2 rect"))
-  expect tab.texts(css(".portrait h2")) == ["Sorrel"]
+  expect chosen(tab) == "Sorrel"
 }
 
 test "the page fits a phone and a tablet" {

@@ -1,7 +1,7 @@
 import test_tabs { BrowserTab, css, open_tab, wait }
 import ./sound/quiet { QuietSpeaker }
 import ./sound/speaker { Speaker }
-import ./testing/reading { time_shown }
+import ./testing/reading { chosen, time_shown }
 
 with test_tabs, Speaker = QuietSpeaker {}
 
@@ -15,9 +15,9 @@ test "the keys work, even while a slider has the focus" {
   wait(5s)
   expect time_shown(tab) == "Day 13 02:00"
   tab.press("j")
-  expect tab.texts(css(".portrait h2")) == ["Juniper"]
+  expect chosen(tab) == "Juniper"
   tab.press("k")
-  expect tab.texts(css(".portrait h2")) == ["Ember"]
+  expect chosen(tab) == "Ember"
   tab.press("m")
   expect tab.attribute("Mute", "aria-pressed") == "true"
 }
@@ -60,9 +60,9 @@ test "holding any shortcut but J or K does just what one press does" {
 test "J, K and a slider's arrows go on repeating" {
   tab = open_tab("/")
   hold(tab, "k", 3)
-  expect tab.texts(css(".portrait h2")) == ["Tansy"]
+  expect chosen(tab) == "Tansy"
   hold(tab, "j", 2)
-  expect tab.texts(css(".portrait h2")) == ["Vesper"]
+  expect chosen(tab) == "Vesper"
   tab.focus("Burns for")
   hold(tab, "right", 2)
   expect tab.value("Burns for") == "30"

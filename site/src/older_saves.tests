@@ -3,7 +3,10 @@ import json
 import test_tabs { css }
 import ./rules/game { Game }
 import ./testing/playing { move_in, open_save, rename, shelve, start_over }
-import ./testing/reading { cages, has_dialog, heard, jars, nymphs, sung, time_shown }
+import ./testing/reading {
+  cages, has_dialog, heard, is_listening, jars, nymphs, songs, sung, ticked, time_shown,
+}
+import ./testing/two_tabs { open_copy }
 
 with test_tabs
 
@@ -96,4 +99,37 @@ test "an older save keeps two names that look the same, and either can be rename
   tab.type("Name", "Tom")
   tab.press("enter")
   expect cages(tab) == renamed
+}
+
+// All that was in the storage on day 14 at 06:02, with the page still listening. It had last saved
+// at the start of day 13, when the cicadas were eggs. The answers below are what that page showed.
+const while_listening: Str = embed "older_saves/while_listening.json"
+
+test "a game that was left while listening opens where it had got to" {
+  tab = open_copy(json.decode<Map<Text, Text>>(while_listening), "later")
+  expect time_shown(tab) == "Day 14 06:02" and not is_listening(tab)
+  expect tab.texts(css(".log .total")) == [
+    "14 h 59", "14 h 34", "14 h 31", "14 h 28", "14 h 10", "13 h 28", "12 h 52", "13 h 43",
+    "14 h 19", "14 h 51", "15 h 22", "3 h 44",
+  ]
+  expect songs(tab, 14) == [[], [(0, 2)], [], [(0, 150)], [], [(44, 224)]]
+  expect nymphs(tab) == "Bramble Fennel Wick Clover"
+  expect tab.texts(css(".nymphs .traits")) == [
+    "day 23 h 14 song 2 h 53",
+    "day 23 h 22 song 3 h 33",
+    "day 24 h 21 song 3 h 35",
+    "day 24 h 32 song 3 h 15",
+  ]
+}
+
+test "mates that an earlier page ticked are still ticked" {
+  tab = open_save(before_shelf)
+  tab.store(
+    :session,
+    "night-watch-mates/330359800/cicada",
+    `{"names":["Ember","Tansy"]}`,
+    is_heard: false,
+  )
+  tab.reload()
+  expect ticked(tab) == ["Ember", "Tansy"]
 }

@@ -8,7 +8,9 @@ import ./sound/speaker { Speaker }
 import ./testing/playing {
   hatch_both, move_in, open_game, rename, set_free, shelve, skip_days, start_over, swap,
 }
-import ./testing/reading { cages, game_shown, is_listening, jars, settings, songs, time_shown }
+import ./testing/reading {
+  cages, game_shown, is_listening, jars, lamp, news, notices, nymphs, settings, songs, time_shown,
+}
 import ./testing/two_tabs { Tabs, open_copy, storage_of }
 
 with test_tabs, Speaker = QuietSpeaker {}
@@ -151,6 +153,22 @@ test "a second tab takes over from where a listening one had got to" {
   expect songs(second, 13) == songs(alone, 13)
 }
 
+test "a second tab follows a listening one through a hatching, but has no news of it" {
+  set_time_limit(120s)
+  first = open_tab("/")
+  first.click("Gather wild cicada eggs")
+  skip_days(first, 1)
+  second = open_tab("/")
+  first.click("6 days a minute")
+  first.click("Listen")
+  wait(12520ms)
+  expect is_listening(first) and not is_listening(second)
+  expect time_shown(first) == "Day 14 06:02" and time_shown(second) == "Day 14 06:02"
+  expect nymphs(second) == "Bramble Fennel Wick Clover"
+  expect second.texts(css(".forecast .chart-row:first-of-type > span")) == ["15", "16 h 30"]
+  expect news(first) == "The cicada eggs have hatched in the nursery." and news(second) == ""
+}
+
 test "a game that couldn't be saved isn't lost when a second tab is used" {
   first = open_tab("/")
   skip_days(first, 1)
@@ -245,6 +263,12 @@ test "if Listen is pressed in two tabs in the same instant, the one that falls b
     and time_shown(tabs.a) == time_shown(tabs.b)
 }
 
+fn hatched_tabs() -> Tabs {
+  first = open_tab("/")
+  hatch_both(first)
+  Tabs(first)
+}
+
 test "a tab that slept through five days acts on the latest game" {
   set_time_limit(120s)
   (button, time, shade) = each(
@@ -253,17 +277,54 @@ test "a tab that slept through five days acts on the latest game" {
     ("Listen", "Day 19 00:24", "No daylight"),
   )
 
-  first = open_tab("/")
-  hatch_both(first)
-  var tabs = Tabs(first)
+  var tabs = hatched_tabs()
   shelve(tabs.b, ["Wick"])
   skip_days(tabs.b, 5)
   tabs.exchange(a_hears: false)
-  first.click(button)
+  tabs.a.click(button)
   wait(1s)
-  first.reload()
-  expect time_shown(first) == time and jars(first) == "Wick - - - - -"
-  expect settings(first)[0] == shade
+  tabs.a.reload()
+  expect time_shown(tabs.a) == time and jars(tabs.a) == "Wick - - - - -"
+  expect settings(tabs.a)[0] == shade
+}
+
+test "a tab that slept can set one cage's light, and keeps the lamp that was hung in another" {
+  set_time_limit(120s)
+  var tabs = hatched_tabs()
+  tabs.b.click("Cage 4, Pip")
+  tabs.b.type("Burns for", "60")
+  tabs.exchange(a_hears: false)
+  tabs.a.click("Leave open")
+  expect notices(tabs.a) == []
+  tabs.a.reload()
+  expect settings(tabs.a) == ["Daylight 06:00–18:00", "Unlit"]
+  tabs.a.click("Cage 4, Pip")
+  expect lamp(tabs.a) == "21:00–22:00, 1 h"
+}
+
+test "a tab that slept through a change to a cage's light sets it only at the second press" {
+  set_time_limit(120s)
+  var tabs = hatched_tabs()
+  tabs.b.type("Burns for", "60")
+  tabs.exchange(a_hears: false)
+  tabs.a.click("Leave open")
+  expect notices(tabs.a) == ["Another tab has changed this cage's light, so it wasn't set."]
+  expect settings(tabs.a) == ["No daylight", "21:00–22:00, 1 h"]
+  tabs.a.click("Leave open")
+  expect settings(tabs.a) == ["Daylight 06:00–18:00", "21:00–22:00, 1 h"]
+}
+
+test "a tab that slept through only a skip moves an insect only at the second press" {
+  set_time_limit(120s)
+  var tabs = hatched_tabs()
+  skip_days(tabs.b, 1)
+  tabs.exchange(a_hears: false)
+  shelve(tabs.a, ["Wick"])
+  expect notices(tabs.a)
+    == ["Another tab has changed the game, so nobody was moved and nobody went free."]
+  expect jars(tabs.a) == "- - - - - -" and time_shown(tabs.a) == "Day 15 00:00"
+  shelve(tabs.a, ["Wick"])
+  expect jars(tabs.a) == "Wick - - - - -"
 }
 
 test "a tab that slept does what one that's up to date would, or else nothing and says so" {
@@ -283,7 +344,7 @@ test "a tab that slept does what one that's up to date would, or else nothing an
 
   move = Move.all[each(0..Move.all.size)]
   make(tabs.a, move)
-  if tabs.a.texts(css(".toast")).any(notice => notice.contains("Another tab has changed")) {
+  if notices(tabs.a).any(notice => notice.contains("Another tab has changed")) {
     expect move is not (:listen_or_pause | :skip | :start_over)
   } else {
     make(awake, move)

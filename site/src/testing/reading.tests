@@ -43,18 +43,26 @@ pub fn ticked(tab: BrowserTab) -> List<Text> { tab.texts(css(".mate:has(:checked
 // What's said under a tray's eggs or nymphs.
 pub fn caption(tab: BrowserTab, kind: Str) -> Text { tab.texts(css(".{kind}-tray .news"))[0] }
 
+pub fn chosen(tab: BrowserTab) -> Text { tab.texts(css(".portrait h2"))[0] }
+
 // The chosen cage's shade, and then its lamp.
 pub fn settings(tab: BrowserTab) -> List<Text> { tab.texts(css(".setting")) }
 
 pub fn lamp(tab: BrowserTab) -> Text { settings(tab)[1] }
 
+// What the panel says of the hours that the lamps have between them.
+pub fn limit_text(tab: BrowserTab) -> Text { tab.texts(css(".oil-left"))[0] }
+
 // The name at the top of the panel, and what it's credited with.
-pub fn heard(tab: BrowserTab) -> Text {
-  "{tab.texts(css(".portrait h2"))[0]}: {tab.texts(css(".portrait dd"))[3]}"
-}
+pub fn heard(tab: BrowserTab) -> Text { "{chosen(tab)}: {tab.texts(css(".portrait dd"))[3]}" }
 
 // What the top bar says has just happened.
 pub fn news(tab: BrowserTab) -> Text { tab.texts(css(".bulletin")).join("") }
+
+// Each toast's words, without its button.
+pub fn notices(tab: BrowserTab) -> List<Text> {
+  tab.texts(css(".toast")).map(text => text.replace(" ×", ""))
+}
 
 pub fn has_dialog(tab: BrowserTab) -> Bool { tab.count(css("dialog")) > 0 }
 

@@ -27,6 +27,16 @@ test "each cage tells a nymph or a shelved insect how much of tomorrow would be 
   expect tab.texts(css("#unmoved span")) == [tomorrow(tab)]
 }
 
+test "just the figures that beat staying put are gold" {
+  set_time_limit(120s)
+  tab = open_tab("/")
+  hatch_both(tab)
+  tab.click("Move Bramble in")
+  expect tab.texts(css("#unmoved span")) == ["16 h 30"]
+  expect tab.texts(css(".choice:has(.better) :is(b, strong)"))
+    == ["Pip", "17 h 12", "Juniper", "17 h 06"]
+}
+
 test "looking changes nothing, even when a letter that's a shortcut is typed in the menu" {
   set_time_limit(120s)
   tab = open_tab("/")

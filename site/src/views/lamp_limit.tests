@@ -1,13 +1,11 @@
 // The six hours limit how the lamps are set at one moment, and burning uses nothing up.
-import test_tabs { BrowserTab, css, open_tab, wait }
+import test_tabs { css, open_tab, wait }
 import ../sound/quiet { QuietSpeaker }
 import ../sound/speaker { Speaker }
 import ../testing/playing { skip_days }
-import ../testing/reading { bars, time_shown }
+import ../testing/reading { bars, limit_text, time_shown }
 
 with test_tabs, Speaker = QuietSpeaker {}
-
-fn limit_text(tab: BrowserTab) -> Text { tab.texts(css(".oil-left"))[0] }
 
 test "a lamp that's rehung burns again the same day, and the page promises no daily ration" {
   set_time_limit(120s)

@@ -2,7 +2,7 @@ import test_tabs { BrowserTab, css, open_blank_tab, open_tab }
 import ../rules/game { Game }
 import ../rules/opening { opening_watch }
 import ../testing/playing { open_game }
-import ../testing/reading { bars, lamp }
+import ../testing/reading { bars, lamp, limit_text, notices }
 
 with test_tabs
 
@@ -87,6 +87,16 @@ test "a touch that's canceled puts the lamp back" {
   expect lamp(tab) == "06:30–07:30, 1 h"
   tab.cancel_touch()
   expect lamp(tab) == "Unlit"
+}
+
+test "a press with under an hour left hangs the lamp for what there is, around the pointer" {
+  tab = open_tab("/")
+  tab.type("Burns for", "240")
+  tab.click("Cage 4, Pip")
+  press_at(tab, 7.25)
+  tab.pointer_up()
+  expect lamp(tab) == "07:00–07:30, 30 min" and notices(tab) == []
+  expect limit_text(tab).starts_with("Between them the lamps are set to burn for the whole 6 h.")
 }
 
 test "a press with no hours left says so" {

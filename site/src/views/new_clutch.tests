@@ -2,8 +2,8 @@
 import test_tabs { BrowserTab, css, open_tab, wait }
 import ../sound/quiet { QuietSpeaker }
 import ../sound/speaker { Speaker }
-import ../testing/playing { hatch_both, move_in, set_free, skip_days, start_over }
-import ../testing/reading { caption, has_dialog, question, time_shown }
+import ../testing/playing { hatch_both, move_in, set_free, shelve, skip_days, start_over }
+import ../testing/reading { cages, caption, has_dialog, jars, notices, question, time_shown }
 import ../testing/two_tabs { Tabs }
 
 with test_tabs, Speaker = QuietSpeaker {}
@@ -150,6 +150,21 @@ test "a yes still counts if another tab has changed only the rest of the game" {
   expect trays(second)[0] == "Eggs of Ember and Sorrel, which hatch at midnight tomorrow night."
   expect second.texts(css(".nymphs b")) == ["Hazel", "Sedge", "Minnow"]
   expect trays(first) == trays(second) and not first.is_visible(too_late)
+}
+
+test "a yes to wild eggs still counts, though a ticked mate has gone and the shelf has changed" {
+  set_time_limit(120s)
+  first = open_tab("/")
+  hatch_both(first)
+  first.click("Gather wild cicada eggs")
+  second = open_tab("/")
+  move_in(second, "Dusk", "Sorrel")
+  set_free(second, "Sorrel")
+  shelve(second, ["Hazel"])
+  first.click("Set free")
+  expect notices(first) == []
+  expect caption(first, "cicada") == "Eggs from the garden, which hatch at midnight tomorrow night."
+  expect cages(first) == "Ember Vesper Dusk Pip Tansy Juniper" and jars(first) == "Hazel - - - - -"
 }
 
 test "a tab that slept through another's clutch doesn't lay over it" {

@@ -2,6 +2,7 @@ import test_tabs { BrowserTab, css, open_tab }
 import ../rules/game { Game }
 import ../rules/samples { relay }
 import ../testing/playing { open_game, skip_days }
+import ../testing/reading { notices }
 
 with test_tabs
 
@@ -19,7 +20,7 @@ test "following the first advice reaches the first aim, which is announced once"
   tab.type("Burns for", "120")
   skip_days(tab, 8)
   expect tab.texts(css(".aims .reached span")) == ["Settle the drifters"]
-  expect tab.texts(css(".toast")).count(text => text.contains("Aim reached: Settle")) == 1
+  expect notices(tab).count(text => text.contains("Aim reached: Settle")) == 1
   expect tab.texts(css(".next-aim b")) == ["Fill eighteen hours with song."]
 }
 

@@ -6,7 +6,7 @@ import ../testing/playing {
   hatch_both, listen, move_in, rename, set_free, shelve, skip_days, start_over, swap,
 }
 import ../testing/reading {
-  bars, cages, everyone, has_dialog, jars, question, songs, ticked, time_shown,
+  bars, cages, chosen, everyone, has_dialog, jars, question, songs, ticked, time_shown,
 }
 import ../testing/two_tabs { Tabs }
 
@@ -184,7 +184,7 @@ test "time goes on while a name is typed, and its letters aren't shortcuts" {
     wait(5s)
     minute = 21 * 60 + 120 * (index + 1)
     expect time_shown(tab) == "Day {12 + minute / 1440} {(minute / 60 % 24).zero_pad(2)}:00"
-    expect tab.texts(css(".portrait h2")) == ["Vesper"]
+    expect chosen(tab) == "Vesper"
     expect tab.count(css("[aria-label=Mute][aria-pressed=false]")) == 1
   }
 

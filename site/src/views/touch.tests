@@ -7,7 +7,7 @@ import ../rules/watch { Place }
 import ../sound/quiet { QuietSpeaker }
 import ../sound/speaker { Speaker }
 import ../testing/playing { skip_days }
-import ../testing/reading { bars, lamp, settings, time_shown }
+import ../testing/reading { bars, chosen, heard, lamp, limit_text, settings, time_shown }
 
 with test_tabs, Speaker = QuietSpeaker {}
 
@@ -156,6 +156,50 @@ test "taps and sideways drags set the light, and the forecast follows before the
   tab.finger_up()
   tab.reload()
   expect settings(tab) == ["Daylight 09:00–18:00", "18:00–22:30, 4 h 30"]
+}
+
+// It's day 13, 00:00, and Pip is chosen.
+fn open_phone_on_pip() -> BrowserTab {
+  tab = open_phone()
+  skip_days(tab, 1)
+  tab.click("Cage 4, Pip")
+  tab
+}
+
+// Drags a lamp along the rail from 03:00 to 01:00, and leaves the finger there.
+fn hold_lamp(tab: BrowserTab) {
+  (from, to) = (on_rail(tab, 180), on_rail(tab, 60))
+  put_down(tab, from)
+  draw(tab, from, to.x - from.x, 0.0)
+}
+
+test "a lamp that's held shows in the panel and the forecast, but lights no cage" {
+  set_time_limit(120s)
+  tab = open_phone_on_pip()
+  tab.click("Listen")
+  hold_lamp(tab)
+  wait(7520ms)
+  expect time_shown(tab) == "Day 13 03:00" and lamp(tab) == "00:30–01:30, 1 h"
+  expect limit_text(tab) == "Between them the lamps can be set to burn for 6 h, and 3 h 30 is left."
+  expect bars(tab, ".forecast [data-day='14'] .lit") == [(30, 90)]
+  expect heard(tab) == "Pip: 00:00–02:04" and bars(tab, ".log [data-day='13'] .lit") == []
+  tab.finger_up()
+  tab.reload()
+  tab.click("Cage 4, Pip")
+  expect lamp(tab) == "00:30–01:30, 1 h"
+}
+
+test "choosing another cage before the finger lifts hangs the lamp in neither" {
+  set_time_limit(120s)
+  tab = open_phone_on_pip()
+  hold_lamp(tab)
+  expect lamp(tab) == "00:30–01:30, 1 h"
+  tab.press("k")
+  expect chosen(tab) == "Tansy" and lamp(tab) == "Unlit"
+  tab.finger_up()
+  expect lamp(tab) == "Unlit"
+  tab.click("Cage 4, Pip")
+  expect lamp(tab) == "Unlit"
 }
 
 test "a tap that just misses a slider still sets it" {

@@ -1,7 +1,7 @@
 // The news in the top bar.
 import test_tabs { css, open_tab, wait }
-import ../testing/playing { hatch_both, skip_days, start_over }
-import ../testing/reading { news }
+import ../testing/playing { hatch_both, rename, shelve, skip_days, start_over }
+import ../testing/reading { chosen, news }
 
 with test_tabs
 
@@ -13,6 +13,21 @@ test "hatching is told in the top bar for ten seconds, and not in a toast" {
   expect news(tab) == "The cicada and katydid eggs have hatched in the nursery."
   wait(1s)
   skip_days(tab, 1)
+  expect news(tab) == ""
+}
+
+test "later news gets its own ten seconds, and outlasts the renaming of someone else" {
+  set_time_limit(120s)
+  tab = open_tab("/")
+  hatch_both(tab)
+  shelve(tab, ["Wick"])
+  wait(6s)
+  shelve(tab, ["Dusk"])
+  rename(tab, "Wick", "Spare")
+  expect chosen(tab) == "Ember"
+  wait(9s)
+  expect news(tab) == "Dusk goes to jar 2."
+  wait(1s)
   expect news(tab) == ""
 }
 
