@@ -277,7 +277,7 @@ These are only tested:
 | rules/ | The rules and their claims, with no vars or views. Start at clock.stet and watch.stet. |
 | rules/shelf.stet, game.stet | The jars, the moves between trays, cages and jars, and renaming. |
 | rules/names.stet | The birth names, and the keeper's names, which are what the page shows. |
-| rules/passing.stet, darkness.stet, dark_cage.stet, dark_insect.stet, keeping.stet, judging.stet | What's proved of time, darkness, the moves and the aims. The page runs none of it. |
+| rules/passing.stet, darkness.stet, dark_cage.stet, dark_insect.stet, keeping.stet, naming.stet, judging.stet | What's proved of time, darkness, the moves, names and the aims. The page runs none of it. |
 | sound/ | song.stet works out the samples, and speaker.stet plays them. |
 | views/ | What's drawn, with a style sheet beside each view. |
 | keeper.stet, playback.stet, keys.stet | The state, the passing of time and the shortcuts. |

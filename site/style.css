@@ -42,7 +42,7 @@ body { background: var(--night) }
 h2 { margin: 0; font: 1.2rem/1.3 var(--font-heading); color: var(--gold) }
 
 /* These can hold a keeper's name, which keeps its inner spaces and may have nowhere to break. */
-b, h2, .name, .news, .bulletin, dialog p { white-space-collapse: preserve; overflow-wrap: anywhere }
+b, h2, .name, .caption, .bulletin, dialog p { white-space-collapse: preserve; overflow-wrap: anywhere }
 
 dialog h2 { margin-bottom: 1rem }
 

@@ -78,7 +78,7 @@ test "an older save's insects can be renamed, and its clutches follow" {
   rename(tab, "Ember", "Noon")
   tab.reload()
   expect cages(tab) == "Noon Vesper Bramble Pip Tansy Juniper"
-  expect tab.has_text(css(".cicada-tray .news"), "Nymphs of Noon and Sorrel.")
+  expect tab.has_text(css(".cicada-tray .caption"), "Nymphs of Noon and Sorrel.")
 }
 
 test "an older save keeps two names that look the same, and either can be renamed" {

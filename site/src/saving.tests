@@ -25,7 +25,7 @@ test "a change is saved at once, even while time stands still" {
   tab = open_tab("/")
   tab.click("Mate Ember")
   tab.click("Mate Sorrel")
-  shown = css(".time, .setting, .news")
+  shown = css(".time, .setting, .caption")
   untouched = tab.texts(shown)
   tab.click(press)
   changed = tab.texts(shown)

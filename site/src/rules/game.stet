@@ -5,10 +5,9 @@ import ./aims { Notebook }
 import ./hours { day_length }
 import ./insect { Insect, Kind }
 import ./judging { is_judged }
-import ./keeping {
-  has_grown, has_hatched, is_current, is_in_use, is_waiting, keeps_everyone, places_of,
-}
+import ./keeping { has_grown, is_current, is_waiting, keeps_everyone, places_of }
 import ./names { Names, as_seen, longest_name, steers_writing }
+import ./naming { has_hatched, is_in_use }
 import ./nursery { Nursery, Source }
 import ./passing { is_later, midnights_in, time_adds_up }
 import ./shelf { Jar, Shelf }

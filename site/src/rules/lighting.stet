@@ -7,7 +7,7 @@ pub const sunset = 18 * hour
 
 // The most minutes that the lamps can be set to burn between them. Burning doesn't use any up, so
 // a lamp that's rehung may burn again on the same day.
-pub const daily_oil = 6 * hour
+pub const lamp_limit = 6 * hour
 
 pub type Light = dark | daylight | lamplight
 
@@ -26,7 +26,7 @@ pub fn Shade.is_open(self) -> Bool { self == open_shade }
 pub fn Shade.minutes_up(self) -> Int { @down_at - @up_at }
 
 // A lamp hangs inside the shade, so it lights its own cage and no other.
-pub data Lamp { lit_at: Minute, burns_for: Int } where 0 <= burns_for <= daily_oil
+pub data Lamp { lit_at: Minute, burns_for: Int } where 0 <= burns_for <= lamp_limit
 
 // A lamp that's lit late in the evening goes on burning past midnight.
 pub fn Lamp.is_burning(self, minute: Minute) -> Bool {

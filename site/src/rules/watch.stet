@@ -2,7 +2,7 @@
 import json { Json }
 import ./hours { Minute, day_length }
 import ./insect { Insect, Singer }
-import ./lighting { Lamp, Lighting, Shade, daily_oil, sunset }
+import ./lighting { Lamp, Lighting, Shade, lamp_limit, sunset }
 import ./logbook { Day, Entry, cage_count }
 import ./passing { is_later }
 import ./track { Track }
@@ -34,7 +34,8 @@ pub fn Cage.ticked(self, minute: Minute) -> Cage {
   Cage { singer: @singer.ticked(@lighting.is_lit(minute)), lighting: @lighting }
 }
 
-pub fn oil_burned(cages: [Cage]) -> Int { cages.sum(cage => cage.lighting.lamp.burns_for) }
+// How long the lamps are set to burn between them.
+pub fn lamp_minutes(cages: [Cage]) -> Int { cages.sum(cage => cage.lighting.lamp.burns_for) }
 
 // `minute` is the one that's about to pass. `heard` has the minutes since midnight that were sung,
 // in whichever cages, by the singer who's now in each.
@@ -48,7 +49,7 @@ pub type Watch {
   // Nothing is written down before it has happened.
   claim every entry in @today.entries { entry.sung.end() <= @minute and entry.lit.end() <= @minute }
   claim every track in @heard { track.end() <= @minute }
-  claim oil_burned(@cages) <= daily_oil
+  claim lamp_minutes(@cages) <= lamp_limit
 
   // No other move, even one that's added later, touches a singer, its credit, the time or the
   // logbook.
@@ -77,7 +78,7 @@ pub proof fn burns_six_hours_at_most(watch: Watch) {
 }
 
 pub fn Watch.new(cages: [Cage; cage_count]) -> Watch {
-  require oil_burned(cages) <= daily_oil
+  require lamp_minutes(cages) <= lamp_limit
   claim every track in result.heard { track.stretches.is_empty() }
 
   Watch { cages, heard: [Track(); cage_count], minute: 0, today: Day(1), past: [] }
@@ -174,7 +175,7 @@ pub fn latest(days: [Day], count: Size) -> [Day] {
   days[max(0, days.size - count)..]
 }
 
-pub fn Watch.oil_left(self) -> Int { daily_oil - oil_burned(@cages) }
+pub fn Watch.spare_lamp_minutes(self) -> Int { lamp_limit - lamp_minutes(@cages) }
 
 pub fn Watch.set_shade(edit self, place: Place, shade: Shade) {
   claim @cages[place].lighting == Lighting { shade, lamp: old @cages[place].lighting.lamp }
@@ -185,17 +186,18 @@ pub fn Watch.set_shade(edit self, place: Place, shade: Shade) {
   @cages[place].lighting.shade = shade
 }
 
-// A lamp that asks for more oil than is left gets what there is.
+// A lamp that asks for more minutes than the others leave gets what there is.
 pub fn Watch.set_lamp(edit self, place: Place, lamp: Lamp) {
-  spec fuel = min(lamp.burns_for, old @cages[place].lighting.lamp.burns_for + old @oil_left())
+  spec granted =
+    min(lamp.burns_for, old @cages[place].lighting.lamp.burns_for + old @spare_lamp_minutes())
   claim @cages[place].lighting.lamp.lit_at == lamp.lit_at
-  claim @cages[place].lighting.lamp.burns_for == fuel
+  claim @cages[place].lighting.lamp.burns_for == granted
   claim @cages[place].lighting.shade == old @cages[place].lighting.shade
   claim @cages[place].singer == old @cages[place].singer
   claim @differs_only_in_cage(old self, place)
   claim @heard == old @heard
 
-  most = @cages[place].lighting.lamp.burns_for + @oil_left()
+  most = @cages[place].lighting.lamp.burns_for + @spare_lamp_minutes()
   @cages[place].lighting.lamp = Lamp { lit_at: lamp.lit_at, burns_for: min(lamp.burns_for, most) }
 }
 

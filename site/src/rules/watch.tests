@@ -40,13 +40,13 @@ test "a lamp in the middle of a katydid's song leaves a hole in it" {
   expect ends(watch.past[0].entries[0].sung) == [(270, 365), (375, 471)]
 }
 
-test "lamps share six hours of oil" {
+test "the lamps share six hours" {
   var watch = six_of(dark_cage(insect(:cicada, 1400)))
   watch.set_lamp(0, Lamp { lit_at: 0, burns_for: 300 })
   watch.set_lamp(1, Lamp { lit_at: 90, burns_for: 120 })
   expect watch.cages[1].lighting.lamp == Lamp { lit_at: 90, burns_for: 60 }
   watch.set_lamp(0, Lamp { lit_at: 0, burns_for: 200 })
-  expect watch.oil_left() == 100
+  expect watch.spare_lamp_minutes() == 100
 }
 
 test "singers who overlap count once toward the chorus" {
@@ -93,6 +93,6 @@ test "however often lamps are rehung, each burns as it's set, and burning uses n
         == ((minute - move.lamp.lit_at).floor_mod(1440) < lengths[move.place])
     }
 
-    expect watch.oil_left() == 360 - lengths.sum()
+    expect watch.spare_lamp_minutes() == 360 - lengths.sum()
   }
 }

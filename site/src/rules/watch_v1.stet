@@ -2,7 +2,7 @@
 import json { Json }
 import ./hours { Minute, day_length }
 import ./insect { Singer }
-import ./lighting { Lighting, daily_oil }
+import ./lighting { Lighting, lamp_limit }
 import ./logbook { Day, cage_count }
 import ./track { Track }
 import ./watch { Cage }
@@ -21,7 +21,7 @@ pub type WatchV1 {
 }
   claim every entry in @today.entries { entry.sung.end() <= @minute and entry.lit.end() <= @minute }
   claim every cage in @cages { cage.here_since <= @minute }
-  claim @cages.sum(cage => cage.lighting.lamp.burns_for) <= daily_oil
+  claim @cages.sum(cage => cage.lighting.lamp.burns_for) <= lamp_limit
 
 pub WatchV1 is Json
 

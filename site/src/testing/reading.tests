@@ -41,7 +41,7 @@ pub fn everyone(tab: BrowserTab) -> List<Text> { [cages(tab), jars(tab), nymphs(
 pub fn ticked(tab: BrowserTab) -> List<Text> { tab.texts(css(".mate:has(:checked) b")) }
 
 // What's said under a tray's eggs or nymphs.
-pub fn caption(tab: BrowserTab, kind: Str) -> Text { tab.texts(css(".{kind}-tray .news"))[0] }
+pub fn caption(tab: BrowserTab, kind: Str) -> Text { tab.texts(css(".{kind}-tray .caption"))[0] }
 
 pub fn chosen(tab: BrowserTab) -> Text { tab.texts(css(".portrait h2"))[0] }
 
@@ -51,7 +51,7 @@ pub fn settings(tab: BrowserTab) -> List<Text> { tab.texts(css(".setting")) }
 pub fn lamp(tab: BrowserTab) -> Text { settings(tab)[1] }
 
 // What the panel says of the hours that the lamps have between them.
-pub fn limit_text(tab: BrowserTab) -> Text { tab.texts(css(".oil-left"))[0] }
+pub fn limit_text(tab: BrowserTab) -> Text { tab.texts(css(".spare"))[0] }
 
 // The name at the top of the panel, and what it's credited with.
 pub fn heard(tab: BrowserTab) -> Text { "{chosen(tab)}: {tab.texts(css(".portrait dd"))[3]}" }
@@ -79,5 +79,5 @@ pub fn is_listening(tab: BrowserTab) -> Bool {
 // chooses cage 1.
 pub fn game_shown(tab: BrowserTab) -> List<Text> {
   tab.click(css(".cage.cage-0"))
-  tab.texts(css(".time, .cage .name, .jar b, .portrait dd, .setting, .total, .clutch .news"))
+  tab.texts(css(".time, .cage .name, .jar b, .portrait dd, .setting, .total, .clutch .caption"))
 }

@@ -20,9 +20,9 @@ label { display: flex; white-space: nowrap; align-items: center; gap: 0.5rem; fo
 
 label input { width: calc(100% - 5.6rem); margin-left: auto }
 
-.oil { display: flex; height: 6px; margin-top: 0.2rem; overflow: hidden; border-radius: 3px; background: var(--hush) }
-.oil span { background: var(--cage) }
-.oil-left { font-size: 0.75rem; text-wrap: balance }
+.gauge { display: flex; height: 6px; margin-top: 0.2rem; overflow: hidden; border-radius: 3px; background: var(--hush) }
+.gauge span { background: var(--cage) }
+.spare { font-size: 0.75rem; text-wrap: balance }
 
 @media (min-width: 44rem) and (max-width: 60rem) {
   .cage-panel { grid-template-columns: 1.4fr 1fr 1.2fr; gap: 1.5rem; align-items: start }

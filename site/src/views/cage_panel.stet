@@ -4,7 +4,7 @@ import ../finger
 import ../keeper
 import ../rules/hours { day_length, length_text, time_text }
 import ../rules/insect { Singer }
-import ../rules/lighting { Lamp, Shade, daily_oil, drawn_shade, open_shade, sunrise, sunset }
+import ../rules/lighting { Lamp, Shade, lamp_limit, drawn_shade, open_shade, sunrise, sunset }
 import ./dial { Dial }
 import ./renaming { RenameButton }
 import ./words
@@ -127,14 +127,14 @@ view LampControls(lamp: Lamp) {
       <input
         type="range"
         min="0"
-        max={daily_oil}
+        max={lamp_limit}
         step={keeper.notch}
         aria-valuetext={length_text(lamp.burns_for)}
         value={lamp.burns_for}
         on.input={finger.ask_for(:lamp(Lamp { ..lamp, burns_for: value }))}
       />
     </label>
-    <Oil/>
+    <LampGauge/>
   </div>
 }
 
@@ -144,17 +144,17 @@ fn lamp_text(lamp: Lamp) -> Text {
   "{time_text(lamp.lit_at)}–{time_text(out_at)}, {length_text(lamp.burns_for)}"
 }
 
-view Oil() {
-  live left = keeper.tried.oil_left()
-  live limit = length_text(daily_oil)
+view LampGauge() {
+  live left = keeper.tried.spare_lamp_minutes()
+  live limit = length_text(lamp_limit)
 
-  <div class="oil" aria-hidden="true">
+  <div class="gauge" aria-hidden="true">
     for place, cage in keeper.tried.cages key place {
-      share = F64(cage.lighting.lamp.burns_for) / F64(daily_oil)
+      share = F64(cage.lighting.lamp.burns_for) / F64(lamp_limit)
       <span class="cage-{place}" style.width="{share * 100.0}%"></span>
     }
   </div>
-  <p class="oil-left">
+  <p class="spare">
     if @left == 0 {
       "Between them the lamps are set to burn for the whole {@limit}. "
       "Turn one down to turn another up."

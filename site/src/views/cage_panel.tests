@@ -105,7 +105,7 @@ test "a singer that's about to slip away isn't said to have settled" {
 }
 
 // At 09:00 on day 13, Ember is 660 minutes into a day of 1475, so the hand has gone 161° round.
-test "the dial's hand shows the singer's own time, and the gauge shows each lamp's oil" {
+test "the dial's hand shows the singer's own time, and the gauge shows each lamp's share" {
   tab = open_tab("/")
   tab.click("Listen")
   wait(30s)
@@ -113,6 +113,6 @@ test "the dial's hand shows the singer's own time, and the gauge shows each lamp
   expect tab.attribute(css(".dial .song"), "d")?.starts_with("M 12.3 26.3 ") == true
   expect tab.attribute(css(".dial .song"), "d")?.ends_with(" -12.3 26.3") == true
   tab.type("Burns for", "180")
-  expect tab.attribute(css(".oil .cage-0"), "style")?.contains("50%") == true
-  expect tab.attribute(css(".oil .cage-5"), "style")?.contains("25%") == true
+  expect tab.attribute(css(".gauge .cage-0"), "style")?.contains("50%") == true
+  expect tab.attribute(css(".gauge .cage-5"), "style")?.contains("25%") == true
 }

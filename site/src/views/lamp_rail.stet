@@ -21,7 +21,7 @@ pub view LampRail() {
   live burns_for = if @lighting.lamp.burns_for > 0 {
     @lighting.lamp.burns_for
   } else {
-    min(hour, keeper.watch.oil_left())
+    min(hour, keeper.watch.spare_lamp_minutes())
   }
 
   fn grab(event: PointerEvent) {

@@ -28,7 +28,7 @@ test "the keeper's names are used in every place, menu, question and piece of ne
   expect tab.texts(css(".portrait h2, .lamp-rail h2")) == ["C1's night", "C1"]
   expect tab.texts(css(".mate b")).join(" ") == "C1 C3 C5 C2 C4 C6"
   expect nymphs(tab) == "N1 N2 N3 N4 N5 N6 N7 N8"
-  expect tab.has_text(css(".katydid-tray .news"), "Nymphs of C2 and C4.")
+  expect tab.has_text(css(".katydid-tray .caption"), "Nymphs of C2 and C4.")
 
   shelve(tab, ["N1"])
   expect news(tab) == "N1 goes to jar 1."
@@ -50,7 +50,7 @@ test "the keeper's names are used in every place, menu, question and piece of ne
   expect news(tab) == "N3 moves into cage 2, and C2 goes free."
   set_free(tab, "C1")
   expect news(tab) == "C1 goes free."
-  expect tab.has_text(css(".cicada-tray .news"), "Nymphs of C1 and C3.")
+  expect tab.has_text(css(".cicada-tray .caption"), "Nymphs of C1 and C3.")
 }
 
 const names = ".cage .name, .jar b, .lamp-rail h2, .portrait h2, .mate b, .nymphs b"

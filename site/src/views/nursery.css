@@ -10,7 +10,7 @@ b { font: 1rem var(--font-heading); color: var(--cage) }
 .mate:has(:checked) { border-color: var(--cage); background: color-mix(in srgb, var(--cage) 12%, transparent) }
 
 .clutch { display: grid; flex: 1; align-content: center; gap: 0.5rem; min-height: 6rem; padding: 0.7rem; border-radius: 8px; outline: none; background: var(--hush); text-align: center }
-.news { font-size: 0.78rem }
+.caption { font-size: 0.78rem }
 
 .eggs { display: flex; justify-content: center; gap: 0.6rem }
 .eggs span { width: 1.1rem; height: 2rem; border-radius: 55% 55% 48% 48% / 62% 62% 40% 40%; background: radial-gradient(circle at 35% 30%, #fffbea, var(--cage)); rotate: -12deg }

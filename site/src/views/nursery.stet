@@ -22,28 +22,29 @@ pub view Trays() {
 
 // Mates are remembered by birth name, so a tick outlasts a renaming, and never passes to a
 // newcomer.
-data Ticks { names: List<Text> = [] }
-Ticks is Json
+data Ticks { birth_names: List<Text> = [] }
+Ticks is Json { birth_names as "names" }
 
 view Tray(kind: Kind) {
   // Ticks belong to one game in one tab, so making one isn't a move that would stop another tab.
   live ticks =
     storage.slot("night-watch-mates/{keeper.game_id}/{kind.name}", Ticks {}, area: :session)
   live adults = (keeper.insects + keeper.shelf.insects()).filter(insect => insect.kind == kind)
-  live mates = @adults.filter(insect => @ticks.value.names.has(insect.birth_name))
+  live mates = @adults.filter(insect => @ticks.value.birth_names.has(insect.birth_name))
   live clutch = keeper.nursery.tray(kind)
   live has_eggs = not @clutch.has_hatched(keeper.today)
 
-  fn toggle(name: Str) {
-    var names = @ticks.value.names.filter(other => @mates.any(mate => mate.birth_name == other))
-    if names.find(name) is some(index) {
-      _ = names.remove(index)
+  fn toggle(birth_name: Str) {
+    var ticked =
+      @ticks.value.birth_names.filter(born => @mates.any(mate => mate.birth_name == born))
+    if ticked.find(birth_name) is some(index) {
+      _ = ticked.remove(index)
     } else {
-      if names.size == 2 { _ = names.remove(0) }
-      names.push(name)
+      if ticked.size == 2 { _ = ticked.remove(0) }
+      ticked.push(birth_name)
     }
 
-    @ticks.set(Ticks { names })
+    @ticks.set(Ticks { birth_names: ticked })
   }
 
   <section class="panel tray {kind.name}-tray" aria-label="{kind.title} nursery">
@@ -105,7 +106,7 @@ view Mate(insect: Insect, home: Str, ticks: Ticks, on.toggle, ...label) {
       type="checkbox"
       aria-label="Mate {@name}"
       aria-description={home}
-      checked={ticks.names.has(insect.birth_name)}
+      checked={ticks.birth_names.has(insect.birth_name)}
       on.change={on.toggle()}
     />
     <span>
@@ -168,7 +169,9 @@ view Eggs(clutch: Clutch) {
   <div class="eggs" aria-hidden="true">
     for egg in clutch.young key egg.birth_name { <span></span> }
   </div>
-  <p class="news">"Eggs {words.origin(clutch, keeper.names)}, which hatch at midnight {@when}."</p>
+  <p class="caption">
+    "Eggs {words.origin(clutch, keeper.names)}, which hatch at midnight {@when}."
+  </p>
 }
 
 view Nymphs(clutch: Clutch) {
@@ -201,7 +204,7 @@ view Nymphs(clutch: Clutch) {
       </li>
     }
   </ul>
-  <p class="news">
+  <p class="caption">
     "Nymphs {words.origin(clutch, keeper.names)}. A new clutch sets any that are left free."
     if keeper.shelf.is_full() { " The shelf is full." }
   </p>

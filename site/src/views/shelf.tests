@@ -48,7 +48,7 @@ test "no nymph can be shelved once the six jars are full" {
   expect tab.is_enabled("Shelve Sedge")
   shelve(tab, ["Hazel"])
   expect tab.is_disabled("Shelve Sedge") and jars(tab) == "Bramble Fennel Wick Clover Dusk Hazel"
-  expect tab.has_text(css(".katydid-tray .news"), "The shelf is full.")
+  expect tab.has_text(css(".katydid-tray .caption"), "The shelf is full.")
 }
 
 test "a singer that's replaced goes to the first empty jar unasked, and comes back on its own time" {
