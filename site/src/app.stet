@@ -38,11 +38,11 @@ claim before Nursery.gather(nursery, kind, _, _, names) {
 
 // Nor does an insect go free from a cage or a jar without a yes to a question that was about it.
 claim before Game.free_from_cage(_, agreed, _, _) {
-  dialog.confirm(title: words.ask_to_free([agreed.name])) returned true
+  dialog.confirm(title: words.ask_to_free(agreed.names())) returned true
 }
 
 claim before Game.free_from_jar(_, agreed, _) {
-  dialog.confirm(title: words.ask_to_free([agreed.name])) returned true
+  dialog.confirm(title: words.ask_to_free(agreed.names())) returned true
 }
 
 // No other code takes an insect out of a cage, a jar or a tray.

@@ -4,12 +4,13 @@ import widgets/toasts
 import ./listening
 import ./playback
 import ./rules/forecast { Forecast }
-import ./rules/game { Game, Question }
+import ./rules/game { Game }
 import ./rules/hours { day_length }
 import ./rules/insect { Insect, Kind }
 import ./rules/lighting { Lamp, Shade }
 import ./rules/nursery { Source }
 import ./rules/opening { opening_watch }
+import ./rules/question { Question }
 import ./rules/shelf { Jar, Shelf }
 import ./rules/watch { Place, Watch }
 
@@ -208,9 +209,9 @@ fn with_setting(take watch: Watch, place: Place, setting: Setting) -> Watch {
 }
 
 // Time and other tabs go on while the question is open, so the game may not be as it was.
-pub fn lay_clutch(source: Source, freed: [Insect], called: [Text]) {
+pub fn lay_clutch(agreed: Question, source: Source) {
   catch_up()
-  if not @game.lay_clutch(source, freed, called, new_seed()) {
+  if not @game.lay_clutch(agreed, source, new_seed()) {
     notice = "The tray or the mates have changed, so no eggs were laid and nobody went free."
     toasts.show(notice, kind: :warning)
     return
@@ -239,13 +240,13 @@ pub fn swap(jar: Jar, place: Place) {
   after_change()
 }
 
-pub fn question_about(insect: Insect) -> Question { @game.question_about(insect) }
+pub fn question_about(freed: [Insect]) -> Question { @game.question_about(freed) }
 
 // As with a new clutch, the game may have changed while the question was open.
 pub fn free_from_cage(agreed: Question, place: Place, nymph: Insect) {
   catch_up()
   if not @game.free_from_cage(agreed, place, nymph) { return refuse_move() }
-  tell("{@names.of(nymph)} moves into cage {place + 1}, and {agreed.name} goes free.")
+  tell("{@names.of(nymph)} moves into cage {place + 1}, and {agreed.freed[0].name} goes free.")
   @chosen = place
   after_change()
 }
@@ -253,7 +254,7 @@ pub fn free_from_cage(agreed: Question, place: Place, nymph: Insect) {
 pub fn free_from_jar(agreed: Question, jar: Jar) {
   catch_up()
   if not @game.free_from_jar(agreed, jar) { return refuse_move() }
-  tell("{agreed.name} goes free.")
+  tell("{agreed.freed[0].name} goes free.")
   save()
 }
 

@@ -1,11 +1,12 @@
 // Carries darkness.stet's proof from one singer to a dark cage in a game, and to its logbook.
 import ./darkness { in_the_dark, repeats_forever }
-import ./game { Game, Question }
+import ./game { Game }
 import ./hours { Minute, day_length }
 import ./insect { Insect, Singer }
 import ./lighting { Lamp, Shade }
 import ./nursery { Source }
 import ./passing { is_later, is_page_of, left_alone, page }
+import ./question { Question }
 import ./shelf { Jar }
 import ./watch { Cage, Place, Watch }
 
@@ -14,7 +15,7 @@ pub type Move =
   | pass_minutes(Int)
   | set_shade(Place, Shade)
   | set_lamp(Place, Lamp)
-  | lay_clutch(Source, List<Insect>, List<Text>, Int)
+  | lay_clutch(Question, Source, Int)
   | shelve(Insect)
   | move_in(Place, Insect)
   | swap(Place, Jar)
@@ -51,7 +52,7 @@ pub fn play_beside_dark_cage(edit game: Game, dark: Place, moves: [Move]) {
       }
       :set_shade(place, shade) => game.watch.set_shade(place, shade)
       :set_lamp(place, lamp) => game.watch.set_lamp(place, lamp)
-      :lay_clutch(source, freed, called, seed) => _ = game.lay_clutch(source, freed, called, seed)
+      :lay_clutch(agreed, source, seed) => _ = game.lay_clutch(agreed, source, seed)
       :shelve(nymph) => _ = game.shelve(nymph)
       :move_in(place, nymph) => _ = game.move_in(nymph, place)
       :swap(place, jar) => _ = game.swap(jar, place)
@@ -70,7 +71,7 @@ spec fn is_dark(cage: Cage) -> Bool {
 
 spec fn touches(move: Move, cage: Place) -> Bool {
   match move {
-    :pass_minutes(_) | :lay_clutch(_, _, _, _) | :shelve(_) | :free_from_jar(_, _) => false
+    :pass_minutes(_) | :lay_clutch(_, _, _) | :shelve(_) | :free_from_jar(_, _) => false
     :rename(_, _, _) => false
     :set_shade(place, _) | :set_lamp(place, _) | :move_in(place, _) => place == cage
     :swap(place, _) | :free_from_cage(place, _, _) => place == cage

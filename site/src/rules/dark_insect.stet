@@ -44,7 +44,7 @@ pub fn follow_dark_insect(edit game: Game, start: Home, moves: [Move]) -> Home? 
       }
       :set_shade(place, shade) => game.watch.set_shade(place, shade)
       :set_lamp(place, lamp) => game.watch.set_lamp(place, lamp)
-      :lay_clutch(source, freed, called, seed) => _ = game.lay_clutch(source, freed, called, seed)
+      :lay_clutch(agreed, source, seed) => _ = game.lay_clutch(agreed, source, seed)
       :shelve(nymph) => _ = game.shelve(nymph)
       :move_in(place, nymph) => {
         empty = game.shelf.first_empty()

@@ -5,11 +5,12 @@ import ./aims { Notebook }
 import ./hours { day_length }
 import ./insect { Insect, Kind }
 import ./judging { is_judged }
-import ./keeping { has_grown, is_current, is_waiting, keeps_everyone, places_of }
+import ./keeping { has_grown, has_same_shelf, is_about, is_waiting, keeps_everyone, places_of }
 import ./names { Names, as_seen, longest_name, steers_writing }
 import ./naming { has_hatched, is_in_use }
 import ./nursery { Nursery, Source }
 import ./passing { is_later, midnights_in, time_adds_up }
+import ./question { Named, Question }
 import ./shelf { Jar, Shelf }
 import ./watch { Place, Watch }
 
@@ -51,16 +52,36 @@ pub fn Game.pass_minutes(edit self, count: Int) {
   }
 }
 
-// `freed` are the nymphs that the keeper has agreed to lose, and `called` their names in the
-// question. Returns false if they're no longer just what the tray holds, if one has been renamed,
-// or if a mate is in no cage or jar.
-pub fn Game.lay_clutch(
-  edit self,
-  source: Source,
-  freed: [Insect],
-  called: [Text],
-  seed: Int,
-) -> Bool {
+pub fn Game.question_about(self, insects: [Insect]) -> Question {
+  claim is_about(result, self, insects) and has_same_shelf(result, self)
+
+  Question { freed: @named(insects), game_id: @id, shelved: @shelf.insects() }
+}
+
+fn Game.named(self, insects: [Insect]) -> List<Named> {
+  insects.map(insect => Named { insect, name: @names.of(insect) })
+}
+
+// Every yes depends on this: the question named just those who would now go, as they're now called.
+fn Game.asked_about(self, question: Question, leaving: [Insect]) -> Bool {
+  claim result == is_about(question, self, leaving)
+
+  question.freed == @named(leaving)
+}
+
+// A yes about a cage or a jar also depends on this, and one about a tray doesn't.
+fn Game.shelf_is_as_asked(self, question: Question) -> Bool {
+  claim result == has_same_shelf(question, self)
+
+  shelved = @shelf.insects()
+  question.game_id == @id
+    and shelved.all(insect => question.shelved.has(insect))
+    and question.shelved.all(insect => shelved.has(insect))
+}
+
+// Returns false if the question isn't about just what the tray holds, or a mate is in no cage or
+// jar.
+pub fn Game.lay_clutch(edit self, agreed: Question, source: Source, seed: Int) -> Bool {
   spec has_mates = if source is :mates(one, other) {
     every mate in [one, other] {
       any cage in old @watch.cages { cage.singer.insect == mate }
@@ -68,8 +89,8 @@ pub fn Game.lay_clutch(
     }
   }
 
-  spec has_names = old @names.of_each(freed) == called
-  claim result == (old @nursery.tray(source.kind()).young == freed and has_names and has_mates)
+  spec freed = old @nursery.tray(source.kind()).young
+  claim result == (is_about(agreed, old self, freed) and has_mates)
   claim if result {
     @nursery.has_new_clutch(old @nursery, source.kind(), @today())
   }
@@ -89,11 +110,11 @@ pub fn Game.lay_clutch(
   // Nobody else is lost, from either tray.
   claim every kind: Kind {
     every nymph in (old @nursery).tray(kind).young {
-      freed.has(nymph) or @nursery.tray(kind).young.has(nymph)
+      any named in agreed.freed { named.insect == nymph } or @nursery.tray(kind).young.has(nymph)
     }
   }
 
-  if @nursery.tray(source.kind()).young != freed or @names.of_each(freed) != called { return false }
+  if not @asked_about(agreed, @nursery.tray(source.kind()).young) { return false }
   match source {
     :mates(one, other) => {
       if not (@can_mate(one) and @can_mate(other)) { return false }
@@ -168,36 +189,19 @@ pub fn Game.swap(edit self, jar: Jar, place: Place) -> Bool {
   true
 }
 
-// Whether to set an insect free, with what a yes depends on.
-pub data Question { insect: Insect, name: Text, game_id: Int, shelved: List<Insect> }
-
-pub fn Game.question_about(self, insect: Insect) -> Question {
-  claim result.insect == insect and is_current(result, self)
-
-  Question { insect, name: @names.of(insect), game_id: @id, shelved: @shelf.insects() }
-}
-
-fn Game.still_asks(self, question: Question) -> Bool {
-  claim result == is_current(question, self)
-
-  shelved = @shelf.insects()
-  question.game_id == @id
-    and question.name == @names.of(question.insect)
-    and shelved.all(insect => question.shelved.has(insect))
-    and question.shelved.all(insect => shelved.has(insect))
-}
-
 // The nymph takes the cage. Returns false if it isn't waiting, or the question is out of date.
 pub fn Game.free_from_cage(edit self, agreed: Question, place: Place, nymph: Insect) -> Bool {
-  spec is_there = old @watch.cages[place].singer.insect == agreed.insect
-  claim result == (is_current(agreed, old self) and is_there and is_waiting(old self, nymph))
+  spec freed = old @watch.cages[place].singer.insect
+  spec is_current = is_about(agreed, old self, [freed]) and has_same_shelf(agreed, old self)
+  claim result == (is_current and is_waiting(old self, nymph))
   claim if not result { identical(self, old self) }
   claim if result { has_grown(self, old self, nymph, @watch.adult(place)) }
   claim @watch.differs_only_in_singer(old @watch, place)
   claim identical(self, Game { ..old self, watch: @watch, nursery: @nursery })
-  claim if result { keeps_everyone(self, old self, agreed.insect) }
+  claim if result { keeps_everyone(self, old self, freed) }
 
-  if not @still_asks(agreed) or @watch.cages[place].singer.insect != agreed.insect { return false }
+  leaving = @watch.cages[place].singer.insect
+  if not (@asked_about(agreed, [leaving]) and @shelf_is_as_asked(agreed)) { return false }
   newcomer = @nursery.take_out(nymph.kind, nymph.birth_name, @today()) else return false
   @watch.move_in(place, @watch.grown(newcomer))
   true
@@ -205,13 +209,15 @@ pub fn Game.free_from_cage(edit self, agreed: Question, place: Place, nymph: Ins
 
 // Returns false if the question is out of date.
 pub fn Game.free_from_jar(edit self, agreed: Question, jar: Jar) -> Bool {
-  spec is_there = (old @shelf).jars[jar]?.singer.insect == agreed.insect
-  claim result == (is_current(agreed, old self) and is_there)
+  spec freed = (old @shelf).jars[jar]?.singer.insect
+  spec is_there = freed is some(insect) and is_about(agreed, old self, [insect])
+  claim result == (is_there and has_same_shelf(agreed, old self))
   claim if result { @shelf.has_put(old @shelf, jar, none) } else { identical(self, old self) }
   claim identical(self, Game { ..old self, shelf: @shelf })
-  claim if result { keeps_everyone(self, old self, agreed.insect) }
+  claim if result { keeps_everyone(self, old self, freed) }
 
-  if not @still_asks(agreed) or @shelf.jars[jar]?.singer.insect != agreed.insect { return false }
+  leaving = @shelf.jars[jar]?.singer.insect else return false
+  if not (@asked_about(agreed, [leaving]) and @shelf_is_as_asked(agreed)) { return false }
   @shelf.put(jar, none)
   true
 }

@@ -22,7 +22,7 @@ fn breed(edit game: Game, kind: Kind, seed: Int) {
     worst = ranked(game, kind)[2]
     if worth(nymph) > worth(game.watch.cages[worst].singer.insect) {
       evicted = copy game.watch.cages[worst].singer.insect
-      expect game.move_in(nymph, worst) and game.free_from_jar(game.question_about(evicted), 0)
+      expect game.move_in(nymph, worst) and game.free_from_jar(game.question_about([evicted]), 0)
     }
   }
 

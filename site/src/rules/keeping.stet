@@ -1,7 +1,8 @@
 // What the moves between trays, cages and jars are proved to do, and never to do.
-import ./game { Game, Question }
+import ./game { Game }
 import ./insect { Insect, Kind }
 import ./logbook { cage_count }
+import ./question { Question }
 import ./shelf { Jar }
 import ./watch { Adult, Place }
 
@@ -49,12 +50,15 @@ pub spec fn has_grown(after: Game, before: Game, nymph: Insect, adult: Adult) ->
     }
 }
 
-// The question was asked of this game, its insect still has that name, and nobody has joined the
-// shelf or left it.
-pub spec fn is_current(question: Question, game: Game) -> Bool {
-  question.game_id == game.id
-    and question.name == game.names.of(question.insect)
-    and lists_the_shelf(question.shelved, game)
+// The question names just these insects, in order, by the names that they have in this game.
+pub spec fn is_about(question: Question, game: Game, insects: [Insect]) -> Bool {
+  question.freed.map(named => named.insect) == insects
+    and question.names() == game.names.of_each(insects)
+}
+
+// The question was asked of this game, and nobody has since joined the shelf or left it.
+pub spec fn has_same_shelf(question: Question, game: Game) -> Bool {
+  question.game_id == game.id and lists_the_shelf(question.shelved, game)
 }
 
 spec fn lists_the_shelf(insects: [Insect], game: Game) -> Bool {

@@ -104,7 +104,7 @@ fn take_step(edit game: Game, edit model: Model, step: Step, seed: Int) {
       if empty is some(jar) {
         model.jars[jar] = leaving.birth_name
       } else {
-        expect game.free_from_cage(game.question_about(leaving), place, nymph)
+        expect game.free_from_cage(game.question_about([leaving]), place, nymph)
         _ = model.lives.swap_remove(leaving.birth_name)
       }
 
@@ -118,7 +118,7 @@ fn take_step(edit game: Game, edit model: Model, step: Step, seed: Int) {
     }
     :set_free(jar) => {
       life = model.lives.swap_remove(replace(edit model.jars[jar], "")) else return
-      expect game.free_from_jar(game.question_about(life.singer.insect), jar)
+      expect game.free_from_jar(game.question_about([life.singer.insect]), jar)
     }
     :lamp(place, lamp) => game.watch.set_lamp(place, lamp)
     :rename_singer(place, wish) => {

@@ -58,7 +58,7 @@ test "a name is refused while another insect or an egg has it, and not once it's
   expect rename(edit game, pip, "Noon") fails Refusal.in_use
   rename(edit game, pip, "Ember")
   expect rename(edit game, ember, "Ember") fails Refusal.in_use
-  expect game.free_from_jar(game.question_about(wick), 0)
+  expect game.free_from_jar(game.question_about([wick]), 0)
   rename(edit game, ember, "Wick")
   expect (game.names.of(ember), game.names.of(pip)) == ("Wick", "Ember")
 }
@@ -83,8 +83,9 @@ test "new eggs pass over the names that the keeper has given" {
     rename(edit game, copy caged(game, place), name)
   }
 
-  expect game.lay_clutch(:mates(copy caged(game, 0), copy caged(game, 2)), [], [], 1)
-  expect game.lay_clutch(:garden(:katydid), [], [], 2)
+  nobody = game.question_about([])
+  expect game.lay_clutch(nobody, :mates(copy caged(game, 0), copy caged(game, 2)), 1)
+  expect game.lay_clutch(nobody, :garden(:katydid), 2)
   expect young(game, :cicada) == ["Wick", "Dusk", "Hazel", "Sedge"]
   expect young(game, :katydid) == ["Minnow", "Cinder", "Willow", "Burr"]
 }

@@ -41,6 +41,7 @@ pub fn Nursery.pair(edit self, one: Insect, other: Insect, today: Int, seed: Int
   claim @tray(one.kind).young.size == clutch_size
   claim every child in @tray(one.kind).young { is_child_of(child, one, other) }
   claim @has_new_clutch(old self, one.kind, today)
+  claim every egg in @tray(one.kind).young { not names.has_given(egg.birth_name) }
 
   generation = max(one.generation, other.generation) + 1
   var rng = random.new(seed), young = List<Insect>()
@@ -74,6 +75,7 @@ pub spec fn Nursery.has_new_clutch(self, before: Nursery, kind: Kind, today: Int
 pub fn Nursery.gather(edit self, kind: Kind, today: Int, seed: Int, names: Names) {
   claim @has_new_clutch(old self, kind, today)
   claim every egg in @tray(kind).young { egg.generation == 0 }
+  claim every egg in @tray(kind).young { not names.has_given(egg.birth_name) }
 
   var rng = random.new(seed), young = List<Insect>()
   for _ in 0..clutch_size {

@@ -1,16 +1,15 @@
 // The nursery, where the keeper chooses mates and gives their young a cage.
 import json { Json }
 import storage
-import widgets/dialog
 import widgets/menus { Menu }
 import ../keeper
 import ../rules/heredity { prospects }
 import ../rules/hours { length_text }
 import ../rules/insect { Insect, Kind }
-import ../rules/nursery { Clutch, Source }
-import ../rules/watch { Place }
+import ../rules/nursery { Clutch }
 import ./cage_menu { CageChoices }
 import ./insects { InsectFigure, Traits }
+import ./questions
 import ./renaming { RenameButton }
 import ./words
 
@@ -78,11 +77,15 @@ view Tray(kind: Kind) {
         class="small"
         class.primary={@mates.size == 2}
         disabled={@has_eggs or @mates.size < 2}
-        on.click={if @mates is [one, other] { ask_and_lay(:mates(one, other)) }}
+        on.click={if @mates is [one, other] { questions.lay_clutch(:mates(one, other)) }}
       >
         "Pair the {kind.name}s"
       </button>
-      <button class="small ghost" disabled={@has_eggs} on.click={ask_and_lay(:garden(kind))}>
+      <button
+        class="small ghost"
+        disabled={@has_eggs}
+        on.click={questions.lay_clutch(:garden(kind))}
+      >
         "Gather wild {kind.name} eggs"
       </button>
     </div>
@@ -115,40 +118,6 @@ view Mate(insect: Insect, home: Str, ticks: Ticks, on.toggle, ...label) {
       <Traits genes={insect.genes}/>
     </span>
   </label>
-}
-
-action ask_and_lay(source: Source) {
-  skip if running
-
-  freed = copy keeper.nursery.tray(source.kind()).young
-  called = keeper.names.of_each(freed)
-  if not freed.is_empty() {
-    is_agreed = await dialog.confirm(
-      words.ask_to_free(called),
-      detail: "The new clutch needs the tray, and a nymph that goes free is gone for good.",
-      accept: "Set free",
-      is_destructive: true,
-    )
-
-    if not is_agreed { return }
-  }
-
-  keeper.lay_clutch(source, freed, called)
-}
-
-action move_in(nymph: Insect, place: Place) {
-  skip if running
-
-  if not keeper.shelf.is_full() { return keeper.move_in(nymph, place) }
-  question = keeper.question_about(keeper.insects[place])
-  is_agreed = await dialog.confirm(
-    words.ask_to_free([question.name]),
-    detail: "{keeper.names.of(nymph)} needs the cage, and the shelf is full. A singer that goes free is gone for good.",
-    accept: "Set free",
-    is_destructive: true,
-  )
-
-  if is_agreed { keeper.free_from_cage(question, place, nymph) }
 }
 
 fn prospects_text(mates: [Insect], adult_count: Int, kind: Kind) -> Text {
@@ -187,7 +156,7 @@ view Nymphs(clutch: Clutch) {
           <CageChoices
             adult={keeper.watch.grown(nymph)}
             verb="Replace"
-            on.choose={move_in(nymph, value)}
+            on.choose={questions.move_in(nymph, value)}
           />
         </Menu>
         <div class="chores">

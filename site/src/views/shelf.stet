@@ -1,12 +1,12 @@
 // The shelf below the cages, where spare singers wait in dark jars.
-import widgets/dialog
 import widgets/menus { Menu }
 import ../keeper
-import ../rules/insect { Insect, Kind }
+import ../rules/insect { Kind }
 import ../rules/shelf { Jar }
 import ../rules/watch { Adult }
 import ./cage_menu { CageChoices }
 import ./insects { InsectFigure, Traits }
+import ./questions
 import ./renaming { RenameButton }
 import ./words
 
@@ -52,26 +52,12 @@ view Occupant(jar: Jar, adult: Adult) {
       <button
         class="small ghost"
         aria-label="Set {@name} free"
-        on.click={ask_and_free(@insect, jar)}
+        on.click={questions.free_from_jar(@insect, jar)}
       >
         "Set free…"
       </button>
     </div>
   </div>
-}
-
-action ask_and_free(insect: Insect, jar: Jar) {
-  skip if running
-
-  question = keeper.question_about(insect)
-  is_agreed = await dialog.confirm(
-    words.ask_to_free([question.name]),
-    detail: "That empties jar {jar + 1}, and an insect that goes free is gone for good.",
-    accept: "Set free",
-    is_destructive: true,
-  )
-
-  if is_agreed { keeper.free_from_jar(question, jar) }
 }
 
 view JarDrawing(jar: Jar, kind: Kind?) {
