@@ -3,6 +3,7 @@ import widgets/toasts
 import ./finger
 import ./keeper
 import ./keys
+import ./preview
 import ./rules/forecast { song_tomorrow_with }
 import ./rules/game { Game }
 import ./rules/names { Names }
@@ -58,8 +59,9 @@ claim never uses Nursery.take_out except [Game.shelve, Game.move_in, Game.free_f
 
 // No control sets a light by itself, since the touch on it may turn out to be a scroll or a pinch.
 claim never uses keeper.set_light except [finger.ask_for, finger.lift]
-claim never uses Watch.set_shade except [keeper.with_setting]
-claim never uses Watch.set_lamp except [keeper.with_setting]
+claim never uses Watch.with_setting except [keeper.set_light, preview.with_dragged_light]
+claim never uses Watch.set_shade except [Watch.with_setting]
+claim never uses Watch.set_lamp except [Watch.with_setting]
 
 // Whatever is saved was done to the latest game, and not to one that another tab has moved on from.
 claim before keeper.save() { keeper.catch_up called }

@@ -1,7 +1,8 @@
 // A finger on the rail or a slider may only be there to scroll or to pinch, and nobody can tell
 // until it lifts. So the light that it asks for isn't set before then.
 import browser
-import ./keeper { Setting }
+import ./keeper
+import ./rules/lighting { Setting }
 
 type Touch =
   | away
@@ -14,7 +15,12 @@ type Touch =
 const shortest_drag = 8.0
 
 var touch = Touch.away
-var wish: Setting? = none
+
+// The last light that this touch has asked for, which is set if it ends as a tap or a drag.
+var asked: Setting? = none
+
+// The same, once the touch is known to be a drag. preview.stet shows it.
+pub live dragged = if @touch == :sliding { @asked } else { none }
 
 // A finger that stops the page from coasting can go on to drag, but it isn't a tap.
 var is_braking = false
@@ -23,11 +29,7 @@ var is_braking = false
 pub fn ask_for(setting: Setting) {
   match @touch {
     :away => keeper.set_light(setting)
-    :resting(_, _) => @wish = setting
-    :sliding => {
-      @wish = setting
-      keeper.try_out(setting)
-    }
+    :resting(_, _) | :sliding => @asked = setting
     :astray => {}
   }
 }
@@ -81,19 +83,17 @@ fn move_to(x: F64, y: F64) {
   :resting(from_x, from_y) = @touch else return
   if (x - from_x).abs() < max(shortest_drag, (y - from_y).abs()) { return }
   @touch = :sliding
-  keeper.try_out(@wish)
 }
 
 fn lift() {
   if @touch == :astray { return }
-  wanted = if @touch == :sliding or not @is_braking { copy @wish } else { none }
+  wanted = if @touch == :sliding or not @is_braking { copy @asked } else { none }
   end_as(:away)
   if wanted is some(setting) { keeper.set_light(setting) }
 }
 
 fn end_as(next: Touch) {
   @touch = next
-  @wish = none
+  @asked = none
   @is_braking = false
-  keeper.try_out(none)
 }

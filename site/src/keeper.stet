@@ -7,17 +7,12 @@ import ./rules/forecast { Forecast }
 import ./rules/game { Game }
 import ./rules/hours { day_length }
 import ./rules/insect { Insect, Kind }
-import ./rules/lighting { Lamp, Shade }
+import ./rules/lighting { Setting }
 import ./rules/nursery { Source }
 import ./rules/opening { opening_watch }
 import ./rules/question { Question }
 import ./rules/shelf { Jar, Shelf }
 import ./rules/watch { Place, Watch }
-
-// Shades and lamps are set to a multiple of this many minutes.
-pub const notch = 10
-
-pub type Setting = shade(Shade) | lamp(Lamp)
 
 live saved = storage.slot<Game?>("night-watch", none, on.outside_change: follow_other_tab())
 live other_listener = storage.watch(listening.prefix, on.outside_change: follow_listening())
@@ -26,14 +21,10 @@ var game = latest_game()
 
 // This isn't a live value, which would be worked out again for every minute that passes. It only
 // changes at midnight, and when the keeper does something.
-var untried_forecast = Forecast(@game.watch)
+pub var forecast = Forecast(@game.watch)
 
 // The cage whose controls are showing.
 pub var chosen: Place = 0
-
-// What a finger would set if it lifted now. The controls and the forecast show it, but no cage gets
-// its light.
-var trial: Setting? = none
 
 // What has just happened, or nothing. A toast would cover the nursery, so this goes in the top bar.
 pub var news = ""
@@ -48,15 +39,6 @@ pub live nursery = @game.nursery
 pub live names = @game.names
 pub live notebook = @game.notebook
 pub live today = @game.today()
-
-pub live tried = if @trial is some(setting) {
-  with_setting(@watch, @chosen, setting)
-} else {
-  @watch
-}
-
-pub live forecast = if @trial is none { @untried_forecast } else { Forecast(@tried) }
-pub live cage = @tried.cages[@chosen]
 pub live insects = @watch.cages.map(each_cage => each_cage.singer.insect)
 
 fn new_game() -> Game { Game { watch: opening_watch(), id: new_seed() } }
@@ -93,13 +75,13 @@ fn follow_other_tab() {
   playback.stop()
   if @saved.value is none { return }
   @game = latest_game()
-  @untried_forecast = Forecast(@watch)
+  @forecast = Forecast(@watch)
 }
 
 fn follow_listening() {
   first_day = @today
   if listening.follow(edit @game) { playback.stop() }
-  if @today != first_day { @untried_forecast = Forecast(@watch) }
+  if @today != first_day { @forecast = Forecast(@watch) }
 }
 
 // Any other tab pauses.
@@ -158,7 +140,7 @@ fn pass_minutes(count: Int) {
   @game.pass_minutes(count)
   if @today == first_day { return }
   announce_since(first_day)
-  @untried_forecast = Forecast(@watch)
+  @forecast = Forecast(@watch)
 }
 
 fn announce_since(day: Int) {
@@ -193,19 +175,8 @@ pub fn set_light(setting: Setting) {
     )
   }
 
-  @game.watch = with_setting(@watch, @chosen, setting)
+  @game.watch = @watch.with_setting(@chosen, setting)
   after_change()
-}
-
-pub fn try_out(setting: Setting?) { @trial = setting }
-
-fn with_setting(take watch: Watch, place: Place, setting: Setting) -> Watch {
-  match setting {
-    :shade(shade) => watch.set_shade(place, shade)
-    :lamp(lamp) => watch.set_lamp(place, lamp)
-  }
-
-  watch
 }
 
 // Time and other tabs go on while the question is open, so the game may not be as it was.
@@ -289,6 +260,6 @@ fn refuse_move() {
 }
 
 fn after_change() {
-  @untried_forecast = Forecast(@watch)
+  @forecast = Forecast(@watch)
   save()
 }

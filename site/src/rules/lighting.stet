@@ -9,6 +9,9 @@ pub const sunset = 18 * hour
 // a lamp that's rehung may burn again on the same day.
 pub const lamp_limit = 6 * hour
 
+// Shades and lamps are set to a multiple of this many minutes.
+pub const notch = 10
+
 pub type Light = dark | daylight | lamplight
 
 // The shade is up from one time until the other. If they're the same, it stays drawn all day.
@@ -37,6 +40,9 @@ pub fn Lamp.is_burning(self, minute: Minute) -> Bool {
 }
 
 pub fn Lamp.hours_burning(self) -> Track { Track.of(minute => @is_burning(minute)) }
+
+// The part of a cage's light that one control sets.
+pub type Setting = shade(Shade) | lamp(Lamp)
 
 pub data Lighting { shade: Shade, lamp: Lamp }
 

@@ -2,7 +2,7 @@
 import json { Json }
 import ./hours { Minute, day_length }
 import ./insect { Insect, Singer }
-import ./lighting { Lamp, Lighting, Shade, lamp_limit, sunset }
+import ./lighting { Lamp, Lighting, Setting, Shade, lamp_limit, sunset }
 import ./logbook { Day, Entry, cage_count }
 import ./passing { is_later }
 import ./track { Track }
@@ -199,6 +199,15 @@ pub fn Watch.set_lamp(edit self, place: Place, lamp: Lamp) {
 
   most = @cages[place].lighting.lamp.burns_for + @spare_lamp_minutes()
   @cages[place].lighting.lamp = Lamp { lit_at: lamp.lit_at, burns_for: min(lamp.burns_for, most) }
+}
+
+pub fn Watch.with_setting(take self, place: Place, setting: Setting) -> Watch {
+  match setting {
+    :shade(shade) => @set_shade(place, shade)
+    :lamp(lamp) => @set_lamp(place, lamp)
+  }
+
+  self
 }
 
 // What a nymph becomes if it leaves its tray now. It grew up by the window, so its dusk is at

@@ -1,6 +1,7 @@
 // The six cages, as they're offered to a nymph or a shelved insect.
 import widgets/menus { MenuItem }
 import ../keeper
+import ../preview
 import ../rules/forecast { song_tomorrow_with }
 import ../rules/hours { length_text }
 import ../rules/watch { Adult, Place }
@@ -9,7 +10,7 @@ import ./insects { Traits }
 // This is drawn only while its menu is open, and its figures follow the time. `verb` says what
 // would become of a cage's singer, as in "Replace".
 pub view CageChoices(adult: Adult, verb: Str, on.choose: Place) {
-  live unmoved = keeper.forecast.days[0].chorus().total()
+  live unmoved = preview.forecast.days[0].chorus().total()
 
   <p id="unmoved">
     "Without a move, tomorrow has " <span>{length_text(@unmoved)}</span> " of song."

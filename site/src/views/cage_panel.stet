@@ -2,9 +2,12 @@
 import widgets/range_slider { Range, Slider }
 import ../finger
 import ../keeper
+import ../preview
 import ../rules/hours { day_length, length_text, time_text }
 import ../rules/insect { Singer }
-import ../rules/lighting { Lamp, Shade, lamp_limit, drawn_shade, open_shade, sunrise, sunset }
+import ../rules/lighting {
+  Lamp, Shade, drawn_shade, lamp_limit, notch, open_shade, sunrise, sunset,
+}
 import ./dial { Dial }
 import ./renaming { RenameButton }
 import ./words
@@ -16,9 +19,9 @@ pub view CagePanel() {
     on.pointerdown={finger.land(event)}
     on.touchstart={finger.note_touch(event.handle)}
   >
-    <Portrait singer={keeper.cage.singer}/>
-    <ShadeControls shade={keeper.cage.lighting.shade}/>
-    <LampControls lamp={keeper.cage.lighting.lamp}/>
+    <Portrait singer={preview.chosen_cage.singer}/>
+    <ShadeControls shade={preview.chosen_cage.lighting.shade}/>
+    <LampControls lamp={preview.chosen_cage.lighting.lamp}/>
   </section>
 }
 
@@ -46,7 +49,7 @@ view Portrait(singer: Singer) {
       <dt>"Song"</dt>
       <dd>"{length_text(@genes.song)} " <small>{words.habit(singer.insect.kind)}</small></dd>
       <dt>"Drift"</dt>
-      <dd>{words.drift(keeper.forecast, keeper.chosen)}</dd>
+      <dd>{words.drift(preview.forecast, keeper.chosen)}</dd>
       <dt>"Heard today"</dt>
       <dd>
         if @sung.total() == 0 { "Nothing yet" } else { {words.times(@sung)} }
@@ -76,7 +79,7 @@ view ShadeControls(shade: Shade) {
       high_label="Shade comes down at"
       min={sunrise}
       max={sunset}
-      step={keeper.notch}
+      step={notch}
       value={edit @daylight}
       on.input={finger.ask_for(:shade(Shade { up_at: @daylight.low, down_at: @daylight.high }))}
     />
@@ -115,8 +118,8 @@ view LampControls(lamp: Lamp) {
       <input
         type="range"
         min="0"
-        max={day_length - keeper.notch}
-        step={keeper.notch}
+        max={day_length - notch}
+        step={notch}
         aria-valuetext={time_text(lamp.lit_at)}
         value={lamp.lit_at}
         on.input={finger.ask_for(:lamp(Lamp { ..lamp, lit_at: value }))}
@@ -128,7 +131,7 @@ view LampControls(lamp: Lamp) {
         type="range"
         min="0"
         max={lamp_limit}
-        step={keeper.notch}
+        step={notch}
         aria-valuetext={length_text(lamp.burns_for)}
         value={lamp.burns_for}
         on.input={finger.ask_for(:lamp(Lamp { ..lamp, burns_for: value }))}
@@ -145,11 +148,11 @@ fn lamp_text(lamp: Lamp) -> Text {
 }
 
 view LampGauge() {
-  live left = keeper.tried.spare_lamp_minutes()
+  live left = preview.watch.spare_lamp_minutes()
   live limit = length_text(lamp_limit)
 
   <div class="gauge" aria-hidden="true">
-    for place, cage in keeper.tried.cages key place {
+    for place, cage in preview.watch.cages key place {
       share = F64(cage.lighting.lamp.burns_for) / F64(lamp_limit)
       <span class="cage-{place}" style.width="{share * 100.0}%"></span>
     }

@@ -1,5 +1,6 @@
 // The stacked chart: a row for each day, with a bar for each stretch that was sung.
 import ../keeper
+import ../preview
 import ../rules/hours { day_length, hour, length_text, time_text }
 import ../rules/logbook { Day, cage_count }
 import ../rules/track { Track }
@@ -37,14 +38,14 @@ pub view Chart() {
 
 // The days to come are kept apart from the chart and drawn hollow, since they haven't been sung.
 pub view ForecastChart() {
-  live gaps = keeper.forecast.days[0].silence()
+  live gaps = preview.forecast.days[0].silence()
 
   <section class="forecast" aria-label="Forecast">
     <header>
       <h2>"Forecast"</h2>
       <small>"if you change nothing"</small>
     </header>
-    for day in keeper.forecast.days key day.number { <DayRow day={day} until={day_length}/> }
+    for day in preview.forecast.days key day.number { <DayRow day={day} until={day_length}/> }
     <p class="gaps">
       if @gaps.total() == 0 {
         "No silence tomorrow."

@@ -2,20 +2,21 @@
 import widgets/toasts
 import ../finger
 import ../keeper
+import ../preview
 import ../rules/clock { Part }
 import ../rules/forecast { coming_hours }
 import ../rules/hours { day_length, hour }
-import ../rules/lighting { Lamp }
+import ../rules/lighting { Lamp, notch }
 import ../rules/track { Track }
 
-// `offset` is how many minutes into its burning the lamp was taken hold of, and `asked` is the lamp
-// that was last asked for.
-data Grip { pointer: Int, offset: Int, asked: Lamp }
+// `offset` is how many minutes into its burning the lamp was taken hold of. Nothing is drawn or set
+// from `previous`. It only tells a move to a new notch from a tremble, which mustn't ask again.
+data Grip { pointer: Int, offset: Int, previous: Lamp }
 
 pub view LampRail() {
   var grip: Grip? = none
-  live lighting = keeper.cage.lighting
-  live name = keeper.names.of(keeper.cage.singer.insect)
+  live lighting = preview.chosen_cage.lighting
+  live name = keeper.names.of(preview.chosen_cage.singer.insect)
 
   // An unlit lamp is hung for an hour, if there's that much left.
   live burns_for = if @lighting.lamp.burns_for > 0 {
@@ -30,7 +31,7 @@ pub view LampRail() {
     lamp = @lighting.lamp
     into_burning = (minute_under(event) - lamp.lit_at).floor_mod(day_length)
     offset = if into_burning < lamp.burns_for { into_burning } else { @burns_for / 2 }
-    @grip = Grip { pointer: event.id, offset, asked: lamp }
+    @grip = Grip { pointer: event.id, offset, previous: lamp }
     drag(event)
   }
 
@@ -38,10 +39,10 @@ pub view LampRail() {
     held = @grip else return
     if held.pointer != event.id or @burns_for == 0 { return }
     lit_at = nearest_notch(minute_under(event) - held.offset).floor_mod(day_length)
-    asked = Lamp { lit_at, burns_for: @burns_for }
-    if asked == held.asked { return }
-    @grip = Grip { ..held, asked }
-    finger.ask_for(:lamp(asked))
+    lamp = Lamp { lit_at, burns_for: @burns_for }
+    if lamp == held.previous { return }
+    @grip = Grip { ..held, previous: lamp }
+    finger.ask_for(:lamp(lamp))
   }
 
   fn let_go(event: PointerEvent, is_canceled: Bool) {
@@ -89,7 +90,7 @@ view Spans(track: Track, label: Str = "", ...div) {
   </div>
 }
 
-fn hours_of(part: Part) -> Track { coming_hours(keeper.cage, keeper.watch.minute, part) }
+fn hours_of(part: Part) -> Track { coming_hours(preview.chosen_cage, keeper.watch.minute, part) }
 
 fn percent(minutes: Int) -> F64 { F64(minutes) * 100.0 / F64(day_length) }
 
@@ -97,6 +98,4 @@ fn minute_under(event: PointerEvent) -> Int {
   (event.x / event.width * F64(day_length)).round().to_int_clamped(0, day_length)
 }
 
-fn nearest_notch(minute: Int) -> Int {
-  (minute + keeper.notch / 2).floor_div(keeper.notch) * keeper.notch
-}
+fn nearest_notch(minute: Int) -> Int { (minute + notch / 2).floor_div(notch) * notch }
