@@ -2,11 +2,12 @@
 import storage
 import widgets/toasts
 import ./listening
+import ./news
 import ./playback
 import ./rules/forecast { Forecast }
 import ./rules/game { Game }
 import ./rules/hours { day_length }
-import ./rules/insect { Insect, Kind }
+import ./rules/insect { Insect }
 import ./rules/lighting { Setting }
 import ./rules/nursery { Source }
 import ./rules/opening { opening_watch }
@@ -25,9 +26,6 @@ pub var forecast = Forecast(@game.watch)
 
 // The cage whose controls are showing.
 pub var chosen: Place = 0
-
-// What has just happened, or nothing. A toast would cover the nursery, so this goes in the top bar.
-pub var news = ""
 
 // Whether the keeper has been told, since the last save, that the browser's storage is failing.
 var has_warned = false
@@ -95,7 +93,7 @@ pub fn start_over() {
   playback.stop()
   @game = new_game()
   @chosen = 0
-  @news = ""
+  news.clear()
   after_change()
 }
 
@@ -139,29 +137,8 @@ fn pass_minutes(count: Int) {
   first_day = @today
   @game.pass_minutes(count)
   if @today == first_day { return }
-  announce_since(first_day)
+  news.tell_of_new_day(@game)
   @forecast = Forecast(@watch)
-}
-
-fn announce_since(day: Int) {
-  hatched = Kind.all.filter(kind => day < @nursery.tray(kind).hatches_on <= @today)
-  if not hatched.is_empty() {
-    tell("The {hatched.map(kind => kind.name).join(" and ")} eggs have hatched in the nursery.")
-  }
-
-  for reached in @notebook.reached {
-    if reached.day >= day {
-      toasts.show("Aim reached: {reached.aim.title}", kind: :success)
-    }
-  }
-}
-
-action tell(text: Text) {
-  restart if running
-
-  @news = text
-  await sleep(10s)
-  @news = ""
 }
 
 pub fn set_light(setting: Setting) {
@@ -197,7 +174,7 @@ pub fn move_in(nymph: Insect, place: Place) {
   jar = @shelf.first_empty() else return
   leaving = @names.of(@insects[place])
   if not (is_up_to_date() and @game.move_in(nymph, place)) { return refuse_move() }
-  tell("{@names.of(nymph)} moves into cage {place + 1}, and {leaving} goes to jar {jar + 1}.")
+  news.tell("{@names.of(nymph)} moves into cage {place + 1}, and {leaving} goes to jar {jar + 1}.")
   @chosen = place
   after_change()
 }
@@ -206,7 +183,7 @@ pub fn swap(jar: Jar, place: Place) {
   arriving = @names.of(@shelf.jars[jar]?.singer.insect else return)
   leaving = @names.of(@insects[place])
   if not (is_up_to_date() and @game.swap(jar, place)) { return refuse_move() }
-  tell("{arriving} moves into cage {place + 1}, and {leaving} goes to jar {jar + 1}.")
+  news.tell("{arriving} moves into cage {place + 1}, and {leaving} goes to jar {jar + 1}.")
   @chosen = place
   after_change()
 }
@@ -217,7 +194,7 @@ pub fn question_about(freed: [Insect]) -> Question { @game.question_about(freed)
 pub fn free_from_cage(agreed: Question, place: Place, nymph: Insect) {
   catch_up()
   if not @game.free_from_cage(agreed, place, nymph) { return refuse_move() }
-  tell("{@names.of(nymph)} moves into cage {place + 1}, and {agreed.freed[0].name} goes free.")
+  news.tell("{@names.of(nymph)} moves into cage {place + 1}, and {agreed.freed[0].name} goes free.")
   @chosen = place
   after_change()
 }
@@ -225,14 +202,14 @@ pub fn free_from_cage(agreed: Question, place: Place, nymph: Insect) {
 pub fn free_from_jar(agreed: Question, jar: Jar) {
   catch_up()
   if not @game.free_from_jar(agreed, jar) { return refuse_move() }
-  tell("{agreed.freed[0].name} goes free.")
+  news.tell("{agreed.freed[0].name} goes free.")
   save()
 }
 
 pub fn shelve(nymph: Insect) {
   jar = @shelf.first_empty() else return
   if not (is_up_to_date() and @game.shelve(nymph)) { return refuse_move() }
-  tell("{@names.of(nymph)} goes to jar {jar + 1}.")
+  news.tell("{@names.of(nymph)} goes to jar {jar + 1}.")
   save()
 }
 
@@ -241,9 +218,7 @@ pub fn rename(game_id: Int, insect: Insect, typed: Str) {
   catch_up()
   old_name = @names.of(insect)
   @game.rename(game_id, insect, typed)
-
-  // News that has the old name would now be of nobody.
-  if @names.of(insect) != old_name and @news.contains(old_name) { @news = "" }
+  if @names.of(insect) != old_name { news.clear_if_about(old_name) }
   save()
 }
 

@@ -1,17 +1,18 @@
 // The bar along the top, with the time and the controls that make it pass.
 import icons { Icon }
 import ../keeper
+import ../news
 import ../playback { Pace }
 import ../rules/hours { time_text }
 
 pub view Transport() {
   <header class="transport">
-    <div class="masthead" class.has-news={not keeper.news.is_empty()}>
+    <div class="masthead" class.has-news={not news.bulletin.is_empty()}>
       <hgroup>
         <h1>"The Cricket Night Watch"</h1>
         <p>"Breed singing insects, and nudge their clocks until song covers the whole day."</p>
       </hgroup>
-      <p class="bulletin" role="status">{keeper.news}</p>
+      <p class="bulletin" role="status">{news.bulletin}</p>
     </div>
     <p class="time" role="timer">
       <span>"Day {keeper.watch.today.number} "</span>
