@@ -1,7 +1,5 @@
 // The game's state, and everything that the keeper can do to it.
-import storage
 import widgets/toasts
-import ./listening
 import ./news
 import ./playback
 import ./rules/forecast { Forecast }
@@ -14,11 +12,9 @@ import ./rules/opening { opening_watch }
 import ./rules/question { Question }
 import ./rules/shelf { Jar, Shelf }
 import ./rules/watch { Place, Watch }
+import ./saving
 
-live saved = storage.slot<Game?>("night-watch", none, on.outside_change: follow_other_tab())
-live other_listener = storage.watch(listening.prefix, on.outside_change: follow_listening())
-
-var game = latest_game()
+var game = saving.load() else new_game()
 
 // This isn't a live value, which would be worked out again for every minute that passes. It only
 // changes at midnight, and when the keeper does something.
@@ -26,9 +22,6 @@ pub var forecast = Forecast(@game.watch)
 
 // The cage whose controls are showing.
 pub var chosen: Place = 0
-
-// Whether the keeper has been told, since the last save, that the browser's storage is failing.
-var has_warned = false
 
 pub live game_id = @game.id
 pub live watch = @game.watch
@@ -41,45 +34,30 @@ pub live insects = @watch.cages.map(each_cage => each_cage.singer.insect)
 
 fn new_game() -> Game { Game { watch: opening_watch(), id: new_seed() } }
 
-fn latest_game() -> Game {
-  var latest = @saved.value else return new_game()
-  _ = listening.follow(edit latest)
-  latest
-}
-
-// At the next save, the slot copies what it couldn't read to "night-watch.unread".
-task tell_of_unreadable_game {
-  if @saved.is_unreadable {
-    notice = "Your saved game couldn't be read, so this is a new one."
-    toasts.show(notice, kind: :warning, duration: 0s)
-  }
-}
-
-fn save() {
-  @game.saves = @game.saves +% 1
-  @saved.set(@game)
-  if not @saved.has_failed { listening.forget() }
-  @has_warned = @saved.has_failed
-}
-
 // Word from another tab comes late, and never to a tab that's asleep.
 fn catch_up() {
-  @saved.read_again()
+  saving.read_again()
   follow_listening()
 }
 
 // Only one tab is in charge, so this one stops.
-fn follow_other_tab() {
+pub fn follow_save() {
   playback.stop()
-  if @saved.value is none { return }
-  @game = latest_game()
+  @game = saving.load() else return
   @forecast = Forecast(@watch)
 }
 
-fn follow_listening() {
+pub fn follow_listening() {
   first_day = @today
-  if listening.follow(edit @game) { playback.stop() }
+  @game = saving.with_later_listening(@game) else return
+  playback.stop()
   if @today != first_day { @forecast = Forecast(@watch) }
+}
+
+fn save() {
+  var counted = @game
+  saving.save(edit counted)
+  @game = counted
 }
 
 // Any other tab pauses.
@@ -109,9 +87,7 @@ pub fn listen(count: Int) {
   if not playback.is_playing { return }
   first_day = @today
   pass_minutes(count)
-  if listening.note(@game, @today != first_day) or @has_warned { return }
-  @has_warned = true
-  toasts.show("What you're listening to couldn't be saved on this device.", kind: :warning)
+  saving.note_listening(@game, @today != first_day)
 }
 
 pub fn skip_to_midnight() {
@@ -224,9 +200,9 @@ pub fn rename(game_id: Int, insect: Insect, typed: Str) {
 
 // A tab that was frozen may not have heard of another's moves, and mustn't save over them.
 fn is_up_to_date() -> Bool {
-  seen = copy @saved.value
+  seen = saving.last_save()
   catch_up()
-  @saved.value == seen
+  saving.last_save() == seen
 }
 
 fn refuse_move() {
