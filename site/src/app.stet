@@ -3,6 +3,7 @@ import widgets/toasts
 import ./finger
 import ./keeper
 import ./keys
+import ./moves
 import ./preview
 import ./rules/forecast { song_tomorrow_with }
 import ./rules/game { Game }
@@ -10,7 +11,9 @@ import ./rules/names { Names }
 import ./rules/nursery as nursery_rules { Nursery }
 import ./rules/shelf as shelf_rules { Shelf }
 import ./rules/watch { Watch }
+import ./saving
 import ./sound/speaker { Speaker, WebSpeaker }
+import ./tabs
 import ./views/cage_panel { CagePanel }
 import ./views/cages { Cages }
 import ./views/chart { Chart, ForecastChart }
@@ -58,13 +61,18 @@ claim never uses Shelf.put except [Game.shelve, Game.move_in, Game.swap, Game.fr
 claim never uses Nursery.take_out except [Game.shelve, Game.move_in, Game.free_from_cage]
 
 // No control sets a light by itself, since the touch on it may turn out to be a scroll or a pinch.
-claim never uses keeper.set_light except [finger.ask_for, finger.lift]
-claim never uses Watch.with_setting except [keeper.set_light, preview.with_dragged_light]
+claim never uses moves.set_light except [finger.ask_for, finger.lift]
+claim never uses Watch.with_setting except [moves.set_light, preview.with_dragged_light]
 claim never uses Watch.set_shade except [Watch.with_setting]
 claim never uses Watch.set_lamp except [Watch.with_setting]
 
 // Whatever is saved was done to the latest game, and not to one that another tab has moved on from.
-claim before keeper.save() { keeper.catch_up called }
+claim before saving.save(_) { tabs.catch_up called }
+
+// Nothing changes the game but a move that's saved, time, and following another tab.
+claim never uses saving.save except [moves.commit]
+claim never uses keeper.replace_game except [moves.commit, keeper.run_on_to, tabs.follow_save]
+claim never uses keeper.run_on_to except [moves.pass_minutes, tabs.follow_listening]
 
 // No other code gives a name.
 claim never uses Names.give except [Game.rename]

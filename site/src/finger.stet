@@ -2,6 +2,7 @@
 // until it lifts. So the light that it asks for isn't set before then.
 import browser
 import ./keeper
+import ./moves
 import ./rules/lighting { Setting }
 
 type Touch =
@@ -28,7 +29,7 @@ var is_braking = false
 // The mouse and the keyboard get what they ask for at once.
 pub fn ask_for(setting: Setting) {
   match @touch {
-    :away => keeper.set_light(setting)
+    :away => moves.set_light(setting)
     :resting(_, _) | :sliding => @asked = setting
     :astray => {}
   }
@@ -89,7 +90,7 @@ fn lift() {
   if @touch == :astray { return }
   wanted = if @touch == :sliding or not @is_braking { copy @asked } else { none }
   end_as(:away)
-  if wanted is some(setting) { keeper.set_light(setting) }
+  if wanted is some(setting) { moves.set_light(setting) }
 }
 
 fn end_as(next: Touch) {

@@ -1,8 +1,10 @@
 // The keyboard's shortcuts.
 import widgets/shortcuts { Command, Listener }
 import ./keeper
+import ./moves
 import ./playback
 import ./rules/logbook { cage_count }
+import ./saving
 
 pub type Shortcut = listen | skip | mute | next_cage | previous_cage
 
@@ -19,8 +21,8 @@ var listener = Listener()
 pub fn press(event: KeyEvent) {
   // A key that's being held lets no time pass, saves no move, and doesn't switch the time or the
   // sound on or off.
-  claim never uses keeper.pass_minutes except [act_once]
-  claim never uses keeper.save except [act_once]
+  claim never uses moves.pass_minutes except [act_once]
+  claim never uses saving.save except [act_once]
   claim never uses playback.toggle except [act_once]
   claim never uses playback.toggle_mute except [act_once]
 
@@ -37,7 +39,7 @@ fn act_once(shortcut: Shortcut, event: KeyEvent) {
 
   match shortcut {
     :listen => playback.toggle()
-    :skip => keeper.skip_to_midnight()
+    :skip => moves.skip_to_midnight()
     :mute => playback.toggle_mute()
     :next_cage | :previous_cage => {}
   }

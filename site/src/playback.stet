@@ -1,5 +1,6 @@
 // Makes time pass at the pace that the keeper has chosen, and plays whoever is singing.
 import ./keeper
+import ./moves
 import ./rules/hours { day_length }
 import ./rules/watch { Watch }
 import ./sound/speaker { Speaker, Voice }
@@ -24,7 +25,7 @@ pub fn toggle() {
 
   // Catching up with another tab stops this one, and that mustn't turn a Pause into a Listen.
   will_play = not @is_playing
-  keeper.take_over()
+  moves.take_over()
   @is_playing = will_play
 }
 
@@ -47,7 +48,7 @@ task keep_time {
     now = Clock.monotonic()
     earned += min(now - last, longest_gap) * @pace.days_a_minute * day_length
     last = now
-    keeper.listen(earned / 1m)
+    moves.listen(earned / 1m)
     earned -= earned.round_down(1m)
   }
 }

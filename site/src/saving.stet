@@ -3,14 +3,14 @@
 import json
 import storage
 import widgets/toasts
-import ./keeper
 import ./rules/game { Game }
 import ./rules/hours { day_length }
+import ./tabs
 
 const listening_prefix = "night-watch-listening/"
 
-live saved = storage.slot<Game?>("night-watch", none, on.outside_change: keeper.follow_save())
-live other_listener = storage.watch(listening_prefix, on.outside_change: keeper.follow_listening())
+live saved = storage.slot<Game?>("night-watch", none, on.outside_change: tabs.follow_save())
+live other_listener = storage.watch(listening_prefix, on.outside_change: tabs.follow_listening())
 
 // Whether the keeper has been told, since the last save, that the browser's storage is failing.
 var has_warned = false
@@ -26,7 +26,7 @@ task tell_of_unreadable_game {
 // The last save that this tab made or has heard of.
 pub fn last_save() -> Game? { @saved.value }
 
-// If another tab has saved since, this runs `follow_save` before it returns.
+// If another tab has saved since, this runs `tabs.follow_save` before it returns.
 pub fn read_again() { @saved.read_again() }
 
 // The last save, with any listening since.

@@ -2,6 +2,7 @@
 import icons { Icon }
 import widgets/dialog
 import ../keeper
+import ../moves
 import ../rules/aims { Aim, Notebook }
 import ../rules/hours { length_text }
 
@@ -64,6 +65,6 @@ action start_over() {
     accept: "Start over",
     is_destructive: true,
   ) {
-    keeper.start_over()
+    moves.start_over()
   }
 }

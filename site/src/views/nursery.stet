@@ -3,6 +3,7 @@ import json { Json }
 import storage
 import widgets/menus { Menu }
 import ../keeper
+import ../moves
 import ../rules/heredity { prospects }
 import ../rules/hours { length_text }
 import ../rules/insect { Insect, Kind }
@@ -164,7 +165,7 @@ view Nymphs(clutch: Clutch) {
             class="small ghost"
             aria-label="Shelve {name}"
             disabled={keeper.shelf.is_full()}
-            on.click={keeper.shelve(nymph)}
+            on.click={moves.shelve(nymph)}
           >
             "Shelve"
           </button>

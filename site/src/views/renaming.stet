@@ -2,6 +2,7 @@
 import icons { Icon }
 import widgets/dialog { Dialog }
 import ../keeper
+import ../moves
 import ../rules/game { Refusal }
 import ../rules/insect { Insect }
 import ../rules/names { longest_name }
@@ -33,7 +34,7 @@ view NameForm(insect: Insect, game_id: Int, on.close) {
   var refusal: Refusal? = none
 
   fn accept() {
-    keeper.rename(game_id, insect, @typed) catch why {
+    moves.rename(game_id, insect, @typed) catch why {
       @refusal = why
       Window.focus("new-name")
       return

@@ -1,6 +1,7 @@
 // The shelf below the cages, where spare singers wait in dark jars.
 import widgets/menus { Menu }
 import ../keeper
+import ../moves
 import ../rules/insect { Kind }
 import ../rules/shelf { Jar }
 import ../rules/watch { Adult }
@@ -47,7 +48,7 @@ view Occupant(jar: Jar, adult: Adult) {
     <div class="moves">
       <Menu class="small" aria-label="Swap {@name}">
         view label() { "Swap…" }
-        <CageChoices adult={adult} verb="Swap with" on.choose={keeper.swap(jar, value)}/>
+        <CageChoices adult={adult} verb="Swap with" on.choose={moves.swap(jar, value)}/>
       </Menu>
       <button
         class="small ghost"

@@ -1,6 +1,7 @@
 // The bar along the top, with the time and the controls that make it pass.
 import icons { Icon }
 import ../keeper
+import ../moves
 import ../news
 import ../playback { Pace }
 import ../rules/hours { time_text }
@@ -41,7 +42,7 @@ pub view Transport() {
       </div>
       <small aria-hidden="true">"days a minute"</small>
     </div>
-    <button class="ghost" aria-label="Skip to midnight" on.click={keeper.skip_to_midnight()}>
+    <button class="ghost" aria-label="Skip to midnight" on.click={moves.skip_to_midnight()}>
       <Icon name={icons.skip_forward}/>
       <span>"Skip to midnight"</span>
     </button>
