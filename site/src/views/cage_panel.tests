@@ -2,7 +2,7 @@ import test_tabs { css, open_tab, wait }
 import ../sound/quiet { QuietSpeaker }
 import ../sound/speaker { Speaker }
 import ../testing/playing { skip_days }
-import ../testing/reading { bars, lamp, settings, sung }
+import ../testing/reading { bars, chosen, lamp, settings, sung, time_shown }
 
 with test_tabs, Speaker = QuietSpeaker {}
 
@@ -22,6 +22,18 @@ test "the panel describes the chosen singer and its light" {
   expect tab.texts(css(".portrait dd"))[0] == "23 h 39 (21 min shorter than ours)"
   expect settings(tab) == ["No daylight", "20:00–21:30, 1 h 30"]
   expect tab.is_visible("Early in its night: light now delays it.")
+}
+
+test "the README's steps settle a first singer, and the page reads as they say" {
+  tab = open_tab("/")
+  drift = css(".portrait dd:nth-of-type(3)")
+  expect chosen(tab) == "Ember" and tab.texts(drift) == ["35 min later a day"]
+  tab.type("Burns for", "120")
+  expect lamp(tab) == "21:00–23:00, 2 h"
+  tab.type("Lit at", "480")
+  expect lamp(tab) == "08:00–10:00, 2 h" and tab.texts(drift) == ["1 min later a day"]
+  skip_days(tab, 3)
+  expect time_shown(tab) == "Day 15 00:00" and tab.texts(drift) == ["Settled into its shift"]
 }
 
 // Left alone, Ember would sing from 919 on day 14. Its night runs from about 22:00 to 10:15.
