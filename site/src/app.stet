@@ -62,17 +62,24 @@ claim never uses Nursery.take_out except [Game.shelve, Game.move_in, Game.free_f
 
 // No control sets a light by itself, since the touch on it may turn out to be a scroll or a pinch.
 claim never uses moves.set_light except [finger.ask_for, finger.lift]
-claim never uses Watch.with_setting except [moves.set_light, preview.with_dragged_light]
-claim never uses Watch.set_shade except [Watch.with_setting]
-claim never uses Watch.set_lamp except [Watch.with_setting]
+claim never uses Watch.set_light except [moves.set_light, preview.with_light]
+claim never uses Watch.set_shade except [Watch.set_light]
+claim never uses Watch.set_lamp except [Watch.set_light]
 
 // Whatever is saved was done to the latest game, and not to one that another tab has moved on from.
-claim before saving.save(_) { tabs.catch_up called }
+claim before saving.save() { tabs.catch_up called }
 
-// Nothing changes the game but a move that's saved, time, and following another tab.
-claim never uses saving.save except [moves.commit]
-claim never uses keeper.replace_game except [moves.commit, keeper.run_on_to, tabs.follow_save]
-claim never uses keeper.run_on_to except [moves.pass_minutes, tabs.follow_listening]
+// Nothing changes the game but the moves and their saves, time, and following another tab.
+claim never uses keeper.change except [
+  moves.set_light,
+  moves.rename,
+  moves.lay_clutch,
+  moves.move_insects,
+  saving.save,
+]
+
+claim never uses keeper.replace_game except [moves.start_over, tabs.follow_save]
+claim never uses keeper.run_on except [moves.pass_minutes, tabs.follow_listening]
 
 // No other code gives a name.
 claim never uses Names.give except [Game.rename]

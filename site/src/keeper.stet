@@ -28,15 +28,28 @@ pub fn new_seed() -> Int { Random.below(1_000_000_000) }
 
 pub fn choose(place: Place) { @chosen = place }
 
-pub fn replace_game(take next: Game) {
-  if next.watch != @watch { @forecast = Forecast(next.watch) }
-  @game = next
+pub fn replace_game(take other: Game) {
+  @game = other
+  refresh_forecast()
 }
 
-// `later` is this game after some time has passed, which changes the forecast only at midnight.
-// Returns whether it's a new day.
-pub fn run_on_to(take later: Game) -> ignorable Bool {
-  is_new_day = later.today() != @today
-  if is_new_day { replace_game(later) } else { @game = later }
-  is_new_day
+// This edits the game in place, since a copy would take in all eight weeks of the logbook. So
+// `make_change` can't read a var, and has to be given what it needs in locals.
+pub fn change<R, E>(make_change: fn(edit Game) -> R fails E) -> R fails E {
+  // The time and the cages are all that a forecast is made from.
+  before = (@today, @watch.minute, copy @watch.cages)
+  outcome = make_change(edit @game)
+  if (@today, @watch.minute, @watch.cages) != before { refresh_forecast() }
+  outcome
 }
+
+// This is for a change that only lets time pass, which alters the forecast only at midnight.
+// Returns whether it's a new day.
+pub fn run_on(pass_time: fn(edit Game)) -> ignorable Bool {
+  first_day = @today
+  pass_time(edit @game)
+  if @today != first_day { refresh_forecast() }
+  @today != first_day
+}
+
+fn refresh_forecast() { @forecast = Forecast(@watch) }

@@ -1,6 +1,7 @@
 // Everything that the keeper can do to the game. A move begins with `tabs.catch_up`, whose Reliance
-// says what it does in a tab that's behind. It then changes a copy of the game, and ends with
-// `commit`, which sees to the save and the forecast.
+// says what it does in a tab that's behind. It's then made through `keeper.change`, which sees to
+// the forecast, and ends with `saving.save`. A new one is also listed in app.stet's claim about
+// `keeper.change`, and in `Move` in rules/dark_cage.stet and tabs.tests.
 import widgets/toasts
 import ./keeper
 import ./news
@@ -18,28 +19,24 @@ import ./rules/watch { Place, Watch }
 import ./saving
 import ./tabs { Reliance }
 
-// Any other tab pauses when it hears of the save.
-fn commit(take game: Game) {
-  saving.save(edit game)
-  keeper.replace_game(game)
-}
-
 fn refuse(reason: Str) { toasts.show(reason, kind: :warning) }
 
+// Any other tab pauses.
 pub fn take_over() {
   tabs.catch_up(:nothing)
-  commit(keeper.game)
+  saving.save()
 }
 
 pub fn start_over() {
   tabs.catch_up(:nothing)
   playback.stop()
+  keeper.replace_game(keeper.new_game())
   keeper.choose(0)
   news.clear()
-  commit(keeper.new_game())
+  saving.save()
 }
 
-// One step of listening, which alone doesn't end with `commit`.
+// This is one step of listening, and not a move.
 pub fn listen(count: Int) {
   proved require count <= day_length
 
@@ -49,13 +46,13 @@ pub fn listen(count: Int) {
   tabs.catch_up(:nothing)
   if not playback.is_playing { return }
   is_new_day = pass_minutes(count)
-  saving.note_listening(keeper.game, is_new_day)
+  saving.note_listening(is_new_day)
 }
 
 pub fn skip_to_midnight() {
   tabs.catch_up(:nothing)
   _ = pass_minutes(day_length - keeper.watch.minute)
-  commit(keeper.game)
+  saving.save()
 }
 
 // Returns whether it's a new day.
@@ -73,9 +70,7 @@ fn pass_minutes(count: Int) -> Bool {
   claim never uses Watch.set_shade
   claim never uses Watch.set_lamp
 
-  var game = keeper.game
-  game.pass_minutes(count)
-  is_new_day = keeper.run_on_to(game)
+  is_new_day = keeper.run_on(game => game.pass_minutes(count))
   if is_new_day { news.tell_of_new_day(keeper.game) }
   is_new_day
 }
@@ -85,27 +80,27 @@ pub fn set_light(setting: Setting) {
     return refuse("Another tab has changed this cage's light, so it wasn't set.")
   }
 
-  commit(Game { ..keeper.game, watch: keeper.watch.with_setting(keeper.chosen, setting) })
+  place = keeper.chosen
+  keeper.change(game => game.watch.set_light(place, setting))
+  saving.save()
 }
 
 // Fails with a Refusal if the name can't be taken.
 pub fn rename(game_id: Int, insect: Insect, typed: Str) {
   tabs.catch_up(:nothing)
-  var game = keeper.game
-  old_name = game.names.of(insect)
-  game.rename(game_id, insect, typed)
-  if game.names.of(insect) != old_name { news.clear_if_about(old_name) }
-  commit(game)
+  old_name = keeper.names.of(insect)
+  keeper.change(game => game.rename(game_id, insect, typed))
+  if keeper.names.of(insect) != old_name { news.clear_if_about(old_name) }
+  saving.save()
 }
 
 pub fn lay_clutch(agreed: Question, source: Source) {
   tabs.catch_up(:nothing)
-  var game = keeper.game
-  if not game.lay_clutch(agreed, source, keeper.new_seed()) {
+  if not keeper.change(game => game.lay_clutch(agreed, source, keeper.new_seed())) {
     return refuse("The tray or the mates have changed, so no eggs were laid and nobody went free.")
   }
 
-  commit(game)
+  saving.save()
 }
 
 pub fn shelve(nymph: Insect) {
@@ -142,14 +137,12 @@ fn replace_singer(place: Place, jar: Jar, move: fn(edit Game) -> Bool) {
 
 // Makes one of the rules' moves and returns true, or else says that it was refused.
 fn move_insects(relies_on: Reliance, move: fn(edit Game) -> Bool) -> Bool {
-  is_as_shown = tabs.catch_up(relies_on)
-  var game = keeper.game
-  if not (is_as_shown and move(edit game)) {
+  if not (tabs.catch_up(relies_on) and keeper.change(move)) {
     refuse("Another tab has changed the game, so nobody was moved and nobody went free.")
     return false
   }
 
-  commit(game)
+  saving.save()
   true
 }
 

@@ -3,13 +3,19 @@
 import ./finger
 import ./keeper
 import ./rules/forecast { Forecast }
+import ./rules/lighting { Setting }
 import ./rules/watch { Watch }
 
-pub live watch = with_dragged_light()
+pub live watch = if finger.dragged is some(setting) {
+  with_light(keeper.watch, setting)
+} else {
+  keeper.watch
+}
+
 pub live chosen_cage = @watch.cages[keeper.chosen]
 pub live forecast = if finger.dragged is none { keeper.forecast } else { Forecast(@watch) }
 
-fn with_dragged_light() -> Watch {
-  setting = finger.dragged else return keeper.watch
-  keeper.watch.with_setting(keeper.chosen, setting)
+fn with_light(take watch: Watch, setting: Setting) -> Watch {
+  watch.set_light(keeper.chosen, setting)
+  watch
 }

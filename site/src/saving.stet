@@ -3,6 +3,7 @@
 import json
 import storage
 import widgets/toasts
+import ./keeper
 import ./rules/game { Game }
 import ./rules/hours { day_length }
 import ./tabs
@@ -11,6 +12,9 @@ const listening_prefix = "night-watch-listening/"
 
 live saved = storage.slot<Game?>("night-watch", none, on.outside_change: tabs.follow_save())
 live other_listener = storage.watch(listening_prefix, on.outside_change: tabs.follow_listening())
+
+// The last save that this tab made or has heard of.
+pub live last_save = @saved.value
 
 // Whether the keeper has been told, since the last save, that the browser's storage is failing.
 var has_warned = false
@@ -23,23 +27,19 @@ task tell_of_unreadable_game {
   }
 }
 
-// The last save that this tab made or has heard of.
-pub fn last_save() -> Game? { @saved.value }
-
 // If another tab has saved since, this runs `tabs.follow_save` before it returns.
 pub fn read_again() { @saved.read_again() }
 
 // The last save, with any listening since.
 pub fn load() -> Game? {
-  game = try last_save()
-  with_later_listening(game) else game
+  var game = try @last_save
+  _ = apply_listening(edit game)
+  game
 }
 
-// Counts the save in the game itself, so that even one that changes nothing else can be told from
-// the last.
-pub fn save(edit game: Game) {
-  game.saves = game.saves +% 1
-  @saved.set(game)
+pub fn save() {
+  keeper.change(game => game.saves = game.saves +% 1)
+  @saved.set(keeper.game)
   if not @saved.has_failed { forget_listening() }
   @has_warned = @saved.has_failed
 }
@@ -50,8 +50,8 @@ fn listening_key(game: Game, part: Str) -> Text {
   "{listening_prefix}{game.id}/{game.saves}/{part}"
 }
 
-pub fn note_listening(game: Game, is_new_day: Bool) {
-  if store_listening(game, is_new_day) or @has_warned { return }
+pub fn note_listening(is_new_day: Bool) {
+  if store_listening(keeper.game, is_new_day) or @has_warned { return }
   @has_warned = true
   toasts.show("What you're listening to couldn't be saved on this device.", kind: :warning)
 }
@@ -67,19 +67,20 @@ fn store_listening(game: Game, is_new_day: Bool) -> Bool {
   Storage.set(:local, listening_key(game, "time"), "{time}")
 }
 
-// The game, run on to where it was last heard. Returns none if it's that far already.
-pub fn with_later_listening(game: Game) -> Game? {
-  time = try Storage.get(:local, listening_key(game, "time"))?.to_int()
+// Runs a game on to where it was last heard. Returns false if it's that far already.
+pub fn apply_listening(edit game: Game) -> Bool {
+  time = Storage.get(:local, listening_key(game, "time"))?.to_int() else return false
   (day, minute) = (time / day_length, time % day_length)
-  if (day, minute) <= (game.today(), game.watch.minute) { return none }
-  var later = game
+  if (day, minute) <= (game.today(), game.watch.minute) { return false }
   if day > game.today() {
-    later = try json.try_decode<Game>(try Storage.get(:local, listening_key(game, "game")))
-    if later.today() <= game.today() { return none }
+    stored = Storage.get(:local, listening_key(game, "game")) else return false
+    later = json.try_decode<Game>(stored) else return false
+    if later.today() <= game.today() { return false }
+    game = later
   }
 
-  if day == later.today() { later.pass_minutes(minute - later.watch.minute) }
-  later
+  if day == game.today() { game.pass_minutes(minute - game.watch.minute) }
+  true
 }
 
 fn forget_listening() {

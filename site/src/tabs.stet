@@ -28,9 +28,9 @@ pub fn catch_up(relies_on: Reliance) -> ignorable Bool {
       keeper.watch.cages[keeper.chosen].lighting == shown
     }
     :last_save => {
-      shown = saving.last_save()
+      shown = copy saving.last_save
       follow_storage()
-      saving.last_save() == shown
+      saving.last_save == shown
     }
   }
 }
@@ -42,11 +42,11 @@ fn follow_storage() {
 
 pub fn follow_save() {
   playback.stop()
-  if saving.load() is some(latest) { keeper.replace_game(latest) }
+  keeper.replace_game(saving.load() else return)
 }
 
 pub fn follow_listening() {
-  later = saving.with_later_listening(keeper.game) else return
-  playback.stop()
-  keeper.run_on_to(later)
+  var was_behind = false
+  keeper.run_on(game => was_behind = saving.apply_listening(edit game))
+  if was_behind { playback.stop() }
 }

@@ -201,13 +201,11 @@ pub fn Watch.set_lamp(edit self, place: Place, lamp: Lamp) {
   @cages[place].lighting.lamp = Lamp { lit_at: lamp.lit_at, burns_for: min(lamp.burns_for, most) }
 }
 
-pub fn Watch.with_setting(take self, place: Place, setting: Setting) -> Watch {
+pub fn Watch.set_light(edit self, place: Place, setting: Setting) {
   match setting {
     :shade(shade) => @set_shade(place, shade)
     :lamp(lamp) => @set_lamp(place, lamp)
   }
-
-  self
 }
 
 // What a nymph becomes if it leaves its tray now. It grew up by the window, so its dusk is at
